@@ -1,0 +1,60 @@
+# Notes
+
+## Open questions
+
+1. **What if a trench passes through a line that isn't shallower?** The brief only names shallower
+   lines, but a trench can as well cut a neighbor at its own depth. That counts as a clash too. If
+   each of two trenches passes through the other's line, both engineers are told that no order works.
+2. **Is the same day "before"?** Not for plans: two lines planned for one day clash if either has to
+   go first. Of two lines that were laid on one day, the one recorded first counts as first.
+3. **Can a mistaken "laid" be taken back?** No, not even by the chief, since that would be a way to
+   move a laid line. The page shows the figures and asks before it records one.
+4. **Which code of practice applies?** The brief names none. The gaps and trench figures that a new
+   server starts with are placeholders, and the pages say so until the chief has saved them.
+5. **How is a gap measured?** As the shortest distance between the outsides of two lines, in any
+   direction. There are no separate sideways and vertical gaps, and one set covers the whole town.
+
+## Rules that always hold
+
+Who may do what:
+
+- A visitor, or someone who has joined and has no role yet, sees nothing of the town.
+- An observer sees every street, line and clash, and changes nothing.
+- A water, sewer, power or telephone engineer also places lines of their own service, and writes
+  notes in a street's diary.
+- Only the chief engineer sets the gaps and trench figures, adds, edits and removes streets, gives
+  roles, and sees email addresses. The chief writes notes too, but places no lines.
+
+Lines:
+
+- Engineers move, remove and record as laid only their own lines. The chief can hand a line to
+  another engineer of its service, but can't move it.
+- A line recorded as laid is never moved, changed or removed.
+- Nobody records a line as laid on a day that hasn't come.
+- Every line lies inside its street. A street isn't narrowed past a line, or removed while it has one.
+- A street's diary is never rewritten, and nobody writes in it under another's name.
+
+Clashes:
+
+- Two lines that are nearer than the chief's gap for their services are marked as too close.
+- A line must be laid before any line that its trench would pass through, or both engineers see the
+  clash.
+- The digging order never has someone dig through a line that it put in the ground earlier.
+
+## Other rules
+
+- A clash is a warning. It doesn't stop a line from being saved or recorded as laid.
+- A line's position is from the street's left boundary to its center. Its depth is from the surface
+  to its top, and its size is its outside diameter. Widening a street adds ground on the right.
+- A trench's floor is the line's size plus the working room on each side, and lies the bedding's
+  thickness under the line. Its walls slope as the street's ground needs, or are upright if shored.
+- Exactly the required gap is enough, and a trench that only touches a line doesn't uncover it.
+- Gaps are shown rounded down to the centimeter, and trenches rounded up.
+- "Today" is the date in Cairo. A laying date can't be set in the past. A line that's overdue keeps
+  its date, but clashes are worked out as if it will be laid today.
+- A line that's already in the ground is placed first, and then recorded with the day it was laid.
+- A clash between two laid lines is still shown to both engineers, as "built", but isn't counted as
+  open, since neither line can move.
+- New gaps, trench figures or ground apply at once to every line, including those that are laid.
+- An engineer whose role changes can't touch their old lines, which wait for the chief to hand over.
+- A street holds up to 40 lines, and no two streets have the same name.
