@@ -10,17 +10,17 @@ fn is_allowed(user_id: Str, role: Int = 0, make_edit: fn(edit State)) -> Bool {
   tx.broken_rule is none  // It's an Error, whose text() is the rule's message, or else its name.
 }
 
-test "only staff can set someone else's name" {
+test "only the chief can set someone else's name" {
   expect is_allowed("ann", current => current.names.put("ann", "Ann"))
   expect not is_allowed("bo", current => current.names.put("ann", "Ann"))
-  expect is_allowed("bo", Role.staff.rank(), current => current.names.put("ann", "Ann"))
+  expect is_allowed("bo", Role.chief.rank, current => current.names.put("ann", "Ann"))
 }
 
-test "only an admin changes streets" {
+test "only the chief changes streets" {
   street = SavedStreet {
     details: Street { name: "Nile Street", width: 12, sidewalk: 2, ground: :gravel },
   }
 
-  expect is_allowed("ann", Role.admin.rank(), current => current.streets.put("1", street))
+  expect is_allowed("ann", Role.chief.rank, current => current.streets.put("1", street))
   expect not is_allowed("bo", current => current.streets.put("1", street))
 }

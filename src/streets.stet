@@ -7,5 +7,5 @@ import ./state { State }
 pub data ListedStreet { key id: Text, street: Street }
 
 export query list(user: User, db: State) -> List<ListedStreet> {
-  access.streets(db, user).map(((id, street)) => ListedStreet { id, street })
+  access.streets(db, access.viewer(user)).map(((id, street)) => ListedStreet { id, street })
 }

@@ -17,9 +17,16 @@ const config = site.Config {}
 view ErrorPage(error: CallError) at else in Layout {
   // If a session has just ended, the layout is already offering a sign-in.
   if error.kind is :signed_out and not Server.session_ended {
-    <SignInForm/>
+    <main class="flow"><SignInForm/></main>
   } else {
-    <h1>{error.message}</h1>
-    <a href="/">"Go to the streets"</a>
+    <main class="flow narrow">
+      <h1>{error.message}</h1>
+      <div class="row">
+        <a class="button primary" href="/">"Go to the streets"</a>
+        if error.kind is :forbidden {
+          <button on.click={Server.sign_out("/")}>"Sign out"</button>
+        }
+      </div>
+    </main>
   }
 }

@@ -1,16 +1,15 @@
 // The first screen, which lists the town's streets.
 import ../../src/streets
-import ./layout { Layout }
+import ./layout { Shell }
 
-view StreetsScreen() at "/" in Layout {
+view StreetsScreen() at "/" in Shell {
   live town = await Server.streets.list()
 
-  <header>
+  <main class="flow">
     <h1>"Streets"</h1>
-    <button on.click={Server.sign_out("/")}>"Sign out"</button>
-  </header>
-  if @town.is_empty() { <p class="empty">"There are no streets yet."</p> }
-  <ul class="list">
-    for listed in @town { <li>{listed.street.name}</li> }
-  </ul>
+    if @town.is_empty() { <p class="empty">"There are no streets yet."</p> }
+    <ul class="list">
+      for listed in @town { <li>{listed.street.name}</li> }
+    </ul>
+  </main>
 }

@@ -1,0 +1,18 @@
+// Each account has one role, which is saved as its rank (`user.role`). The engineers' ranks only
+// tell them apart, and don't put one above another.
+import ./services { Service }
+
+// Everyone who joins starts at rank 0. A saved rank can't change its meaning.
+pub table Role | rank: Int | title: Str           | service: Service? {
+  newcomer     | 0         | "Waiting for a role" | none
+  observer     | 1         | "Observer"           | none
+  water        | 2         | "Water engineer"     | :water
+  sewer        | 3         | "Sewer engineer"     | :sewer
+  power        | 4         | "Power engineer"     | :power
+  telephone    | 5         | "Telephone engineer" | :telephone
+  chief        | 20        | "Chief engineer"     | none
+}
+
+pub fn with_rank(rank: Int) -> Role {
+  Role.all.first_where(role => role.rank == rank) else :newcomer
+}

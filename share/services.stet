@@ -1,0 +1,7 @@
+// The kinds of service that share a street. `letter` begins the tag of each line, as in W1.
+pub table Service | label: Str  | letter: Str {
+  water           | "Water"     | "W"
+  sewer           | "Sewer"     | "S"
+  power           | "Power"     | "P"
+  telephone       | "Telephone" | "T"
+}
