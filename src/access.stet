@@ -1,7 +1,7 @@
 // Who may see and do what. Queries and mutations get their rows from these functions, and don't
 // test the user themselves.
 import calls
-import server/backend { User }
+import server/backend { Tx, User }
 import ../share/roles { Role }
 import ../share/street { Street }
 import ./state { State }
@@ -10,13 +10,30 @@ import ./state { State }
 // test.
 pub check Viewer { pub readonly id: Text, pub readonly role: Role }
 
-pub fn viewer(user: User) -> Viewer {
-  role = roles.with_rank(user.role)
+pub fn viewer(user: User) -> Viewer { admit(user.id, user.role) }
+
+// A mutation goes by its Tx, since that's whom `State.rules` judges.
+fn actor(tx: Tx) -> Viewer { admit(tx.user_id, tx.role) }
+
+fn admit(id: Str, rank: Int) -> Viewer {
+  role = roles.with_rank(rank)
   if role is :newcomer {
     fail calls.forbidden("You've joined. Now ask the chief engineer to give you a role.")
   }
 
-  Viewer { id: user.id, role }
+  Viewer { id, role }
+}
+
+pub fn chief(tx: Tx) -> Viewer {
+  person = actor(tx)
+  if person.role is not :chief { fail calls.forbidden("Only the chief engineer can do that.") }
+  person
+}
+
+// ## Streets
+
+pub fn street(db: State, _viewer: Viewer, id: Str) -> Street {
+  db.streets.get(id)?.details else fail calls.not_found("That street isn't in the town's plan.")
 }
 
 pub fn streets(db: State, _viewer: Viewer) -> List<(Text, Street)> {

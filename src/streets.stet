@@ -1,11 +1,52 @@
-// The town's streets.
-import server/backend { User }
+// The town's streets, which the chief engineer keeps.
+import calls { Edit, Seen }
+import unicode
+import server/backend { Tx, User }
 import ../share/street { Street }
 import ./access
-import ./state { State }
+import ./state { SavedStreet, State }
 
 pub data ListedStreet { key id: Text, street: Street }
 
 export query list(user: User, db: State) -> List<ListedStreet> {
   access.streets(db, access.viewer(user)).map(((id, street)) => ListedStreet { id, street })
+}
+
+// Returns the new street's id.
+export mutation add(_: User, edit db: State, edit tx: Tx, street: Street) -> Text {
+  chief = access.chief(tx)
+  id = tx.new_id()
+  check_name_is_free(db, chief, id, street.name)
+  db.streets.insert(id, SavedStreet { details: street })
+  id
+}
+
+export mutation update(
+  _: User,
+  edit db: State,
+  edit tx: Tx,
+  id: Text,
+  change: Edit<Street>,
+) -> Street {
+  chief = access.chief(tx)
+  street = change.over(access.street(db, chief, id))
+  check_name_is_free(db, chief, id, street.name)
+  db.streets.put(id, SavedStreet { details: street })
+  street
+}
+
+export mutation remove(_: User, edit db: State, edit tx: Tx, id: Text, seen: Seen<Street>) {
+  chief = access.chief(tx)
+  seen.check_unchanged(access.street(db, chief, id))
+  db.streets.remove(id)
+}
+
+// With two streets of one name, engineers could each use a different one and never see a clash.
+fn check_name_is_free(db: State, chief: access.Viewer, id: Str, name: Str) {
+  wanted = unicode.name_key(name)
+  for (other_id, other) in access.streets(db, chief) {
+    if other_id != id and unicode.name_key(other.name) == wanted {
+      fail calls.invalid("There's already a street called {other.name}.", field: "name")
+    }
+  }
 }

@@ -1,8 +1,10 @@
 import test_tabs { open_tab }
 import server/scenarios
-import ./account { sign_in_by_form }
+import ./account { sign_in_by_form, signed_in }
 import ./main { play }
 import ./people { invited }
+
+pub const nile_street = Street { name: "Nile Street", width: 12, sidewalk: 2, ground: :gravel }
 
 test "a new town has no streets, and a sign-out clears every tab" with scenarios, test_tabs {
   play(() => {
@@ -11,5 +13,53 @@ test "a new town has no streets, and a sign-out clears every tab" with scenarios
     expect tab.is_visible("There are no streets yet.")
     open_tab("/").click("Sign out")
     expect tab.is_visible("Sign in") and not tab.is_visible("There are no streets yet.")
+  })
+}
+
+test "the chief adds a street, once its sidewalks fit" with scenarios, test_tabs {
+  play(() => {
+    chief = signed_in("chief")
+    tab = chief.open_tab("/")
+    tab.click("Add a street")
+    tab.type("Name", "Nile Street")
+    tab.type("Width (m)", "12")
+    tab.type("Sidewalk (m)", "6.5")
+    tab.click("Add")
+    expect tab.is_visible("The two sidewalks are wider than the street.")
+    tab.type("Sidewalk (m)", "2")
+    tab.click("Add")
+    expect chief.send(Server.streets.list()).map(it => it.street) == [nile_street]
+  })
+}
+
+test "no two streets have one name" with scenarios {
+  play(() => {
+    chief = signed_in("chief")
+    (other, same) =
+      (Street { ..nile_street, name: "شارع النيل" }, Street { ..nile_street, name: " nile STREET" })
+    _ = chief.send(Server.streets.add(nile_street))
+    id = chief.send(Server.streets.add(other))
+    refusal = "There's already a street called Nile Street."
+    expect chief.send(Server.streets.add(same)) fails e and e.message == refusal
+    expect chief.send(Server.streets.update(id, Edit.of(other, same))) fails e
+      and e.message == refusal
+  })
+}
+
+test "only the chief adds, edits or removes a street" with scenarios, test_tabs {
+  play(() => {
+    (chief, (mona, _)) = (signed_in("chief"), invited("mona", each(:water, :observer)))
+    id = chief.send(Server.streets.add(nile_street))
+    widening = Server.streets.update(id, Edit.of(nile_street, Street { ..nile_street, width: 14 }))
+    removing = Server.streets.remove(id, Seen.of(nile_street))
+    expect not mona.open_tab("/").is_visible("Add a street")
+    expect mona.send(Server.streets.add(nile_street)) fails e and e.kind is :forbidden
+    expect mona.send(widening) fails e and e.kind is :forbidden
+    expect mona.send(removing) fails e and e.kind is :forbidden
+
+    wider = chief.send(widening)
+    expect chief.send(removing) fails e and e.code == "changed_elsewhere"
+    chief.send(Server.streets.remove(id, Seen.of(wider)))
+    expect mona.send(Server.streets.list()).is_empty()
   })
 }

@@ -68,3 +68,16 @@ pub view Doorstep(children: view()) in Layout { <main class="flow narrow">childr
 // An input and its label. If what's typed is refused, Stet puts the reason after the label, inside
 // the div.
 pub view Field(label: Str, ...input) {<div><label>{label} <input .../></label></div>}
+
+// An input for a number, with its unit after it.
+pub view MeasureField(label: Str, unit: Str = "m", hint: Str = "", ...input) {
+  <div>
+    <label>
+      {label}
+      <span class="input">
+        <input aria-label="{label} ({unit})" inputmode="decimal" required .../>{unit}
+      </span>
+      if not hint.is_empty() { <small>{hint}</small> }
+    </label>
+  </div>
+}

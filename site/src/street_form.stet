@@ -1,0 +1,42 @@
+// The chief's dialogs for adding a street and for editing one.
+import editing { Draft }
+import widgets/dialog
+import ../../share/street { Ground, Street }
+import ../../src/streets
+import ./layout { Field, MeasureField }
+
+pub view NewStreetDialog(on.close) {
+  var draft = Draft<Street>.blank().preset((edit new) => new.ground.set(:gravel))
+
+  <dialog.Dialog aria-label="Add a street" on.close={on.close()}>
+    <form
+      edits={edit @draft}
+      key={1}
+      on.submit={
+        _ = await Server.streets.add(form)
+        on.close()
+      }
+    >
+      <h2>"Add a street"</h2>
+      <StreetFields street={edit @draft}/>
+      <footer>
+        <button type="button" on.click={on.close()}>"Cancel"</button>
+        <button class="primary">"Add"</button>
+      </footer>
+    </form>
+  </dialog.Dialog>
+}
+
+view StreetFields(edit street: Draft<Street>) {
+  <Field label="Name" value={edit @street.name} dir="auto" required autofocus/>
+  <div class="fields">
+    <MeasureField label="Width" hint="Between the boundaries" value={edit @street.width}/>
+    <MeasureField label="Sidewalk" hint="On each side" value={edit @street.sidewalk}/>
+  </div>
+  <label>
+    "Ground"
+    <select value={edit @street.ground}>
+      for ground in Ground.all { <option value={ground}>{ground.label}</option> }
+    </select>
+  </label>
+}
