@@ -3,6 +3,7 @@
 import calls
 import server/backend { Tx, User }
 import ../share/roles { Role }
+import ../share/standards { Standards, placeholders }
 import ../share/street { Street }
 import ./state { State }
 
@@ -30,7 +31,11 @@ pub fn chief(tx: Tx) -> Viewer {
   person
 }
 
-// ## Streets
+// ## Standards and streets
+
+pub fn town_standards(db: State, _viewer: Viewer) -> Standards {
+  db.standards?.figures else placeholders
+}
 
 pub fn street(db: State, _viewer: Viewer, id: Str) -> Street {
   db.streets.get(id)?.details else fail calls.not_found("That street isn't in the town's plan.")

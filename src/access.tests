@@ -1,20 +1,17 @@
 import server/access_test { Customer }
 import server/scenarios { anonymous }
 import server/two_worlds
+import ../share/street { Street }
 import ./account { joined, signed_in }
 import ./main { play }
 import ./people { invited }
+import ./streets { nile_street }
 
-// This fails if a user can see or change what's another's, or use what's only for staff. It finds
-// each export by itself, so keep it when you replace the example. If the app is meant to share
-// something, list that here.
-test "each route keeps users apart" with scenarios {
+// Everyone with a role works on the same town, so all routes are shared. What this tests is that
+// each one, including any that's added later, refuses the people who are listed in `refused`.
+test "each route refuses the roles that may not use it" with scenarios {
   set_time_limit(5m)
-  access_test.run(play, set_up_users, [
-    :shared("/_calls/account/join"),
-    :shared("/_calls/reset/*"),
-    :shared("/_calls/streets/list"),
-  ])
+  access_test.run(play, set_up_users, [:shared("/*")])
 }
 
 // The test above lets a `:shared` route send anything. This one plays a scene twice, changing only
@@ -36,6 +33,9 @@ test "only the chief can tell what a member's email address is" with scenarios {
 // What a role may use follows `except`, so that a route that's added later is refused too.
 const own_account = "/_calls/account/* /_calls/reset/* /_calls/session /_calls/sign_out"
 const not_for_newcomers = "/_calls/* except {own_account}"
+const reading = "{own_account} /_calls/streets/list /_calls/rulebook/get"
+const not_for_observers = "/_calls/* except {reading}"
+const not_for_engineers = "{not_for_observers}"
 
 // This is called for each of two engineers, on one server. If the test can't make an export work,
 // it prints a line to add here, and a release waits for that.
@@ -43,14 +43,17 @@ fn set_up_users(name: Str) -> Customer {
   (chief, (engineer, _)) = (signed_in("chief"), invited(name, :water))
   (signed_out, newcomer) = (joined("old-{name}"), joined("new-{name}"))
   expect signed_out.post("/_calls/sign_out", "").status() == 204
-  (leaver, leaver_id) = invited("left-{name}", :chief)
+  ((observer, _), (leaver, leaver_id)) = (invited("guest-{name}"), invited("left-{name}", :chief))
+  chief.send(Server.people.set_disabled(leaver_id, true))
+  _ = chief.send(Server.streets.add(Street { ..nile_street, name: "{name} street" }))
   Customer {
-    people: [engineer],
-    staff: [copy chief],
-    staff_only: [
-      "/_calls/people/*", "/_calls/streets/add", "/_calls/streets/update", "/_calls/streets/remove",
+    people: [copy chief, copy engineer],
+    refused: [
+      (signed_out, "/_calls/account/me"),
+      (leaver, not_for_newcomers),
+      (newcomer, not_for_newcomers),
+      (observer, not_for_observers),
+      (engineer, not_for_engineers),
     ],
-    refused: [(signed_out, "/_calls/account/me"), (newcomer, not_for_newcomers)],
-    leavers: [(leaver, chief.new_call(Server.people.set_disabled(leaver_id, true)))],
   }
 }

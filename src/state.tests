@@ -24,3 +24,9 @@ test "only the chief changes streets" {
   expect is_allowed("ann", Role.chief.rank, current => current.streets.put("1", street))
   expect not is_allowed("bo", current => current.streets.put("1", street))
 }
+
+test "only the chief sets the standards" {
+  saved = SavedStandards { figures: standards.placeholders, set_by: "ann", set_at: Moment.epoch() }
+  role = Role.all[each(0..Role.all.size)]
+  expect is_allowed("ann", role.rank, current => { current.standards = saved }) == (role is :chief)
+}

@@ -34,6 +34,9 @@ pub view Shell(children: view()) in Layout {
         <a href="/" aria-current={if @area == "streets" { "page" }}>
           <Icon name={icons.signpost}/>"Streets"
         </a>
+        <a href="/standards" aria-current={if @area == "standards" { "page" }}>
+          <Icon name={icons.ruler}/>"Standards"
+        </a>
         if @me.is_chief {
           <a href="/people" aria-current={if @area == "people" { "page" }}>
             <Icon name={icons.users}/>"People"

@@ -1,0 +1,57 @@
+import test_tabs { css }
+import server/scenarios
+import ../share/services { Service }
+import ../share/standards { Gaps, placeholders }
+import ./account { signed_in }
+import ./main { play }
+import ./people { invited }
+
+with scenarios
+
+test "the chief sets the figures, and an engineer reads them" with test_tabs {
+  play(() => {
+    office = signed_in("chief").open_tab("/standards")
+    expect office.has_text(css(".alert"), "placeholders")
+    office.type("Sewer to water (m)", "11")
+    office.click("Save")
+    expect office.is_visible("Enter a gap from 0 to 10 m.")
+    office.type("Sewer to water (m)", "3")
+    office.type("Loose sand (m)", "1.5")
+    office.click("Save")
+
+    tab = invited("mona", :water).0.open_tab("/standards")
+    expect tab.count(css(".alert")) == 0
+    gaps = Gaps { ..placeholders.gaps, water_sewer: 3 }
+    for row, one in Service.all {
+      for other in Service.all[..row + 1] {
+        expect tab.value("{one.label} to {other.name} (m)") == "{gaps.between(one, other)}"
+      }
+    }
+
+    labels: [Str] = ["Working room", "Bedding", "Loose sand", "Firm gravel", "Limestone"]
+    expect labels.map(label => tab.value("{label} (m)")) == ["0.25", "0.10", "1.50", "0.50", "0.10"]
+  })
+}
+
+test "only the chief sets the figures" with test_tabs {
+  play(() => {
+    (mona, _) = invited("mona", each(:water, :observer))
+    tab = mona.open_tab("/standards")
+    expect tab.is_disabled("Sewer to water (m)") and not tab.is_visible("Save")
+    saving = Server.rulebook.update(Edit.of(placeholders, placeholders))
+    expect mona.send(saving) fails e and e.message == "Only the chief engineer can do that."
+  })
+}
+
+test "a save from a screen that's behind doesn't undo a newer gap" {
+  play(() => {
+    chief = signed_in("chief")
+    var wider = placeholders, thicker = placeholders
+    wider.gaps.water_sewer = 3
+    thicker.digging.bedding = 0.2
+    _ = chief.send(Server.rulebook.update(Edit.of(placeholders, wider)))
+    expect chief.send(Server.rulebook.update(Edit.of(placeholders, thicker))) fails e
+      and e.code == "changed_elsewhere"
+    expect chief.send(Server.rulebook.get()).standards == wider
+  })
+}
