@@ -1,0 +1,42 @@
+// The shapes in a cross-section. Lengths are in ticks, `x` runs from the street's left boundary,
+// and `y` runs down from the surface.
+
+// Up to 100 m, which is more than any street or trench that can be entered.
+pub type Length = Int where 0 <= it <= 200_000
+
+// How far a wall leans out for each `rise` of its height.
+pub type Lean = Int where 0 <= it <= 300
+
+const rise = 100
+
+pub data Circle { x: Length, y: Length, radius: Length } where radius > 0
+
+// A flat floor at the depth `floor`, centered on `x`, and a wall from each end of it.
+pub data Trench { x: Length, floor: Length, half_floor: Length, lean: Lean }
+
+fn squared(n: Int) -> Int { n * n }
+
+pub fn are_within(a: Circle, b: Circle, gap: Length) -> Bool {
+  squared(a.x - b.x) + squared(a.y - b.y) < squared(a.radius + b.radius + gap)
+}
+
+// The distance between the two outsides, rounded down. It's negative if they overlap.
+pub fn clearance(a: Circle, b: Circle) -> Int {
+  (squared(a.x - b.x) + squared(a.y - b.y)).isqrt() - a.radius - b.radius
+}
+
+// Half of the trench's width at the surface, rounded up.
+pub fn Trench.half_top(self) -> Int { @half_floor + (@floor * @lean).ceil_div(rise) }
+
+// Whether digging this trench would lay bare any part of the circle.
+pub fn Trench.passes_through(self, circle: Circle) -> Bool {
+  // The center is `out` beyond the floor's nearer corner, and `up` above it.
+  out = (circle.x - @x).abs() - @half_floor
+  up = @floor - circle.y
+
+  // The part of the trench that's nearest to the center is its floor, its corner or its wall.
+  if out <= 0 { return up > -circle.radius }
+  if @lean * out + rise * up <= 0 { return squared(out) + squared(up) < squared(circle.radius) }
+  past_wall = rise * out - @lean * up
+  past_wall <= 0 or squared(past_wall) < squared(circle.radius) * (squared(rise) + squared(@lean))
+}
