@@ -1,0 +1,67 @@
+// A pipe or a cable.
+import time { Date }
+import ./geometry { Circle }
+import ./measures { Meters, ticks }
+import ./services { Service }
+import ./street { Street }
+
+pub type LineName = Text
+  where not it.is_blank() and it.char_count() <= 60, "Say what it is, in up to 60 characters."
+
+pub type Position = Meters where 0 <= it <= 60, "Enter a position inside the street."
+pub type Depth = Meters where 0.1 <= it <= 12, "Enter a depth from 0.1 to 12 m."
+pub type Diameter = Int where 10 <= it <= 3_000, "Enter a size from 10 to 3,000 mm."
+
+pub table Walls | label: Str {
+  sloped        | "Sloped"
+  shored        | "Shored"
+}
+
+// What an engineer decides about a line.
+pub data Plan {
+  name: LineName,
+  position: Position,  // from the street's left boundary to the line's center
+  depth: Depth,        // from the surface to the line's top
+  size: Diameter,      // outside, in millimeters
+  walls: Walls,
+  date: Date,
+}
+
+// A diameter in millimeters is a radius in ticks.
+pub fn Plan.circle(self) -> Circle {
+  Circle { x: ticks(@position), y: ticks(@depth) + @size, radius: @size }
+}
+
+pub fn Plan.fits_in(self, street: Street) -> Bool {
+  @size <= ticks(@position) <= ticks(street.width) - @size
+}
+
+pub data Laying { day: Date, recorded_at: Moment }
+
+// `number` counts the street's lines of this service.
+pub data Line {
+  key id: Text,
+  service: Service,
+  number: Int,
+  engineer_id: Text,
+  engineer: Text,
+  plan: Plan,
+  laid: Laying?,
+}
+
+pub fn Line.tag(self) -> Text { "{@service.letter}{@number}" }
+pub fn Line.is_laid(self) -> Bool { @laid is not none }
+pub fn Line.is_overdue(self, today: Date) -> Bool { @laid is none and @plan.date < today }
+
+// When the line went into the ground, or will. One that's overdue can't be laid before today.
+pub fn Line.day(self, today: Date) -> Date {
+  if @laid is some(laying) { laying.day } else if @plan.date < today { today } else { @plan.date }
+}
+
+// Whether this line is in the ground before work on the other begins. A laid line comes before
+// every planned one, whatever their dates say.
+pub fn Line.comes_before(self, other: Line, today: Date) -> Bool {
+  mine = @laid else return other.laid is none and @day(today) < other.day(today)
+  theirs = other.laid else return true
+  mine.day < theirs.day or (mine.day == theirs.day and mine.recorded_at < theirs.recorded_at)
+}

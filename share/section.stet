@@ -1,0 +1,63 @@
+// A street's cross-section on a given day, with all that's needed to check it. The server checks
+// the saved lines, and the page checks a line that's still being moved, by the same functions.
+import time { Date }
+import ./geometry { Trench }
+import ./line { Line, Plan }
+import ./measures { Meters, rounded_down, rounded_up, ticks }
+import ./standards { Gap, Standards }
+import ./street { Street }
+
+pub data Section {
+  key id: Text,
+  street: Street,
+  standards: Standards,
+  today: Date,
+  lines: List<Line>,
+}
+
+pub fn Section.trench(self, plan: Plan) -> Trench {
+  digging = @standards.digging
+  Trench {
+    x: ticks(plan.position),
+    floor: ticks(plan.depth) + 2 * plan.size + ticks(digging.bedding),
+    half_floor: plan.size + ticks(digging.working_room),
+    lean: if plan.walls is :shored { 0 } else { digging.slope_in(@street.ground).units },
+  }
+}
+
+// `overrun` is how far the top reaches past the street's nearer boundary, or else 0.
+pub data TrenchSize { top: Meters, floor: Meters, depth: Meters, overrun: Meters }
+
+pub fn Section.trench_size(self, plan: Plan) -> TrenchSize {
+  trench = @trench(plan)
+  to_boundary = min(trench.x, ticks(@street.width) - trench.x)
+  TrenchSize {
+    top: rounded_up(2 * trench.half_top()),
+    floor: rounded_up(2 * trench.half_floor),
+    depth: rounded_up(trench.floor),
+    overrun: rounded_up(max(0, trench.half_top() - to_boundary)),
+  }
+}
+
+pub fn Section.required_gap(self, a: Line, b: Line) -> Gap {
+  @standards.gaps.between(a.service, b.service)
+}
+
+// This is negative if the two overlap.
+pub fn actual_gap(a: Line, b: Line) -> Meters {
+  rounded_down(geometry.clearance(a.plan.circle(), b.plan.circle()))
+}
+
+pub fn Section.are_too_close(self, a: Line, b: Line) -> Bool {
+  geometry.are_within(a.plan.circle(), b.plan.circle(), ticks(@required_gap(a, b)))
+}
+
+// Whether `digger`'s trench passes through `other`, so that `digger` has to be laid first.
+pub fn Section.digs_through(self, digger: Line, other: Line) -> Bool {
+  digger.id != other.id and @trench(digger.plan).passes_through(other.plan.circle())
+}
+
+// Whether it also comes too late to be first.
+pub fn Section.uncovers(self, digger: Line, other: Line) -> Bool {
+  @digs_through(digger, other) and not digger.comes_before(other, @today)
+}
