@@ -1,0 +1,63 @@
+import ./section { laid, planned, section_of }
+
+fn found(lines: List<Line>) -> List<Text> {
+  find(section_of(lines)).map(it => "{it.line.id} {it.problem.name} {it.other.id}")
+}
+
+// The duct is 1 m to the side of the sewer, and inside the slope of its trench.
+fn sewer_on(day: Int) -> Line { planned(:sewer, 6, 2.7, day) }
+fn duct_on(day: Int) -> Line { planned(:telephone, 7, 0.6, day) }
+
+fn uncovers_duct(sewer: Line, duct: Line) -> Bool {
+  expect found([sewer, duct]) == found([duct, sewer])
+  expect found([sewer, duct]).all(it => it == "sewer uncovers telephone")
+  found([sewer, duct]).size == 1
+}
+
+expect found([]).is_empty() and found([sewer_on(15)]).is_empty()
+
+test "water and sewer need 1.5 m between their outsides" {
+  water = planned(:water, 3, 1, 15)
+  expect found([water, planned(:sewer, 4.7, 1, 15)]).is_empty()
+  expect found([water, planned(:sewer, 4.69, 1, 15)]) == ["water too_close sewer"]
+  expect found([water, planned(:power, 4.69, 1, 15)]).is_empty()
+  expect found([water, planned(:sewer, 3, 2.69, 11)]) == ["water too_close sewer"]
+}
+
+test "the deeper line has to be laid on an earlier day" {
+  expect not uncovers_duct(sewer_on(14), duct_on(15))
+  expect uncovers_duct(sewer_on(each(15, 16)), duct_on(15))
+}
+
+test "a shored trench can be dug later, if it passes the shallow line by" {
+  var sewer = sewer_on(16)
+  sewer.plan.walls = :shored
+  expect not uncovers_duct(sewer, duct_on(15))
+}
+
+test "a line that's laid comes before one that isn't, whatever their dates" {
+  expect uncovers_duct(sewer_on(1), laid(duct_on(5)))
+  expect not uncovers_duct(laid(sewer_on(10)), duct_on(each(5, 10)))
+}
+
+test "an overdue line counts as laid today at the earliest" {
+  expect uncovers_duct(sewer_on(1), duct_on(each(5, 10)))
+  expect not uncovers_duct(sewer_on(1), duct_on(11))
+}
+
+test "of two lines laid on one day, the first to be recorded came first" {
+  expect not uncovers_duct(laid(sewer_on(5), 9h), laid(duct_on(5), 15h))
+  expect uncovers_duct(laid(sewer_on(5), 15h), laid(duct_on(5), 9h))
+  expect not uncovers_duct(laid(sewer_on(4), 100h), laid(duct_on(5), 9h))
+}
+
+test "a clash is open until both lines are laid" {
+  expect find(section_of([sewer_on(6), laid(duct_on(5))]))[0].is_open()
+  expect not find(section_of([laid(sewer_on(6)), laid(duct_on(5))]))[0].is_open()
+}
+
+test "two lines in each other's trenches have no order, until one is laid" {
+  (water, duct) = (planned(:water, 3, 1, 5), planned(:telephone, 3.4, 1, each(4, 5, 20)))
+  expect found([water, duct]) == ["water too_close telephone", "water no_order telephone"]
+  expect found([laid(water), duct]) == ["water too_close telephone", "telephone uncovers water"]
+}
