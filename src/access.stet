@@ -1,11 +1,17 @@
 // Who may see and do what. Queries and mutations get their rows from these functions, and don't
 // test the user themselves.
 import calls
+import time { Date }
 import server/backend { Tx, User }
+import server/private_rows { Private }
+import ../share/line { Line }
 import ../share/roles { Role }
+import ../share/section { Section }
+import ../share/services { Service }
 import ../share/standards { Standards, placeholders }
 import ../share/street { Street }
-import ./state { State }
+import ./account
+import ./state { SavedLine, State }
 
 // Someone whom the chief has given a role. Only this module can make one, so no query can skip the
 // test.
@@ -31,6 +37,12 @@ pub fn chief(tx: Tx) -> Viewer {
   person
 }
 
+pub fn engineer(tx: Tx) -> (Viewer, Service) {
+  person = actor(tx)
+  service = person.role.service else fail calls.forbidden("Only a service's engineers place lines.")
+  (person, service)
+}
+
 // ## Standards and streets
 
 pub fn town_standards(db: State, _viewer: Viewer) -> Standards {
@@ -43,4 +55,56 @@ pub fn street(db: State, _viewer: Viewer, id: Str) -> Street {
 
 pub fn streets(db: State, _viewer: Viewer) -> List<(Text, Street)> {
   db.streets.all().map(row => (row.key(), row.value().details))
+}
+
+// ## Lines
+
+// Anyone who has a role may read any line, since they have to keep clear of it.
+pub fn open(_viewer: Viewer, stored: Private<SavedLine>) -> SavedLine {
+  stored.read(private_rows.read_as(stored.owner)) else never
+}
+
+pub fn lines_in(db: State, person: Viewer, street_id: Str) -> List<Line> {
+  db.lines.all().under(street_id).map(row => {
+    stored = row.value()
+    SavedLine { service, number, plan, laid } = open(person, stored)
+    name = account.name_of(db, stored.owner)
+    Line { id: row.key().1, service, number, engineer_id: stored.owner, engineer: name, plan, laid }
+  })
+}
+
+pub fn section(db: State, person: Viewer, id: Str, today: Date) -> Section {
+  Section {
+    id,
+    street: street(db, person, id),
+    standards: town_standards(db, person),
+    today,
+    lines: lines_in(db, person, id),
+  }
+}
+
+// Why someone may not change a line, or none if they may. The first row that matches wins.
+table line_refusal(is_theirs: Bool, is_their_service: Bool, is_laid: Bool) -> Str? {
+  false | _     | _     => "Only a line's own engineer can change it."
+  _     | _     | true  => "That line has been laid, so it can't be changed."
+  _     | false | _     => "You no longer work on that service. Ask the chief to hand the line over."
+  true  | true  | false => none
+}
+
+pub fn Viewer.may_change(self, line: Line) -> Bool {
+  line_refusal(line.engineer_id == @id, @role.service == line.service, line.is_laid()) is none
+}
+
+// Returns the caller and the line, if they may change it.
+pub fn own_line(db: State, tx: Tx, street_id: Str, id: Str) -> (Viewer, SavedLine) {
+  person = actor(tx)
+  stored = db.lines.get((street_id, id)) else fail calls.not_found("That line has been removed.")
+  line = open(person, stored)
+  refusal = line_refusal(
+    stored.owner == person.id,
+    person.role.service == line.service,
+    line.laid is not none,
+  )
+  if refusal is some(reason) { fail calls.forbidden(reason) }
+  (person, line)
 }

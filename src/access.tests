@@ -1,3 +1,4 @@
+import calls { Edit }
 import server/access_test { Customer }
 import server/scenarios { anonymous }
 import server/two_worlds
@@ -6,6 +7,8 @@ import ./account { joined, signed_in }
 import ./main { play }
 import ./people { invited }
 import ./streets { nile_street }
+import ./town { sewer }
+import ./lines
 
 // Everyone with a role works on the same town, so all routes are shared. What this tests is that
 // each one, including any that's added later, refuses the people who are listed in `refused`.
@@ -33,9 +36,9 @@ test "only the chief can tell what a member's email address is" with scenarios {
 // What a role may use follows `except`, so that a route that's added later is refused too.
 const own_account = "/_calls/account/* /_calls/reset/* /_calls/session /_calls/sign_out"
 const not_for_newcomers = "/_calls/* except {own_account}"
-const reading = "{own_account} /_calls/streets/list /_calls/rulebook/get"
+const reading = "{own_account} /_calls/streets/list /_calls/rulebook/get /_calls/sections/*"
 const not_for_observers = "/_calls/* except {reading}"
-const not_for_engineers = "{not_for_observers}"
+const not_for_engineers = "{not_for_observers} /_calls/lines/*"
 
 // This is called for each of two engineers, on one server. If the test can't make an export work,
 // it prints a line to add here, and a release waits for that.
@@ -45,7 +48,9 @@ fn set_up_users(name: Str) -> Customer {
   expect signed_out.post("/_calls/sign_out", "").status() == 204
   ((observer, _), (leaver, leaver_id)) = (invited("guest-{name}"), invited("left-{name}", :chief))
   chief.send(Server.people.set_disabled(leaver_id, true))
-  _ = chief.send(Server.streets.add(Street { ..nile_street, name: "{name} street" }))
+  street = chief.send(Server.streets.add(Street { ..nile_street, name: "{name} street" }))
+  line = engineer.send(Server.lines.place(street, sewer))
+  _ = engineer.send(Server.lines.update(street, line, Edit.of(sewer, sewer)))
   Customer {
     people: [copy chief, copy engineer],
     refused: [

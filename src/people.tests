@@ -9,7 +9,7 @@ import ../share/roles { Role }
 // Returns someone whom the chief has invited, and their account's id.
 pub fn invited(name: Str, given: Role = :observer) -> (TestClient, Text) {
   (chief, since) = (signed_in("chief"), checkpoint())
-  chief.send(Server.people.invite(name, "{name}@example.com", given))
+  chief.send(Server.people.invite(name, "{name.lower_ascii()}@example.com", given))
   anonymous().send(Server.reset.set_password(mailed_code(name, since), "a-password"))
   (signed_in(name), id_of(chief, name))
 }

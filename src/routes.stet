@@ -3,11 +3,13 @@ import server/backend
 import server/http
 import ./account
 import ./account_mail
-import ./streets
+import ./lines
 import ./people
 import ./reset
 import ./rulebook
+import ./sections
 import ./state { database }
+import ./streets
 
 // To keep one user from filling the server, add `calls_per_tenant` (`stet doc OVERLOAD`).
 pub fn config() -> http.Config {
@@ -19,10 +21,12 @@ pub fn config() -> http.Config {
 // A file's add_routes serves its queries and mutations.
 pub fn add(edit router: backend.Router) {
   account.add_routes(edit router)
-  streets.add_routes(edit router)
+  lines.add_routes(edit router)
   people.add_routes(edit router)
   reset.add_routes(edit router)
   rulebook.add_routes(edit router)
+  sections.add_routes(edit router)
+  streets.add_routes(edit router)
   backend.add_sign_out(edit router, database)
   router.background(() => account_mail.send_codes(database))
   router.background(() => account_mail.send_links(database))

@@ -1,11 +1,14 @@
 // What the server saves, and the rules that it follows. Rows are held in memory, and each change is
 // synced to a log on disk before the reply is sent.
 import server/members
+import server/private_rows { Private }
 import server/saved_state
 import server/store
 import ../share/standards { Standards }
 import ../share/street { Street }
+import ../share/line { Laying, Plan }
 import ../share/roles { Role }
+import ../share/services { Service }
 
 // A form shows the message that follows each `where`.
 pub type UserName = Text
@@ -14,11 +17,16 @@ pub type UserName = Text
 pub data SavedStandards { figures: Standards, set_by: Text, set_at: Moment }
 pub data SavedStreet { details: Street }
 
+pub data SavedLine { service: Service, number: Int, plan: Plan, laid: Laying? = none }
+
 pub type State {
   // By user id. Show these to others, and not email addresses.
   pub names: store.Table<Text, UserName> = store.Table(),
   pub standards: SavedStandards? = none,
   pub streets: store.Table<Text, SavedStreet> = store.Table(),  // by id
+
+  // By the street's id and the line's. A row's owner is the line's engineer.
+  pub lines: store.Table<(Text, Text), Private<SavedLine>> = store.Table(),
 }
 
 pub State is store.Tables
@@ -43,7 +51,7 @@ pub State is saved_state.Stored {
   // This runs after every change, whichever mutation, job or sign-up made it. If a rule is broken,
   // nothing is saved. `proved require` has `stet prove` show that no mutation breaks that rule.
   fn rules(before: State, after: State, edit tx: saved_state.Tx) {
-    State { names, standards, streets } = after
+    State { names, standards, streets, lines } = after
     is_chief = roles.with_rank(tx.role) is :chief
 
     only_own_name = names.all_changes(before.names, (member_id, _, _) => member_id == tx.user_id)
@@ -56,5 +64,46 @@ pub State is saved_state.Stored {
     chief_keeps_streets = streets.all_changes(before.streets, (_, _, _) => is_chief)
     kept_streets = tx.keeps_rule("only the chief changes streets", chief_keeps_streets)
     proved require kept_streets
+
+    only_own_lines = lines.all_changes(before.lines, (_, old_line, new_line) => {
+      is_callers(old_line, tx) and is_callers(new_line, tx)
+    })
+
+    kept_own_lines = tx.keeps_rule("engineers change only their own lines", only_own_lines)
+    proved require kept_own_lines
   }
+
+  // These also run after every change, and a new release tests them on the rows that it finds.
+  fn invariants(before: State, after: State, edit checks: saved_state.Checks) {
+    State { streets, lines, .. } = after
+
+    lines_fit = lines.all_changes(before.lines, (key, _, line) => {
+      if line is some(stored) { after.has_room(key.0, stored) } else { true }
+    })
+
+    kept_lines_fit = checks.keeps_rule("a line lies inside its street", lines_fit)
+    proved require kept_lines_fit
+
+    streets_fit = streets.all_changes(before.streets, (id, old_street, _) => {
+      old_street is none or lines.all().under(id).values().all(stored => after.has_room(id, stored))
+    })
+
+    kept_streets_fit = checks.keeps_rule("a street keeps room for its lines", streets_fit)
+    proved require kept_streets_fit
+  }
+}
+
+// For the rules alone. Queries and mutations read a line through access.stet.
+fn contents(stored: Private<SavedLine>) -> SavedLine {
+  stored.read(private_rows.read_as(stored.owner)) else never
+}
+
+// Whether the line, if there is one, belongs to the caller and is of their service.
+fn is_callers(line: Private<SavedLine>?, tx: saved_state.Tx) -> Bool {
+  stored = line else return true
+  stored.owner == tx.user_id and roles.with_rank(tx.role).service == contents(stored).service
+}
+
+fn State.has_room(self, street_id: Str, stored: Private<SavedLine>) -> Bool {
+  @streets.get(street_id) is some(saved) and contents(stored).plan.fits_in(saved.details)
 }

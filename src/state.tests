@@ -1,32 +1,58 @@
-// These tests break each rule in `State.rules` on purpose. The mutations never do, so nothing else
-// would notice if a rule were weakened or removed. The same works for a rule that you add.
+// These tests break each rule on purpose. The mutations never do, so nothing else would notice if a
+// rule were weakened or removed.
+import ./streets { nile_street }
+import ./town { sewer }
 
-// Returns whether the rules let `user_id` make this edit.
-fn is_allowed(user_id: Str, role: Int = 0, make_edit: fn(edit State)) -> Bool {
-  before = State {}
-  var after = copy before, tx = saved_state.fake_tx(user_id, Moment.epoch(), role)
+const planned = SavedLine { service: :sewer, number: 1, plan: sewer }
+const moved = SavedLine { ..planned, plan: Plan { ..sewer, position: 5 } }
+
+fn State.put_line(edit self, id: Str, owner: Str, line: SavedLine) {
+  @lines.put(("nile", id), Private(owner, line))
+}
+
+// Returns whether the rules allow this edit, in a town where Omar has a line in Nile Street.
+fn is_allowed(user_id: Str, role: Role, make_edit: fn(edit State)) -> Bool {
+  var before = State {}
+  for id in ["nile", "bare"] { before.streets.put(id, SavedStreet { details: nile_street }) }
+  before.put_line("planned", "omar", planned)
+  var after = copy before, tx = saved_state.fake_tx(user_id, sewer.date.start_of_day(), role.rank)
   make_edit(edit after)
   saved_state.run_rules(before, after, edit tx)
-  tx.broken_rule is none  // It's an Error, whose text() is the rule's message, or else its name.
+  tx.broken_rule is none
 }
 
-test "only the chief can set someone else's name" {
-  expect is_allowed("ann", current => current.names.put("ann", "Ann"))
-  expect not is_allowed("bo", current => current.names.put("ann", "Ann"))
-  expect is_allowed("bo", Role.chief.rank, current => current.names.put("ann", "Ann"))
+test "only the chief can set someone else's name" (role: Role) {
+  expect is_allowed("ann", role, db => db.names.put("ann", "Ann"))
+  expect is_allowed("bo", role, db => db.names.put("ann", "Ann")) == (role is :chief)
 }
 
-test "only the chief changes streets" {
-  street = SavedStreet {
-    details: Street { name: "Nile Street", width: 12, sidewalk: 2, ground: :gravel },
-  }
-
-  expect is_allowed("ann", Role.chief.rank, current => current.streets.put("1", street))
-  expect not is_allowed("bo", current => current.streets.put("1", street))
-}
-
-test "only the chief sets the standards" {
+test "only the chief sets the standards, and changes streets" (role: Role) {
   saved = SavedStandards { figures: standards.placeholders, set_by: "ann", set_at: Moment.epoch() }
-  role = Role.all[each(0..Role.all.size)]
-  expect is_allowed("ann", role.rank, current => { current.standards = saved }) == (role is :chief)
+  expect is_allowed("ann", role, db => { db.standards = saved }) == (role is :chief)
+  expect is_allowed("ann", role, db => db.streets.put("new", SavedStreet { details: nile_street }))
+    == (role is :chief)
+  expect is_allowed("ann", role, db => db.streets.remove("bare")) == (role is :chief)
+}
+
+test "engineers change only their own lines" (role: Role) {
+  user_id = each("omar", "hany")
+  is_his = user_id == "omar" and role is :sewer
+  expect is_allowed(user_id, role, db => db.put_line("new", "omar", planned)) == is_his
+  expect is_allowed(user_id, role, db => db.put_line("planned", "omar", moved)) == is_his
+  expect is_allowed(user_id, role, db => db.lines.remove(("nile", "planned"))) == is_his
+  expect not is_allowed(user_id, role, db => db.put_line("planned", "hany", moved))
+}
+
+test "every line lies inside its street" {
+  outside = SavedLine { ..planned, plan: Plan { ..sewer, position: 12 } }
+  expect not is_allowed("omar", :sewer, db => db.put_line("planned", "omar", outside))
+  expect not is_allowed(
+    "omar",
+    :sewer,
+    db => db.lines.put(("nowhere", "new"), Private("omar", planned)),
+  )
+
+  narrow = SavedStreet { details: Street { ..nile_street, width: 6 } }
+  expect not is_allowed("ann", :chief, db => db.streets.put("nile", narrow))
+  expect not is_allowed("ann", :chief, db => db.streets.remove("nile"))
 }

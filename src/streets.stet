@@ -31,6 +31,10 @@ export mutation update(
   chief = access.chief(tx)
   street = change.over(access.street(db, chief, id))
   check_name_is_free(db, chief, id, street.name)
+  if access.lines_in(db, chief, id).first_where(it => not it.plan.fits_in(street)) is some(line) {
+    fail calls.invalid("That would leave {line.tag()} outside the street.", field: "width")
+  }
+
   db.streets.put(id, SavedStreet { details: street })
   street
 }
@@ -38,6 +42,10 @@ export mutation update(
 export mutation remove(_: User, edit db: State, edit tx: Tx, id: Text, seen: Seen<Street>) {
   chief = access.chief(tx)
   seen.check_unchanged(access.street(db, chief, id))
+  if db.lines.count_under(id) > 0 {
+    fail calls.invalid("A street that has lines can't be removed.")
+  }
+
   db.streets.remove(id)
 }
 

@@ -1,0 +1,78 @@
+// What engineers do to their own lines.
+import calls { Edit, Seen }
+import time { Date }
+import server/backend { Tx, User }
+import server/private_rows { Private }
+import ../share/line { Plan }
+import ../share/street { Street }
+import ./access
+import ./calendar
+import ./state { SavedLine, State }
+
+// With more than this, a drawing has no room for their tags.
+const most_lines = 40
+
+// Returns the new line's id. Its service is always the engineer's own.
+export mutation place(_: User, edit db: State, edit tx: Tx, street_id: Text, plan: Plan) -> Text {
+  (engineer, service) = access.engineer(tx)
+  check_fits(plan, access.street(db, engineer, street_id))
+  check_not_past(plan.date, tx.now)
+  others = access.lines_in(db, engineer, street_id)
+  if others.size >= most_lines {
+    fail calls.invalid("A street can't hold more than {most_lines} lines.")
+  }
+
+  number = (others.filter(it => it.service == service).map(it => it.number).max() else 0) + 1
+  id = tx.new_id()
+  db.lines.insert((street_id, id), Private(engineer.id, SavedLine { service, number, plan }))
+  id
+}
+
+export mutation update(
+  _: User,
+  edit db: State,
+  edit tx: Tx,
+  street_id: Text,
+  id: Text,
+  change: Edit<Plan>,
+) -> Plan {
+  (engineer, saved) = access.own_line(db, tx, street_id, id)
+  plan = change.over(saved.plan)
+  check_fits(plan, access.street(db, engineer, street_id))
+
+  // An overdue line can be moved before anyone knows its new date.
+  if plan.date != saved.plan.date { check_not_past(plan.date, tx.now) }
+  db.lines.put((street_id, id), Private(engineer.id, SavedLine { ..saved, plan }))
+  plan
+}
+
+export mutation remove(
+  _: User,
+  edit db: State,
+  edit tx: Tx,
+  street_id: Text,
+  id: Text,
+  seen: Seen<Plan>,
+) {
+  (_, saved) = access.own_line(db, tx, street_id, id)
+  seen.check_unchanged(saved.plan)
+  db.lines.remove((street_id, id))
+}
+
+fn check_fits(plan: Plan, street: Street) {
+  if not plan.fits_in(street) {
+    fail calls.invalid(
+      "Keep the whole line inside the street's {street.width} m.",
+      field: "position",
+    )
+  }
+}
+
+fn check_not_past(date: Date, now: Moment) {
+  if date < calendar.today(now) {
+    fail calls.invalid(
+      "That day has passed. If the line is already in the ground, save it for today, and then record when it was laid.",
+      field: "date",
+    )
+  }
+}

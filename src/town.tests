@@ -1,0 +1,57 @@
+// The people and the street that most scenes begin with. A scene's today is 1 March 2027.
+import calls { Edit }
+import test_tabs { BrowserTab }
+import server/scenarios { TestClient }
+import ../share/line { Line, Plan }
+import ../share/section { march }
+import ./account { signed_in }
+import ./lines
+import ./people { invited }
+import ./sections
+import ./streets { nile_street }
+
+// Omar is a sewer engineer, and Salma a telephone engineer.
+pub data Town { chief: TestClient, omar: TestClient, salma: TestClient, street: Text }
+
+pub fn Town.new() -> Town {
+  chief = signed_in("chief")
+  street = chief.send(Server.streets.add(nile_street))
+  Town { chief, omar: invited("Omar", :sewer).0, salma: invited("Salma", :telephone).0, street }
+}
+
+// The sewer's trench is 3.7 m wide at the top, and passes through the duct, which is due sooner.
+pub const sewer = Plan {
+  name: "Foul sewer",
+  position: 6,
+  depth: 2.7,
+  size: 200,
+  walls: :sloped,
+  date: march(20),
+}
+
+pub const duct = Plan {
+  name: "Fiber duct",
+  position: 7,
+  depth: 0.6,
+  size: 100,
+  walls: :sloped,
+  date: march(10),
+}
+
+pub fn Town.place(self, engineer: TestClient, plan: Plan) -> Text {
+  engineer.send(Server.lines.place(@street, plan))
+}
+
+pub fn Town.update(self, engineer: TestClient, id: Str, plan: Plan) {
+  _ = engineer.send(Server.lines.update(@street, id, Edit.of(@line(id).plan, plan)))
+}
+
+pub fn Town.lines(self) -> List<Line> { @chief.send(Server.sections.get(@street)).section.lines }
+
+pub fn Town.line(self, id: Str) -> Line {
+  @lines().first_where(it => it.id == id) else panic("no such line")
+}
+
+pub fn Town.open_street(self, person: TestClient) -> BrowserTab {
+  person.open_tab("/streets/{@street}")
+}
