@@ -3,7 +3,7 @@ import calls { Edit, Seen }
 import time { Date }
 import server/backend { Tx, User }
 import server/private_rows { Private }
-import ../share/line { Plan }
+import ../share/line { Laying, Plan }
 import ../share/street { Street }
 import ./access
 import ./calendar
@@ -57,6 +57,31 @@ export mutation remove(
   (_, saved) = access.own_line(db, tx, street_id, id)
   seen.check_unchanged(saved.plan)
   db.lines.remove((street_id, id))
+}
+
+// A clash doesn't stop this, since the line is in the ground whatever the drawing says.
+export mutation record_laid(
+  _: User,
+  edit db: State,
+  edit tx: Tx,
+  street_id: Text,
+  id: Text,
+  seen: Seen<Plan>,
+  day: Date,
+) {
+  (engineer, saved) = access.own_line(db, tx, street_id, id)
+  seen.check_unchanged(saved.plan)
+  if day > calendar.today(tx.now) {
+    fail calls.invalid("That day hasn't come yet.", field: "day")
+  }
+
+  // A browser takes a year typed as 27 for AD 27, and this can't be corrected afterward.
+  if day.year < 1000 {
+    fail calls.invalid("Write the year in four digits.", field: "day")
+  }
+
+  laid = Laying { day, recorded_at: tx.now }
+  db.lines.put((street_id, id), Private(engineer.id, SavedLine { ..saved, laid }))
 }
 
 fn check_fits(plan: Plan, street: Street) {

@@ -1,6 +1,6 @@
 // These call the server directly, as anyone could.
 import tasks
-import server/scenarios { anonymous, wait }
+import server/scenarios { anonymous, kill, start, wait }
 import ../share/section { march }
 import ./account { joined }
 import ./main { play }
@@ -23,7 +23,7 @@ test "an engineer places, moves and removes lines of their own service" {
   })
 }
 
-test "nobody else can move or remove a line, not even a colleague or the chief" {
+test "nobody else can move, lay or remove a line, not even a colleague or the chief" {
   play(() => {
     town = Town()
     id = town.place(town.omar, sewer)
@@ -31,6 +31,7 @@ test "nobody else can move or remove a line, not even a colleague or the chief" 
     for other in [town.chief, town.salma, invited("Hany", :sewer).0, invited("Dina").0] {
       refusal = "Only a line's own engineer can change it."
       expect other.send(Server.sections.get(town.street)).movable.is_empty()
+      expect town.lay(other, id) fails e and e.message == refusal
       expect town.update(other, id, duct) fails e and e.message == refusal
       expect other.send(Server.lines.remove(town.street, id, Seen.of(sewer))) fails e
         and e.message == refusal
@@ -113,5 +114,42 @@ test "a line is saved once, even if the server crashes or its disk fails" {
     _ = simulate(() => same_call.post_call(Server.lines.place(town.street, sewer)))
     _ = town.place(same_call, sewer)
     expect town.lines().map(it => it.plan) == [sewer]
+  })
+}
+
+test "a laid line can't be moved, removed or laid again, even after a restart" {
+  play(() => {
+    town = Town()
+    id = town.place(town.omar, sewer)
+    expect town.lay(town.omar, id, march(2)) fails e and e.message == "That day hasn't come yet."
+    expect town.lay(town.omar, id, Date { ..march(1), year: 27 }) fails e
+      and e.message == "Write the year in four digits."
+    town.lay(town.omar, id)
+    kill()
+    start([])
+
+    refusal = "That line has been laid, so it can't be changed."
+    expect town.update(town.omar, id, Plan { ..sewer, position: 5 }) fails e
+      and e.message == refusal
+    expect town.omar.send(Server.lines.remove(town.street, id, Seen.of(sewer))) fails e
+      and e.message == refusal
+    expect town.lay(town.omar, id) fails e and e.message == refusal
+    expect town.omar.send(Server.sections.get(town.street)).movable.is_empty()
+    expect town.line(id).plan == sewer and town.line(id).laid?.day == march(1)
+  })
+}
+
+test "if a line is moved and recorded as laid at once, just one of those happens" {
+  play(() => {
+    town = Town()
+    id = town.place(town.omar, sewer)
+    moving = Server.lines.update(town.street, id, Edit.of(sewer, Plan { ..sewer, position: 5 }))
+    laying = Server.lines.record_laid(town.street, id, Seen.of(sewer), march(1))
+    replies = simulate(only: [], () => tasks.map_index(2, i => {
+      if i == 0 { town.omar.post_call(moving) } else { town.omar.post_call(laying) }
+    }))
+
+    expect replies.count(reply => reply.status() == 200) == 1
+    expect town.line(id).is_laid() == (town.line(id).plan == sewer)
   })
 }

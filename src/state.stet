@@ -6,6 +6,7 @@ import server/saved_state
 import server/store
 import ../share/standards { Standards }
 import ../share/street { Street }
+import ./calendar
 import ../share/line { Laying, Plan }
 import ../share/roles { Role }
 import ../share/services { Service }
@@ -71,6 +72,22 @@ pub State is saved_state.Stored {
 
     kept_own_lines = tx.keeps_rule("engineers change only their own lines", only_own_lines)
     proved require kept_own_lines
+
+    laid_lines_stay = lines.all_changes(before.lines, (_, old_line, new_line) => {
+      was = contents(old_line else return true)
+      was.laid is none or (new_line is some(stored) and contents(stored) == was)
+    })
+
+    kept_laid_lines = tx.keeps_rule("a laid line is never changed or removed", laid_lines_stay)
+    proved require kept_laid_lines
+
+    not_laid_early = lines.all_new_values(
+      before.lines,
+      stored => contents(stored).laid,
+      laid => if laid is some(laying) { laying.day <= calendar.today(tx.now) } else { true },
+    )
+    kept_laying_days = tx.keeps_rule("no line is laid on a day that hasn't come", not_laid_early)
+    proved require kept_laying_days
   }
 
   // These also run after every change, and a new release tests them on the rows that it finds.

@@ -1,21 +1,27 @@
 // These tests break each rule on purpose. The mutations never do, so nothing else would notice if a
 // rule were weakened or removed.
+import ../share/section { march }
 import ./streets { nile_street }
 import ./town { sewer }
 
 const planned = SavedLine { service: :sewer, number: 1, plan: sewer }
 const moved = SavedLine { ..planned, plan: Plan { ..sewer, position: 5 } }
 
+fn laid_on(day: Int) -> SavedLine {
+  SavedLine { ..planned, laid: Laying { day: march(day), recorded_at: Moment.epoch() } }
+}
+
 fn State.put_line(edit self, id: Str, owner: Str, line: SavedLine) {
   @lines.put(("nile", id), Private(owner, line))
 }
 
-// Returns whether the rules allow this edit, in a town where Omar has a line in Nile Street.
+// Returns whether the rules allow this edit on 20 March, when Omar has two lines in Nile Street.
 fn is_allowed(user_id: Str, role: Role, make_edit: fn(edit State)) -> Bool {
   var before = State {}
   for id in ["nile", "bare"] { before.streets.put(id, SavedStreet { details: nile_street }) }
   before.put_line("planned", "omar", planned)
-  var after = copy before, tx = saved_state.fake_tx(user_id, sewer.date.start_of_day(), role.rank)
+  before.put_line("laid", "omar", laid_on(5))
+  var after = copy before, tx = saved_state.fake_tx(user_id, march(20).start_of_day(), role.rank)
   make_edit(edit after)
   saved_state.run_rules(before, after, edit tx)
   tx.broken_rule is none
@@ -55,4 +61,19 @@ test "every line lies inside its street" {
   narrow = SavedStreet { details: Street { ..nile_street, width: 6 } }
   expect not is_allowed("ann", :chief, db => db.streets.put("nile", narrow))
   expect not is_allowed("ann", :chief, db => db.streets.remove("nile"))
+}
+
+test "a laid line is never changed or removed" (role: Role) {
+  changed = each(SavedLine { ..laid_on(5), plan: moved.plan }, laid_on(4), planned)
+  expect not is_allowed("omar", role, db => db.put_line("laid", "omar", changed))
+  expect not is_allowed("omar", role, db => db.lines.remove(("nile", "laid")))
+}
+
+test "no line is laid on a day that hasn't come" {
+  expect is_allowed("omar", :sewer, db => db.put_line("planned", "omar", laid_on(20)))
+  expect not is_allowed(
+    "omar",
+    :sewer,
+    db => db.put_line(each("planned", "new"), "omar", laid_on(21)),
+  )
 }

@@ -1,6 +1,7 @@
 // The people and the street that most scenes begin with. A scene's today is 1 March 2027.
-import calls { Edit }
+import calls { Edit, Seen }
 import test_tabs { BrowserTab }
+import time
 import server/scenarios { TestClient }
 import ../share/line { Line, Plan }
 import ../share/section { march }
@@ -44,6 +45,10 @@ pub fn Town.place(self, engineer: TestClient, plan: Plan) -> Text {
 
 pub fn Town.update(self, engineer: TestClient, id: Str, plan: Plan) {
   _ = engineer.send(Server.lines.update(@street, id, Edit.of(@line(id).plan, plan)))
+}
+
+pub fn Town.lay(self, engineer: TestClient, id: Str, day: time.Date = march(1)) {
+  engineer.send(Server.lines.record_laid(@street, id, Seen.of(@line(id).plan), day))
 }
 
 pub fn Town.lines(self) -> List<Line> { @chief.send(Server.sections.get(@street)).section.lines }
