@@ -19,7 +19,36 @@ pub fn Clash.concerns(self, engineer_id: Str) -> Bool {
 // Once both lines are laid, nobody can mend a clash.
 pub fn Clash.is_open(self) -> Bool { not (@line.is_laid() and @other.is_laid()) }
 
+// Whether what the clash says is so.
+spec fn Clash.is_real(self, section: Section) -> Bool {
+  match @problem {
+    :too_close => @line.id != @other.id and section.are_too_close(@line, @other)
+    :uncovers => section.uncovers(@line, @other)
+    :no_order => section.digs_through(@line, @other) and section.digs_through(@other, @line)
+  }
+}
+
+spec fn has_pair(found: [Clash], problem: Problem, a: Line, b: Line) -> Bool {
+  found.has(Clash { problem, line: a, other: b }) or found.has(Clash { problem, line: b, other: a })
+}
+
+// Whether `found` has all that `a` does wrong by `b`.
+pub spec fn reports(found: [Clash], section: Section, a: Line, b: Line) -> Bool {
+  has_gap = if a.id != b.id and section.are_too_close(a, b) { has_pair(found, :too_close, a, b) }
+  has_order = if section.uncovers(a, b) {
+    found.has(Clash { problem: :uncovers, line: a, other: b }) or has_pair(found, :no_order, a, b)
+  }
+
+  has_gap and has_order
+}
+
 pub fn find(section: Section) -> List<Clash> {
+  claim every a in section.lines {
+    every b in section.lines { reports(result, section, a, b) }
+  }
+
+  claim every clash in result { clash.is_real(section) }
+
   var found = List<Clash>()
   for at, line in section.lines { found.extend(against(section, line, section.lines[..at])) }
   found
@@ -27,12 +56,21 @@ pub fn find(section: Section) -> List<Clash> {
 
 // The clashes that `line` has with any of `others`. It needn't be one of the section's lines.
 pub fn against(section: Section, line: Line, others: [Line]) -> List<Clash> {
+  claim every other in others {
+    reports(result, section, line, other) and reports(result, section, other, line)
+  }
+
+  claim every clash in result { clash.is_real(section) }
+
   var found = List<Clash>()
   for other in others { found.extend(between(section, other, line)) }
   found
 }
 
 fn between(section: Section, a: Line, b: Line) -> List<Clash> {
+  claim reports(result, section, a, b) and reports(result, section, b, a)
+  claim every clash in result { clash.is_real(section) }
+
   var found = List<Clash>()
   if a.id == b.id { return found }
   if section.are_too_close(a, b) { found.push(Clash { problem: :too_close, line: a, other: b }) }

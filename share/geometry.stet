@@ -40,3 +40,60 @@ pub fn Trench.passes_through(self, circle: Circle) -> Bool {
   past_wall = rise * out - @lean * up
   past_wall <= 0 or squared(past_wall) < squared(circle.radius) * (squared(rise) + squared(@lean))
 }
+
+// ## Why `passes_through` is safe
+
+spec fn Circle.has_point(self, x: Int, y: Int) -> Bool {
+  (x - @x) * (x - @x) + (y - @y) * (y - @y) < @radius * @radius
+}
+
+spec fn Trench.has_point(self, x: Int, y: Int) -> Bool {
+  y <= @floor and rise * ((x - @x).abs() - @half_floor) <= @lean * (@floor - y)
+}
+
+// No spade strikes a line unforeseen: if any point is in both shapes, the trench is said to pass
+// through.
+pub proof fn no_strike_is_missed(trench: Trench, circle: Circle, x: Int, y: Int) {
+  require trench.has_point(x, y) and circle.has_point(x, y)
+  claim trench.passes_through(circle)
+
+  // Both the center and the point are measured from the floor's corner on their own side.
+  (out, up) = ((circle.x - trench.x).abs() - trench.half_floor, trench.floor - circle.y)
+  (point_out, point_up) = ((x - trench.x).abs() - trench.half_floor, trench.floor - y)
+  squares_grow((out - point_out).abs(), (x - circle.x).abs())
+  if up <= -circle.radius { squares_grow(circle.radius, point_up - up) }
+  if out > 0 and trench.lean * out + rise * up <= 0 {
+    corner_is_nearest(trench.lean, out, up, point_out, point_up)
+  }
+
+  past_wall = rise * out - trench.lean * up
+  if past_wall > 0 {
+    wall_is_nearest(trench.lean, past_wall, out - point_out, up - point_up, circle.radius)
+  }
+}
+
+proof fn squares_grow(small: Int, large: Int) {
+  require 0 <= small <= large
+  claim small * small <= large * large
+}
+
+proof fn corner_is_nearest(lean: Int, out: Int, up: Int, x: Int, y: Int) {
+  require out > 0 and lean * out + rise * up <= 0
+  require y >= 0 and rise * x <= lean * y
+  claim out * out + up * up <= (out - x) * (out - x) + (up - y) * (up - y)
+
+  prove out * (lean * y - rise * x) >= 0
+  prove y * (lean * out + rise * up) <= 0
+}
+
+// This is the Cauchy-Schwarz inequality, for the wall's normal and the step (dx, dy).
+proof fn wall_is_nearest(lean: Int, past_wall: Int, dx: Int, dy: Int, radius: Int) {
+  require 0 < past_wall <= rise * dx - lean * dy
+  require dx * dx + dy * dy < radius * radius
+  claim past_wall * past_wall < radius * radius * (rise * rise + lean * lean)
+
+  (across, along) = (rise * dx - lean * dy, lean * dx + rise * dy)
+  squares_grow(past_wall, across)
+  prove across * across + along * along == (dx * dx + dy * dy) * (rise * rise + lean * lean)
+  prove (radius * radius - dx * dx - dy * dy) * (rise * rise + lean * lean) > 0
+}

@@ -65,11 +65,10 @@ pub fn open(_viewer: Viewer, stored: Private<SavedLine>) -> SavedLine {
 }
 
 pub fn lines_in(db: State, person: Viewer, street_id: Str) -> List<Line> {
-  db.lines.all().under(street_id).map(row => {
-    stored = row.value()
+  db.lines.all().under(street_id).to_list().map(((key, stored)) => {
     SavedLine { service, number, plan, laid } = open(person, stored)
     name = account.name_of(db, stored.owner)
-    Line { id: row.key().1, service, number, engineer_id: stored.owner, engineer: name, plan, laid }
+    Line { id: key.1, service, number, engineer_id: stored.owner, engineer: name, plan, laid }
   })
 }
 

@@ -94,8 +94,10 @@ pub State is saved_state.Stored {
   fn invariants(before: State, after: State, edit checks: saved_state.Checks) {
     State { streets, lines, .. } = after
 
-    lines_fit = lines.all_changes(before.lines, (key, _, line) => {
-      if line is some(stored) { after.has_room(key.0, stored) } else { true }
+    lines_fit = lines.all_changes(before.lines, (key, old_line, new_line) => {
+      stored = new_line else return true
+      has_stayed = old_line is some(was) and contents(was).plan == contents(stored).plan
+      has_stayed or after.has_room(key.0, stored)
     })
 
     kept_lines_fit = checks.keeps_rule("a line lies inside its street", lines_fit)
