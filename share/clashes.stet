@@ -16,6 +16,19 @@ pub fn Clash.concerns(self, engineer_id: Str) -> Bool {
   @line.engineer_id == engineer_id or @other.engineer_id == engineer_id
 }
 
+// Whether this line's trench does the harm.
+pub fn Clash.is_digging_fault_of(self, id: Str) -> Bool {
+  match @problem {
+    :too_close => false
+    :uncovers => @line.id == id
+    :no_order => @has_line(id)
+  }
+}
+
+pub fn Clash.puts_at_risk(self, id: Str) -> Bool {
+  if @problem is :uncovers { @other.id == id } else { @has_line(id) }
+}
+
 // Once both lines are laid, nobody can mend a clash.
 pub fn Clash.is_open(self) -> Bool { not (@line.is_laid() and @other.is_laid()) }
 

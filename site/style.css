@@ -3,10 +3,18 @@
 /* Lapis on warm grays. Red is kept for clashes. */
 @palette { color: #1f4e8c; gray: warm }
 
-.water { --service: #1668c9 }
-.sewer { --service: #34792e }
-.power { --service: #a86400 }
-.telephone { --service: #8440bd }
+:root { --clash: light-dark(#d11f1f, #ff6b63); --sky: light-dark(#f2f7fb, #161b22) }
+.sand { --soil: light-dark(#f6e8c6, #352e20) }
+.gravel { --soil: light-dark(#ebdfcb, #2f2a24) }
+.rock { --soil: light-dark(#e8e5dc, #2b2b29) }
+.water { --service: light-dark(#1668c9, #6cb0ff) }
+.sewer { --service: light-dark(#34792e, #7cc873) }
+.power { --service: light-dark(#a86400, #f0b33f) }
+.telephone { --service: light-dark(#8440bd, #c79af0) }
+
+/* The frame round a drawing and what goes with it. */
+.plate { margin-inline: 0; border: 1px solid var(--border); border-radius: var(--radius); overflow: hidden; background: var(--card); break-inside: avoid }
+
 .service-name { white-space: nowrap; font-weight: 500 }
 .service-name::before { content: ""; display: inline-block; width: .7em; height: .7em; margin-inline-end: .45em; border-radius: 50%; background: var(--service) }
 

@@ -5,6 +5,7 @@ import time
 import server/scenarios { TestClient }
 import ../share/line { Line, Plan }
 import ../share/section { march }
+import ../share/street { Street }
 import ./account { signed_in }
 import ./lines
 import ./people { invited }
@@ -59,4 +60,50 @@ pub fn Town.line(self, id: Str) -> Line {
 
 pub fn Town.open_street(self, person: TestClient) -> BrowserTab {
   person.open_tab("/streets/{@street}")
+}
+
+// A town with three streets, whose first has six lines. It's also good for screenshots.
+pub fn Town.busy() -> Town {
+  town = Town()
+  (mona, karim) = (invited("Mona", :water).0, invited("Karim", :power).0)
+  cable = Plan { ..duct, name: "11 kV feeder", position: 1.2, depth: 1, size: 160, date: march(24) }
+  main = Plan {
+    ..duct,
+    name: "Drinking water main",
+    position: 4.8,
+    depth: 1.6,
+    size: 300,
+    date: march(22),
+  }
+
+  _ = town.place(town.omar, sewer)
+  _ = town.place(town.salma, duct)
+  _ = town.place(mona, main)
+  _ = town.place(karim, cable)
+  _ = town.place(karim, Plan {
+    ..cable,
+    name: "Street lighting",
+    position: 1.7,
+    depth: 0.6,
+    size: 50,
+    date: march(28),
+  })
+
+  town.lay(mona, town.place(mona, Plan {
+    ..main,
+    name: "Irrigation",
+    position: 10.4,
+    depth: 1,
+    size: 160,
+  }))
+
+  for name in ["Market Avenue", "شارع حسن فتحي"] {
+    street = Street { name, width: 24, sidewalk: 4, ground: :sand }
+    elsewhere = Town { ..town, street: town.chief.send(Server.streets.add(street)) }
+    if name != "Market Avenue" { continue }
+    elsewhere.lay(town.omar, elsewhere.place(town.omar, Plan { ..sewer, position: 12, size: 800 }))
+    _ = elsewhere.place(mona, Plan { ..main, date: march(2) })
+  }
+
+  town
 }

@@ -5,6 +5,7 @@ import site
 import ./layout { Layout }
 import ./account_screen
 import ./standards_screen
+import ./street_screen
 import ./streets_screen
 import ./people_screen
 import ./reset_screens

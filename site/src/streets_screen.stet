@@ -19,7 +19,9 @@ view StreetsScreen() at "/" in Shell {
     if @is_adding { <NewStreetDialog on.close={@is_adding = false}/> }
     if @town.is_empty() { <p class="empty">"There are no streets yet."</p> }
     <ul class="list">
-      for listed in @town { <li>{listed.street.name}</li> }
+      for listed in @town {
+        <li><a href="/streets/{listed.id}">{listed.street.name}</a></li>
+      }
     </ul>
   </main>
 }

@@ -1,0 +1,133 @@
+// The drawing of a cross-section.
+import ../../share/clashes { Clash }
+import ../../share/line { Line }
+import ../../share/measures { ticks }
+import ../../share/section { Section }
+import ./backdrop { Backdrop, Rulers }
+import ./frame { Frame, spread, surface, width }
+
+// The `selected` line's trench is picked out, with the gap that it has to keep from each other
+// line.
+pub view Drawing(
+  section: Section,
+  frame: Frame,
+  found: [Clash],
+  selected: Str,
+  on.pick: Text,
+  children: view(),
+  ...svg,
+) {
+  <svg
+    class="drawing"
+    viewBox="0 0 {width} {frame.height()}"
+    role="group"
+    aria-label="Cross-section of {section.street.name}"
+    ...
+  >
+    <Backdrop street={section.street} frame={frame}/>
+    <Rulers street={section.street} frame={frame}/>
+    for line in section.lines {
+      <polygon
+        class="trench {line.service.name} {line.plan.walls.name}"
+        class.filled-in={line.is_laid()}
+        class.selected={line.id == selected}
+        class.uncovering={found.any(it => it.is_digging_fault_of(line.id))}
+        points={frame.outline(section.trench(line.plan))}
+      />
+    }
+    if section.lines.first_where(it => it.id == selected) is some(chosen) {
+      <GapRings section={section} frame={frame} chosen={chosen}/>
+    }
+    for clash in found if clash.problem is :too_close key clash.id() {
+      <GapMark clash={clash} frame={frame}/>
+    }
+    <Labels section={section} frame={frame} selected={selected} on.pick={on.pick(value)}/>
+    for line in section.lines {
+      <Pipe
+        line={line}
+        frame={frame}
+        is_marked={found.any(it => it.puts_at_risk(line.id))}
+        on.click={on.pick(line.id)}
+      />
+    }
+    children()
+  </svg>
+}
+
+// A cable at its true size could be too small to see.
+const least_radius = 4.5
+
+view Pipe(line: Line, frame: Frame, is_marked: Bool, ...g) {
+  circle = line.plan.circle()
+  (x, y, radius) =
+    (frame.x(circle.x), frame.y(circle.y), max(least_radius, frame.span(circle.radius)))
+
+  <g class="pipe {line.service.name}" class.laid={line.is_laid()} class.marked={is_marked} ...>
+    <circle class="halo" cx={x} cy={y} r={radius + 7.0}/>
+    <circle class="bore" cx={x} cy={y} r={radius}/>
+  </g>
+}
+
+view GapRings(section: Section, frame: Frame, chosen: Line) {
+  for other in section.lines if other.id != chosen.id {
+    circle = other.plan.circle()
+    reach = circle.radius + ticks(section.required_gap(chosen, other))
+    <circle
+      class="gap-ring {other.service.name}"
+      cx={frame.x(circle.x)}
+      cy={frame.y(circle.y)}
+      r={frame.span(reach)}
+    />
+  }
+}
+
+view GapMark(clash: Clash, frame: Frame) {
+  (a, b) = (clash.line.plan.circle(), clash.other.plan.circle())
+
+  <line class="too-close" x1={frame.x(a.x)} y1={frame.y(a.y)} x2={frame.x(b.x)} y2={frame.y(b.y)}/>
+}
+
+const label_spacing = 56.0
+
+// Each line's tag and the width of its trench, in the sky above it. A crowded street takes two
+// rows.
+view Labels(section: Section, frame: Frame, selected: Str, on.pick: Text) {
+  live lines = section.lines.sorted_by(line => line.plan.position)
+  live rows = if @lines.size > 20 { 2 } else { 1 }
+  live places =
+    spread(@lines.map(line => frame.x(line.plan.circle().x)), label_spacing / F64(@rows))
+
+  for at, line in @lines {
+    (x, y) = (@places.get(at) else continue, 42.0 - 40.0 * F64(at % @rows))
+    circle = line.plan.circle()
+    <g
+      class="label {line.service.name}"
+      class.selected={line.id == selected}
+      on.click={on.pick(line.id)}
+    >
+      <path d="M{x} {y + 40.0} L{frame.x(circle.x)} {surface - 12.0} V{frame.y(circle.y)}"/>
+      <rect x={x - 19.0} y={y} width="38" height="22" rx="5"/>
+      <text class="name" x={x} y={y + 16.0}>{line.tag()}</text>
+      <text class="across" x={x} y={y + 36.0}>"{section.trench_size(line.plan).top} m"</text>
+    </g>
+  }
+}
+
+pub view Legend() {
+  <ul class="legend">
+    <Key label="Planned"><g class="pipe"><circle class="bore" cx="13" cy="10" r="5"/></g></Key>
+    <Key label="Laid"><g class="pipe laid"><circle class="bore" cx="13" cy="10" r="5"/></g></Key>
+    <Key label="Trench, with its width under the tag">
+      <polygon class="trench" points="1,2 8,18 18,18 25,2"/>
+    </Key>
+    <Key label="Gap to keep"><circle class="gap-ring" cx="13" cy="10" r="9"/></Key>
+    <Key label="Too close"><line class="too-close" x1="3" y1="10" x2="23" y2="10"/></Key>
+    <Key label="Uncovers a line">
+      <polygon class="trench uncovering" points="1,2 8,18 18,18 25,2"/>
+    </Key>
+  </ul>
+}
+
+view Key(label: Str, children: view()) {
+  <li><svg viewBox="0 0 26 20" aria-hidden="true">children()</svg>{label}</li>
+}

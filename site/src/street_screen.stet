@@ -1,0 +1,37 @@
+// One street: its drawing, what clashes in it, and who digs first.
+import extra/zoomable { Zoomable }
+import ../../share/clashes
+import ../../src/sections
+import ./drawing { Drawing, Legend }
+import ./frame { Frame }
+import ./layout { Shell }
+
+// The selected `line` is kept in the address, so that a link can point at one.
+view StreetScreen(id: Text, edit line: Text = "") at "/streets/{id}" in Shell {
+  live sheet = await Server.sections.get(id)
+  live section = @sheet.section
+  live street = @section.street
+  live found = clashes.find(@section)
+
+  <title>{@street.name}</title>
+  <main class="flow">
+    <header>
+      <hgroup>
+        <h1><bdi>{@street.name}</bdi></h1>
+        <p>"{@street.width} m wide · {@street.ground.label}"</p>
+      </hgroup>
+    </header>
+    <figure class="plate">
+      <Zoomable label="Drawing">
+        <Drawing
+          section={@section}
+          frame={Frame(@section)}
+          found={@found}
+          selected={@line}
+          on.pick={@line = value}
+        />
+      </Zoomable>
+      <Legend/>
+    </figure>
+  </main>
+}
