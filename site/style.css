@@ -15,6 +15,10 @@
 /* The frame round a drawing and what goes with it. */
 .plate { margin-inline: 0; border: 1px solid var(--border); border-radius: var(--radius); overflow: hidden; background: var(--card); break-inside: avoid }
 
+.tag { display: inline-block; flex: none; min-width: 1.9rem; padding: .05rem .3rem; border-radius: .3rem; background: var(--service); color: var(--background); font-size: .78rem; font-weight: 700; text-align: center; print-color-adjust: exact }
+.line-link { color: inherit; text-decoration: none }
+.line-link .tag { margin-inline-end: .2rem }
+.line-link:hover bdi { text-decoration: underline }
 .service-name { white-space: nowrap; font-weight: 500 }
 .service-name::before { content: ""; display: inline-block; width: .7em; height: .7em; margin-inline-end: .45em; border-radius: 50%; background: var(--service) }
 

@@ -1,7 +1,8 @@
 // These read a street's screen back, and compare it with figures that were worked out by hand.
 import test_tabs { BrowserTab, css }
-import server/scenarios { becomes_true }
+import server/scenarios { becomes_true, wait }
 import ../share/line { Plan }
+import ../share/section { march }
 import ./main { play }
 import ./town { Town, duct, sewer }
 
@@ -47,6 +48,88 @@ test "lines that are too close are marked, until one of them moves" {
     expect becomes_true(
       5s,
       () => tab.count(css(".drawing .too-close, .drawing .marked, .drawing .uncovering")) == 0,
+    )
+  })
+}
+
+pub fn clashes_on(tab: BrowserTab) -> List<Text> { tab.texts(css(".clashes h3, .clashes p")) }
+
+fn dig_order_on(tab: BrowserTab) -> Text {
+  tab.texts(css(".dig-order .turn, .dig-order .tag, .dig-order .when > *")).join(" | ")
+}
+
+test "a street lists its clashes, and who digs first" {
+  play(() => {
+    town = Town.busy()
+    tab = town.open_street(town.chief)
+    expect clashes_on(tab) == [
+      "S1's trench would uncover T1",
+      "S1 is due on 20 Mar 2027, and T1 is due on 10 Mar 2027. S1 has to be laid first.",
+      "S1 and W1 are too close",
+      "They're 1.34 m apart, and need 1.50 m. One of them has to move.",
+    ]
+    expect tab.texts(css(".clashes a"))[..2] == ["S1 Foul sewer · Omar", "T1 Fiber duct · Salma"]
+    expect dig_order_on(tab)
+      == [
+        "1 | S1 | Due 20 Mar 2027",
+        "2 | T1 | Due 10 Mar 2027 | Must wait for S1",
+        "3 | W1 | Due 22 Mar 2027",
+        "4 | P1 | Due 24 Mar 2027",
+        "5 | P2 | Due 28 Mar 2027 | Must wait for P1",
+      ].join(" | ")
+    expect tab.texts(css(".dig-order .danger")) == ["Must wait for S1"]
+  })
+}
+
+test "a sewer that falls behind comes to clash, and that's still shown once it's built" {
+  play(() => {
+    town = Town()
+    (deep, shallow) = (
+      town.place(town.omar, Plan { ..sewer, date: march(1) }),
+      town.place(town.salma, Plan { ..duct, date: march(2) }),
+    )
+    on_time = town.open_street(town.salma)
+    expect on_time.is_visible("Nothing clashes in this street.")
+    on_time.close()
+
+    wait(24h)
+    tab = town.open_street(town.salma)
+    expect clashes_on(tab)[1]
+      == "S1 is overdue, and T1 is due on 2 Mar 2027. S1 has to be laid first."
+
+    town.lay(town.salma, shallow, march(2))
+    wait(5s)
+    expect clashes_on(tab)[1]
+      == "S1 is overdue, and T1 was laid on 2 Mar 2027. T1 can't move, so S1's trench has to miss it."
+    expect dig_order_on(tab) == "1 | S1 | Overdue since 1 Mar 2027 | Would uncover T1"
+
+    town.lay(town.omar, deep, march(2))
+    wait(5s)
+    expect clashes_on(tab)[0] == "S1's trench may have uncovered T1" and tab.is_visible("Built")
+    expect tab.is_visible("There's nothing left to dig.")
+  })
+}
+
+test "of two lines in one spot neither can go first, and once one is laid the other has to move" {
+  play(() => {
+    town = Town()
+    (first, second) = (town.place(town.omar, sewer), town.place(town.salma, sewer))
+    tab = town.open_street(town.omar)
+    expect clashes_on(tab)[1..3] == [
+      "They overlap, and need 0.75 m. One of them has to move.",
+      "Neither S1 nor T1 can go first",
+    ]
+    expect tab.texts(css(".dig-order .turn")) == ["?", "?"]
+
+    is_sewer_laid = each(true, false)
+    if is_sewer_laid { town.lay(town.omar, first) } else { town.lay(town.salma, second) }
+    wait(5s)
+    expect clashes_on(tab)[1].ends_with(
+      if is_sewer_laid {
+        "S1 is laid, so T1 has to move."
+      } else {
+        "T1 is laid, so S1 has to move."
+      }
     )
   })
 }

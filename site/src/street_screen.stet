@@ -2,6 +2,8 @@
 import extra/zoomable { Zoomable }
 import ../../share/clashes
 import ../../src/sections
+import ./clash_list { ClashList }
+import ./dig_list { DigList }
 import ./drawing { Drawing, Legend }
 import ./frame { Frame }
 import ./layout { Shell }
@@ -33,5 +35,15 @@ view StreetScreen(id: Text, edit line: Text = "") at "/streets/{id}" in Shell {
       </Zoomable>
       <Legend/>
     </figure>
+    <div class="columns">
+      <section class="wide">
+        <h2>"Clashes"</h2>
+        if @found.is_empty() {
+          <p class="alert success">"Nothing clashes in this street."</p>
+        }
+        <ClashList section={@section} found={@found}/>
+      </section>
+      <section><h2>"Who digs first"</h2><DigList section={@section}/></section>
+    </div>
   </main>
 }

@@ -1,6 +1,28 @@
-// Small labels in a service's color.
+// Small labels for a service or a line.
+import locale
+import time { Date }
+import ../../share/line { Line }
 import ../../share/services { Service }
 
 pub view ServiceName(service: Service) {
   <span class="service-name {service.name}">{service.label}</span>
+}
+
+pub view Tag(line: Line) { <span class="tag {line.service.name}">{line.tag()}</span> }
+
+// Opens the line's street, with the line selected.
+pub view LineLink(street_id: Str, line: Line, children: view()) {
+  <a class="line-link" href="/streets/{street_id}?line={line.id}">
+    <Tag line={line}/>" "<bdi>children()</bdi>
+  </a>
+}
+
+pub view LayingDay(line: Line, today: Date) {
+  if line.laid is some(laying) {
+    <span>"Laid {locale.date(laying.day)}"</span>
+  } else if line.is_overdue(today) {
+    <span class="warning">"Overdue since {locale.date(line.plan.date)}"</span>
+  } else {
+    <span>"Due {locale.date(line.plan.date)}"</span>
+  }
 }

@@ -1,0 +1,76 @@
+// Clashes, in words.
+import icons { Icon }
+import locale
+import ../../share/clashes { Clash }
+import ../../share/line { Line }
+import ../../share/section { Section, actual_gap }
+import ./tags { LineLink }
+
+pub view ClashList(section: Section, found: [Clash]) {
+  <ul class="clashes">
+    for clash in found.sorted_by(it => not it.is_open()) key clash.id() {
+      <li class.built={not clash.is_open()}>
+        <Icon
+          name={if clash.problem is :too_close { icons.fold_horizontal } else { icons.shovel }}
+        />
+        <div>
+          <h3>{headline(clash)}</h3>
+          <p>{explanation(section, clash)}</p>
+          <div class="row">
+            for line in [clash.line, clash.other] {
+              <LineLink street_id={section.id} line={line}>
+                "{line.plan.name} · {line.engineer}"
+              </LineLink>
+            }
+          </div>
+        </div>
+        if not clash.is_open() { <span class="badge">"Built"</span> }
+      </li>
+    }
+  </ul>
+}
+
+fn headline(clash: Clash) -> Text {
+  (line, other) = (clash.line.tag(), clash.other.tag())
+  match clash.problem {
+    :too_close => "{line} and {other} are too close"
+    :uncovers if clash.is_open() => "{line}'s trench would uncover {other}"
+    :uncovers => "{line}'s trench may have uncovered {other}"
+    :no_order => "Neither {line} nor {other} can go first"
+  }
+}
+
+fn explanation(section: Section, clash: Clash) -> Text {
+  Clash { problem, line, other } = clash
+  facts = match problem {
+    :too_close => "{distance(line, other)}, and need {section.required_gap(line, other)} m."
+    :uncovers => "{timing(section, line)}, and {timing(section, other)}."
+    :no_order => "Each one's trench passes through the other."
+  }
+
+  "{facts} {remedy(clash)}"
+}
+
+fn distance(a: Line, b: Line) -> Text {
+  gap = actual_gap(a, b)
+  if gap < 0 { "They overlap" } else { "They're {gap} m apart" }
+}
+
+fn timing(section: Section, line: Line) -> Text {
+  if line.is_overdue(section.today) { return "{line.tag()} is overdue" }
+  verb = if line.is_laid() { "was laid" } else { "is due" }
+  "{line.tag()} {verb} on {locale.date(line.day(section.today))}"
+}
+
+fn remedy(clash: Clash) -> Text {
+  (line, other) = (clash.line.tag(), clash.other.tag())
+  match (clash.line.is_laid(), clash.other.is_laid(), clash.problem) {
+    (true, true, _) => "Neither can move now."
+    (true, false, _) => "{line} is laid, so {other} has to move."
+    (false, true, :too_close) => "{other} is laid, so {line} has to move."
+    (false, true, _) => "{other} can't move, so {line}'s trench has to miss it."
+    (false, false, :too_close) => "One of them has to move."
+    (false, false, :uncovers) => "{line} has to be laid first."
+    (false, false, :no_order) => "No change of date will help."
+  }
+}
