@@ -1,0 +1,65 @@
+// Ways for an engineer to clear all of a line's clashes, each by changing one thing about it.
+import time
+import ./clashes
+import ./line { Line, Plan, Position }
+import ./measures { Meters }
+import ./section { Section }
+
+pub type Change = date | walls | position
+pub data Fix { change: Change, plan: Plan }
+
+// The searches propose, and `is_clear` decides.
+pub fn find(section: Section, line: Line) -> List<Fix> {
+  claim every fix in result { is_harmless(section, Line { ..line, plan: fix.plan }) }
+
+  if clashes.against(section, line, section.lines).is_empty() { return [] }
+  var proposed = List<Fix>()
+  if nearest_date(section, line) is some(plan) { proposed.push(Fix { change: :date, plan }) }
+  proposed.push(Fix { change: :walls, plan: Plan { ..line.plan, walls: :shored } })
+  if nearest_position(section, line) is some(plan) {
+    proposed.push(Fix { change: :position, plan })
+  }
+
+  proposed.filter(fix => is_clear(section, line, fix.plan))
+}
+
+spec fn is_harmless(section: Section, line: Line) -> Bool {
+  line.plan.fits_in(section.street) and every other in section.lines {
+    other.id == line.id
+      or not (section.are_too_close(line, other)
+        or section.uncovers(line, other)
+        or section.uncovers(other, line))
+  }
+}
+
+fn is_clear(section: Section, line: Line, plan: Plan) -> Bool {
+  plan.fits_in(section.street)
+    and clashes.against(section, Line { ..line, plan }, section.lines).is_empty()
+}
+
+// The nearest day that works is always next to some other line's.
+fn nearest_date(section: Section, line: Line) -> Plan? {
+  var plans = List<Plan>()
+  for other in section.lines {
+    for step in [-1, 1] {
+      date = other.day(section.today).plus_days(step) else continue
+      plan = Plan { ..line.plan, date }
+      if date >= section.today and is_clear(section, line, plan) { plans.push(plan) }
+    }
+  }
+
+  plans.min_by(plan => time.days_between(line.plan.date, plan.date).abs())
+}
+
+// Looks both ways in steps of 5 cm, and passes over places where the trench would leave the street.
+fn nearest_position(section: Section, line: Line) -> Plan? {
+  for centimeters in 5..section.street.width.units by 5 {
+    for step in [-centimeters, centimeters] {
+      position = Position.of(line.plan.position + Meters.units(step)) else continue
+      plan = Plan { ..line.plan, position }
+      if section.trench_size(plan).overrun == 0 and is_clear(section, line, plan) { return plan }
+    }
+  }
+
+  none
+}

@@ -1,0 +1,29 @@
+import ./section { laid, planned, section_of }
+
+// The fixes for the first line.
+fn offered(lines: List<Line>) -> List<Text> {
+  find(section_of(lines), lines[0]).map(fix => match fix.change {
+    :date => "{fix.plan.date}"
+    :walls => "{fix.plan.walls.name}"
+    :position => "{fix.plan.position}"
+  })
+}
+
+// The sewer's sloped trench misses the duct once their centers are 1.612 m apart sideways.
+const sewer = planned(:sewer, 6, 2.7, 20)
+const duct = planned(:telephone, 7, 0.6, 15)
+
+test "either engineer is offered the least that they'd have to change" {
+  expect offered([sewer, duct]) == ["2027-03-14", "shored", "5.35"]
+  expect offered([duct, sewer]) == ["2027-03-21", "7.65"]
+  expect offered([sewer]).is_empty()
+}
+
+test "no date is offered if it would have to be in the past" {
+  expect offered([sewer, each(laid(duct), planned(:telephone, 7, 0.6, 10))]) == ["shored", "5.35"]
+}
+
+test "a move never takes the trench out of the street" {
+  near_the_edge: List<Line> = [planned(:sewer, 2, 2.7, 20), laid(planned(:telephone, 3, 0.6, 5))]
+  expect offered(near_the_edge) == ["shored", "4.65"]
+}
