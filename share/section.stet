@@ -15,6 +15,13 @@ pub data Section {
   lines: List<Line>,
 }
 
+pub fn Section.line(self, id: Str) -> Line? { @lines.first_where(it => it.id == id) }
+
+// The section as it would be if this line were saved.
+pub fn Section.with_line(self, line: Line) -> Section {
+  Section { ..self, lines: @lines.filter(it => it.id != line.id) + [line] }
+}
+
 pub fn Section.trench(self, plan: Plan) -> Trench {
   digging = @standards.digging
   Trench {

@@ -3,7 +3,7 @@ import calls { Edit, Seen }
 import time { Date }
 import server/backend { Tx, User }
 import server/private_rows { Private }
-import ../share/line { Laying, Plan }
+import ../share/line { Laying, Plan, next_number }
 import ../share/street { Street }
 import ./access
 import ./calendar
@@ -22,7 +22,7 @@ export mutation place(_: User, edit db: State, edit tx: Tx, street_id: Text, pla
     fail calls.invalid("A street can't hold more than {most_lines} lines.")
   }
 
-  number = (others.filter(it => it.service == service).map(it => it.number).max() else 0) + 1
+  number = next_number(others, service)
   id = tx.new_id()
   db.lines.insert((street_id, id), Private(engineer.id, SavedLine { service, number, plan }))
   id

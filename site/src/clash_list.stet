@@ -4,9 +4,9 @@ import locale
 import ../../share/clashes { Clash }
 import ../../share/line { Line }
 import ../../share/section { Section, actual_gap }
-import ./tags { LineLink }
+import ./tags { LineLink, Tag }
 
-pub view ClashList(section: Section, found: [Clash]) {
+pub view ClashList(section: Section, found: [Clash], has_links: Bool = true) {
   <ul class="clashes">
     for clash in found.sorted_by(it => not it.is_open()) key clash.id() {
       <li class.built={not clash.is_open()}>
@@ -18,9 +18,12 @@ pub view ClashList(section: Section, found: [Clash]) {
           <p>{explanation(section, clash)}</p>
           <div class="row">
             for line in [clash.line, clash.other] {
-              <LineLink street_id={section.id} line={line}>
-                "{line.plan.name} · {line.engineer}"
-              </LineLink>
+              caption = "{line.plan.name} · {line.engineer}"
+              if has_links {
+                <LineLink street_id={section.id} line={line}>{caption}</LineLink>
+              } else {
+                <span><Tag line={line}/>" "<bdi>{caption}</bdi></span>
+              }
             }
           </div>
         </div>

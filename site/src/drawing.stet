@@ -35,7 +35,7 @@ pub view Drawing(
         points={frame.outline(section.trench(line.plan))}
       />
     }
-    if section.lines.first_where(it => it.id == selected) is some(chosen) {
+    if section.line(selected) is some(chosen) {
       <GapRings section={section} frame={frame} chosen={chosen}/>
     }
     for clash in found if clash.problem is :too_close key clash.id() {
@@ -62,7 +62,13 @@ view Pipe(line: Line, frame: Frame, is_marked: Bool, ...g) {
   (x, y, radius) =
     (frame.x(circle.x), frame.y(circle.y), max(least_radius, frame.span(circle.radius)))
 
-  <g class="pipe {line.service.name}" class.laid={line.is_laid()} class.marked={is_marked} ...>
+  <g
+    class="pipe {line.service.name}"
+    class.laid={line.is_laid()}
+    class.marked={is_marked}
+    role="presentation"
+    ...
+  >
     <circle class="halo" cx={x} cy={y} r={radius + 7.0}/>
     <circle class="bore" cx={x} cy={y} r={radius}/>
   </g>
@@ -103,6 +109,11 @@ view Labels(section: Section, frame: Frame, selected: Str, on.pick: Text) {
     <g
       class="label {line.service.name}"
       class.selected={line.id == selected}
+      role="button"
+      tabindex="0"
+      aria-label="Select {line.tag()}"
+      on.keydown.enter={on.pick(line.id)}
+      on.keydown.space.prevent={on.pick(line.id)}
       on.click={on.pick(line.id)}
     >
       <path d="M{x} {y + 40.0} L{frame.x(circle.x)} {surface - 12.0} V{frame.y(circle.y)}"/>

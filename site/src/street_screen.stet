@@ -1,6 +1,7 @@
 // One street: its drawing, what clashes in it, and who digs first.
 import extra/zoomable { Zoomable }
 import ../../share/clashes
+import ../../src/account
 import ../../src/sections
 import ./clash_list { ClashList }
 import ./dig_list { DigList }
@@ -11,6 +12,7 @@ import ./layout { Shell }
 // The selected `line` is kept in the address, so that a link can point at one.
 view StreetScreen(id: Text, edit line: Text = "") at "/streets/{id}" in Shell {
   live sheet = await Server.sections.get(id)
+  live me = await Server.account.me()
   live section = @sheet.section
   live street = @section.street
   live found = clashes.find(@section)
@@ -22,6 +24,9 @@ view StreetScreen(id: Text, edit line: Text = "") at "/streets/{id}" in Shell {
         <h1><bdi>{@street.name}</bdi></h1>
         <p>"{@street.width} m wide · {@street.ground.label}"</p>
       </hgroup>
+      if @me.role.service is not none {
+        <a class="button primary" href="/streets/{id}/new">"Place a line"</a>
+      }
     </header>
     <figure class="plate">
       <Zoomable label="Drawing">

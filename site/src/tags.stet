@@ -26,3 +26,11 @@ pub view LayingDay(line: Line, today: Date) {
     <span>"Due {locale.date(line.plan.date)}"</span>
   }
 }
+
+pub view ClashCount(count: Int) {
+  if count == 0 {
+    <span class="badge success">"No clashes"</span>
+  } else {
+    <span class="badge danger">{count.with_noun("clash", "clashes")}</span>
+  }
+}

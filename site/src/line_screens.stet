@@ -1,0 +1,150 @@
+// Where an engineer places a line or moves one, and sees what it would clash with before saving.
+import editing { Draft }
+import router
+import ../../share/clashes
+import ../../share/line { Depth, Diameter, Line, Plan, Walls, next_number }
+import ../../share/section { Section }
+import ../../share/services { Service }
+import ../../src/account
+import ../../src/lines
+import ../../src/sections
+import ./drawing { Drawing, Legend }
+import ./findings { Findings }
+import ./frame { Frame }
+import ./layout { Field, MeasureField, Shell }
+import ./tags { ClashCount }
+
+view NewLine(street_id: Text) at "/streets/{street_id}/new" in Shell {
+  live sheet = await Server.sections.get(street_id)
+  live me = await Server.account.me()
+
+  if @me.role.service is some(service) {
+    line = Line {
+      id: "new",
+      service,
+      number: next_number(@sheet.section.lines, service),
+      engineer_id: "",
+      engineer: @me.name,
+      plan: first_guess(@sheet.section, service),
+      laid: none,
+    }
+    <LineForm section={@sheet.section} line={line} is_new={true} key={line.id}/>
+  } else {
+    <Locked street_id={street_id}>"Only a service's engineers place lines."</Locked>
+  }
+}
+
+view MoveLine(street_id: Text, id: Text) at "/streets/{street_id}/lines/{id}" in Shell {
+  live sheet = await Server.sections.get(street_id)
+
+  if @sheet.movable.has(id) and @sheet.section.line(id) is some(line) {
+    <LineForm section={@sheet.section} line={line} is_new={false} key={line.id}/>
+  } else {
+    <Locked street_id={street_id}>
+      "Only your own lines can be moved, and only until they're laid."
+    </Locked>
+  }
+}
+
+view Locked(street_id: Str, children: view()) {
+  <main class="flow narrow">
+    <p class="alert">children()</p>
+    <a href="/streets/{street_id}">"Back to the street"</a>
+  </main>
+}
+
+table usual(service: Service) -> (Str, Depth, Diameter) {
+  :water     => ("Water main", 1.2, 200)
+  :sewer     => ("Foul sewer", 2.5, 300)
+  :power     => ("Power cable", 0.8, 110)
+  :telephone => ("Telephone duct", 0.6, 110)
+}
+
+fn first_guess(section: Section, service: Service) -> Plan {
+  (name, depth, size) = usual(service)
+  Plan {
+    name,
+    position: section.street.width.div(2, :down),
+    depth,
+    size,
+    walls: :sloped,
+    date: section.today,
+  }
+}
+
+view LineForm(section: Section, line: Line, is_new: Bool) {
+  var draft = Draft.of(line.plan)
+  live trial = Line { ..line, plan: as_typed(@draft, line.plan) }
+  live preview = section.with_line(@trial)
+  live found = clashes.against(section, @trial, section.lines)
+  live is_complete = @draft.value() is some(plan) and plan.fits_in(section.street)
+  live heading = "{if is_new { "Place" } else { "Move" }} {line.tag()}"
+
+  <title>"{@heading} in {section.street.name}"</title>
+  <main class="flow">
+    <form
+      edits={edit @draft}
+      key={line.id}
+      on.submit={
+        var id = Text(line.id)
+        if is_new {
+          id = await Server.lines.place(section.id, form)
+        } else {
+          await Server.lines.update(section.id, id, form)
+        }
+        router.replace("/streets/{section.id}?line={id}")
+      }
+    >
+      <header class="row">
+        <h1>"{@heading} in " <bdi>{section.street.name}</bdi></h1>
+        <span role="status">
+          if @is_complete { <ClashCount count={@found.size}/> }
+        </span>
+        <button type="button" class="end" on.click={router.return_to("/streets/{section.id}")}>
+          "Cancel"
+        </button>
+        <button class="primary">"Save"</button>
+      </header>
+      <PlanFields plan={edit @draft}/>
+    </form>
+    <figure class="plate">
+      <Drawing section={@preview} frame={Frame(@preview)} found={@found} selected={line.id}/>
+      <Legend/>
+    </figure>
+    if @is_complete {
+      <Findings section={section} line={@trial} found={@found} on.fix={@draft.set(value)}/>
+    } else {
+      <p class="alert">
+        "Once every field is right and the line is inside the street, it will be checked."
+      </p>
+    }
+  </main>
+}
+
+// While a field is half typed, the drawing goes by what it held at first.
+fn as_typed(draft: Draft<Plan>, first: Plan) -> Plan {
+  Plan {
+    name: draft.name.value() else first.name,
+    position: draft.position.value() else first.position,
+    depth: draft.depth.value() else first.depth,
+    size: draft.size.value() else first.size,
+    walls: draft.walls.value() else first.walls,
+    date: draft.date.value() else first.date,
+  }
+}
+
+view PlanFields(edit plan: Draft<Plan>) {
+  <div class="fields">
+    <Field label="What it is" value={edit @plan.name} dir="auto" required/>
+    <MeasureField label="Position" hint="Left boundary to center" value={edit @plan.position}/>
+    <MeasureField label="Depth" hint="Surface to top" value={edit @plan.depth}/>
+    <MeasureField label="Size" unit="mm" hint="Outside diameter" value={edit @plan.size}/>
+    <label>
+      "Trench walls"
+      <select value={edit @plan.walls}>
+        for walls in Walls.all { <option value={walls}>{walls.label}</option> }
+      </select>
+    </label>
+    <Field label="Laying date" type="date" value={edit @plan.date} required/>
+  </div>
+}

@@ -1,0 +1,116 @@
+// Placing and moving a line through the page.
+import test_tabs { css }
+import server/scenarios { wait }
+import ../share/line { Plan }
+import ../share/section { march }
+import ./main { play }
+import ./sections { clashes_on }
+import ./town { Town, duct, sewer }
+
+with scenarios, test_tabs
+
+test "an engineer sees a clash before saving, and takes a suggestion that clears it" {
+  play(() => {
+    town = Town()
+    _ = town.place(town.salma, duct)
+    tab = town.open_street(town.omar)
+    tab.click("Place a line")
+    expect tab.is_visible("S1 clashes with nothing.")
+    tab.type("Depth (m)", "2.7")
+    tab.type("Size (mm)", "200")
+    tab.type("Laying date", "2027-03-20")
+    expect tab.is_visible("1 clash") and clashes_on(tab)[0] == "S1's trench would uncover T1"
+    expect tab.texts(css(".figures dd")) == ["3.70 m", "0.70 m", "3.00 m", "Sloped"]
+
+    (suggestion, expected) = each(
+      ("Lay it on 9 Mar 2027", Plan { ..sewer, date: march(9) }),
+      ("Shore the trench", Plan { ..sewer, walls: :shored }),
+      ("Move it to 5.40 m", Plan { ..sewer, position: 5.4 }),
+    )
+    tab.click(suggestion)
+    tab.click("Save")
+    expect tab.is_visible("Nothing clashes in this street.")
+    expect town.lines().map(it => it.plan) == [duct, expected]
+  })
+}
+
+test "each mistake is explained, and nothing is saved" {
+  play(() => {
+    town = Town()
+    tab = town.omar.open_tab("/streets/{town.street}/new")
+    (field, typed, message) = each(
+      ("Position (m)", "12", "Keep the whole line inside the street's 12.00 m."),
+      ("Depth (m)", "0", "Enter a depth from 0.1 to 12 m."),
+      ("Size (mm)", "5", "Enter a size from 10 to 3,000 mm."),
+      ("Laying date", "2027-02-28", "That day has passed."),
+    )
+    tab.type(field, typed)
+    tab.click("Save")
+    expect tab.has_text(css(".field-error"), message) and tab.value(field) == typed
+    expect town.lines().is_empty()
+  })
+}
+
+test "an engineer is warned of a trench that runs past the boundary" {
+  play(() => {
+    town = Town()
+    tab = town.omar.open_tab("/streets/{town.street}/lines/{town.place(town.omar, sewer)}")
+    tab.type("Position (m)", "11")
+    expect tab.is_visible("The trench runs 0.85 m past the street's boundary.")
+  })
+}
+
+test "a line is placed once, whatever the network does" {
+  play(() => {
+    town = Town()
+    tab = town.omar.open_tab("/streets/{town.street}/new")
+    tab.set_network(each(:lost_request(1), :lost_reply(1), :repeat(5s)))
+    tab.click("Save")
+    wait(45s)
+    expect town.lines().size == 1 and tab.is_visible("Who digs first")
+  })
+}
+
+test "two engineers who take one spot at once both see the clash" {
+  play(() => {
+    town = Town()
+    tabs = [town.omar, town.salma].map(it => it.open_tab("/streets/{town.street}/new"))
+    for tab in tabs {
+      tab.type("Depth (m)", "1")
+      expect tab.is_visible("No clashes")
+      tab.set_network(:late_request(2s))
+      tab.click("Save")
+    }
+
+    wait(30s)
+    for tab in tabs { expect clashes_on(tab)[0] == "S1 and T1 are too close" }
+  })
+}
+
+test "a move doesn't overwrite one from another device until the engineer says so" {
+  play(() => {
+    town = Town()
+    id = town.place(town.omar, sewer)
+    tab = town.omar.open_tab("/streets/{town.street}/lines/{id}")
+    tab.type("Position (m)", "4")
+    town.update(town.omar, id, Plan { ..sewer, position: 5, depth: 3 })
+    wait(5s)
+    tab.click("Save")
+    expect town.line(id).plan.position == 5
+    tab.click("Keep mine")
+    tab.click("Save")
+    expect town.line(id).plan == Plan { ..sewer, position: 4, depth: 3 }
+  })
+}
+
+test "there's no form for someone else's line, or for the chief" {
+  play(() => {
+    town = Town()
+    tab = town.salma.open_tab("/streets/{town.street}/lines/{town.place(town.omar, sewer)}")
+    expect tab.is_visible("Only your own lines can be moved, and only until they're laid.")
+    office = town.open_street(town.chief)
+    expect not office.is_visible("Place a line")
+    office.visit("/streets/{town.street}/new")
+    expect office.is_visible("Only a service's engineers place lines.")
+  })
+}
