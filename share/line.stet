@@ -1,15 +1,18 @@
 // A pipe or a cable.
 import time { Date }
 import ./geometry { Circle }
-import ./measures { Meters, ticks }
+import ./measures { Meters, rounded_up, ticks }
 import ./services { Service }
 import ./street { Street }
 
 pub type LineName = Text
   where not it.is_blank() and it.char_count() <= 60, "Say what it is, in up to 60 characters."
 
+const least_depth: Meters = 0.1
+const most_depth: Meters = 12
+
 pub type Position = Meters where 0 <= it <= 60, "Enter a position inside the street."
-pub type Depth = Meters where 0.1 <= it <= 12, "Enter a depth from 0.1 to 12 m."
+pub type Depth = Meters where least_depth <= it <= most_depth, "Enter a depth from 0.1 to 12 m."
 pub type Diameter = Int where 10 <= it <= 3_000, "Enter a size from 10 to 3,000 mm."
 
 pub table Walls | label: Str {
@@ -34,6 +37,18 @@ pub fn Plan.circle(self) -> Circle {
 
 pub fn Plan.fits_in(self, street: Street) -> Bool {
   @size <= ticks(@position) <= ticks(street.width) - @size
+}
+
+// Moves the line as far as it can go without leaving the street.
+pub fn Plan.moved_in(self, street: Street, right: Meters, down: Meters) -> Plan {
+  claim result.fits_in(street)
+
+  radius = rounded_up(@size)
+  Plan {
+    ..self,
+    position: (@position + right).clamp(radius, street.width - radius),
+    depth: (@depth + down).clamp(least_depth, most_depth),
+  }
 }
 
 pub data Laying { day: Date, recorded_at: Moment }

@@ -24,6 +24,7 @@
 
 .me { display: flex; align-items: center; gap: .6rem; color: inherit; text-decoration: none; line-height: 1.2 }
 .me small { display: block; color: var(--muted-foreground) }
+form.full-width { max-width: none }
 .fields { display: grid; gap: 1rem; grid-template-columns: repeat(auto-fit, minmax(9rem, 1fr)); align-items: start }
 
 .sign-in { width: 100%; max-width: 24rem; margin-inline: auto }

@@ -114,3 +114,29 @@ test "there's no form for someone else's line, or for the chief" {
     expect office.is_visible("Only a service's engineers place lines.")
   })
 }
+
+test "a line follows a drag and the arrow keys, even when zoomed in" {
+  play(() => {
+    town = Town()
+    id = town.place(town.omar, Plan { ..sewer, depth: 1 })
+    tab = town.omar.open_tab("/streets/{town.street}/lines/{id}")
+    tab.resize(1280, 1000)
+    if each(false, true) {
+      tab.click("Zoom in")
+      wait(1s)
+    }
+
+    // These are in the drawing's units, and not in pixels.
+    (x, y, meter) = (600.0, 209.2, 88.33)
+    tab.point_at(css(".drawing"), x, y)
+    tab.pointer_down()
+    tab.point_at(css(".drawing"), x - 2.0 * meter, y + 0.5 * meter)
+    tab.pointer_up()
+    tab.point_at(css(".drawing"), x, y)
+    expect (tab.value("Position (m)"), tab.value("Depth (m)")) == ("4.00", "1.50")
+
+    for key in ["right", "right", "left", "up", "up", "down"] { tab.press_in(css(".handle"), key) }
+    tab.click("Save")
+    expect town.line(id).plan == Plan { ..sewer, position: 4.05, depth: 1.45 }
+  })
+}

@@ -78,7 +78,7 @@ pub view MeasureField(label: Str, unit: Str = "m", hint: Str = "", ...input) {
     <label>
       {label}
       <span class="input">
-        <input aria-label="{label} ({unit})" inputmode="decimal" required .../>{unit}
+        <input aria-label="{label} ({unit})" inputmode="decimal" required .../><span>{unit}</span>
       </span>
       if not hint.is_empty() { <small>{hint}</small> }
     </label>

@@ -8,9 +8,9 @@ import ../../share/services { Service }
 import ../../src/account
 import ../../src/lines
 import ../../src/sections
-import ./drawing { Drawing, Legend }
+import ./dragging { MovableDrawing }
+import ./drawing { Legend }
 import ./findings { Findings }
-import ./frame { Frame }
 import ./layout { Field, MeasureField, Shell }
 import ./tags { ClashCount }
 
@@ -75,7 +75,6 @@ fn first_guess(section: Section, service: Service) -> Plan {
 view LineForm(section: Section, line: Line, is_new: Bool) {
   var draft = Draft.of(line.plan)
   live trial = Line { ..line, plan: as_typed(@draft, line.plan) }
-  live preview = section.with_line(@trial)
   live found = clashes.against(section, @trial, section.lines)
   live is_complete = @draft.value() is some(plan) and plan.fits_in(section.street)
   live heading = "{if is_new { "Place" } else { "Move" }} {line.tag()}"
@@ -83,6 +82,7 @@ view LineForm(section: Section, line: Line, is_new: Bool) {
   <title>"{@heading} in {section.street.name}"</title>
   <main class="flow">
     <form
+      class="full-width"
       edits={edit @draft}
       key={line.id}
       on.submit={
@@ -108,7 +108,15 @@ view LineForm(section: Section, line: Line, is_new: Bool) {
       <PlanFields plan={edit @draft}/>
     </form>
     <figure class="plate">
-      <Drawing section={@preview} frame={Frame(@preview)} found={@found} selected={line.id}/>
+      <MovableDrawing
+        section={section}
+        line={@trial}
+        found={@found}
+        on.move={
+          @draft.position.set(value.position)
+          @draft.depth.set(value.depth)
+        }
+      />
       <Legend/>
     </figure>
     if @is_complete {

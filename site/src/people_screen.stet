@@ -71,6 +71,7 @@ view PersonMenu(person: Person) {
 
 view InviteForm() {
   <form
+    class="full-width"
     on.submit={
       await Server.people.invite(form)
       form.reset()

@@ -31,6 +31,7 @@ view StandardsScreen() at "/standards" in Shell {
       </p>
     }
     <form
+      class="full-width"
       edits={edit @draft}
       key={1}
       on.submit={
