@@ -15,6 +15,13 @@
 /* The frame round a drawing and what goes with it. */
 .plate { margin-inline: 0; border: 1px solid var(--border); border-radius: var(--radius); overflow: hidden; background: var(--card); break-inside: avoid }
 
+.line-panel { display: grid; gap: .75rem; padding: 1rem; border-top: 1px solid var(--border) }
+.line-panel h2 .tag { vertical-align: .1em }
+.measures { gap: .75rem 2rem }
+.figures { display: flex; flex-wrap: wrap; gap: .75rem 2rem; margin: 0 }
+.figures dt { font-size: .8rem; font-weight: 400; color: var(--muted-foreground) }
+.figures dd { margin: 0; font-size: 1.05rem; font-weight: 600; font-variant-numeric: tabular-nums }
+
 .tag { display: inline-block; flex: none; min-width: 1.9rem; padding: .05rem .3rem; border-radius: .3rem; background: var(--service); color: var(--background); font-size: .78rem; font-weight: 700; text-align: center; print-color-adjust: exact }
 .line-link { color: inherit; text-decoration: none }
 .line-link .tag { margin-inline-end: .2rem }

@@ -140,3 +140,41 @@ test "a line follows a drag and the arrow keys, even when zoomed in" {
     expect town.line(id).plan == Plan { ..sewer, position: 4.05, depth: 1.45 }
   })
 }
+
+test "an engineer records a line as laid, and it can't be moved again" {
+  play(() => {
+    town = Town.busy()
+    tab = town.open_street(town.omar)
+    tab.click("Select T1")
+    expect not tab.is_visible("Move or edit") and not tab.is_visible("Record as laid")
+    tab.press_in("Select S1", "enter")
+    expect tab.texts(css(".line-panel dd"))
+      == ["6.00 m", "2.70 m", "200 mm", "3.70 m", "0.70 m", "3.00 m", "Sloped"]
+    expect tab.is_visible("Move or edit")
+
+    tab.click("Record as laid")
+    expect tab.is_visible("It still has 2 clashes.")
+      and tab.value("Day it was laid") == "2027-03-01"
+    expect tab.has_text(css("dialog"), "6.00 m from the left boundary and 2.70 m deep")
+    tab.type("Day it was laid", "2027-03-02")
+    tab.click("Record it")
+    expect tab.is_visible("That day hasn't come yet.")
+    tab.type("Day it was laid", "2027-02-27")
+    tab.click("Record it")
+    expect tab.is_visible("Omar · Laid 27 Feb 2027") and tab.is_visible("Can't be moved")
+    expect not tab.is_visible("Move or edit") and tab.texts(css("hgroup .badge")) == ["1 clash"]
+  })
+}
+
+test "an engineer removes a line, once they've confirmed it" {
+  play(() => {
+    town = Town()
+    tab = town.omar.open_tab("/streets/{town.street}?line={town.place(town.omar, sewer)}")
+    tab.click("Remove")
+    tab.click("Cancel")
+    expect town.lines().size == 1
+    tab.click("Remove")
+    tab.click("Remove it")
+    expect town.lines().is_empty() and tab.count(css(".label")) == 0
+  })
+}

@@ -1,8 +1,9 @@
-import test_tabs { open_tab }
+import test_tabs { css, open_tab }
 import server/scenarios
 import ./account { sign_in_by_form, signed_in }
 import ./main { play }
 import ./people { invited }
+import ./town { Town, sewer }
 
 pub const nile_street = Street { name: "Nile Street", width: 12, sidewalk: 2, ground: :gravel }
 
@@ -61,5 +62,30 @@ test "only the chief adds, edits or removes a street" with scenarios, test_tabs 
     expect chief.send(removing) fails e and e.code == "changed_elsewhere"
     chief.send(Server.streets.remove(id, Seen.of(wider)))
     expect mona.send(Server.streets.list()).is_empty()
+  })
+}
+
+test "the chief changes the ground, which widens the trenches" with scenarios, test_tabs {
+  play(() => {
+    town = Town()
+    _ = town.place(town.omar, sewer)
+    expect not town.open_street(town.omar).is_visible("Edit the street")
+    tab = town.open_street(town.chief)
+    tab.click("Edit the street")
+    expect not tab.is_visible("Remove the street")
+    tab.type("Ground", "sand")
+    tab.click("Save")
+    expect tab.texts(css(".label text")) == ["S1", "6.70 m"]
+  })
+}
+
+test "the chief removes an empty street" with scenarios, test_tabs {
+  play(() => {
+    town = Town()
+    tab = town.open_street(town.chief)
+    for button in ["Edit the street", "Remove the street", "Remove it"] { tab.click(button) }
+    expect tab.is_visible("There are no streets yet.")
+    expect town.place(town.omar, sewer) fails e
+      and e.message == "That street isn't in the town's plan."
   })
 }

@@ -1,6 +1,9 @@
 // The chief's dialogs for adding a street and for editing one.
+import calls
 import editing { Draft }
+import router
 import widgets/dialog
+import ../../share/section { Section }
 import ../../share/street { Ground, Street }
 import ../../src/streets
 import ./layout { Field, MeasureField }
@@ -13,8 +16,8 @@ pub view NewStreetDialog(on.close) {
       edits={edit @draft}
       key={1}
       on.submit={
-        _ = await Server.streets.add(form)
-        on.close()
+        id = await Server.streets.add(form)
+        router.push("/streets/{id}")
       }
     >
       <h2>"Add a street"</h2>
@@ -22,6 +25,47 @@ pub view NewStreetDialog(on.close) {
       <footer>
         <button type="button" on.click={on.close()}>"Cancel"</button>
         <button class="primary">"Add"</button>
+      </footer>
+    </form>
+  </dialog.Dialog>
+}
+
+pub view EditStreetDialog(section: Section, on.close) {
+  var draft = Draft.of(section.street)
+  live decision = calls.deciding_on(section.street)
+
+  <dialog.Dialog aria-label="Edit {section.street.name}" on.close={on.close()}>
+    <form
+      edits={edit @draft}
+      key={section.id}
+      on.submit={
+        await Server.streets.update(section.id, form)
+        on.close()
+      }
+    >
+      <h2>"Edit the street"</h2>
+      <StreetFields street={edit @draft}/>
+      <footer>
+        if section.lines.is_empty() {
+          <button
+            type="button"
+            class="ghost"
+            on.click={
+              if await dialog.confirm(
+                "Remove {section.street.name}?",
+                accept: "Remove it",
+                is_destructive: true,
+              ) {
+                await Server.streets.remove(section.id, @decision.seen)
+                router.replace("/")
+              }
+            }
+          >
+            "Remove the street"
+          </button>
+        }
+        <button type="button" on.click={on.close()}>"Cancel"</button>
+        <button class="primary">"Save"</button>
       </footer>
     </form>
   </dialog.Dialog>

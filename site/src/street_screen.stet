@@ -1,4 +1,5 @@
 // One street: its drawing, what clashes in it, and who digs first.
+import icons { Icon }
 import extra/zoomable { Zoomable }
 import ../../share/clashes
 import ../../src/account
@@ -8,6 +9,9 @@ import ./dig_list { DigList }
 import ./drawing { Drawing, Legend }
 import ./frame { Frame }
 import ./layout { Shell }
+import ./line_panel { LinePanel }
+import ./street_form { EditStreetDialog }
+import ./tags { ClashCount }
 
 // The selected `line` is kept in the address, so that a link can point at one.
 view StreetScreen(id: Text, edit line: Text = "") at "/streets/{id}" in Shell {
@@ -16,18 +20,33 @@ view StreetScreen(id: Text, edit line: Text = "") at "/streets/{id}" in Shell {
   live section = @sheet.section
   live street = @section.street
   live found = clashes.find(@section)
+  var is_editing = false
 
   <title>{@street.name}</title>
   <main class="flow">
     <header>
       <hgroup>
         <h1><bdi>{@street.name}</bdi></h1>
-        <p>"{@street.width} m wide · {@street.ground.label}"</p>
+        <p>
+          "{@street.width} m wide · {@street.ground.label} "
+          <ClashCount count={@found.count(it => it.is_open())}/>
+        </p>
       </hgroup>
+      <button class="ghost wide-only" on.click={Window.print()}>
+        <Icon name={icons.printer}/>"Print"
+      </button>
+      if @me.is_chief {
+        <button on.click={@is_editing = true}>"Edit the street"</button>
+      }
       if @me.role.service is not none {
-        <a class="button primary" href="/streets/{id}/new">"Place a line"</a>
+        <a class="button primary" href="/streets/{id}/new">
+          <Icon name={icons.plus}/>"Place a line"
+        </a>
       }
     </header>
+    if @is_editing {
+      <EditStreetDialog section={@section} key={id} on.close={@is_editing = false}/>
+    }
     <figure class="plate">
       <Zoomable label="Drawing">
         <Drawing
@@ -39,6 +58,15 @@ view StreetScreen(id: Text, edit line: Text = "") at "/streets/{id}" in Shell {
         />
       </Zoomable>
       <Legend/>
+      if @section.line(@line) is some(chosen) {
+        <LinePanel
+          section={@section}
+          line={chosen}
+          may_change={@sheet.movable.has(chosen.id)}
+          key={chosen.id}
+          on.close={@line = ""}
+        />
+      }
     </figure>
     <div class="columns">
       <section class="wide">

@@ -1,0 +1,86 @@
+// The selected line's figures, and what its engineer can do with it.
+import calls
+import icons { Icon }
+import widgets/dialog
+import widgets/toasts
+import ../../share/clashes
+import ../../share/line { Line }
+import ../../share/section { Section }
+import ../../src/lines
+import ./findings { TrenchFigures }
+import ./layout { Field }
+import ./tags { LayingDay, Tag }
+
+pub view LinePanel(section: Section, line: Line, may_change: Bool, on.close) {
+  <div class="line-panel">
+    <div class="row">
+      <h2><Tag line={line}/>" "<bdi>{line.plan.name}</bdi></h2>
+      <p class="muted">
+        <bdi>{line.engineer}</bdi>" · "<LayingDay line={line} today={section.today}/>
+      </p>
+      <div class="row end">
+        if may_change { <LineActions section={section} line={line}/> }
+        if line.is_laid() {
+          <span class="badge"><Icon name={icons.lock}/>"Can't be moved"</span>
+        }
+        <button class="ghost icon" aria-label="Close {line.tag()}" on.click={on.close()}>
+          <Icon name={icons.x}/>
+        </button>
+      </div>
+    </div>
+    <div class="row measures">
+      <dl class="figures">
+        <div><dt>"Position"</dt><dd>"{line.plan.position} m"</dd></div>
+        <div><dt>"Depth"</dt><dd>"{line.plan.depth} m"</dd></div>
+        <div><dt>"Size"</dt><dd>"{line.plan.size} mm"</dd></div>
+      </dl>
+      <TrenchFigures section={section} plan={line.plan}/>
+    </div>
+  </div>
+}
+
+view LineActions(section: Section, line: Line) {
+  live decision = calls.deciding_on(line.plan)
+  live clash_count = clashes.against(section, line, section.lines).size
+  var is_recording = false
+
+  <a class="button" href="/streets/{section.id}/lines/{line.id}">"Move or edit"</a>
+  <button on.click={@is_recording = true}>"Record as laid"</button>
+  <button
+    class="ghost"
+    on.click={
+      if await dialog.confirm(
+        "Remove {line.tag()} from the street?",
+        accept: "Remove it",
+        is_destructive: true,
+      ) {
+        await Server.lines.remove(section.id, line.id, @decision.seen)
+      }
+    }
+  >
+    "Remove"
+  </button>
+  if @is_recording {
+    <dialog.Dialog aria-label="Record {line.tag()} as laid" on.close={@is_recording = false}>
+      <form
+        on.submit={
+          await Server.lines.record_laid(section.id, line.id, @decision.seen, form)
+          toasts.show("{line.tag()} is recorded as laid.", kind: :success)
+        }
+      >
+        <h2>"Record {line.tag()} as laid"</h2>
+        <p>
+          "This fixes it {line.plan.position} m from the left boundary and {line.plan.depth} m deep, and can't be undone. If it went in anywhere else, move it first."
+        </p>
+        if @clash_count > 0 {
+          <p class="alert warning">"It still has {@clash_count.with_noun("clash", "clashes")}."</p>
+        }
+        <Field label="Day it was laid" name="day" type="date" value="{section.today}" required/>
+        <footer>
+          <button type="button" on.click={@is_recording = false}>"Cancel"</button>
+          <button class="primary">"Record it"</button>
+        </footer>
+      </form>
+    </dialog.Dialog>
+  }
+}
