@@ -12,7 +12,7 @@ pub data Clash { problem: Problem, line: Line, other: Line }
 pub fn Clash.id(self) -> Text { "{@problem.name} {@line.id} {@other.id}" }
 pub fn Clash.has_line(self, id: Str) -> Bool { @line.id == id or @other.id == id }
 
-pub fn Clash.concerns(self, engineer_id: Str) -> Bool {
+fn Clash.concerns(self, engineer_id: Str) -> Bool {
   @line.engineer_id == engineer_id or @other.engineer_id == engineer_id
 }
 
@@ -65,6 +65,19 @@ pub fn find(section: Section) -> List<Clash> {
   var found = List<Clash>()
   for at, line in section.lines { found.extend(against(section, line, section.lines[..at])) }
   found
+}
+
+// A clash goes to both engineers, whichever of them is at fault.
+pub fn of_engineer(section: Section, engineer_id: Str) -> List<Clash> {
+  claim every a in section.lines {
+    every b in section.lines {
+      if a.engineer_id == engineer_id or b.engineer_id == engineer_id {
+        reports(result, section, a, b)
+      }
+    }
+  }
+
+  find(section).filter(clash => clash.concerns(engineer_id))
 }
 
 // The clashes that `line` has with any of `others`. It needn't be one of the section's lines.

@@ -15,6 +15,10 @@
 /* The frame round a drawing and what goes with it. */
 .plate { margin-inline: 0; border: 1px solid var(--border); border-radius: var(--radius); overflow: hidden; background: var(--card); break-inside: avoid }
 
+.trouble { display: flex; gap: 1.5rem; align-items: start }
+.trouble > :first-child { flex: 2 }
+.trouble > figure { flex: 1; margin: 0 }
+
 .line-panel { display: grid; gap: .75rem; padding: 1rem; border-top: 1px solid var(--border) }
 .line-panel h2 .tag { vertical-align: .1em }
 .measures { gap: .75rem 2rem }

@@ -4,6 +4,7 @@ import calls
 import time { Date }
 import server/backend { Tx, User }
 import server/private_rows { Private }
+import ../share/clashes { Clash }
 import ../share/line { Line }
 import ../share/roles { Role }
 import ../share/section { Section }
@@ -80,6 +81,11 @@ pub fn section(db: State, person: Viewer, id: Str, today: Date) -> Section {
     today,
     lines: lines_in(db, person, id),
   }
+}
+
+// The clashes that are put to this person. Anyone who isn't an engineer watches over them all.
+pub fn Viewer.own_clashes(self, checked: Section) -> List<Clash> {
+  if @role.service is none { clashes.find(checked) } else { clashes.of_engineer(checked, @id) }
 }
 
 // Why someone may not change a line, or none if they may. The first row that matches wins.

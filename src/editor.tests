@@ -83,7 +83,10 @@ test "two engineers who take one spot at once both see the clash" {
     }
 
     wait(30s)
-    for tab in tabs { expect clashes_on(tab)[0] == "S1 and T1 are too close" }
+    in_order_of_arrival = town.lines().map(it => it.tag()).join(" and ")
+    for tab in tabs {
+      expect clashes_on(tab)[0] == "{in_order_of_arrival} are too close"
+    }
   })
 }
 

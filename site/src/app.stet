@@ -7,6 +7,7 @@ import ./account_screen
 import ./standards_screen
 import ./street_screen
 import ./streets_screen
+import ./clashes_screen
 import ./line_screens
 import ./people_screen
 import ./reset_screens

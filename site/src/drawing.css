@@ -15,6 +15,11 @@
 .halo { fill: transparent }
 .marked .halo { fill: var(--clash); fill-opacity: .25; stroke: var(--clash); stroke-width: 1.5 }
 
+.thumbnail .trench { stroke-width: 3; stroke-dasharray: none }
+.thumbnail .bore { stroke-width: 8 }
+.thumbnail .marked .halo { stroke-width: 12; stroke-opacity: .6 }
+.thumbnail .too-close { stroke-width: 8 }
+
 .label { text-anchor: middle }
 .label path { fill: none; stroke: var(--service); stroke-opacity: .6 }
 .label rect { fill: var(--service) }

@@ -26,32 +26,54 @@ pub view Drawing(
   >
     <Backdrop street={section.street} frame={frame}/>
     <Rulers street={section.street} frame={frame}/>
-    for line in section.lines {
-      <polygon
-        class="trench {line.service.name} {line.plan.walls.name}"
-        class.filled-in={line.is_laid()}
-        class.selected={line.id == selected}
-        class.uncovering={found.any(it => it.is_digging_fault_of(line.id))}
-        points={frame.outline(section.trench(line.plan))}
-      />
-    }
+    <Trenches section={section} frame={frame} found={found} selected={selected}/>
     if section.line(selected) is some(chosen) {
       <GapRings section={section} frame={frame} chosen={chosen}/>
     }
-    for clash in found if clash.problem is :too_close key clash.id() {
-      <GapMark clash={clash} frame={frame}/>
-    }
     <Labels section={section} frame={frame} selected={selected} on.pick={on.pick(value)}/>
-    for line in section.lines {
-      <Pipe
-        line={line}
-        frame={frame}
-        is_marked={found.any(it => it.puts_at_risk(line.id))}
-        on.click={on.pick(line.id)}
-      />
-    }
+    <Pipes section={section} frame={frame} found={found} on.pick={on.pick(value)}/>
     children()
   </svg>
+}
+
+// A small drawing with no words, for a list of streets.
+pub view Thumbnail(section: Section, found: [Clash]) {
+  live fitted = Frame(section)
+
+  <svg class="drawing thumbnail" viewBox="0 0 {width} 480" aria-hidden="true">
+    <Backdrop street={section.street} frame={Frame { ..@fitted, depth: thumbnail_depth }}/>
+    <Trenches section={section} frame={@fitted} found={found} selected=""/>
+    <Pipes section={section} frame={@fitted} found={found}/>
+  </svg>
+}
+
+// Thumbnails are all one height, which this many meters of soil fill at any scale.
+const thumbnail_depth = 25
+
+view Trenches(section: Section, frame: Frame, found: [Clash], selected: Str) {
+  for line in section.lines {
+    <polygon
+      class="trench {line.service.name} {line.plan.walls.name}"
+      class.filled-in={line.is_laid()}
+      class.selected={line.id == selected}
+      class.uncovering={found.any(it => it.is_digging_fault_of(line.id))}
+      points={frame.outline(section.trench(line.plan))}
+    />
+  }
+}
+
+view Pipes(section: Section, frame: Frame, found: [Clash], on.pick: Text) {
+  for clash in found if clash.problem is :too_close key clash.id() {
+    <GapMark clash={clash} frame={frame}/>
+  }
+  for line in section.lines {
+    <Pipe
+      line={line}
+      frame={frame}
+      is_marked={found.any(it => it.puts_at_risk(line.id))}
+      on.click={on.pick(line.id)}
+    />
+  }
 }
 
 // A cable at its true size could be too small to see.

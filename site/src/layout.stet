@@ -6,6 +6,7 @@ import widgets/dialog
 import widgets/toasts
 import widgets/tooltips
 import ../../src/account
+import ../../src/sections
 import ./sign_in { SignInAgain }
 
 // Goes around every screen, including the sign-in form.
@@ -33,6 +34,12 @@ pub view Shell(children: view()) in Layout {
       <nav>
         <a href="/" aria-current={if @area == "streets" { "page" }}>
           <Icon name={icons.signpost}/>"Streets"
+        </a>
+        <a href="/clashes" aria-current={if @area == "clashes" { "page" }}>
+          <Icon name={icons.triangle_alert}/>
+          <span>
+            "Clashes " if @me.role is not :newcomer { <OpenCount/> }
+          </span>
         </a>
         <a href="/standards" aria-current={if @area == "standards" { "page" }}>
           <Icon name={icons.ruler}/>"Standards"
@@ -63,6 +70,12 @@ pub view Shell(children: view()) in Layout {
   <dialog.ConfirmDialog/>
   <toasts.ToastList/>
   <tooltips.Tooltips/>
+}
+
+view OpenCount() {
+  live open = Server.sections.my_open_count()
+
+  if @open is some(count) and count > 0 { <span class="badge danger">"{count}"</span> }
 }
 
 // Goes around the screens for someone who can't sign in yet.
