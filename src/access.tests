@@ -36,7 +36,7 @@ test "only the chief can tell what a member's email address is" with scenarios {
 // What a role may use follows `except`, so that a route that's added later is refused too.
 const own_account = "/_calls/account/* /_calls/reset/* /_calls/session /_calls/sign_out"
 const not_for_newcomers = "/_calls/* except {own_account}"
-const reading = "{own_account} /_calls/streets/list /_calls/rulebook/get /_calls/sections/*"
+const reading = "{own_account} /_calls/rulebook/get /_calls/sections/*"
 const not_for_observers = "/_calls/* except {reading}"
 const not_for_engineers = "{not_for_observers} /_calls/lines/*"
 

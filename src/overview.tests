@@ -5,9 +5,11 @@ import server/scenarios { wait }
 import ../share/line { Plan }
 import ../share/section { march }
 import ../share/standards { placeholders }
+import ../share/street { Street }
 import ./account { signed_in }
 import ./main { play }
 import ./rulebook
+import ./streets { nile_street }
 import ./town { Town, duct, sewer }
 
 with scenarios, test_tabs
@@ -54,5 +56,36 @@ test "a clash that has been built is still shown to both, but isn't counted" {
     for engineer in [town.omar, town.salma] {
       expect summary(engineer.open_tab("/clashes")) == ["S1's trench may have uncovered T1"]
     }
+  })
+}
+
+test "the first screen adds up the town, and has a card for each street" {
+  play(() => {
+    town = Town.busy()
+    wait(48h)
+    tab = town.salma.open_tab("/")
+    expect tab.texts(css(".stats dd")) == ["3", "2 of 8", "1", "2"]
+    expect tab.texts(css(".caption > *")).join(" | ")
+      == [
+        "Market Avenue | No clashes | 24.00 m wide · 1 of 2 laid",
+        "Nile Street | 2 clashes | 12.00 m wide · 1 of 6 laid",
+        "شارع حسن فتحي | 24.00 m wide · No lines yet",
+      ].join(" | ")
+  })
+}
+
+test "a large town's streets come in pages, and a search covers them all" {
+  play(() => {
+    chief = signed_in("chief")
+    for number in 11..=30 {
+      _ = chief.send(Server.streets.add(Street { ..nile_street, name: "Road {number}" }))
+    }
+
+    tab = chief.open_tab("/")
+    expect tab.count(css(".caption")) == 18
+    tab.click(css("button", text: "2"))
+    expect tab.texts(css(".caption h2")) == ["Road 29", "Road 30"]
+    tab.type("Find a street", "12")
+    expect tab.texts(css(".caption h2")) == ["Road 12"]
   })
 }

@@ -15,6 +15,10 @@ export query get(user: User, db: State, now: Now, id: Text) -> Sheet {
   Sheet { section, movable: section.lines.filter(it => viewer.may_change(it)).map(it => it.id) }
 }
 
+export query all(user: User, db: State, now: Now) -> List<Section> {
+  whole_town(db, access.viewer(user), now)
+}
+
 pub data Trouble { section: Section, found: List<Clash> }
 
 fn Trouble.open_count(self) -> Int { @found.count(clash => clash.is_open()) }

@@ -6,12 +6,6 @@ import ../share/street { Street }
 import ./access
 import ./state { SavedStreet, State }
 
-pub data ListedStreet { key id: Text, street: Street }
-
-export query list(user: User, db: State) -> List<ListedStreet> {
-  access.streets(db, access.viewer(user)).map(((id, street)) => ListedStreet { id, street })
-}
-
 // Returns the new street's id.
 export mutation add(_: User, edit db: State, edit tx: Tx, street: Street) -> Text {
   chief = access.chief(tx)

@@ -3,6 +3,7 @@ import server/scenarios
 import ./account { sign_in_by_form, signed_in }
 import ./main { play }
 import ./people { invited }
+import ./sections
 import ./town { Town, sewer }
 
 pub const nile_street = Street { name: "Nile Street", width: 12, sidewalk: 2, ground: :gravel }
@@ -29,7 +30,7 @@ test "the chief adds a street, once its sidewalks fit" with scenarios, test_tabs
     expect tab.is_visible("The two sidewalks are wider than the street.")
     tab.type("Sidewalk (m)", "2")
     tab.click("Add")
-    expect chief.send(Server.streets.list()).map(it => it.street) == [nile_street]
+    expect chief.send(Server.sections.all()).map(it => it.street) == [nile_street]
   })
 }
 
@@ -61,7 +62,7 @@ test "only the chief adds, edits or removes a street" with scenarios, test_tabs 
     wider = chief.send(widening)
     expect chief.send(removing) fails e and e.code == "changed_elsewhere"
     chief.send(Server.streets.remove(id, Seen.of(wider)))
-    expect mona.send(Server.streets.list()).is_empty()
+    expect mona.send(Server.sections.all()).is_empty()
   })
 }
 
