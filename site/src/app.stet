@@ -11,6 +11,7 @@ import ./clashes_screen
 import ./line_screens
 import ./people_screen
 import ./reset_screens
+import ./schedule
 import ./sign_in { SignInForm }
 
 // The page's settings, which an ordinary app leaves as they are.

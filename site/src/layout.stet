@@ -41,6 +41,9 @@ pub view Shell(children: view()) in Layout {
             "Clashes " if @me.role is not :newcomer { <OpenCount/> }
           </span>
         </a>
+        <a href="/schedule" aria-current={if @area == "schedule" { "page" }}>
+          <Icon name={icons.calendar_days}/>"Schedule"
+        </a>
         <a href="/standards" aria-current={if @area == "standards" { "page" }}>
           <Icon name={icons.ruler}/>"Standards"
         </a>

@@ -10,6 +10,7 @@ import ./drawing { Drawing, Legend }
 import ./frame { Frame }
 import ./layout { Shell }
 import ./line_panel { LinePanel }
+import ./schedule { LineTable }
 import ./street_form { EditStreetDialog }
 import ./tags { ClashCount }
 
@@ -78,5 +79,6 @@ view StreetScreen(id: Text, edit line: Text = "") at "/streets/{id}" in Shell {
       </section>
       <section><h2>"Who digs first"</h2><DigList section={@section}/></section>
     </div>
+    <section><h2>"Lines"</h2><LineTable streets={[@section]} is_whole_town={false}/></section>
   </main>
 }
