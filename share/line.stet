@@ -68,7 +68,7 @@ pub fn next_number(lines: [Line], service: Service) -> Int {
   (lines.filter(it => it.service == service).map(it => it.number).max() else 0) + 1
 }
 
-pub fn Line.tag(self) -> Text { "{@service.letter}{@number}" }
+pub fn Line.tag(self) -> Text { @service.tag(@number) }
 pub fn Line.is_laid(self) -> Bool { @laid is not none }
 pub fn Line.is_overdue(self, today: Date) -> Bool { @laid is none and @plan.date < today }
 

@@ -16,3 +16,5 @@ pub table Role | rank: Int | title: Str           | service: Service? {
 pub fn with_rank(rank: Int) -> Role {
   Role.all.first_where(role => role.rank == rank) else :newcomer
 }
+
+pub fn Role.takes_part(self) -> Bool { self is :chief or @service is not none }

@@ -5,3 +5,5 @@ pub table Service | label: Str  | letter: Str {
   power           | "Power"     | "P"
   telephone       | "Telephone" | "T"
 }
+
+pub fn Service.tag(self, number: Int) -> Text { "{@letter}{number}" }

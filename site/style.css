@@ -45,3 +45,7 @@ form.full-width { max-width: none }
 .sign-in-again > .row { order: -1 }
 .sign-in-again::backdrop { background: var(--background) }
 fieldset[name=code] { display: contents }
+
+@media print {
+  .screen-only, main button, main .button { display: none }
+}

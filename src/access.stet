@@ -38,6 +38,12 @@ pub fn chief(tx: Tx) -> Viewer {
   person
 }
 
+pub fn participant(tx: Tx) -> Viewer {
+  person = actor(tx)
+  if not person.role.takes_part() { fail calls.forbidden("An observer can't change anything.") }
+  person
+}
+
 pub fn engineer(tx: Tx) -> (Viewer, Service) {
   person = actor(tx)
   service = person.role.service else fail calls.forbidden("Only a service's engineers place lines.")
@@ -60,8 +66,8 @@ pub fn streets(db: State, _viewer: Viewer) -> List<(Text, Street)> {
 
 // ## Lines
 
-// Anyone who has a role may read any line, since they have to keep clear of it.
-pub fn open(_viewer: Viewer, stored: Private<SavedLine>) -> SavedLine {
+// Anyone who has a role may read any line or diary entry, since they all share the ground.
+pub fn open<T: Copy + Owned>(_viewer: Viewer, stored: Private<T>) -> T {
   stored.read(private_rows.read_as(stored.owner)) else never
 }
 

@@ -36,9 +36,9 @@ test "only the chief can tell what a member's email address is" with scenarios {
 // What a role may use follows `except`, so that a route that's added later is refused too.
 const own_account = "/_calls/account/* /_calls/reset/* /_calls/session /_calls/sign_out"
 const not_for_newcomers = "/_calls/* except {own_account}"
-const reading = "{own_account} /_calls/rulebook/get /_calls/sections/*"
+const reading = "{own_account} /_calls/rulebook/get /_calls/sections/* /_calls/diary/page"
 const not_for_observers = "/_calls/* except {reading}"
-const not_for_engineers = "{not_for_observers} /_calls/lines/*"
+const not_for_engineers = "{not_for_observers} /_calls/lines/* /_calls/diary/add_note"
 
 // This is called for each of two engineers, on one server. If the test can't make an export work,
 // it prints a line to add here, and a release waits for that.

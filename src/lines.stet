@@ -7,6 +7,7 @@ import ../share/line { Laying, Plan, next_number }
 import ../share/street { Street }
 import ./access
 import ./calendar
+import ./diary { plan_facts }
 import ./state { SavedLine, State }
 
 // With more than this, a drawing has no room for their tags.
@@ -25,6 +26,9 @@ export mutation place(_: User, edit db: State, edit tx: Tx, street_id: Text, pla
   number = next_number(others, service)
   id = tx.new_id()
   db.lines.insert((street_id, id), Private(engineer.id, SavedLine { service, number, plan }))
+  placed =
+    "placed {service.tag(number)}, “{plan.name}”, at {plan.position} m and {plan.depth} m deep."
+  diary.record(edit db, edit tx, street_id, placed)
   id
 }
 
@@ -43,6 +47,8 @@ export mutation update(
   // An overdue line can be moved before anyone knows its new date.
   if plan.date != saved.plan.date { check_not_past(plan.date, tx.now) }
   db.lines.put((street_id, id), Private(engineer.id, SavedLine { ..saved, plan }))
+  (before, after) = (plan_facts(saved.plan), plan_facts(plan))
+  diary.record_changes(edit db, edit tx, street_id, saved.tag(), before, after)
   plan
 }
 
@@ -57,6 +63,7 @@ export mutation remove(
   (_, saved) = access.own_line(db, tx, street_id, id)
   seen.check_unchanged(saved.plan)
   db.lines.remove((street_id, id))
+  diary.record(edit db, edit tx, street_id, "removed {saved.tag()}, “{saved.plan.name}”.")
 }
 
 // A clash doesn't stop this, since the line is in the ground whatever the drawing says.
@@ -82,6 +89,7 @@ export mutation record_laid(
 
   laid = Laying { day, recorded_at: tx.now }
   db.lines.put((street_id, id), Private(engineer.id, SavedLine { ..saved, laid }))
+  diary.record(edit db, edit tx, street_id, "recorded {saved.tag()} as laid on {day}.")
 }
 
 fn check_fits(plan: Plan, street: Street) {

@@ -17,7 +17,7 @@ import ./people
 import ./routes
 import ./state { database }
 
-// Apart from the rules, only `access.open` can look inside a saved line, and it takes a Viewer.
+// Apart from the rules, only `access.open` can look inside a private row, and it takes a Viewer.
 claim never uses private_rows.read_as except [
   access.open,
   state.State.rules,

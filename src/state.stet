@@ -20,6 +20,10 @@ pub data SavedStreet { details: Street }
 
 pub data SavedLine { service: Service, number: Int, plan: Plan, laid: Laying? = none }
 
+pub fn SavedLine.tag(self) -> Text { @service.tag(@number) }
+
+pub data SavedEntry { at: Moment, text: Text, is_note: Bool }
+
 pub type State {
   // By user id. Show these to others, and not email addresses.
   pub names: store.Table<Text, UserName> = store.Table(),
@@ -28,6 +32,9 @@ pub type State {
 
   // By the street's id and the line's. A row's owner is the line's engineer.
   pub lines: store.Table<(Text, Text), Private<SavedLine>> = store.Table(),
+
+  // By the street's id and the entry's. A row's owner is its author.
+  pub diary: store.Table<(Text, Text), Private<SavedEntry>> = store.Table(),
 }
 
 pub State is store.Tables
@@ -52,7 +59,7 @@ pub State is saved_state.Stored {
   // This runs after every change, whichever mutation, job or sign-up made it. If a rule is broken,
   // nothing is saved. `proved require` has `stet prove` show that no mutation breaks that rule.
   fn rules(before: State, after: State, edit tx: saved_state.Tx) {
-    State { names, standards, streets, lines } = after
+    State { names, standards, streets, lines, diary } = after
     is_chief = roles.with_rank(tx.role) is :chief
 
     only_own_name = names.all_changes(before.names, (member_id, _, _) => member_id == tx.user_id)
@@ -88,6 +95,14 @@ pub State is saved_state.Stored {
     )
     kept_laying_days = tx.keeps_rule("no line is laid on a day that hasn't come", not_laid_early)
     proved require kept_laying_days
+
+    may_write = roles.with_rank(tx.role).takes_part()
+    only_added_to = diary.all_changes(before.diary, (_, old_entry, new_entry) => {
+      may_write and old_entry is none and new_entry?.owner == tx.user_id
+    })
+
+    kept_diary = tx.keeps_rule("a diary is only added to, in one's own name", only_added_to)
+    proved require kept_diary
   }
 
   // These also run after every change, and a new release tests them on the rows that it finds.

@@ -11,6 +11,10 @@ fn laid_on(day: Int) -> SavedLine {
   SavedLine { ..planned, laid: Laying { day: march(day), recorded_at: Moment.epoch() } }
 }
 
+fn note(author: Str, text: Str) -> Private<SavedEntry> {
+  Private(author, SavedEntry { at: Moment.epoch(), text, is_note: true })
+}
+
 fn State.put_line(edit self, id: Str, owner: Str, line: SavedLine) {
   @lines.put(("nile", id), Private(owner, line))
 }
@@ -21,6 +25,7 @@ fn is_allowed(user_id: Str, role: Role, make_edit: fn(edit State)) -> Bool {
   for id in ["nile", "bare"] { before.streets.put(id, SavedStreet { details: nile_street }) }
   before.put_line("planned", "omar", planned)
   before.put_line("laid", "omar", laid_on(5))
+  before.diary.put(("nile", "first"), note("omar", "Hello"))
   var after = copy before, tx = saved_state.fake_tx(user_id, march(20).start_of_day(), role.rank)
   make_edit(edit after)
   saved_state.run_rules(before, after, edit tx)
@@ -76,4 +81,13 @@ test "no line is laid on a day that hasn't come" {
     :sewer,
     db => db.put_line(each("planned", "new"), "omar", laid_on(21)),
   )
+}
+
+test "a diary is only added to, in one's own name" (role: Role) {
+  may_write = role != :observer and role != :newcomer
+  expect is_allowed("omar", role, db => db.diary.put(("nile", "new"), note("omar", "Bye")))
+    == may_write
+  expect not is_allowed("hany", role, db => db.diary.put(("nile", "new"), note("omar", "Bye")))
+  expect not is_allowed("omar", role, db => db.diary.put(("nile", "first"), note("omar", "Bye")))
+  expect not is_allowed("omar", role, db => db.diary.remove(("nile", "first")))
 }

@@ -4,6 +4,7 @@ import unicode
 import server/backend { Tx, User }
 import ../share/street { Street }
 import ./access
+import ./diary { street_facts }
 import ./state { SavedStreet, State }
 
 // Returns the new street's id.
@@ -12,6 +13,7 @@ export mutation add(_: User, edit db: State, edit tx: Tx, street: Street) -> Tex
   id = tx.new_id()
   check_name_is_free(db, chief, id, street.name)
   db.streets.insert(id, SavedStreet { details: street })
+  diary.record(edit db, edit tx, id, "added the street.")
   id
 }
 
@@ -23,13 +25,16 @@ export mutation update(
   change: Edit<Street>,
 ) -> Street {
   chief = access.chief(tx)
-  street = change.over(access.street(db, chief, id))
+  saved = access.street(db, chief, id)
+  street = change.over(saved)
   check_name_is_free(db, chief, id, street.name)
   if access.lines_in(db, chief, id).first_where(it => not it.plan.fits_in(street)) is some(line) {
     fail calls.invalid("That would leave {line.tag()} outside the street.", field: "width")
   }
 
   db.streets.put(id, SavedStreet { details: street })
+  (before, after) = (street_facts(saved), street_facts(street))
+  diary.record_changes(edit db, edit tx, id, "the street", before, after)
   street
 }
 

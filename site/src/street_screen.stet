@@ -11,6 +11,7 @@ import ./frame { Frame }
 import ./layout { Shell }
 import ./line_panel { LinePanel }
 import ./schedule { LineTable }
+import ./street_diary { Diary }
 import ./street_form { EditStreetDialog }
 import ./tags { ClashCount }
 
@@ -80,5 +81,6 @@ view StreetScreen(id: Text, edit line: Text = "") at "/streets/{id}" in Shell {
       <section><h2>"Who digs first"</h2><DigList section={@section}/></section>
     </div>
     <section><h2>"Lines"</h2><LineTable streets={[@section]} is_whole_town={false}/></section>
+    <section class="screen-only"><h2>"Diary"</h2><Diary street_id={id}/></section>
   </main>
 }

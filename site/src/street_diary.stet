@@ -1,0 +1,53 @@
+// A street's diary, with a form for adding a note.
+import avatar { Avatar }
+import widgets/relative_time { RelativeTime }
+import ../../src/diary { Entry }
+
+pub view Diary(street_id: Text) {
+  var cursor = ""
+  live loaded = Server.diary.page(street_id, @cursor)
+
+  shown = @loaded else return
+
+  if shown.may_write and @cursor == "" { <NoteForm street_id={street_id}/> }
+  <ul class="diary">
+    for entry in shown.entries { <EntryRow entry={entry}/> }
+  </ul>
+  <div class="row">
+    if @cursor != "" {
+      <button class="small" on.click={@cursor = ""}>"Newest"</button>
+    }
+    if shown.older is some(older) {
+      <button class="small" on.click={@cursor = older}>"Older"</button>
+    }
+  </div>
+}
+
+view NoteForm(street_id: Text) {
+  <form
+    class="row"
+    on.submit={
+      await Server.diary.add_note(street_id, form)
+      form.reset()
+    }
+  >
+    <div>
+      <input
+        name="text"
+        aria-label="Note"
+        placeholder="Leave a note for the other engineers"
+        dir="auto"
+        required
+      />
+    </div>
+    <button>"Add note"</button>
+  </form>
+}
+
+view EntryRow(entry: Entry) {
+  <li>
+    <Avatar name={entry.author}/>
+    <p class.note={entry.is_note}><b><bdi>{entry.author}</bdi></b>" "<bdi>{entry.text}</bdi></p>
+    <small class="muted"><RelativeTime at={entry.at} is_past={true}/></small>
+  </li>
+}

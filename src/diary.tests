@@ -1,0 +1,65 @@
+import calls { Edit, Seen }
+import test_tabs { css }
+import server/scenarios { wait }
+import ../share/section { march }
+import ./lines
+import ./main { play }
+import ./people { invited }
+import ./streets { nile_street }
+import ./town { Town, duct, sewer }
+
+with scenarios, test_tabs
+
+test "the diary says who changed what in this street, newest first" {
+  play(() => {
+    town = Town()
+    (deep, shallow) = (town.place(town.omar, sewer), town.place(town.salma, duct))
+    town.update(town.omar, deep, sewer)
+    town.update(town.omar, deep, Plan { ..sewer, position: 5, date: march(9) })
+    town.lay(town.omar, deep)
+    town.salma.send(Server.lines.remove(town.street, shallow, Seen.of(duct)))
+    _ = town.chief.send(Server.streets.update(town.street, Edit.of(nile_street, Street {
+      ..nile_street,
+      ground: :sand,
+    })))
+
+    _ = town.chief.send(Server.streets.add(Street { ..nile_street, name: "Palm Street" }))
+
+    expect town.open_street(town.omar).texts(css(".diary p")) == [
+      "Chief engineer changed the street's ground from firm gravel to loose sand.",
+      "Salma removed T1, “Fiber duct”.",
+      "Omar recorded S1 as laid on 2027-03-01.",
+      "Omar changed S1's position from 6.00 m to 5.00 m, laying date from 2027-03-20 to 2027-03-09.",
+      "Salma placed T1, “Fiber duct”, at 7.00 m and 0.60 m deep.",
+      "Omar placed S1, “Foul sewer”, at 6.00 m and 2.70 m deep.",
+      "Chief engineer added the street.",
+    ]
+  })
+}
+
+test "a note reaches the others at once, and older entries are a page away" {
+  play(() => {
+    town = Town()
+    for number in 1..=9 {
+      town.chief.send(Server.diary.add_note(town.street, "Note {number}"))
+    }
+
+    (omar, salma) = (town.open_street(town.omar), town.open_street(town.salma))
+    omar.type("Note", "Can you wait until the 21st?")
+    omar.click("Add note")
+    wait(5s)
+    expect omar.value("Note") == ""
+    expect salma.texts(css(".diary p"))[0] == "Omar Can you wait until the 21st?"
+    salma.click("Older")
+    expect salma.texts(css(".diary p")) == ["Chief engineer added the street."]
+  })
+}
+
+test "an observer can't write a note" {
+  play(() => {
+    (town, (dina, _)) = (Town(), invited("Dina"))
+    expect not town.open_street(dina).is_visible("Add note")
+    expect dina.send(Server.diary.add_note(town.street, "Hello")) fails e
+      and e.message == "An observer can't change anything."
+  })
+}
