@@ -4,6 +4,7 @@ import server/http
 import ./account
 import ./account_mail
 import ./diary
+import ./handover
 import ./lines
 import ./people
 import ./reset
@@ -23,6 +24,7 @@ pub fn config() -> http.Config {
 pub fn add(edit router: backend.Router) {
   account.add_routes(edit router)
   diary.add_routes(edit router)
+  handover.add_routes(edit router)
   lines.add_routes(edit router)
   people.add_routes(edit router)
   reset.add_routes(edit router)

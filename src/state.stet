@@ -74,7 +74,8 @@ pub State is saved_state.Stored {
     proved require kept_streets
 
     only_own_lines = lines.all_changes(before.lines, (_, old_line, new_line) => {
-      is_callers(old_line, tx) and is_callers(new_line, tx)
+      (is_callers(old_line, tx) and is_callers(new_line, tx))
+        or (is_chief and is_handover(old_line, new_line))
     })
 
     kept_own_lines = tx.keeps_rule("engineers change only their own lines", only_own_lines)
@@ -136,6 +137,11 @@ fn contents(stored: Private<SavedLine>) -> SavedLine {
 fn is_callers(line: Private<SavedLine>?, tx: saved_state.Tx) -> Bool {
   stored = line else return true
   stored.owner == tx.user_id and roles.with_rank(tx.role).service == contents(stored).service
+}
+
+// Whether nothing has changed but whose line it is.
+fn is_handover(old_line: Private<SavedLine>?, new_line: Private<SavedLine>?) -> Bool {
+  old_line is some(was) and new_line is some(stored) and contents(stored) == contents(was)
 }
 
 fn State.has_room(self, street_id: Str, stored: Private<SavedLine>) -> Bool {

@@ -91,3 +91,8 @@ test "a diary is only added to, in one's own name" (role: Role) {
   expect not is_allowed("omar", role, db => db.diary.put(("nile", "first"), note("omar", "Bye")))
   expect not is_allowed("omar", role, db => db.diary.remove(("nile", "first")))
 }
+
+test "only the chief gives a line to someone else" (role: Role) {
+  expect is_allowed(each("omar", "hany"), role, db => db.put_line("planned", "hany", planned))
+    == (role is :chief)
+}

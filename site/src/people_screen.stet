@@ -1,9 +1,11 @@
 // The chief's list of accounts. For anyone else the query is refused, and they get the error page.
 import icons { Icon }
 import extra/data_table
+import widgets/dialog
 import widgets/menus
 import widgets/toasts
 import ../../share/roles { Role }
+import ../../src/handover
 import ../../src/people { Person }
 import ./layout { Field, Shell }
 
@@ -16,6 +18,7 @@ view PeopleScreen() at "/people" in Shell {
     data_table.actions_column("Actions"),
   ]
   live table = data_table.table(@everyone, person => person.id, @columns, default_sort: "role")
+  var leaver: Person? = none
 
   <title>"People"</title>
   <main class="flow">
@@ -29,12 +32,17 @@ view PeopleScreen() at "/people" in Shell {
       view cell(person, field) {
         match field {
           "role" => <RoleCell person={person}/>
-          "actions" => if person.may_change { <PersonMenu person={person}/> }
+          "actions" => if person.may_change {
+            <PersonMenu person={person} on.hand_over={@leaver = person}/>
+          }
           else => "{@table.cell_text(person, field)}"
         }
       }
     </data_table.DataTable>
     <section><h2>"Invite someone"</h2><InviteForm/></section>
+    if @leaver is some(leaver) {
+      <HandoverDialog leaver={leaver} everyone={@everyone} on.close={@leaver = none}/>
+    }
   </main>
 }
 
@@ -46,7 +54,7 @@ view RoleCell(person: Person) {
   </span>
 }
 
-view PersonMenu(person: Person) {
+view PersonMenu(person: Person, on.hand_over) {
   <menus.Menu class="ghost icon" aria-label="Change {person.email}">
     view label() { <Icon name={icons.ellipsis}/> }
     for role in Role.all if role is not :newcomer {
@@ -58,6 +66,7 @@ view PersonMenu(person: Person) {
       </menus.RadioItem>
     }
     <hr/>
+    <menus.MenuItem on.click={on.hand_over()}>"Hand over their lines…"</menus.MenuItem>
     <menus.MenuItem on.click={await Server.people.set_disabled(person.id, not person.is_disabled)}>
       if person.is_disabled { "Enable the account" } else { "Disable the account" }
     </menus.MenuItem>
@@ -67,6 +76,38 @@ view PersonMenu(person: Person) {
       </menus.MenuItem>
     }
   </menus.Menu>
+}
+
+view HandoverDialog(leaver: Person, everyone: [Person], on.close) {
+  live engineers = everyone.filter(it => it.role.service is not none and not it.is_disabled)
+
+  <dialog.Dialog aria-label="Hand over lines" on.close={on.close()}>
+    <form
+      on.submit={
+        count = await Server.handover.hand_over(leaver.id, form)
+        toasts.show("Handed over {count.with_noun("line", "lines")}.", kind: :success)
+        on.close()
+      }
+    >
+      <h2>"Hand over {leaver.name}'s lines"</h2>
+      <p>
+        "The new engineer gets those of their own service, in every street. None of them moves."
+      </p>
+      <label>
+        "To"
+        <select name="successor_id" required>
+          <option value="">"Choose an engineer"</option>
+          for person in @engineers if person.id != leaver.id {
+            <option value={person.id}>"{person.name} · {person.role.title}"</option>
+          }
+        </select>
+      </label>
+      <footer>
+        <button type="button" on.click={on.close()}>"Cancel"</button>
+        <button class="primary">"Hand over"</button>
+      </footer>
+    </form>
+  </dialog.Dialog>
 }
 
 view InviteForm() {

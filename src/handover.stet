@@ -1,0 +1,47 @@
+// When an engineer leaves, the chief gives their lines to another. Otherwise nobody could move
+// them, and their clashes would reach only one side.
+import calls
+import server/backend { Tx, User }
+import server/private_rows { Private }
+import ../share/roles
+import ../share/services { Service }
+import ./access
+import ./account
+import ./diary
+import ./state { State }
+
+// Hands over the lines that are of the successor's service, and returns how many those were.
+export mutation hand_over(
+  _: User,
+  edit db: State,
+  edit tx: Tx,
+  leaver_id: Text,
+  successor_id: Text,
+) -> Int {
+  chief = access.chief(tx)
+  service = service_of(tx, successor_id)
+  if successor_id == leaver_id { fail calls.invalid("They already have those lines.") }
+  successor = account.name_of(db, successor_id)
+  var count = 0
+  for key in db.lines.all().keys() {
+    stored = db.lines.get(key) else continue
+    line = access.open(chief, stored)
+    if stored.owner != leaver_id or line.service != service { continue }
+    db.lines.put(key, Private(successor_id, line))
+    diary.record(edit db, edit tx, key.0, "handed {line.tag()} to {successor}.")
+    count += 1
+  }
+
+  if count == 0 {
+    fail calls.invalid("They have no {service.name} lines to hand over.")
+  }
+
+  count
+}
+
+fn service_of(tx: Tx, member_id: Str) -> Service {
+  refusal = calls.invalid("Choose an engineer who can sign in.", field: "successor_id")
+  member = tx.members.get(member_id) else fail refusal
+  if member.disabled { fail refusal }
+  roles.with_rank(member.role).service else fail refusal
+}

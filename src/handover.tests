@@ -1,0 +1,61 @@
+import test_tabs { css }
+import server/scenarios
+import ../share/line { Plan }
+import ./main { play }
+import ./people { invited }
+import ./town { Town, duct, sewer }
+
+with scenarios
+
+test "the chief hands an engineer's lines to a colleague, and none of them moves" with test_tabs {
+  play(() => {
+    (town, (hany, hany_id)) = (Town(), invited("Hany", :sewer))
+    (planned, laid) = (town.place(town.omar, sewer), town.place(town.omar, duct))
+    town.lay(town.omar, laid)
+    _ = town.place(invited("Nour", :sewer).0, sewer)
+    tab = town.chief.open_tab("/people")
+    tab.click("Change omar@example.com")
+    tab.click("Hand over their lines…")
+    tab.type("To", hany_id)
+    tab.click("Hand over")
+    expect tab.is_visible("Handed over 2 lines.")
+    expect town.lines().map(it => it.engineer) == ["Hany", "Hany", "Nour"]
+    expect town.lines().map(it => it.plan) == [sewer, duct, sewer]
+    expect town.open_street(hany).texts(css(".diary p"))[0] == "Chief engineer handed S2 to Hany."
+
+    moved = Plan { ..sewer, position: 3 }
+    expect town.update(town.omar, planned, moved) fails e and e.kind is :forbidden
+    expect town.update(hany, laid, moved) fails e and e.kind is :forbidden
+    town.update(hany, planned, moved)
+  })
+}
+
+test "only the chief hands a line over, and only to a working engineer of its service" {
+  play(() => {
+    (town, (hany, hany_id)) = (Town(), invited("Hany", :sewer))
+    omar_id = town.line(town.place(town.omar, sewer)).engineer_id
+    to_hany = Server.handover.hand_over(omar_id, hany_id)
+    expect hany.send(to_hany) fails e and e.kind is :forbidden
+
+    to_water = Server.handover.hand_over(omar_id, invited("Mona", :water).1)
+    expect town.chief.send(to_water) fails e
+      and e.message == "They have no water lines to hand over."
+
+    town.chief.send(Server.people.set_disabled(hany_id, true))
+    for call in [to_hany, Server.handover.hand_over(omar_id, invited("Dina").1)] {
+      expect town.chief.send(call) fails e and e.message == "Choose an engineer who can sign in."
+    }
+  })
+}
+
+test "an engineer who changes service can't touch their old lines" {
+  play(() => {
+    town = Town()
+    id = town.place(town.omar, sewer)
+    town.chief.send(
+      Server.people.set_role(town.line(id).engineer_id, each(:water, :observer, :chief))
+    )
+    expect town.update(town.omar, id, duct) fails e
+      and e.message.starts_with("You no longer work on that service.")
+  })
+}
