@@ -33,6 +33,8 @@ spec fn is_harmless(section: Section, line: Line) -> Bool {
 }
 
 fn is_clear(section: Section, line: Line, plan: Plan) -> Bool {
+  claim if result { is_harmless(section, Line { ..line, plan }) }
+
   plan.fits_in(section.street)
     and clashes.against(section, Line { ..line, plan }, section.lines).is_empty()
 }

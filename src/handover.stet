@@ -8,7 +8,7 @@ import ../share/services { Service }
 import ./access
 import ./account
 import ./diary
-import ./state { State }
+import ./state { State, is_handover }
 
 // Hands over the lines that are of the successor's service, and returns how many those were.
 export mutation hand_over(
@@ -23,7 +23,13 @@ export mutation hand_over(
   if successor_id == leaver_id { fail calls.invalid("They already have those lines.") }
   successor = account.name_of(db, successor_id)
   var count = 0
+  spec at_first = db.lines
   for key in db.lines.all().keys() {
+    invariant every any_key: (Text, Text) {
+      (was, now) = (at_first.row(any_key), db.lines.row(any_key))
+      (was is none and now is none) or is_handover(was, now)
+    }
+
     stored = db.lines.get(key) else continue
     line = access.open(chief, stored)
     if stored.owner != leaver_id or line.service != service { continue }

@@ -140,7 +140,7 @@ fn is_callers(line: Private<SavedLine>?, tx: saved_state.Tx) -> Bool {
 }
 
 // Whether nothing has changed but whose line it is.
-fn is_handover(old_line: Private<SavedLine>?, new_line: Private<SavedLine>?) -> Bool {
+pub fn is_handover(old_line: Private<SavedLine>?, new_line: Private<SavedLine>?) -> Bool {
   old_line is some(was) and new_line is some(stored) and contents(stored) == contents(was)
 }
 

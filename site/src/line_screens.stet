@@ -88,6 +88,7 @@ view LineForm(section: Section, line: Line, is_new: Bool) {
       on.submit={
         var id = Text(line.id)
         if is_new {
+          // allow(unchecked-edit): a new line replaces nothing.
           id = await Server.lines.place(section.id, form)
         } else {
           await Server.lines.update(section.id, id, form)
