@@ -15,6 +15,13 @@
 /* The frame round a drawing and what goes with it. */
 .plate { margin-inline: 0; border: 1px solid var(--border); border-radius: var(--radius); overflow: hidden; background: var(--card); break-inside: avoid }
 
+/* The zoom buttons go above the ruler, or on a phone, under the drawing. */
+@media (width > 40rem) { .plate div:has(> button[aria-label="Zoom in"]) { bottom: 2.5rem } }
+@media (width <= 40rem) { .drawing:not(.thumbnail) { margin-bottom: 3.25rem } }
+
+.halves { --column-width: 22rem }
+.open-count { padding: 0 .4rem; border-radius: 1rem; background: var(--clash); color: var(--background); font-weight: 700 }
+
 .trouble { display: flex; gap: 1.5rem; align-items: start }
 .trouble > :first-child { flex: 2 }
 .trouble > figure { flex: 1; margin: 0 }
@@ -47,5 +54,5 @@ form.full-width { max-width: none }
 fieldset[name=code] { display: contents }
 
 @media print {
-  .screen-only, main button, main .button { display: none }
+  .screen-only, main button, main .button { display: none !important }
 }

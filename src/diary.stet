@@ -5,6 +5,7 @@ import ../share/line { Plan }
 import ../share/street { Street }
 import ./access
 import ./account
+import ./calendar
 import ./state { SavedEntry, State }
 
 pub type Note = Text
@@ -73,7 +74,7 @@ pub fn plan_facts(plan: Plan) -> List<Fact> {
     Fact("depth", "{depth} m"),
     Fact("size", "{size} mm"),
     Fact("walls", walls.name),
-    Fact("laying date", "{date}"),
+    Fact("laying date", calendar.written(date)),
   ]
 }
 

@@ -28,8 +28,8 @@ test "the diary says who changed what in this street, newest first" {
     expect town.open_street(town.omar).texts(css(".diary p")) == [
       "Chief engineer changed the street's ground from firm gravel to loose sand.",
       "Salma removed T1, “Fiber duct”.",
-      "Omar recorded S1 as laid on 2027-03-01.",
-      "Omar changed S1's position from 6.00 m to 5.00 m, laying date from 2027-03-20 to 2027-03-09.",
+      "Omar recorded S1 as laid on 1 Mar 2027.",
+      "Omar changed S1's position from 6.00 m to 5.00 m, laying date from 20 Mar 2027 to 9 Mar 2027.",
       "Salma placed T1, “Fiber duct”, at 7.00 m and 0.60 m deep.",
       "Omar placed S1, “Foul sewer”, at 6.00 m and 2.70 m deep.",
       "Chief engineer added the street.",

@@ -89,7 +89,8 @@ export mutation record_laid(
 
   laid = Laying { day, recorded_at: tx.now }
   db.lines.put((street_id, id), Private(engineer.id, SavedLine { ..saved, laid }))
-  diary.record(edit db, edit tx, street_id, "recorded {saved.tag()} as laid on {day}.")
+  recorded = "recorded {saved.tag()} as laid on {calendar.written(day)}."
+  diary.record(edit db, edit tx, street_id, recorded)
 }
 
 fn check_fits(plan: Plan, street: Street) {

@@ -133,3 +133,21 @@ test "of two lines in one spot neither can go first, and once one is laid the ot
     )
   })
 }
+
+test "every screen fits a phone, and a link to a line brings its drawing into view" {
+  play(() => {
+    town = Town.busy()
+    tab = town.omar.open_tab("/")
+    tab.resize(390, 800)
+    street = "/streets/{town.street}"
+    paths: List<Text> = ["/", "/clashes", "/schedule", "/standards", "{street}/new", street]
+    for path in paths {
+      tab.visit(path)
+      expect not tab.overflows_horizontally(css("html"))
+    }
+
+    tab.click(css("table a", text: "P2 Street lighting"))
+    wait(1s)
+    expect tab.bounding_box(css(".drawing")).y > 0.0
+  })
+}

@@ -21,6 +21,8 @@
 .thumbnail .too-close { stroke-width: 8 }
 
 .label { text-anchor: middle }
+.label:focus { outline: none }
+.label:focus-visible rect { outline: 2px solid var(--ring); outline-offset: 3px }
 .label path { fill: none; stroke: var(--service); stroke-opacity: .6 }
 .label rect { fill: var(--service) }
 .label.selected rect { stroke: var(--service); stroke-opacity: .35; stroke-width: 7 }
@@ -29,4 +31,10 @@
 
 .legend { --service: var(--muted-foreground); display: flex; flex-wrap: wrap; gap: .25rem 1.25rem; margin: 0; padding: .5rem 1rem; list-style: none; font-size: .8rem; color: var(--muted-foreground) }
 .legend li { display: flex; align-items: center; gap: .35rem; margin: 0 }
+.legend .hint { margin-inline-start: auto; color: var(--primary-text); font-weight: 600 }
 .legend svg { width: 1.4rem }
+
+@media (width <= 40rem) {
+  .label :is(rect, .name) { transform: scale(1.45); transform-box: fill-box; transform-origin: bottom }
+  .legend { gap: .15rem .75rem; font-size: .72rem }
+}

@@ -28,7 +28,12 @@ pub view Drawing(
     <Rulers street={section.street} frame={frame}/>
     <Trenches section={section} frame={frame} found={found} selected={selected}/>
     if section.line(selected) is some(chosen) {
-      <GapRings section={section} frame={frame} chosen={chosen}/>
+      <clipPath id="underground">
+        <rect y={surface} width={width} height={frame.bottom() - surface}/>
+      </clipPath>
+      <g clip-path="url(#underground)">
+        <GapRings section={section} frame={frame} chosen={chosen}/>
+      </g>
     }
     <Labels section={section} frame={frame} selected={selected} on.pick={on.pick(value)}/>
     <Pipes section={section} frame={frame} found={found} on.pick={on.pick(value)}/>
@@ -146,7 +151,8 @@ view Labels(section: Section, frame: Frame, selected: Str, on.pick: Text) {
   }
 }
 
-pub view Legend() {
+// The children are a hint about what can be done with the drawing.
+pub view Legend(children: view()) {
   <ul class="legend">
     <Key label="Planned"><g class="pipe"><circle class="bore" cx="13" cy="10" r="5"/></g></Key>
     <Key label="Laid"><g class="pipe laid"><circle class="bore" cx="13" cy="10" r="5"/></g></Key>
@@ -158,6 +164,7 @@ pub view Legend() {
     <Key label="Uncovers a line">
       <polygon class="trench uncovering" points="1,2 8,18 18,18 25,2"/>
     </Key>
+    <li class="hint screen-only">children()</li>
   </ul>
 }
 

@@ -9,13 +9,13 @@ import ./clash_list { ClashList }
 pub view Findings(section: Section, line: Line, found: [Clash], on.fix: Plan) {
   live offered = fixes.find(section, line)
 
-  <div class="columns">
-    <section class="wide">
+  <div class="columns halves">
+    <section>
       <h2>"If you save this"</h2>
       if found.is_empty() {
         <p class="alert success">"{line.tag()} clashes with nothing."</p>
       } else {
-        <div class="row fixes">
+        <div class="row">
           if @offered.is_empty() {
             "No simple change of date, walls or position clears it."
           } else {

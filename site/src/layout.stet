@@ -56,7 +56,9 @@ pub view Shell(children: view()) in Layout {
       <div class="row">
         <a class="me" href="/account" aria-label="Your account">
           <Avatar name={@me.name}/>
-          <span class="wide-only">{@me.name}<small>{@me.role.title}</small></span>
+          <span class="wide-only">
+            {@me.name} if @me.name != @me.role.title { <small>{@me.role.title}</small> }
+          </span>
         </a>
         <button
           class="ghost icon"
@@ -78,7 +80,7 @@ pub view Shell(children: view()) in Layout {
 view OpenCount() {
   live open = Server.sections.my_open_count()
 
-  if @open is some(count) and count > 0 { <span class="badge danger">"{count}"</span> }
+  if @open is some(count) and count > 0 { <span class="badge open-count">"{count}"</span> }
 }
 
 // Goes around the screens for someone who can't sign in yet.

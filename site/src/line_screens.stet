@@ -118,7 +118,7 @@ view LineForm(section: Section, line: Line, is_new: Bool) {
           @draft.depth.set(value.depth)
         }
       />
-      <Legend/>
+      <Legend>"Drag {line.tag()} to move it"</Legend>
     </figure>
     if @is_complete {
       <Findings section={section} line={@trial} found={@found} on.fix={@draft.set(value)}/>

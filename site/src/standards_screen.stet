@@ -51,9 +51,7 @@ view StandardsScreen() at "/standards" in Shell {
 view GapFields(edit gaps: Draft<Gaps>) {
   <div class="card stack">
     <h2>"Required gaps"</h2>
-    <p class="muted">
-      "The least clear distance between the outsides of two lines, in any direction."
-    </p>
+    <p class="muted">"The least clear distance, in meters, between the outsides of two lines."</p>
     <div class="gap-chart">
       <ServiceName service={:water}/>
       <GapField label="Water to water" gap={edit @gaps.water_water}/>

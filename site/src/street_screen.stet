@@ -59,7 +59,9 @@ view StreetScreen(id: Text, edit line: Text = "") at "/streets/{id}" in Shell {
           on.pick={@line = value}
         />
       </Zoomable>
-      <Legend/>
+      <Legend>
+        if not @section.lines.is_empty() { "Select a line for its details" }
+      </Legend>
       if @section.line(@line) is some(chosen) {
         <LinePanel
           section={@section}
@@ -70,8 +72,8 @@ view StreetScreen(id: Text, edit line: Text = "") at "/streets/{id}" in Shell {
         />
       }
     </figure>
-    <div class="columns">
-      <section class="wide">
+    <div class="columns halves">
+      <section>
         <h2>"Clashes"</h2>
         if @found.is_empty() {
           <p class="alert success">"Nothing clashes in this street."</p>

@@ -1,4 +1,5 @@
-.street-search { max-width: 22rem }
+.street-search { max-width: 22rem; margin-top: 2rem }
+.alert + :global(*) { margin-top: 1.5rem }
 .street-cards { display: grid; gap: 1.25rem; grid-template-columns: repeat(auto-fill, minmax(min(19rem, 100%), 1fr)); padding: 0; list-style: none }
 li { display: grid; margin: 0 }
 .plate { color: inherit; text-decoration: none }
