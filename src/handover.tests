@@ -59,3 +59,18 @@ test "an engineer who changes service can't touch their old lines" {
       and e.message.starts_with("You no longer work on that service.")
   })
 }
+
+test "an engineer who becomes chief can hand over their own lines" with test_tabs {
+  play(() => {
+    (town, (_, hany_id)) = (Town(), invited("Hany", :sewer))
+    id = town.place(town.omar, sewer)
+    town.chief.send(Server.people.set_role(town.line(id).engineer_id, :chief))
+    tab = town.omar.open_tab("/people")
+    tab.click("Change omar@example.com")
+    expect not tab.is_visible("Disable the account")
+    tab.click("Hand over their lines…")
+    tab.type("To", hany_id)
+    tab.click("Hand over")
+    expect town.line(id).engineer == "Hany"
+  })
+}

@@ -32,9 +32,7 @@ view PeopleScreen() at "/people" in Shell {
       view cell(person, field) {
         match field {
           "role" => <RoleCell person={person}/>
-          "actions" => if person.may_change {
-            <PersonMenu person={person} on.hand_over={@leaver = person}/>
-          }
+          "actions" => <PersonMenu person={person} on.hand_over={@leaver = person}/>
           else => "{@table.cell_text(person, field)}"
         }
       }
@@ -57,25 +55,29 @@ view RoleCell(person: Person) {
 view PersonMenu(person: Person, on.hand_over) {
   <menus.Menu class="ghost icon" aria-label="Change {person.email}">
     view label() { <Icon name={icons.ellipsis}/> }
-    for role in Role.all if role is not :newcomer {
-      <menus.RadioItem
-        checked={role == person.role}
-        on.click={await Server.people.set_role(person.id, role)}
-      >
-        {role.title}
-      </menus.RadioItem>
-    }
-    <hr/>
+    if person.may_change { <AccountItems person={person}/> }
     <menus.MenuItem on.click={on.hand_over()}>"Hand over their lines…"</menus.MenuItem>
-    <menus.MenuItem on.click={await Server.people.set_disabled(person.id, not person.is_disabled)}>
-      if person.is_disabled { "Enable the account" } else { "Disable the account" }
-    </menus.MenuItem>
-    if person.is_invited {
-      <menus.MenuItem on.click={await Server.people.withdraw(person.id)}>
-        "Withdraw the invitation"
-      </menus.MenuItem>
-    }
   </menus.Menu>
+}
+
+view AccountItems(person: Person) {
+  for role in Role.all if role is not :newcomer {
+    <menus.RadioItem
+      checked={role == person.role}
+      on.click={await Server.people.set_role(person.id, role)}
+    >
+      {role.title}
+    </menus.RadioItem>
+  }
+  <hr/>
+  <menus.MenuItem on.click={await Server.people.set_disabled(person.id, not person.is_disabled)}>
+    if person.is_disabled { "Enable the account" } else { "Disable the account" }
+  </menus.MenuItem>
+  if person.is_invited {
+    <menus.MenuItem on.click={await Server.people.withdraw(person.id)}>
+      "Withdraw the invitation"
+    </menus.MenuItem>
+  }
 }
 
 view HandoverDialog(leaver: Person, everyone: [Person], on.close) {
