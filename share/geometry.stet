@@ -25,6 +25,13 @@ pub fn clearance(a: Circle, b: Circle) -> Int {
   (squared(a.x - b.x) + squared(a.y - b.y)).isqrt() - a.radius - b.radius
 }
 
+pub proof fn clearance_decides(a: Circle, b: Circle, gap: Length) {
+  claim are_within(a, b, gap) == (clearance(a, b) < gap)
+
+  (apart, needed) = (clearance(a, b) + a.radius + b.radius, gap + a.radius + b.radius)
+  if apart < needed { squares_grow(apart + 1, needed) } else { squares_grow(needed, apart) }
+}
+
 // Half of the trench's width at the surface, rounded up.
 pub fn Trench.half_top(self) -> Int { @half_floor + (@floor * @lean).ceil_div(rise) }
 

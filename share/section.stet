@@ -68,3 +68,28 @@ pub fn Section.digs_through(self, digger: Line, other: Line) -> Bool {
 pub fn Section.uncovers(self, digger: Line, other: Line) -> Bool {
   @digs_through(digger, other) and not digger.comes_before(other, @today)
 }
+
+// ## The harm that must never happen
+
+// No date that's typed for a planned line lets its trench go through a laid one unnoticed.
+pub proof fn laid_lines_are_guarded(section: Section, digger: Line, other: Line) {
+  require other.laid is not none and digger.laid is none and section.digs_through(digger, other)
+  claim section.uncovers(digger, other)
+}
+
+// Between plans, a trench through a line only passes if it's due on an earlier day, and there's
+// still time.
+pub proof fn plans_need_an_earlier_day(section: Section, digger: Line, other: Line) {
+  require other.laid is none and digger.laid is none and section.digs_through(digger, other)
+  claim section.uncovers(digger, other)
+    != (digger.plan.date < other.plan.date and section.today < other.plan.date)
+}
+
+// Lines are marked just when the gap that's shown is less than the chief's, whichever is named
+// first.
+pub proof fn marks_match_the_figures(section: Section, a: Line, b: Line) {
+  claim section.are_too_close(a, b) == (actual_gap(a, b) < section.required_gap(a, b))
+  claim section.are_too_close(a, b) == section.are_too_close(b, a)
+
+  geometry.clearance_decides(a.plan.circle(), b.plan.circle(), ticks(section.required_gap(a, b)))
+}
