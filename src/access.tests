@@ -1,13 +1,15 @@
-import calls { Edit }
+import calls { Edit, Seen }
 import server/access_test { Customer }
-import server/scenarios { anonymous }
+import server/scenarios { TestClient, anonymous }
 import server/two_worlds
+import ../share/standards { placeholders }
 import ../share/street { Street }
 import ./account { joined, signed_in }
 import ./main { play }
 import ./people { invited }
+import ./rulebook
 import ./streets { nile_street }
-import ./town { sewer }
+import ./town { Town, sewer }
 import ./lines
 
 // Everyone with a role works on the same town, so all routes are shared. What this tests is that
@@ -30,7 +32,31 @@ test "only the chief can tell what a member's email address is" with scenarios {
       () => chief.post_call(Server.people.invite("Ann", "ann@example.com", :observer)),
       () => chief.post_call(Server.people.invite("Ann", "amy@example.com", :observer)),
     )
+    for outsider in [bo, anonymous()] { try_the_chiefs_calls(outsider, "no-such-street") }
   })
+}
+
+test "someone with no role can't tell where a line is" with scenarios {
+  set_time_limit(5m)
+  two_worlds.run(play, worlds => {
+    (town, newcomer) = (Town(), joined("mal"))
+    _ = worlds.secretly(
+      owner: town.omar,
+      outsiders: [newcomer, anonymous()],
+      () => town.omar.post_call(Server.lines.place(town.street, sewer)),
+    )
+    for outsider in [newcomer, anonymous()] { try_the_chiefs_calls(outsider, town.street) }
+  })
+}
+
+// two_worlds can't make up arguments for these. A refusal to narrow a street would name a line in
+// it.
+fn try_the_chiefs_calls(outsider: TestClient, street: Str) {
+  narrowing = Edit.of(nile_street, Street { ..nile_street, width: 4 })
+  _ = outsider.post_call(Server.streets.add(nile_street))
+  _ = outsider.post_call(Server.streets.update(street, narrowing))
+  _ = outsider.post_call(Server.streets.remove(street, Seen.of(nile_street)))
+  _ = outsider.post_call(Server.rulebook.update(Edit.of(placeholders, placeholders)))
 }
 
 // What a role may use follows `except`, so that a route that's added later is refused too.
