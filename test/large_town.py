@@ -1,0 +1,84 @@
+#!/usr/bin/env python3
+"""Fills the built server with a large town, and checks its count of clashes."""
+import http.client
+import json
+import os
+import re
+import subprocess
+import time
+from pathlib import Path
+
+STREETS, LINES_IN_EACH, LINES_IN_FULL_STREET = 300, 10, 40
+PASSWORD = "a-long-password-for-this-test"
+LOG = Path("server.log")
+
+
+def eventually(attempt):
+    for _ in range(600):
+        try:
+            if found := attempt():
+                return found
+        except ConnectionError:
+            pass
+        time.sleep(0.1)
+    raise TimeoutError(LOG.read_text()[-2000:])
+
+
+class Client:
+    cookie = ""
+
+    def call(self, export, **arguments):
+        connection = http.client.HTTPConnection("127.0.0.1", int(os.environ["PORT"]), timeout=30)
+        headers = {"content-type": "application/json", "origin": os.environ["URL"], "cookie": self.cookie}
+        connection.request("POST", f"/_calls/{export}", json.dumps(arguments), headers)
+        reply = connection.getresponse()
+        body = reply.read()
+        assert reply.status == 200, (export, reply.status, body)
+        self.cookie = reply.getheader("set-cookie", self.cookie).split(";")[0]
+        return json.loads(body)
+
+
+def signed_in(email):
+    client = Client()
+    client.call("account/sign_in", email=email, password=PASSWORD)
+    return client
+
+
+def invite_engineer(chief):
+    chief.call("people/invite", name="Mona", email="mona@example.com", role="water")
+    link = eventually(lambda: re.search(r"/reset#([\w.-]+)", LOG.read_text()))
+    Client().call("reset/set_password", code=link[1], password=PASSWORD)
+    return signed_in("mona@example.com")
+
+
+def add_street(chief, engineer, name, positions):
+    street = chief.call("streets/add", street=dict(name=name, width=60, sidewalk=5, ground="sand"))
+    for position in positions:
+        plan = dict(name="Main", position=position, depth=1, size=200, walls="sloped", date="2999-01-01")
+        engineer.call("lines/place", street_id=street, plan=plan)
+
+
+def check_large_town():
+    chief = eventually(lambda: signed_in("chief@example.com"))
+    mona = invite_engineer(chief)
+    for number in range(STREETS):
+        add_street(chief, mona, f"Road {number}", [5 + 5 * i for i in range(LINES_IN_EACH)])
+    add_street(chief, mona, "Full Street", [30] * LINES_IN_FULL_STREET)
+
+    began = time.monotonic()
+    town, open_count = mona.call("sections/all"), mona.call("sections/my_open_count")
+    print(f"The town and its clashes were read in {time.monotonic() - began:.3f} s.")
+    assert sum(len(it["lines"]) for it in town) == STREETS * LINES_IN_EACH + LINES_IN_FULL_STREET
+
+    # Each pair in the full street is too close, and also has no order.
+    assert open_count == LINES_IN_FULL_STREET * (LINES_IN_FULL_STREET - 1), open_count
+
+
+settings = dict(os.environ, ADMIN_EMAIL="chief@example.com", ADMIN_PASSWORD=PASSWORD, SMTP="log")
+with LOG.open("w") as log:
+    server = subprocess.Popen([os.environ["PROGRAM"]], env=settings, stdout=log, stderr=log)
+try:
+    check_large_town()
+finally:
+    server.terminate()
+    server.wait()
