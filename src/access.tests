@@ -11,6 +11,7 @@ import ./rulebook
 import ./streets { nile_street }
 import ./town { Town, sewer }
 import ./lines
+import ./handover
 
 // Everyone with a role works on the same town, so all routes are shared. What this tests is that
 // each one, including any that's added later, refuses the people who are listed in `refused`.
@@ -57,6 +58,7 @@ fn try_the_chiefs_calls(outsider: TestClient, street: Str) {
   _ = outsider.post_call(Server.streets.update(street, narrowing))
   _ = outsider.post_call(Server.streets.remove(street, Seen.of(nile_street)))
   _ = outsider.post_call(Server.rulebook.update(Edit.of(placeholders, placeholders)))
+  _ = outsider.post_call(Server.handover.hand_over("someone", "someone else"))
 }
 
 // What a role may use follows `except`, so that a route that's added later is refused too.
