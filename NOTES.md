@@ -10,7 +10,8 @@
 3. **Can a mistaken "laid" be taken back?** No, not even by the chief, since that would be a way to
    move a laid line. The page shows the figures and asks before it records one.
 4. **Which code of practice applies?** The brief names none. The gaps and trench figures that a new
-   server starts with are placeholders, and the pages say so until the chief has saved them.
+   server starts with are placeholders, and the Streets and Standards screens say so until
+   the chief has saved them.
 5. **How is a gap measured?** As the shortest distance between the outsides of two lines, in any
    direction. There are no separate sideways and vertical gaps, and one set covers the whole town.
 
@@ -29,7 +30,7 @@ Lines:
 
 - Engineers move, remove and record as laid only their own lines. The chief can hand a line to
   another engineer of its service, but can't move it.
-- A line recorded as laid is never moved, changed or removed.
+- A line recorded as laid is never moved, changed or removed, though it can be handed over.
 - Nobody records a line as laid on a day that hasn't come.
 - Every line lies inside its street. A street isn't narrowed past a line, or removed while it has one.
 - A street's diary is never rewritten, and nobody writes in it under another's name.
@@ -58,3 +59,5 @@ Clashes:
 - New gaps, trench figures or ground apply at once to every line, including those that are laid.
 - An engineer whose role changes can't touch their old lines, which wait for the chief to hand over.
 - A street holds up to 40 lines, and no two streets have the same name.
+- A new line's tag, such as W2, follows the highest of its service that's now in the street.
+- A handover takes all of a person's lines that are of the new engineer's service, in every street.
