@@ -27,9 +27,6 @@ pub fn clearance(a: Circle, b: Circle) -> Int {
 
 pub proof fn clearance_decides(a: Circle, b: Circle, gap: Length) {
   claim are_within(a, b, gap) == (clearance(a, b) < gap)
-
-  (apart, needed) = (clearance(a, b) + a.radius + b.radius, gap + a.radius + b.radius)
-  if apart < needed { squares_grow(apart + 1, needed) } else { squares_grow(needed, apart) }
 }
 
 // Half of the trench's width at the surface, rounded up.
@@ -67,7 +64,10 @@ pub proof fn no_strike_is_missed(trench: Trench, circle: Circle, x: Int, y: Int)
   // Both the center and the point are measured from the floor's corner on their own side.
   (out, up) = ((circle.x - trench.x).abs() - trench.half_floor, trench.floor - circle.y)
   (point_out, point_up) = ((x - trench.x).abs() - trench.half_floor, trench.floor - y)
+
+  // Folding them onto one side brings them no farther apart.
   squares_grow((out - point_out).abs(), (x - circle.x).abs())
+
   if up <= -circle.radius { squares_grow(circle.radius, point_up - up) }
   if out > 0 and trench.lean * out + rise * up <= 0 {
     corner_is_nearest(trench.lean, out, up, point_out, point_up)
@@ -89,6 +89,7 @@ proof fn corner_is_nearest(lean: Int, out: Int, up: Int, x: Int, y: Int) {
   require y >= 0 and rise * x <= lean * y
   claim out * out + up * up <= (out - x) * (out - x) + (up - y) * (up - y)
 
+  // Together these put the center and the point at least a right angle apart, seen from the corner.
   prove out * (lean * y - rise * x) >= 0
   prove y * (lean * out + rise * up) <= 0
 }
@@ -102,5 +103,4 @@ proof fn wall_is_nearest(lean: Int, past_wall: Int, dx: Int, dy: Int, radius: In
   (across, along) = (rise * dx - lean * dy, lean * dx + rise * dy)
   squares_grow(past_wall, across)
   prove across * across + along * along == (dx * dx + dy * dy) * (rise * rise + lean * lean)
-  prove (radius * radius - dx * dx - dy * dy) * (rise * rise + lean * lean) > 0
 }
