@@ -156,7 +156,7 @@ test "an engineer records a line as laid, and it can't be moved again" {
     expect tab.is_visible("Move or edit")
 
     tab.click("Record as laid")
-    expect tab.is_visible("It still has 2 clashes.")
+    expect tab.is_visible("Laid on that day, it will have 1 clash.")
       and tab.value("Day it was laid") == "2027-03-01"
     expect tab.has_text(css("dialog"), "6.00 m from the left boundary and 2.70 m deep")
     tab.type("Day it was laid", "2027-03-02")
@@ -179,5 +179,23 @@ test "an engineer removes a line, once they've confirmed it" {
     tab.click("Remove")
     tab.click("Remove it")
     expect town.lines().is_empty() and tab.count(css(".label")) == 0
+  })
+}
+
+test "an engineer is warned before recording a line as laid out of turn" {
+  play(() => {
+    (town, warning) = (Town(), "Laid on that day, it will have 1 clash.")
+    deep = town.place(town.omar, sewer)
+    shallow = town.place(town.salma, Plan { ..duct, date: march(25) })
+    tab = town.salma.open_tab("/streets/{town.street}?line={shallow}")
+    expect tab.is_visible("No clashes")
+    tab.click("Record as laid")
+    expect tab.is_visible(warning)
+
+    town.lay(town.omar, deep)
+    wait(5s)
+    expect not tab.is_visible(warning)
+    tab.type("Day it was laid", "2027-02-27")
+    expect tab.is_visible(warning)
   })
 }

@@ -1,10 +1,11 @@
 // The selected line's figures, and what its engineer can do with it.
 import calls
 import icons { Icon }
+import time { Date }
 import widgets/dialog
 import widgets/toasts
 import ../../share/clashes
-import ../../share/line { Line }
+import ../../share/line { Laying, Line }
 import ../../share/section { Section }
 import ../../src/lines
 import ./findings { TrenchFigures }
@@ -41,11 +42,19 @@ pub view LinePanel(section: Section, line: Line, may_change: Bool, on.close) {
 
 view LineActions(section: Section, line: Line) {
   live decision = calls.deciding_on(line.plan)
-  live clash_count = clashes.against(section, line, section.lines).size
+  var typed_day: Date? = none
+  live clash_count = clashes_once_laid(section, line, @typed_day else section.today)
   var is_recording = false
 
   <a class="button" href="/streets/{section.id}/lines/{line.id}">"Move or edit"</a>
-  <button on.click={@is_recording = true}>"Record as laid"</button>
+  <button
+    on.click={
+      @is_recording = true
+      @typed_day = none
+    }
+  >
+    "Record as laid"
+  </button>
   <button
     class="ghost"
     on.click={
@@ -73,9 +82,18 @@ view LineActions(section: Section, line: Line) {
           "This fixes it {line.plan.position} m from the left boundary and {line.plan.depth} m deep, and can't be undone. If it went in anywhere else, move it first."
         </p>
         if @clash_count > 0 {
-          <p class="alert warning">"It still has {@clash_count.with_noun("clash", "clashes")}."</p>
+          <p class="alert warning">
+            "Laid on that day, it will have {@clash_count.with_noun("clash", "clashes")}."
+          </p>
         }
-        <Field label="Day it was laid" name="day" type="date" value="{section.today}" required/>
+        <Field
+          label="Day it was laid"
+          name="day"
+          type="date"
+          value="{section.today}"
+          on.input={@typed_day = Date.parse(value)}
+          required
+        />
         <footer>
           <button type="button" on.click={@is_recording = false}>"Cancel"</button>
           <button class="primary">"Record it"</button>
@@ -83,4 +101,11 @@ view LineActions(section: Section, line: Line) {
       </form>
     </dialog.Dialog>
   }
+}
+
+// A line that's laid out of turn can make a clash that its plan didn't have.
+fn clashes_once_laid(section: Section, line: Line, day: Date) -> Int {
+  after_all_others = section.today.start_of_day() + 24h
+  as_laid = Line { ..line, laid: Laying { day, recorded_at: after_all_others } }
+  clashes.against(section, as_laid, section.lines).size
 }
