@@ -26,8 +26,9 @@
 .trouble > :first-child { flex: 2 }
 .trouble > figure { flex: 1; margin: 0 }
 
-.line-panel { display: grid; gap: .75rem; padding: 1rem; border-top: 1px solid var(--border) }
+.line-panel { position: relative; display: grid; gap: .75rem; padding: 1rem 3.25rem 1rem 1rem; border-top: 1px solid var(--border) }
 .line-panel h2 .tag { vertical-align: .1em }
+.line-panel .close { position: absolute; inset: .9rem .6rem auto auto }
 .measures { gap: .75rem 2rem }
 .figures { display: flex; flex-wrap: wrap; gap: .75rem 2rem; margin: 0 }
 .figures dt { font-size: .8rem; font-weight: 400; color: var(--muted-foreground) }
@@ -54,5 +55,5 @@ form.full-width { max-width: none }
 fieldset[name=code] { display: contents }
 
 @media print {
-  .screen-only, main button, main .button { display: none !important }
+  .screen-only, header :is(button, .button), .plate :is(button, .button) { display: none !important }
 }

@@ -24,7 +24,7 @@ pub view LinePanel(section: Section, line: Line, may_change: Bool, on.close) {
         if line.is_laid() {
           <span class="badge"><Icon name={icons.lock}/>"Can't be moved"</span>
         }
-        <button class="ghost icon" aria-label="Close {line.tag()}" on.click={on.close()}>
+        <button class="ghost icon close" aria-label="Close {line.tag()}" on.click={on.close()}>
           <Icon name={icons.x}/>
         </button>
       </div>

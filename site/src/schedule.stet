@@ -83,7 +83,8 @@ pub view LineTable(streets: [Section], is_whole_town: Bool) {
     column("status", "Status", filter: true),
     column("clash_count", "Clashes"),
   ]
-  live table = data_table.table(@rows, row => row.id, @columns, default_sort: "day")
+  live table =
+    data_table.table(@rows, row => row.id, @columns, default_sort: "day", is_paged: is_whole_town)
 
   if is_whole_town { <data_table.Toolbar table={@table}/> }
   <data_table.Table table={@table} label="Lines" empty="No lines have been placed yet.">
@@ -106,5 +107,5 @@ pub view LineTable(streets: [Section], is_whole_town: Bool) {
       }
     }
   </data_table.Table>
-  if is_whole_town or @table.page_count > 1 { <data_table.Footer table={@table}/> }
+  if is_whole_town { <data_table.Footer table={@table}/> }
 }
