@@ -2,7 +2,7 @@
 import fields
 import locale
 import time { Date }
-import extra/data_table { column }
+import extra/data_table { Query, column }
 import ../../share/clashes
 import ../../share/line { Line }
 import ../../share/measures { Meters }
@@ -83,8 +83,15 @@ pub view LineTable(streets: [Section], is_whole_town: Bool) {
     column("status", "Status", filter: true),
     column("clash_count", "Clashes"),
   ]
-  live table =
-    data_table.table(@rows, row => row.id, @columns, default_sort: "day", is_paged: is_whole_town)
+  var query = Query { page_size: 50 }  // A full street fits on one page.
+  live table = data_table.table(
+    @rows,
+    row => row.id,
+    @columns,
+    @query,
+    default_sort: "day",
+    on.query: @query = value,
+  )
 
   if is_whole_town { <data_table.Toolbar table={@table}/> }
   <data_table.Table table={@table} label="Lines" empty="No lines have been placed yet.">
