@@ -77,7 +77,7 @@ test "two engineers who take one spot at once both see the clash" {
     tabs = [town.omar, town.salma].map(it => it.open_tab("/streets/{town.street}/new"))
     for tab in tabs {
       tab.type("Depth (m)", "1")
-      expect tab.is_visible("No clashes")
+      expect tab.is_visible("No open clashes")
       tab.set_network(:late_request(2s))
       tab.click("Save")
     }
@@ -188,7 +188,7 @@ test "an engineer is warned before recording a line as laid out of turn" {
     deep = town.place(town.omar, sewer)
     shallow = town.place(town.salma, Plan { ..duct, date: march(25) })
     tab = town.salma.open_tab("/streets/{town.street}?line={shallow}")
-    expect tab.is_visible("No clashes")
+    expect tab.is_visible("No open clashes")
     tab.click("Record as laid")
     expect tab.is_visible(warning)
 

@@ -56,6 +56,13 @@ test "a clash that has been built is still shown to both, but isn't counted" {
     for engineer in [town.omar, town.salma] {
       expect summary(engineer.open_tab("/clashes")) == ["S1's trench may have uncovered T1"]
     }
+
+    home = town.omar.open_tab("/")
+    expect home.texts(css(".stats dd, .caption .badge"))
+      == ["1", "2 of 2", "0", "0", "No open clashes"]
+    street = town.open_street(town.omar)
+    expect street.is_visible("No open clashes")
+    expect street.texts(css("tbody td:last-child")) == ["0", "0"]
   })
 }
 
@@ -67,7 +74,7 @@ test "the first screen adds up the town, and has a card for each street" {
     expect tab.texts(css(".stats dd")) == ["3", "2 of 8", "1", "2"]
     expect tab.texts(css(".caption > *")).join(" | ")
       == [
-        "Market Avenue | No clashes | 24.00 m wide · 1 of 2 laid",
+        "Market Avenue | No open clashes | 24.00 m wide · 1 of 2 laid",
         "Nile Street | 2 clashes | 12.00 m wide · 1 of 6 laid",
         "شارع حسن فتحي | 24.00 m wide · No lines yet",
       ].join(" | ")

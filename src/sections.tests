@@ -78,6 +78,10 @@ test "a street lists its clashes, and who digs first" {
         "5 | P2 | Due 28 Mar 2027 | Must wait for P1",
       ].join(" | ")
     expect tab.texts(css(".dig-order .danger")) == ["Must wait for S1"]
+
+    town.lay(town.omar, town.lines()[0].id)
+    wait(5s)
+    expect dig_order_on(tab).starts_with("1 | T1 | Due 10 Mar 2027 | 2 | W1")
   })
 }
 

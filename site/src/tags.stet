@@ -29,7 +29,7 @@ pub view LayingDay(line: Line, today: Date) {
 
 pub view ClashCount(count: Int) {
   if count == 0 {
-    <span class="badge success">"No clashes"</span>
+    <span class="badge success">"No open clashes"</span>
   } else {
     <span class="badge danger">{count.with_noun("clash", "clashes")}</span>
   }
