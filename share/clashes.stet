@@ -30,15 +30,32 @@ pub fn Clash.puts_at_risk(self, id: Str) -> Bool {
 }
 
 // Once both lines are laid, nobody can mend a clash.
-pub fn Clash.is_open(self) -> Bool { not (@line.is_laid() and @other.is_laid()) }
+pub fn Clash.is_open(self) -> Bool {
+  claim result == (@line.laid is none or @other.laid is none)
+
+  not (@line.is_laid() and @other.is_laid())
+}
+
+// ## What a list of clashes has to say
+
+// Only two plans can be left with no order. Once either is laid, the other's trench uncovers it.
+pub spec fn have_no_order(section: Section, a: Line, b: Line) -> Bool {
+  a.laid is none and b.laid is none and section.digs_through(a, b) and section.digs_through(b, a)
+}
 
 // Whether what the clash says is so.
-spec fn Clash.is_real(self, section: Section) -> Bool {
+pub spec fn Clash.is_real(self, section: Section) -> Bool {
   match @problem {
     :too_close => @line.id != @other.id and section.are_too_close(@line, @other)
-    :uncovers => section.uncovers(@line, @other)
-    :no_order => section.digs_through(@line, @other) and section.digs_through(@other, @line)
+    :uncovers => section.uncovers(@line, @other) and not have_no_order(section, @line, @other)
+    :no_order => have_no_order(section, @line, @other)
   }
+}
+
+pub spec fn Clash.is_among(self, lines: [Line]) -> Bool { lines.has(@line) and lines.has(@other) }
+
+spec fn Clash.is_between(self, a: Line, b: Line) -> Bool {
+  (@line == a and @other == b) or (@line == b and @other == a)
 }
 
 spec fn has_pair(found: [Clash], problem: Problem, a: Line, b: Line) -> Bool {
@@ -48,22 +65,53 @@ spec fn has_pair(found: [Clash], problem: Problem, a: Line, b: Line) -> Bool {
 // Whether `found` has all that `a` does wrong by `b`.
 pub spec fn reports(found: [Clash], section: Section, a: Line, b: Line) -> Bool {
   has_gap = if a.id != b.id and section.are_too_close(a, b) { has_pair(found, :too_close, a, b) }
-  has_order = if section.uncovers(a, b) {
-    found.has(Clash { problem: :uncovers, line: a, other: b }) or has_pair(found, :no_order, a, b)
+  has_order = if have_no_order(section, a, b) {
+    has_pair(found, :no_order, a, b)
+  } else if section.uncovers(a, b) {
+    found.has(Clash { problem: :uncovers, line: a, other: b })
   }
 
   has_gap and has_order
 }
+
+// Only a trench that uncovers a line says something else when its two lines change places.
+spec fn Clash.repeats(self, earlier: Clash) -> Bool {
+  is_same_way = @line.id == earlier.line.id and @other.id == earlier.other.id
+  is_turned = @line.id == earlier.other.id and @other.id == earlier.line.id
+  @problem == earlier.problem and (is_same_way or (is_turned and @problem is not :uncovers))
+}
+
+pub spec fn has_no_repeats(found: [Clash]) -> Bool {
+  every later in 0..found.size {
+    every earlier in 0..later { not found[later].repeats(found[earlier]) }
+  }
+}
+
+pub spec fn have_distinct_ids(lines: [Line]) -> Bool {
+  every later in 0..lines.size {
+    every earlier in 0..later { lines[later].id != lines[earlier].id }
+  }
+}
+
+// ## Finding them
 
 pub fn find(section: Section) -> List<Clash> {
   claim every a in section.lines {
     every b in section.lines { reports(result, section, a, b) }
   }
 
-  claim every clash in result { clash.is_real(section) }
+  claim every clash in result { clash.is_real(section) and clash.is_among(section.lines) }
+  claim if have_distinct_ids(section.lines) { has_no_repeats(result) }
 
   var found = List<Clash>()
-  for at, line in section.lines { found.extend(against(section, line, section.lines[..at])) }
+  for at, line in section.lines {
+    invariant every a in section.lines[..at] {
+      every b in section.lines[..at] { reports(found, section, a, b) }
+    }
+
+    found.extend(against(section, line, section.lines[..at]))
+  }
+
   found
 }
 
@@ -77,6 +125,13 @@ pub fn of_engineer(section: Section, engineer_id: Str) -> List<Clash> {
     }
   }
 
+  claim every clash in result { clash.is_real(section) and clash.is_among(section.lines) }
+  claim every clash in result {
+    clash.line.engineer_id == engineer_id or clash.other.engineer_id == engineer_id
+  }
+
+  claim if have_distinct_ids(section.lines) { has_no_repeats(result) }
+
   find(section).filter(clash => clash.concerns(engineer_id))
 }
 
@@ -86,7 +141,11 @@ pub fn against(section: Section, line: Line, others: [Line]) -> List<Clash> {
     reports(result, section, line, other) and reports(result, section, other, line)
   }
 
-  claim every clash in result { clash.is_real(section) }
+  claim every clash in result {
+    clash.is_real(section) and any other in others { clash.is_between(other, line) }
+  }
+
+  claim if have_distinct_ids(others) { has_no_repeats(result) }
 
   var found = List<Clash>()
   for other in others { found.extend(between(section, other, line)) }
@@ -95,7 +154,8 @@ pub fn against(section: Section, line: Line, others: [Line]) -> List<Clash> {
 
 fn between(section: Section, a: Line, b: Line) -> List<Clash> {
   claim reports(result, section, a, b) and reports(result, section, b, a)
-  claim every clash in result { clash.is_real(section) }
+  claim every clash in result { clash.is_real(section) and clash.is_between(a, b) }
+  claim has_no_repeats(result)
 
   var found = List<Clash>()
   if a.id == b.id { return found }
@@ -110,4 +170,18 @@ fn between(section: Section, a: Line, b: Line) -> List<Clash> {
   if section.uncovers(a, b) { found.push(Clash { problem: :uncovers, line: a, other: b }) }
   if section.uncovers(b, a) { found.push(Clash { problem: :uncovers, line: b, other: a }) }
   found
+}
+
+// ## The harm that must never happen
+
+// Nobody is told to settle an order with a line that's already in the ground, or that the matter is
+// closed. Both engineers have an open clash, which says whose trench would uncover what.
+pub proof fn both_are_warned_of_a_strike(section: Section, digger: Line, laid: Line) {
+  require section.lines.has(digger) and section.lines.has(laid)
+  require digger.laid is none and laid.laid is not none and section.digs_through(digger, laid)
+
+  spec warning = Clash { problem: :uncovers, line: digger, other: laid }
+  claim warning.is_open()
+  claim of_engineer(section, digger.engineer_id).has(warning)
+  claim of_engineer(section, laid.engineer_id).has(warning)
 }

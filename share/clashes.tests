@@ -61,3 +61,10 @@ test "two lines in each other's trenches have no order, until one is laid" {
   expect found([water, duct]) == ["water too_close telephone", "water no_order telephone"]
   expect found([laid(water), duct]) == ["water too_close telephone", "telephone uncovers water"]
 }
+
+test "an engineer's list has a clash once, even if both of its lines are theirs" {
+  (sewer, duct) = (sewer_on(16), duct_on(15))
+  own_duct = Line { ..duct, engineer_id: sewer.engineer_id }
+  expect of_engineer(section_of([sewer, own_duct]), sewer.engineer_id).size == 1
+  expect of_engineer(section_of([sewer, own_duct]), duct.engineer_id).is_empty()
+}
