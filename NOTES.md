@@ -53,6 +53,8 @@ Clashes:
 - Gaps are shown rounded down to the centimeter, and trenches rounded up.
 - "Today" is the date in Cairo. A laying date can't be set in the past. A line that's overdue keeps
   its date, but clashes are worked out as if it will be laid today.
+- The digging order gives each turn to the line with the earliest date, even an overdue one, that
+  isn't waiting for another's trench.
 - A line that's already in the ground is placed first, and then recorded with the day it was laid.
 - A clash between two laid lines is still shown to both engineers, as "built", but isn't counted as
   open, since neither line can move.

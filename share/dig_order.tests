@@ -27,3 +27,7 @@ test "two lines in each other's trenches are stuck, and hold up the one above th
   others: List<Line> = [planned(:telephone, 3, 0.6, 13), planned(:power, 9, 1, 14)]
   expect order_of(pair + others) == "power (water) (sewer) (telephone)"
 }
+
+test "overdue lines go by their dates too, whichever was placed first" {
+  expect order_of([planned(:sewer, 9, 3, 8), planned(:power, 1, 0.8, 2)]) == "power sewer"
+}
