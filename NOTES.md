@@ -29,7 +29,8 @@ Who may do what:
 Lines:
 
 - Engineers move, remove and record as laid only their own lines. The chief can hand a line to
-  another engineer of its service, but can't move it.
+  another engineer of its service, who has accepted their invitation and isn't disabled, but can't
+  move it.
 - A line recorded as laid is never moved, changed or removed, though it can be handed over.
 - Nobody records a line as laid on a day that hasn't come.
 - Every line lies inside its street. A street isn't narrowed past a line, or removed while it has one.

@@ -30,6 +30,12 @@ export mutation hand_over(
       (was is none and now is none) or is_handover(was, now)
     }
 
+    invariant every any_key: (Text, Text) {
+      if db.lines.row(any_key) is some(now) and now.owner != at_first.row(any_key)?.owner {
+        now.owner == successor_id and access.open(chief, now).service == service
+      }
+    }
+
     stored = db.lines.get(key) else continue
     line = access.open(chief, stored)
     if stored.owner != leaver_id or line.service != service { continue }
@@ -48,6 +54,8 @@ export mutation hand_over(
 fn service_of(tx: Tx, member_id: Str) -> Service {
   refusal = calls.invalid("Choose an engineer who can sign in.", field: "successor_id")
   member = tx.members.get(member_id) else fail refusal
-  if member.disabled { fail refusal }
+
+  // An invitation can be withdrawn, and the lines would then belong to nobody.
+  if member.disabled or member.invited { fail refusal }
   roles.with_rank(member.role).service else fail refusal
 }

@@ -2,7 +2,7 @@ import test_tabs { css }
 import server/scenarios
 import ../share/line { Plan }
 import ./main { play }
-import ./people { invited }
+import ./people { id_of, invited }
 import ./town { Town, duct, sewer }
 
 with scenarios
@@ -72,5 +72,22 @@ test "an engineer who becomes chief can hand over their own lines" with test_tab
     tab.type("To", hany_id)
     tab.click("Hand over")
     expect town.line(id).engineer == "Hany"
+  })
+}
+
+// If the invitation were then withdrawn, the lines would belong to nobody that the chief can name.
+test "a line isn't handed to someone who has only been invited" with test_tabs {
+  play(() => {
+    (town, _) = (Town(), invited("Hany", :sewer))
+    omar_id = town.line(town.place(town.omar, sewer)).engineer_id
+    town.chief.send(Server.people.invite("Nour", "nour@example.com", :sewer))
+    handing = Server.handover.hand_over(omar_id, id_of(town.chief, "Nour"))
+    expect town.chief.send(handing) fails e and e.message == "Choose an engineer who can sign in."
+
+    tab = town.chief.open_tab("/people")
+    tab.click("Change omar@example.com")
+    tab.click("Hand over their lines…")
+    expect tab.texts(css("dialog option")).sorted()
+      == ["Choose an engineer", "Hany · Sewer engineer", "Salma · Telephone engineer"]
   })
 }

@@ -14,7 +14,7 @@ pub fn invited(name: Str, given: Role = :observer) -> (TestClient, Text) {
   (signed_in(name), id_of(chief, name))
 }
 
-fn id_of(chief: TestClient, name: Str) -> Text {
+pub fn id_of(chief: TestClient, name: Str) -> Text {
   everyone = chief.send(Server.people.list())
   copy (everyone.first_where(it => it.email.equals_no_case_ascii("{name}@example.com"))
     else panic("not listed")).id

@@ -81,6 +81,15 @@ pub State is saved_state.Stored {
     kept_own_lines = tx.keeps_rule("engineers change only their own lines", only_own_lines)
     proved require kept_own_lines
 
+    goes_to_an_engineer = lines.all_changes(before.lines, (_, old_line, new_line) => {
+      (was, stored) = (old_line else return true, new_line else return true)
+      stored.owner == was.owner or works_on(tx.members.get(stored.owner), contents(stored).service)
+    })
+
+    kept_handovers =
+      tx.keeps_rule("a line only goes to an engineer of its service", goes_to_an_engineer)
+    proved require kept_handovers
+
     laid_lines_stay = lines.all_changes(before.lines, (_, old_line, new_line) => {
       was = contents(old_line else return true)
       was.laid is none or (new_line is some(stored) and contents(stored) == was)
@@ -137,6 +146,12 @@ fn contents(stored: Private<SavedLine>) -> SavedLine {
 fn is_callers(line: Private<SavedLine>?, tx: saved_state.Tx) -> Bool {
   stored = line else return true
   stored.owner == tx.user_id and roles.with_rank(tx.role).service == contents(stored).service
+}
+
+// Whether this is an engineer of the service, who can sign in.
+fn works_on(account: members.Member?, service: Service) -> Bool {
+  member = account else return false
+  roles.with_rank(member.role).service == service and not member.disabled and not member.invited
 }
 
 // Whether nothing has changed but whose line it is.

@@ -1,8 +1,11 @@
 // These tests break each rule on purpose. The mutations never do, so nothing else would notice if a
 // rule were weakened or removed.
+import system { FakeDisk }
 import ../share/section { march }
 import ./streets { nile_street }
 import ./town { sewer }
+
+with Fs, Disk, FileInfo, FileControl = FakeDisk.new()
 
 const planned = SavedLine { service: :sewer, number: 1, plan: sewer }
 const moved = SavedLine { ..planned, plan: Plan { ..sewer, position: 5 } }
@@ -19,14 +22,22 @@ fn State.put_line(edit self, id: Str, owner: Str, line: SavedLine) {
   @lines.put(("nile", id), Private(owner, line))
 }
 
-// Returns whether the rules allow this edit on 20 March, when Omar has two lines in Nile Street.
 fn is_allowed(user_id: Str, role: Role, make_edit: fn(edit State)) -> Bool {
+  passes(change_by(user_id, role), make_edit)
+}
+
+fn change_by(user_id: Str, role: Role) -> saved_state.Tx {
+  saved_state.fake_tx(user_id, march(20).start_of_day(), role.rank)
+}
+
+// Returns whether the rules allow this edit on 20 March, when Omar has two lines in Nile Street.
+fn passes(take tx: saved_state.Tx, make_edit: fn(edit State)) -> Bool {
   var before = State {}
   for id in ["nile", "bare"] { before.streets.put(id, SavedStreet { details: nile_street }) }
   before.put_line("planned", "omar", planned)
   before.put_line("laid", "omar", laid_on(5))
   before.diary.put(("nile", "first"), note("omar", "Hello"))
-  var after = copy before, tx = saved_state.fake_tx(user_id, march(20).start_of_day(), role.rank)
+  var after = copy before
   make_edit(edit after)
   saved_state.run_rules(before, after, edit tx)
   tx.broken_rule is none
@@ -92,7 +103,39 @@ test "a diary is only added to, in one's own name" (role: Role) {
   expect not is_allowed("omar", role, db => db.diary.remove(("nile", "first")))
 }
 
-test "only the chief gives a line to someone else" (role: Role) {
-  expect is_allowed(each("omar", "hany"), role, db => db.put_line("planned", "hany", planned))
-    == (role is :chief)
+type Account = working | invited | disabled
+
+// Returns the new member's id. The store is only opened for its rules on names and passwords.
+fn add_member(edit tx: saved_state.Tx, role: Role, account: Account = :working) -> Text {
+  with saved_state.Store = database.open_in("data", store_options) {
+    password = if account is :invited {
+      members.no_password()
+    } else {
+      members.hash_password("a-password", database)
+    }
+
+    id = members.add_account(edit tx, "hany@example.com", password, database).id
+    members.set_role(edit tx, id, role.rank, members.allowed_by_app(), database)
+    if account is :disabled {
+      members.disable(edit tx, id, members.allowed_by_app(), database)
+    }
+
+    id
+  }
+}
+
+test "only the chief gives a line to someone else" {
+  role = each(Role.all)
+  var tx = change_by(each("omar", "hany"), role)
+  hany = add_member(edit tx, :sewer)
+  expect passes(tx, db => db.put_line("planned", hany, planned)) == (role is :chief)
+}
+
+test "a line only goes to an engineer of its service, who can sign in" {
+  (role, account) = (each(Role.all), each(Account.all))
+  var tx = change_by("ann", :chief)
+  hany = add_member(edit tx, role, account)
+  (id, line) = each(("planned", planned), ("laid", laid_on(5)))
+  expect passes(tx, db => db.put_line(id, hany, line)) == (role is :sewer and account is :working)
+  expect not is_allowed("ann", :chief, db => db.put_line(id, "nobody", line))
 }

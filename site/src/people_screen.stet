@@ -81,7 +81,8 @@ view AccountItems(person: Person) {
 }
 
 view HandoverDialog(leaver: Person, everyone: [Person], on.close) {
-  live engineers = everyone.filter(it => it.role.service is not none and not it.is_disabled)
+  live engineers =
+    everyone.filter(it => it.role.service is not none and not it.is_disabled and not it.is_invited)
 
   <dialog.Dialog aria-label="Hand over lines" on.close={on.close()}>
     <form
