@@ -61,7 +61,7 @@ pub fn street(db: State, _viewer: Viewer, id: Str) -> Street {
 }
 
 pub fn streets(db: State, _viewer: Viewer) -> List<(Text, Street)> {
-  db.streets.all().map(row => (row.key(), row.value().details))
+  db.streets.all().to_list().map(((id, saved)) => (id, saved.details))
 }
 
 // ## Lines
@@ -71,15 +71,55 @@ pub fn open<T: Copy + Owned>(_viewer: Viewer, stored: Private<T>) -> T {
   stored.read(private_rows.read_as(stored.owner)) else never
 }
 
+// Whether these are all of the street's lines, as they're saved, and each once.
+pub spec fn are_saved_lines(lines: [Line], db: State, street_id: Text) -> Bool {
+  are_saved = every line in lines {
+    Line { id, service, number, engineer_id, plan, laid, .. } = line
+    db.lines.row((street_id, id)) == Private(engineer_id, SavedLine { service, number, plan, laid })
+  }
+
+  are_all = every key: (Text, Text) {
+    if key.0 == street_id and db.lines.row(key) is not none {
+      any line in lines { line.id == key.1 }
+    }
+  }
+
+  are_saved and are_all and clashes.have_distinct_ids(lines)
+}
+
 pub fn lines_in(db: State, person: Viewer, street_id: Str) -> List<Line> {
-  db.lines.all().under(street_id).to_list().map(((key, stored)) => {
+  claim are_saved_lines(result, db, street_id)
+
+  rows = db.lines.all().under(street_id).to_list()
+  prove every row in rows { row.0.0 == street_id }
+  prove every later in 0..rows.size {
+    every earlier in 0..later { rows[later].0 != rows[earlier].0 }
+  }
+
+  prove every later in 0..rows.size {
+    every earlier in 0..later { rows[later].0.1 != rows[earlier].0.1 }
+  }
+
+  rows.map(((key, stored)) => {
     SavedLine { service, number, plan, laid } = open(person, stored)
     name = account.name_of(db, stored.owner)
     Line { id: key.1, service, number, engineer_id: stored.owner, engineer: name, plan, laid }
   })
 }
 
+// Whether the section has a saved street, with its lines and the chief's figures.
+pub spec fn is_as_saved(shown: Section, db: State) -> Bool {
+  db.streets.row(shown.id)?.details == shown.street
+    and shown.standards == (db.standards?.figures else placeholders)
+    and are_saved_lines(shown.lines, db, shown.id)
+}
+
 pub fn section(db: State, person: Viewer, id: Str, today: Date) -> Section {
+  claim succeeds == (db.streets.row(id) is not none)
+  claim if succeeds {
+    is_as_saved(result, db) and result.id == id and result.today == today
+  }
+
   Section {
     id,
     street: street(db, person, id),
@@ -91,7 +131,31 @@ pub fn section(db: State, person: Viewer, id: Str, today: Date) -> Section {
 
 // The clashes that are put to this person. Anyone who isn't an engineer watches over them all.
 pub fn Viewer.own_clashes(self, checked: Section) -> List<Clash> {
+  claim if clashes.have_distinct_ids(checked.lines) { are_clashes_for(result, checked, @id, @role) }
+
   if @role.service is none { clashes.find(checked) } else { clashes.of_engineer(checked, @id) }
+}
+
+// Whether these are the section's clashes that concern this person, each once, and no others.
+pub spec fn are_clashes_for(found: [Clash], checked: Section, id: Text, role: Role) -> Bool {
+  opaque
+  has_all = every a in checked.lines {
+    every b in checked.lines {
+      if is_concerned(id, role, a, b) { clashes.reports(found, checked, a, b) }
+    }
+  }
+
+  has_no_others = every clash in found {
+    clash.is_real(checked)
+      and clash.is_among(checked.lines)
+      and is_concerned(id, role, clash.line, clash.other)
+  }
+
+  has_all and has_no_others and clashes.has_no_repeats(found)
+}
+
+spec fn is_concerned(id: Text, role: Role, a: Line, b: Line) -> Bool {
+  a.engineer_id == id or b.engineer_id == id or role is not :water | :sewer | :power | :telephone
 }
 
 // Why someone may not change a line, or none if they may. The first row that matches wins.

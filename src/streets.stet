@@ -32,6 +32,13 @@ export mutation update(
     fail calls.invalid("That would leave {line.tag()} outside the street.", field: "width")
   }
 
+  // For the proof that a street keeps room for its lines.
+  prove every key: (Text, Text) {
+    if key.0 == id and db.lines.row(key) is some(stored) {
+      access.open(chief, stored).plan.fits_in(street)
+    }
+  }
+
   db.streets.put(id, SavedStreet { details: street })
   (before, after) = (street_facts(saved), street_facts(street))
   diary.record_changes(edit db, edit tx, id, "the street", before, after)
