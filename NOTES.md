@@ -33,6 +33,7 @@ Lines:
   move it.
 - A line recorded as laid is never moved, changed or removed, though it can be handed over.
 - Nobody records a line as laid on a day that hasn't come.
+- A street's laid lines keep the order in which they were recorded, whatever the server's clock does.
 - Every line lies inside its street. A street isn't narrowed past a line, or removed while it has one.
 - A street's diary is never rewritten, and nobody writes in it under another's name.
 

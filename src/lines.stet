@@ -5,7 +5,7 @@ import server/backend { Tx, User }
 import server/private_rows { Private }
 import ../share/line { Laying, Plan, next_number }
 import ../share/street { Street }
-import ./access
+import ./access { Viewer }
 import ./calendar
 import ./diary { plan_facts }
 import ./state { SavedLine, State }
@@ -87,10 +87,20 @@ export mutation record_laid(
     fail calls.invalid("Write the year in four digits.", field: "day")
   }
 
-  laid = Laying { day, recorded_at: tx.now }
+  laid = Laying { day, recorded_at: after_the_rest(db, engineer, street_id, tx.now) }
   db.lines.put((street_id, id), Private(engineer.id, SavedLine { ..saved, laid }))
   recorded = "recorded {saved.tag()} as laid on {calendar.written(day)}."
   diary.record(edit db, edit tx, street_id, recorded)
+}
+
+// This settles which of a day's lines came first, so it can't tie or go back as the clock can.
+fn after_the_rest(db: State, engineer: Viewer, street_id: Str, now: Moment) -> Moment {
+  claim db.all_laid_before(street_id, result)
+
+  lines = access.lines_in(db, engineer, street_id)
+  latest = lines.filter_map(line => line.laid?.recorded_at).max() else return now
+  if latest + 1ms == latest { panic("no line is recorded at the end of time") }
+  max(now, latest + 1ms)
 }
 
 fn check_fits(plan: Plan, street: Street) {

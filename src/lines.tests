@@ -1,6 +1,6 @@
 // These call the server directly, as anyone could.
 import tasks
-import server/scenarios { anonymous, kill, start, wait }
+import server/scenarios { anonymous, kill, move_clock, start, wait }
 import ../share/section { march }
 import ./account { joined }
 import ./main { play }
@@ -136,6 +136,19 @@ test "a laid line can't be moved, removed or laid again, even after a restart" {
     expect town.lay(town.omar, id) fails e and e.message == refusal
     expect town.omar.send(Server.sections.get(town.street)).movable.is_empty()
     expect town.line(id).plan == sewer and town.line(id).laid?.day == march(1)
+  })
+}
+
+// The store's time stands still through a short step back, and follows a long one.
+test "of two lines laid on one day the first recorded came first, even if the clock is set back" {
+  play(() => {
+    town = Town()
+    (deep, shallow) = (town.place(town.omar, sewer), town.place(town.salma, duct))
+    is_sewer_first = each(true, false)
+    if is_sewer_first { town.lay(town.omar, deep) } else { town.lay(town.salma, shallow) }
+    move_clock(0s - each(30s, 1h))
+    if is_sewer_first { town.lay(town.salma, shallow) } else { town.lay(town.omar, deep) }
+    expect town.salma.send(Server.sections.my_clashes()).is_empty() == is_sewer_first
   })
 }
 

@@ -106,6 +106,14 @@ pub State is saved_state.Stored {
     kept_laying_days = tx.keeps_rule("no line is laid on a day that hasn't come", not_laid_early)
     proved require kept_laying_days
 
+    recorded_in_turn = lines.all_changes(before.lines, (key, old_line, new_line) => {
+      laying = laying_of(new_line) else return true
+      laying_of(old_line) is not none or before.all_laid_before(key.0, laying.recorded_at)
+    })
+
+    kept_turns = tx.keeps_rule("a street's lines are recorded as laid in turn", recorded_in_turn)
+    proved require kept_turns
+
     may_write = roles.with_rank(tx.role).takes_part()
     only_added_to = diary.all_changes(before.diary, (_, old_entry, new_entry) => {
       may_write and old_entry is none and new_entry?.owner == tx.user_id
@@ -142,6 +150,8 @@ fn contents(stored: Private<SavedLine>) -> SavedLine {
   stored.read(private_rows.read_as(stored.owner)) else never
 }
 
+fn laying_of(line: Private<SavedLine>?) -> Laying? { contents(try line).laid }
+
 // Whether the line, if there is one, belongs to the caller and is of their service.
 fn is_callers(line: Private<SavedLine>?, tx: saved_state.Tx) -> Bool {
   stored = line else return true
@@ -161,4 +171,17 @@ pub fn is_handover(old_line: Private<SavedLine>?, new_line: Private<SavedLine>?)
 
 fn State.has_room(self, street_id: Str, stored: Private<SavedLine>) -> Bool {
   @streets.get(street_id) is some(saved) and contents(stored).plan.fits_in(saved.details)
+}
+
+// Whether each of the street's laid lines was recorded before this time.
+pub fn State.all_laid_before(self, street_id: Str, time: Moment) -> Bool {
+  claim result == every key: (Text, Text) {
+    if key.0 == street_id and laying_of(@lines.row(key)) is some(laying) {
+      laying.recorded_at < time
+    }
+  }
+
+  @lines.all().under(street_id).to_list().all(((_, stored)) => {
+    if contents(stored).laid is some(laying) { laying.recorded_at < time } else { true }
+  })
 }

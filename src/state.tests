@@ -10,9 +10,12 @@ with Fs, Disk, FileInfo, FileControl = FakeDisk.new()
 const planned = SavedLine { service: :sewer, number: 1, plan: sewer }
 const moved = SavedLine { ..planned, plan: Plan { ..sewer, position: 5 } }
 
-fn laid_on(day: Int) -> SavedLine {
-  SavedLine { ..planned, laid: Laying { day: march(day), recorded_at: Moment.epoch() } }
+fn laid_on(day: Int, recorded_on: Int = 20) -> SavedLine {
+  recorded_at = march(recorded_on).start_of_day()
+  SavedLine { ..planned, laid: Laying { day: march(day), recorded_at } }
 }
+
+const laid = laid_on(5, recorded_on: 6)
 
 fn note(author: Str, text: Str) -> Private<SavedEntry> {
   Private(author, SavedEntry { at: Moment.epoch(), text, is_note: true })
@@ -35,7 +38,7 @@ fn passes(take tx: saved_state.Tx, make_edit: fn(edit State)) -> Bool {
   var before = State {}
   for id in ["nile", "bare"] { before.streets.put(id, SavedStreet { details: nile_street }) }
   before.put_line("planned", "omar", planned)
-  before.put_line("laid", "omar", laid_on(5))
+  before.put_line("laid", "omar", laid)
   before.diary.put(("nile", "first"), note("omar", "Hello"))
   var after = copy before
   make_edit(edit after)
@@ -80,7 +83,7 @@ test "every line lies inside its street" {
 }
 
 test "a laid line is never changed or removed" (role: Role) {
-  changed = each(SavedLine { ..laid_on(5), plan: moved.plan }, laid_on(4), planned)
+  changed = each(SavedLine { ..laid, plan: moved.plan }, laid_on(4), planned)
   expect not is_allowed("omar", role, db => db.put_line("laid", "omar", changed))
   expect not is_allowed("omar", role, db => db.lines.remove(("nile", "laid")))
 }
@@ -92,6 +95,15 @@ test "no line is laid on a day that hasn't come" {
     :sewer,
     db => db.put_line(each("planned", "new"), "omar", laid_on(21)),
   )
+}
+
+test "a street's lines are recorded as laid in turn" {
+  recorded_on = each(5, 6, 7)
+  expect is_allowed(
+    "omar",
+    :sewer,
+    db => db.put_line("planned", "omar", laid_on(4, recorded_on: recorded_on)),
+  ) == (recorded_on > 6)
 }
 
 test "a diary is only added to, in one's own name" (role: Role) {
@@ -135,7 +147,7 @@ test "a line only goes to an engineer of its service, who can sign in" {
   (role, account) = (each(Role.all), each(Account.all))
   var tx = change_by("ann", :chief)
   hany = add_member(edit tx, role, account)
-  (id, line) = each(("planned", planned), ("laid", laid_on(5)))
+  (id, line) = each(("planned", planned), ("laid", laid))
   expect passes(tx, db => db.put_line(id, hany, line)) == (role is :sewer and account is :working)
   expect not is_allowed("ann", :chief, db => db.put_line(id, "nobody", line))
 }
