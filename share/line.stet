@@ -65,6 +65,12 @@ pub data Line {
 }
 
 pub fn next_number(lines: [Line], service: Service) -> Int {
+  claim every line in lines {
+    if line.service == service { line.number < result }
+  }
+
+  claim result == 1 or any line in lines { line.service == service and line.number == result - 1 }
+
   (lines.filter(it => it.service == service).map(it => it.number).max() else 0) + 1
 }
 

@@ -14,7 +14,23 @@ pub table Role | rank: Int | title: Str           | service: Service? {
 }
 
 pub fn with_rank(rank: Int) -> Role {
+  claim result.rank == rank or result is :newcomer
+  claim every role: Role {
+    if role.rank == rank { result == role }
+  }
+
   Role.all.first_where(role => role.rank == rank) else :newcomer
 }
 
 pub fn Role.takes_part(self) -> Bool { self is :chief or @service is not none }
+
+// The server's checks and its rules both go by the table above, so this says again who is what.
+pub proof fn roles_are_as_named(role: Role) {
+  claim (role.rank == 0) == (role is :newcomer)
+  claim role.takes_part() == (role is not :newcomer | :observer)
+  claim (role.service is none) == (role is :newcomer | :observer | :chief)
+  claim if role.service is some(service) { service.name == role.name }
+
+  // The store lets in as `Staff` any rank from the chief's up.
+  claim (role.rank >= Role.chief.rank) == (role is :chief)
+}

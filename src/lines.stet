@@ -18,12 +18,11 @@ export mutation place(_: User, edit db: State, edit tx: Tx, street_id: Text, pla
   (engineer, service) = access.engineer(tx)
   check_fits(plan, access.street(db, engineer, street_id))
   check_not_past(plan.date, tx.now)
-  others = access.lines_in(db, engineer, street_id)
-  if others.size >= most_lines {
+  if db.lines.count_under(street_id) >= most_lines {
     fail calls.invalid("A street can't hold more than {most_lines} lines.")
   }
 
-  number = next_number(others, service)
+  number = next_number(access.lines_in(db, engineer, street_id), service)
   id = tx.new_id()
   db.lines.insert((street_id, id), Private(engineer.id, SavedLine { service, number, plan }))
   placed =

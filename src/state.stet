@@ -1,5 +1,6 @@
 // What the server saves, and the rules that it follows. Rows are held in memory, and each change is
 // synced to a log on disk before the reply is sent.
+import unicode
 import server/members
 import server/private_rows { Private }
 import server/saved_state
@@ -73,6 +74,14 @@ pub State is saved_state.Stored {
     kept_streets = tx.keeps_rule("only the chief changes streets", chief_keeps_streets)
     proved require kept_streets
 
+    names_differ = streets.all_changes(before.streets, (id, _, new_street) => {
+      saved = new_street else return true
+      after.is_name_free(id, saved.details.name)
+    })
+
+    kept_street_names = tx.keeps_rule("no two streets have the same name", names_differ)
+    proved require kept_street_names
+
     only_own_lines = lines.all_changes(before.lines, (_, old_line, new_line) => {
       (is_callers(old_line, tx) and is_callers(new_line, tx))
         or (is_chief and is_handover(old_line, new_line))
@@ -106,6 +115,21 @@ pub State is saved_state.Stored {
     kept_laying_days = tx.keeps_rule("no line is laid on a day that hasn't come", not_laid_early)
     proved require kept_laying_days
 
+    not_backdated = lines.all_new_values(
+      before.lines,
+      stored => contents(stored).plan.date,
+      date => date >= calendar.today(tx.now),
+    )
+    kept_dates = tx.keeps_rule("a laying date isn't set in the past", not_backdated)
+    proved require kept_dates
+
+    within_limit = lines.all_changes(before.lines, (key, old_line, _) => {
+      old_line is not none or lines.count_under(key.0) <= 40
+    })
+
+    kept_limit = tx.keeps_rule("a street holds up to 40 lines", within_limit)
+    proved require kept_limit
+
     recorded_in_turn = lines.all_changes(before.lines, (key, old_line, new_line) => {
       laying = laying_of(new_line) else return true
       laying_of(old_line) is not none or before.all_laid_before(key.0, laying.recorded_at)
@@ -121,6 +145,9 @@ pub State is saved_state.Stored {
 
     kept_diary = tx.keeps_rule("a diary is only added to, in one's own name", only_added_to)
     proved require kept_diary
+
+    // This is only guarded, since a proof doesn't know that a change begins with no new roles.
+    tx.guard_rule("only the chief gives roles", is_chief or tx.members.new_roles().is_empty())
   }
 
   // These also run after every change, and a new release tests them on the rows that it finds.
@@ -184,4 +211,21 @@ pub fn State.all_laid_before(self, street_id: Str, time: Moment) -> Bool {
   @lines.all().under(street_id).to_list().all(((_, stored)) => {
     if contents(stored).laid is some(laying) { laying.recorded_at < time } else { true }
   })
+}
+
+// Whether no other street has this name, however it's spelled.
+fn State.is_name_free(self, street_id: Str, name: Str) -> Bool {
+  claim result == every id: Text {
+    if id != street_id and @streets.row(id) is some(other) {
+      unicode.name_key(other.details.name) != unicode.name_key(name)
+    }
+  }
+
+  wanted = unicode.name_key(name)
+  rows = @streets.all().to_list()
+  (id, other) = rows.first_where(
+    ((id, other)) => id != street_id and unicode.name_key(other.details.name) == wanted
+  ) else return true
+  prove identical(@streets.row(id), some(other))
+  false
 }

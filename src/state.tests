@@ -17,6 +17,10 @@ fn laid_on(day: Int, recorded_on: Int = 20) -> SavedLine {
 
 const laid = laid_on(5, recorded_on: 6)
 
+fn street_called(name: Str) -> SavedStreet {
+  SavedStreet { details: Street { ..nile_street, name } }
+}
+
 fn note(author: Str, text: Str) -> Private<SavedEntry> {
   Private(author, SavedEntry { at: Moment.epoch(), text, is_note: true })
 }
@@ -26,24 +30,25 @@ fn State.put_line(edit self, id: Str, owner: Str, line: SavedLine) {
 }
 
 fn is_allowed(user_id: Str, role: Role, make_edit: fn(edit State)) -> Bool {
-  passes(change_by(user_id, role), make_edit)
+  broken_rule(change_by(user_id, role), make_edit) is none
 }
 
 fn change_by(user_id: Str, role: Role) -> saved_state.Tx {
   saved_state.fake_tx(user_id, march(20).start_of_day(), role.rank)
 }
 
-// Returns whether the rules allow this edit on 20 March, when Omar has two lines in Nile Street.
-fn passes(take tx: saved_state.Tx, make_edit: fn(edit State)) -> Bool {
+// Returns the first rule that this edit breaks on 20 March, when Omar has two lines in Nile Street.
+fn broken_rule(take tx: saved_state.Tx, make_edit: fn(edit State)) -> Text? {
   var before = State {}
-  for id in ["nile", "bare"] { before.streets.put(id, SavedStreet { details: nile_street }) }
+  before.streets.put("nile", SavedStreet { details: nile_street })
+  before.streets.put("bare", street_called("Bare Street"))
   before.put_line("planned", "omar", planned)
   before.put_line("laid", "omar", laid)
   before.diary.put(("nile", "first"), note("omar", "Hello"))
   var after = copy before
   make_edit(edit after)
   saved_state.run_rules(before, after, edit tx)
-  tx.broken_rule is none
+  tx.broken_rule.map(error => Text(error.text()))
 }
 
 test "only the chief can set someone else's name" (role: Role) {
@@ -54,9 +59,15 @@ test "only the chief can set someone else's name" (role: Role) {
 test "only the chief sets the standards, and changes streets" (role: Role) {
   saved = SavedStandards { figures: standards.placeholders, set_by: "ann", set_at: Moment.epoch() }
   expect is_allowed("ann", role, db => { db.standards = saved }) == (role is :chief)
-  expect is_allowed("ann", role, db => db.streets.put("new", SavedStreet { details: nile_street }))
+  expect is_allowed("ann", role, db => db.streets.put("new", street_called("New Street")))
     == (role is :chief)
   expect is_allowed("ann", role, db => db.streets.remove("bare")) == (role is :chief)
+}
+
+test "no two streets have the same name" {
+  same = street_called(each("Nile Street", " nile STREET"))
+  expect not is_allowed("ann", :chief, db => db.streets.put(each("new", "bare"), same))
+  expect is_allowed("ann", :chief, db => db.streets.put("nile", same))
 }
 
 test "engineers change only their own lines" (role: Role) {
@@ -95,6 +106,20 @@ test "no line is laid on a day that hasn't come" {
     :sewer,
     db => db.put_line(each("planned", "new"), "omar", laid_on(21)),
   )
+}
+
+test "a laying date isn't set in the past" {
+  day = each(19, 20)
+  dated = SavedLine { ..planned, plan: Plan { ..sewer, date: march(day) } }
+  expect is_allowed("omar", :sewer, db => db.put_line(each("planned", "new"), "omar", dated))
+    == (day == 20)
+}
+
+test "a street holds up to 40 lines" {
+  total = each(40, 41)
+  expect is_allowed("omar", :sewer, db => {
+    for number in 3..=total { db.put_line("new {number}", "omar", planned) }
+  }) == (total == 40)
 }
 
 test "a street's lines are recorded as laid in turn" {
@@ -136,11 +161,26 @@ fn add_member(edit tx: saved_state.Tx, role: Role, account: Account = :working) 
   }
 }
 
-test "only the chief gives a line to someone else" {
+test "only the chief gives roles" {
+  role = each(Role.all)
+  var tx = change_by("ann", role)
+  _ = add_member(edit tx, :observer)
+  expect (broken_rule(tx, _ => {}) is none) == (role is :chief)
+}
+
+test "only the chief gives a line to someone else, and not to move it" {
   role = each(Role.all)
   var tx = change_by(each("omar", "hany"), role)
   hany = add_member(edit tx, :sewer)
-  expect passes(tx, db => db.put_line("planned", hany, planned)) == (role is :chief)
+  line = each(planned, moved)
+  broken = broken_rule(tx, db => db.put_line("planned", hany, line))
+
+  // Adding Hany breaks a later rule for anyone but the chief, so this goes by the rule's name.
+  if role is :chief and line == planned {
+    expect broken is none
+  } else {
+    expect broken == "engineers change only their own lines"
+  }
 }
 
 test "a line only goes to an engineer of its service, who can sign in" {
@@ -148,6 +188,7 @@ test "a line only goes to an engineer of its service, who can sign in" {
   var tx = change_by("ann", :chief)
   hany = add_member(edit tx, role, account)
   (id, line) = each(("planned", planned), ("laid", laid))
-  expect passes(tx, db => db.put_line(id, hany, line)) == (role is :sewer and account is :working)
+  expect (broken_rule(tx, db => db.put_line(id, hany, line)) is none)
+    == (role is :sewer and account is :working)
   expect not is_allowed("ann", :chief, db => db.put_line(id, "nobody", line))
 }

@@ -57,6 +57,12 @@ export mutation remove(_: User, edit db: State, edit tx: Tx, id: Text, seen: See
 
 // With two streets of one name, engineers could each use a different one and never see a clash.
 fn check_name_is_free(db: State, chief: access.Viewer, id: Str, name: Str) {
+  claim every other_id: Text {
+    if succeeds and other_id != id and db.streets.row(other_id) is some(other) {
+      unicode.name_key(other.details.name) != unicode.name_key(name)
+    }
+  }
+
   wanted = unicode.name_key(name)
   for (other_id, other) in access.streets(db, chief) {
     if other_id != id and unicode.name_key(other.name) == wanted {
