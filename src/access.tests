@@ -12,6 +12,8 @@ import ./streets { nile_street }
 import ./town { Town, sewer }
 import ./lines
 import ./handover
+import ./sections
+import ./diary
 
 // Everyone with a role works on the same town, so all routes are shared. What this tests is that
 // each one, including any that's added later, refuses the people who are listed in `refused`.
@@ -34,6 +36,25 @@ test "only the chief can tell what a member's email address is" with scenarios {
       () => chief.post_call(Server.people.invite("Ann", "amy@example.com", :observer)),
     )
     for outsider in [bo, anonymous()] { try_the_chiefs_calls(outsider, "no-such-street") }
+  })
+}
+
+// In the test above, Ann has done nothing. Here everyone has lines, and is named in the diary.
+test "nothing that's done in the town shows the others an email address" with scenarios {
+  play(() => {
+    (town, (_, hany_id)) = (Town.busy(), invited("Hany", :sewer))
+    _ = town.chief.send(Server.rulebook.update(Edit.of(placeholders, placeholders)))
+    _ = town.chief.send(Server.handover.hand_over(town.lines()[0].engineer_id, hany_id))
+    reader = each(town.salma, invited("Dina").0)
+    replies = [
+      reader.post_call(Server.sections.get(town.street)),
+      reader.post_call(Server.sections.all()),
+      reader.post_call(Server.sections.my_clashes()),
+      reader.post_call(Server.diary.page(town.street, "")),
+    ]
+    expect replies.all(reply => reply.contains("Hany") and not reply.contains("@"))
+    approval = reader.post_call(Server.rulebook.get())
+    expect approval.contains("Chief engineer") and not approval.contains("@")
   })
 }
 
