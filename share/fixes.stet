@@ -11,6 +11,7 @@ pub data Fix { change: Change, plan: Plan }
 // The searches propose, and `is_clear` decides.
 pub fn find(section: Section, line: Line) -> List<Fix> {
   claim every fix in result { is_harmless(section, Line { ..line, plan: fix.plan }) }
+  claim every fix in result { fix.changes_only_what_it_says(line.plan, section.today) }
 
   if clashes.against(section, line, section.lines).is_empty() { return [] }
   var proposed = List<Fix>()
@@ -32,6 +33,15 @@ spec fn is_harmless(section: Section, line: Line) -> Bool {
   }
 }
 
+// Pressing a suggestion's button mustn't quietly change anything else, or set a date in the past.
+spec fn Fix.changes_only_what_it_says(self, was: Plan, today: time.Date) -> Bool {
+  match @change {
+    :date => @plan == Plan { ..was, date: @plan.date } and @plan.date >= today
+    :walls => @plan == Plan { ..was, walls: :shored }
+    :position => @plan == Plan { ..was, position: @plan.position }
+  }
+}
+
 fn is_clear(section: Section, line: Line, plan: Plan) -> Bool {
   claim if result { is_harmless(section, Line { ..line, plan }) }
 
@@ -41,6 +51,10 @@ fn is_clear(section: Section, line: Line, plan: Plan) -> Bool {
 
 // The nearest day that works is always next to some other line's.
 fn nearest_date(section: Section, line: Line) -> Plan? {
+  claim if result is some(plan) {
+    plan == Plan { ..line.plan, date: plan.date } and plan.date >= section.today
+  }
+
   var plans = List<Plan>()
   for other in section.lines {
     for step in [-1, 1] {
@@ -55,6 +69,8 @@ fn nearest_date(section: Section, line: Line) -> Plan? {
 
 // Looks both ways in steps of 5 cm, and passes over places where the trench would leave the street.
 fn nearest_position(section: Section, line: Line) -> Plan? {
+  claim if result is some(plan) { plan == Plan { ..line.plan, position: plan.position } }
+
   for centimeters in 5..section.street.width.units by 5 {
     for step in [-centimeters, centimeters] {
       position = Position.of(line.plan.position + Meters.units(step)) else continue

@@ -167,6 +167,8 @@ table line_refusal(is_theirs: Bool, is_their_service: Bool, is_laid: Bool) -> St
 }
 
 pub fn Viewer.may_change(self, line: Line) -> Bool {
+  claim result == (line.engineer_id == @id and @role.service == line.service and line.laid is none)
+
   line_refusal(line.engineer_id == @id, @role.service == line.service, line.is_laid()) is none
 }
 

@@ -18,13 +18,30 @@ export mutation hand_over(
   leaver_id: Text,
   successor_id: Text,
 ) -> Int {
+  // The leaver's lines of that service all go to the successor, and no other line changes hands.
+  claim every key: (Text, Text) {
+    if succeeds and (old db).lines.row(key) is some(was) {
+      is_due = was.owner == leaver_id and state.is_of_service(was, service_of(old tx, successor_id))
+      db.lines.row(key)?.owner == if is_due { successor_id } else { was.owner }
+    }
+  }
+
   chief = access.chief(tx)
   service = service_of(tx, successor_id)
   if successor_id == leaver_id { fail calls.invalid("They already have those lines.") }
   successor = account.name_of(db, successor_id)
   var count = 0
   spec at_first = db.lines
-  for key in db.lines.all().keys() {
+  keys = db.lines.all().keys()
+  for done, key in keys {
+    invariant every any_key: (Text, Text) {
+      if at_first.row(any_key) is some(was) {
+        is_due = was.owner == leaver_id and state.is_of_service(was, service)
+        db.lines.row(any_key)?.owner
+          == if is_due and keys[..done].has(any_key) { successor_id } else { was.owner }
+      }
+    }
+
     invariant every any_key: (Text, Text) {
       (was, now) = (at_first.row(any_key), db.lines.row(any_key))
       (was is none and now is none) or is_handover(was, now)

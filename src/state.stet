@@ -191,6 +191,10 @@ fn works_on(account: members.Member?, service: Service) -> Bool {
   roles.with_rank(member.role).service == service and not member.disabled and not member.invited
 }
 
+pub spec fn is_of_service(line: Private<SavedLine>, service: Service) -> Bool {
+  contents(line).service == service
+}
+
 // Whether nothing has changed but whose line it is.
 pub fn is_handover(old_line: Private<SavedLine>?, new_line: Private<SavedLine>?) -> Bool {
   old_line is some(was) and new_line is some(stored) and contents(stored) == contents(was)
