@@ -1,9 +1,12 @@
+import calls { Edit }
+import tasks
 import test_tabs { css }
 import server/scenarios
 import ../share/line { Plan }
 import ./main { play }
 import ./people { id_of, invited }
 import ./town { Town, duct, sewer }
+import ./lines
 
 with scenarios
 
@@ -89,5 +92,21 @@ test "a line isn't handed to someone who has only been invited" with test_tabs {
     tab.click("Hand over their lines…")
     expect tab.texts(css("dialog option")).sorted()
       == ["Choose an engineer", "Hany · Sewer engineer", "Salma · Telephone engineer"]
+  })
+}
+
+test "a move that races a handover doesn't take the line back, and isn't lost" {
+  play(() => {
+    (town, (_, hany_id)) = (Town(), invited("Hany", :sewer))
+    (id, moved) = (town.place(town.omar, sewer), Plan { ..sewer, position: 3 })
+    moving = Server.lines.update(town.street, id, Edit.of(sewer, moved))
+    handing = Server.handover.hand_over(town.line(id).engineer_id, hany_id)
+    replies = simulate(only: [], () => tasks.map_index(2, i => {
+      if i == 0 { town.omar.post_call(moving) } else { town.chief.post_call(handing) }
+    }))
+
+    expect replies[1].status() == 200 and town.line(id).engineer == "Hany"
+    outcome = (replies[0].status(), town.line(id).plan)
+    expect outcome == (200, moved) or outcome == (403, sewer)
   })
 }

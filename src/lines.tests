@@ -166,3 +166,24 @@ test "if a line is moved and recorded as laid at once, just one of those happens
     expect town.line(id).is_laid() == (town.line(id).plan == sewer)
   })
 }
+
+test "if a line is placed as its street is narrowed or removed, just one of those happens" {
+  play(() => {
+    town = Town()
+    (is_removal, narrow) = (each(true, false), Street { ..nile_street, width: 5 })
+    replies = simulate(only: [], () => tasks.map_index(2, i => {
+      if i == 0 {
+        town.omar.post_call(Server.lines.place(town.street, sewer))
+      } else if is_removal {
+        town.chief.post_call(Server.streets.remove(town.street, Seen.of(nile_street)))
+      } else {
+        town.chief.post_call(Server.streets.update(town.street, Edit.of(nile_street, narrow)))
+      }
+    }))
+
+    left = town.chief.send(Server.sections.all()).map(it => "{it.street.width} m, {it.lines.size}")
+    outcome = (replies[0].status(), replies[1].status(), left.join(""))
+    expect outcome == (200, 400, "12.00 m, 1")
+      or outcome == if is_removal { (404, 200, "") } else { (400, 200, "5.00 m, 0") }
+  })
+}
