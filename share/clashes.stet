@@ -185,3 +185,10 @@ pub proof fn both_are_warned_of_a_strike(section: Section, digger: Line, laid: L
   claim of_engineer(section, digger.engineer_id).has(warning)
   claim of_engineer(section, laid.engineer_id).has(warning)
 }
+
+// The drawing marks both of two lines that are too close, and not just the one that's named first.
+pub proof fn both_are_marked(section: Section, a: Line, b: Line) {
+  require section.lines.has(a) and section.lines.has(b)
+  require a.id != b.id and section.are_too_close(a, b)
+  claim any clash in find(section) { clash.puts_at_risk(a.id) and clash.puts_at_risk(b.id) }
+}

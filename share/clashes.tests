@@ -68,3 +68,14 @@ test "an engineer's list has a clash once, even if both of its lines are theirs"
   expect of_engineer(section_of([sewer, own_duct]), sewer.engineer_id).size == 1
   expect of_engineer(section_of([sewer, own_duct]), duct.engineer_id).is_empty()
 }
+
+test "each kind of clash marks its own lines and trenches, and has its own id" {
+  (line, other) = (sewer_on(15), duct_on(15))
+  kinds = Problem.all.map(problem => Clash { problem, line, other })
+  ids: [Str] = ["sewer", "telephone", "water"]
+  expect kinds.map(clash => ids.filter(id => clash.puts_at_risk(id)).join(" "))
+    == ["sewer telephone", "telephone", "sewer telephone"]
+  expect kinds.map(clash => ids.filter(id => clash.is_digging_fault_of(id)).join(" "))
+    == ["", "sewer", "sewer telephone"]
+  expect Set.of(kinds.map(clash => clash.id())).size == 3
+}

@@ -61,3 +61,14 @@ test "a line fits in a street as long as all of it is inside" {
     positions.map(position => planned(:water, position, 1, 15).plan.fits_in(section_of([]).street))
   expect fits == [false, true, true, false]
 }
+
+test "a line that's being moved takes the place of its saved self" {
+  (water, sewer, moved) =
+    (planned(:water, 3, 1, 15), planned(:sewer, 6, 3, 15), planned(:water, 4, 1, 15))
+  expect section_of([water, sewer]).with_line(moved).lines == [sewer, moved]
+}
+
+test "a laid line goes by the day that it was laid, and not the day that it was due" {
+  early = Line { ..laid(planned(:water, 3, 1, 5)), plan: planned(:water, 3, 1, 15).plan }
+  expect early.day(march(10)) == march(5)
+}

@@ -11,6 +11,7 @@ import ./main { play }
 import ./rulebook
 import ./streets { nile_street }
 import ./town { Town, duct, sewer }
+import ./lines
 
 with scenarios, test_tabs
 
@@ -33,6 +34,20 @@ test "a clash is put to both of its engineers, and goes for both when either men
     town.update(town.salma, town.lines()[1].id, Plan { ..duct, date: march(21) })
     wait(5s)
     expect summary(omar) == ["1", crowding] and salma.is_visible("There's nothing to sort out.")
+  })
+}
+
+test "the street with the most open clashes is listed first" {
+  play(() => {
+    town = Town()
+    palm_street = town.chief.send(Server.streets.add(Street { ..nile_street, name: "Palm Street" }))
+    for street in [town, Town { ..town, street: palm_street }] {
+      _ = (street.place(town.omar, sewer), street.place(town.salma, duct))
+    }
+
+    _ = town.salma.send(Server.lines.place(palm_street, Plan { ..duct, position: 5 }))
+    tab = town.omar.open_tab("/clashes")
+    expect tab.texts(css("nav .badge, main h2")) == ["3", "Palm Street", "Nile Street"]
   })
 }
 
