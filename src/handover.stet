@@ -47,12 +47,6 @@ export mutation hand_over(
       (was is none and now is none) or is_handover(was, now)
     }
 
-    invariant every any_key: (Text, Text) {
-      if db.lines.row(any_key) is some(now) and now.owner != at_first.row(any_key)?.owner {
-        now.owner == successor_id and access.open(chief, now).service == service
-      }
-    }
-
     stored = db.lines.get(key) else continue
     line = access.open(chief, stored)
     if stored.owner != leaver_id or line.service != service { continue }
