@@ -18,33 +18,53 @@ To check a change, run `stet prove --thorough` and `stet test --thorough --scrip
 
 ## What's proved
 
-Of every call to the server, and also checked as each change is saved (src/state.stet):
+Of every change that the server saves, and also checked as each is saved (src/state.stet):
 
-- Only a line's own engineer places, moves or removes it. The chief can change whose it is, and nothing else about it.
-- A laid line is never moved or removed, and none is laid on a day after today. That today is Cairo's is only tested.
-- Only the chief changes the standards or the streets, and no change leaves a line outside its street. What counts as outside is only tested.
+- Only a line's own engineer places, moves or removes it. The chief can change whose it is, and nothing else about it, and only to an engineer of its service who can sign in.
+- A laid line is never moved or removed. None is laid on a day after today, and no plan is given a date before today. A street's lines keep the order in which they were recorded as laid.
+- Only the chief changes the standards or the streets. No change leaves a line outside its street, puts over 40 lines in one, or gives two streets the same name.
 - A diary is only added to, and only under the writer's own account.
+
+Of the server's replies (src/sections.stet, src/handover.stet and src/privacy.stet):
+
+- Anyone with a role gets any street that they ask for, or all of them, with every line and the chief's figures as they're saved.
+- An engineer's list has every clash of their lines, in every street, each once, and no others. The chief's and an observer's have all of the town's. The count in the bar is the number of open clashes in that list.
+- A handover takes all of the leaver's lines of the new engineer's service, and no others.
+- Someone who has joined and has no role gets the same refusal, whatever is saved, from each call that's listed in privacy.stet. Those are all that touch streets, lines, standards or diaries today.
+
+Of what the words mean, against definitions that call none of the code (share/meaning.stet):
+
+- Two lines are too close exactly when part of one is nearer to the other than the chief's gap for their services.
+- A trench passes through a line exactly when some point is in both, with the floor and walls that NOTES.md describes. A line is inside its street exactly when all of it is.
+- A gap that's worked out is the true one rounded down to a centimeter, and a trench's figures are the true ones rounded up.
+- A laid line comes before a planned one. Two laid lines go by their days, and then by which was recorded first. A plan comes before another if it's due on an earlier day, and the other is due after today.
 
 Of the checks on a section, for any lines (share/):
 
-- Every pair that's too close, or dug in the wrong order, is in both engineers' lists of clashes, and no clash is made up.
-- Two lines are too close exactly when the gap that's worked out for them is less than the required one.
-- If any point is in both a trench and a line, the trench counts as passing through it. That it doesn't otherwise is only tested, against a slow search.
-- A planned trench through a laid line is a clash, whatever its date. Between two plans it's a clash unless the trench is due on an earlier day, and the other line is due after today.
+- Every pair that's too close, or dug in the wrong order, is a clash of the right kind, and no clash is made up. A clash is open unless both of its lines are laid.
+- A planned trench through a laid line is an open clash for both engineers, whatever its date, and says which line would be uncovered. Only two plans can have "no order".
 - The digging order has each planned line once, in its turn or as stuck, and no line's turn digs through an earlier one. A line is only stuck if it's in a stuck line's trench.
-- A suggested change leaves the line inside the street, with no clash, since each suggestion is checked before it's offered. That one is found, and is the nearest, is only tested.
+- A line only goes behind one that's due later if it's waiting for a trench. With no open clash, nothing is stuck and the order is by date. Two lines that have no order are both stuck.
+- A suggested change leaves the line inside the street, with no clash, since each suggestion is checked before it's offered. It changes just the thing that it names, and never to a past date.
+
+The proofs stop at what the server's functions return, and say nothing of a call that panics. They trust Stet's store, and that sign-in finds the right person. Rows that another release saved are only checked for lying inside their street, at a start.
+
+## What's only checked as it runs
+
+As each change is saved: only the chief gives roles, or sets someone else's name.
 
 ## What's only tested
 
-- The size of a trench, the measuring of a gap, and which of the chief's figures applies.
-- Everything that a screen shows, and that the server passes the checks the right lines and the right engineer.
-- That what's allowed is accepted, the wording of each refusal, and who may take a line over.
-- That a stranger learns nothing of a line, and only the chief sees email addresses. The compiler does check that no query can open a line without the test of who is asking.
+- Everything that a screen shows, and that the page passes the checks the right lines.
+- That today is Cairo's, and the engineer's name that's sent with each line.
+- That a change that's allowed is accepted, is saved as it was asked for and is written in the diary, and the wording of its refusals.
+- That a suggestion is found, and is the nearest.
+- That a visitor learns nothing of a line, that a call that's added later refuses those with no role, and that only the chief sees email addresses. The compiler does check that no query can open a line without the test of who is asking, and that only the chief's list goes through all the accounts.
 - Screens that are out of date, people acting at once, lost replies, crashes, and a town of 300 streets.
 
 ## The code
 
-share/ has the geometry and the checks, which the server and the page both run: start at section.stet. src/ is the server, with the data and its rules in state.stet, and who may do what in access.stet. site/src/ is the page.
+share/ has the geometry and the checks, which the server and the page both run: start at section.stet. Its meaning.stet and points.stet are only proofs. src/ is the server, with the data and its rules in state.stet, and who may do what in access.stet. site/src/ is the page.
 
 The page uses Stet's look, data tables, zoomable picture, dialogs, menus, toasts and tooltips. It leaves out tabs and panes, so that a street reads and prints as one sheet; sortable, since the digging order is worked out and not chosen; combobox, since each list to pick from is short; and shortcuts, since the only keys are the arrows on a line's handle. The chart of gaps is a form, and not a data table.
 
