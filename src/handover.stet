@@ -32,6 +32,7 @@ export mutation hand_over(
   successor = account.name_of(db, successor_id)
   var count = 0
   spec at_first = db.lines
+  spec first_diary = db.diary
   keys = db.lines.all().keys()
   for done, key in keys {
     invariant every any_key: (Text, Text) {
@@ -45,6 +46,12 @@ export mutation hand_over(
     invariant every any_key: (Text, Text) {
       (was, now) = (at_first.row(any_key), db.lines.row(any_key))
       (was is none and now is none) or is_handover(was, now)
+    }
+
+    // The diary is only added to, in the chief's name.
+    invariant every any_key: (Text, Text) {
+      (was, now) = (first_diary.row(any_key), db.diary.row(any_key))
+      identical(was, now) or (was is none and now?.owner == tx.user_id)
     }
 
     stored = db.lines.get(key) else continue
