@@ -48,6 +48,15 @@ test "no two streets have one name" with scenarios {
   })
 }
 
+test "a second space or an invisible mark doesn't make another name" with scenarios {
+  play(() => {
+    town = Town()
+    same = Street { ..nile_street, name: each("Nile  Street", "Nile Street\u{200f}") }
+    expect town.chief.send(Server.streets.add(same)) fails e
+      and e.message == "There's already a street called Nile Street."
+  })
+}
+
 test "only the chief adds, edits or removes a street" with scenarios, test_tabs {
   play(() => {
     (chief, (mona, _)) = (signed_in("chief"), invited("mona", each(:water, :observer)))
