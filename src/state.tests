@@ -70,6 +70,49 @@ test "no two streets have the same name" {
   expect is_allowed("ann", :chief, db => db.streets.put("nile", same))
 }
 
+// What typing or pasting can put in a name without changing how it reads.
+table Spacing | typed: Str {
+  single      | " "
+  double      | "  "
+  tab         | "\t"
+  new_line    | " \n"
+  no_break    | "\u{a0}"
+  narrow      | "\u{202f}"
+}
+
+table Unseen    | typed: Str {
+  nothing       | ""
+  soft_hyphen   | "\u{ad}"
+  arabic_mark   | "\u{61c}"
+  zero_width    | "\u{200b}"
+  right_to_left | "\u{200f}"
+  embedding     | "\u{202b}"
+}
+
+data Typing { spacing: Spacing, unseen: Unseen, is_padded: Bool, is_from_pdf: Bool }
+
+fn Typing.of_name(self, name: Str) -> SavedStreet {
+  // A PDF may have one character for several letters, or for a letter's joined form.
+  letters = if @is_from_pdf {
+    name.replace("fi", "\u{fb01}").replace("ش", "\u{feb7}")
+  } else {
+    name
+  }
+
+  (unseen, padding) = (@unseen.typed, if @is_padded { @spacing.typed } else { "" })
+  words = letters.replace("r", "r{unseen}").replace(" ", "{unseen}{@spacing.typed}{unseen}")
+  street_called("{unseen}{padding}{words}{padding}{unseen}")
+}
+
+test "two streets have the same name just if the names read the same" (one: Typing, two: Typing) {
+  names: [Str] = ["Rafiq Street", "Rafiq Street 2", "Road 1 2", "Road 12", "شارع النيل", "شارع نيل"]
+  (first, second) = (each(names), each(names))
+  expect is_allowed("ann", :chief, db => {
+    db.streets.put("first", one.of_name(first))
+    db.streets.put("second", two.of_name(second))
+  }) == (first != second)
+}
+
 test "engineers change only their own lines" (role: Role) {
   user_id = each("omar", "hany")
   is_his = user_id == "omar" and role is :sewer
