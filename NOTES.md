@@ -62,6 +62,7 @@ Clashes:
   open, since neither line can move.
 - New gaps, trench figures or ground apply at once to every line, including those that are laid.
 - An engineer whose role changes can't touch their old lines, which wait for the chief to hand over.
-- A street holds up to 40 lines, and no two streets have the same name.
+- A street holds up to 40 lines, and no two streets have the same name. Case, extra spaces and
+  invisible marks don't make a name different, but another spelling does, such as ا for أ.
 - A new line's tag, such as W2, follows the highest of its service that's now in the street.
 - A handover takes all of a person's lines that are of the new engineer's service, in every street.

@@ -58,6 +58,7 @@ As each change is saved: only the chief gives roles, or sets someone else's name
 - Everything that a screen shows, and that the page passes the checks the right lines.
 - That today is Cairo's, and the engineer's name that's sent with each line.
 - That a change that's allowed is accepted, is saved as it was asked for and is written in the diary, and the wording of its refusals.
+- Which street names count as the same.
 - That a suggestion is found, and is the nearest.
 - That a visitor learns nothing of a line, that a call that's added later refuses those with no role, and that only the chief sees email addresses. The compiler does check that no query can open a line without the test of who is asking, and that only the chief's list goes through all the accounts.
 - Screens that are out of date, people acting at once, lost replies, crashes, and a town of 300 streets.

@@ -217,18 +217,28 @@ pub fn State.all_laid_before(self, street_id: Str, time: Moment) -> Bool {
   })
 }
 
-// Whether no other street has this name, however it's spelled.
+// Names that read the same have one key, whatever their case, spacing and invisible marks.
+pub fn name_key(name: Str) -> Text {
+  var visible = ""
+  for c in name.chars {
+    if not unicode.is_default_ignorable(c) { visible.push_char(c) }
+  }
+
+  unicode.name_key(unicode.words(unicode.nfkc(visible)).join(" "))
+}
+
+// Whether no other street has this name, however it's typed.
 fn State.is_name_free(self, street_id: Str, name: Str) -> Bool {
   claim result == every id: Text {
     if id != street_id and @streets.row(id) is some(other) {
-      unicode.name_key(other.details.name) != unicode.name_key(name)
+      name_key(other.details.name) != name_key(name)
     }
   }
 
-  wanted = unicode.name_key(name)
+  wanted = name_key(name)
   rows = @streets.all().to_list()
   (id, other) = rows.first_where(
-    ((id, other)) => id != street_id and unicode.name_key(other.details.name) == wanted
+    ((id, other)) => id != street_id and name_key(other.details.name) == wanted
   ) else return true
   prove identical(@streets.row(id), some(other))
   false

@@ -1,11 +1,10 @@
 // The town's streets, which the chief engineer keeps.
 import calls { Edit, Seen }
-import unicode
 import server/backend { Tx, User }
 import ../share/street { Street }
 import ./access
 import ./diary { street_facts }
-import ./state { SavedStreet, State }
+import ./state { SavedStreet, State, name_key }
 
 // Returns the new street's id.
 export mutation add(_: User, edit db: State, edit tx: Tx, street: Street) -> Text {
@@ -59,13 +58,13 @@ export mutation remove(_: User, edit db: State, edit tx: Tx, id: Text, seen: See
 fn check_name_is_free(db: State, chief: access.Viewer, id: Str, name: Str) {
   claim every other_id: Text {
     if succeeds and other_id != id and db.streets.row(other_id) is some(other) {
-      unicode.name_key(other.details.name) != unicode.name_key(name)
+      name_key(other.details.name) != name_key(name)
     }
   }
 
-  wanted = unicode.name_key(name)
+  wanted = name_key(name)
   for (other_id, other) in access.streets(db, chief) {
-    if other_id != id and unicode.name_key(other.name) == wanted {
+    if other_id != id and name_key(other.name) == wanted {
       fail calls.invalid("There's already a street called {other.name}.", field: "name")
     }
   }
