@@ -3,9 +3,11 @@ import test_tabs { css }
 import server/scenarios { wait }
 import ../share/line { Plan }
 import ../share/section { march }
+import ../share/street { Street }
 import ./main { play }
 import ./sections { clashes_on }
-import ./town { Town, duct, sewer }
+import ./streets { nile_street }
+import ./town { Town, duct, sewer, until_last_minute }
 
 with scenarios, test_tabs
 
@@ -106,6 +108,18 @@ test "a move doesn't overwrite one from another device until the engineer says s
   })
 }
 
+test "a line that's being placed stays where it is if the street is widened" {
+  play(() => {
+    town = Town()
+    tab = town.omar.open_tab("/streets/{town.street}/new")
+    tab.type("Depth (m)", "3")
+    town.edit_street(Street { ..nile_street, width: 20 })
+    wait(5s)
+    tab.click("Save")
+    expect town.lines().map(it => "{it.plan.position} m, {it.plan.depth} m") == ["6.00 m, 3.00 m"]
+  })
+}
+
 test "there's no form for someone else's line, or for the chief" {
   play(() => {
     town = Town()
@@ -197,5 +211,19 @@ test "an engineer is warned before recording a line as laid out of turn" {
     expect not tab.is_visible(warning)
     tab.type("Day it was laid", "2027-02-27")
     expect tab.is_visible(warning)
+  })
+}
+
+test "a line is recorded with the day that its dialog showed, even if midnight comes first" {
+  play(() => {
+    town = Town()
+    id = town.place(town.omar, sewer)
+    wait(until_last_minute)
+    tab = town.omar.open_tab("/streets/{town.street}?line={id}")
+    tab.click("Record as laid")
+    expect tab.value("Day it was laid") == "2027-03-01"
+    wait(2m)
+    tab.click("Record it")
+    expect town.line(id).laid?.day == march(1)
   })
 }

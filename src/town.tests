@@ -12,6 +12,9 @@ import ./people { invited }
 import ./sections
 import ./streets { nile_street }
 
+// From a scene's start to a minute before midnight in Cairo.
+pub const until_last_minute = 12h + 59m
+
 // Omar is a sewer engineer, and Salma a telephone engineer.
 pub data Town { chief: TestClient, omar: TestClient, salma: TestClient, street: Text }
 
@@ -50,6 +53,11 @@ pub fn Town.update(self, engineer: TestClient, id: Str, plan: Plan) {
 
 pub fn Town.lay(self, engineer: TestClient, id: Str, day: time.Date = march(1)) {
   engineer.send(Server.lines.record_laid(@street, id, Seen.of(@line(id).plan), day))
+}
+
+pub fn Town.edit_street(self, street: Street) {
+  saved = @chief.send(Server.sections.get(@street)).section.street
+  _ = @chief.send(Server.streets.update(@street, Edit.of(saved, street)))
 }
 
 pub fn Town.lines(self) -> List<Line> { @chief.send(Server.sections.get(@street)).section.lines }
