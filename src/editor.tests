@@ -1,10 +1,13 @@
 // Placing and moving a line through the page.
-import test_tabs { css }
+import calls { Edit }
+import test_tabs { BrowserTab, css }
 import server/scenarios { wait }
 import ../share/line { Plan }
 import ../share/section { march }
+import ../share/standards { placeholders }
 import ../share/street { Street }
 import ./main { play }
+import ./rulebook
 import ./sections { clashes_on }
 import ./streets { nile_street }
 import ./town { Town, duct, sewer, until_last_minute }
@@ -225,5 +228,50 @@ test "a line is recorded with the day that its dialog showed, even if midnight c
     wait(2m)
     tab.click("Record it")
     expect town.line(id).laid?.day == march(1)
+  })
+}
+
+type Form = placing | moving | recording
+type News = midnight | wider_street | other_ground | new_gaps | new_line
+
+// Opens one of Omar's forms and begins it, and returns the labels of its fields.
+fn begin_form(town: Town, form: Form) -> (BrowserTab, List<Text>) {
+  id = town.place(town.omar, sewer)
+  tab = town.omar.open_tab("/streets/{town.street}?line={id}")
+  tab.click(match form {
+    :placing => "Place a line"
+    :moving => "Move or edit"
+    :recording => "Record as laid"
+  })
+
+  if form is :recording { return (tab, ["Day it was laid"]) }
+  tab.type("What it is", "Storm drain")
+  (tab, ["What it is", "Position (m)", "Depth (m)", "Size (mm)", "Trench walls", "Laying date"])
+}
+
+fn bring_news(town: Town, news: News) {
+  match news {
+    :midnight => wait(2m)
+    :wider_street => town.edit_street(Street { ..nile_street, width: 20 })
+    :other_ground => town.edit_street(Street { ..nile_street, ground: :sand })
+    :new_line => _ = town.place(town.salma, duct)
+    :new_gaps => {
+      var stricter = placeholders
+      stricter.gaps.sewer_sewer = 2
+      _ = town.chief.send(Server.rulebook.update(Edit.of(placeholders, stricter)))
+    }
+  }
+}
+
+test "nothing that happens in the town changes a form that an engineer has begun" {
+  set_time_limit(2m)
+  play(() => {
+    town = Town()
+    wait(until_last_minute)
+    (tab, labels) = begin_form(town, each(Form.all))
+    shown = labels.map(label => tab.value(label))
+    bring_news(town, each(News.all))
+    wait(5s)
+    expect labels.map(label => tab.value(label)) == shown
   })
 }
