@@ -55,6 +55,7 @@ Clashes:
 - Gaps are shown rounded down to the centimeter, and trenches rounded up.
 - "Today" is the date in Cairo. A laying date can't be set in the past. A line that's overdue keeps
   its date, but clashes are worked out as if it will be laid today.
+- A form that's open past midnight keeps the date that it showed.
 - The digging order gives each turn to the line with the earliest date, even an overdue one, that
   isn't waiting for another's trench.
 - A line that's already in the ground is placed first, and then recorded with the day it was laid.

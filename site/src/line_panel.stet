@@ -42,14 +42,15 @@ pub view LinePanel(section: Section, line: Line, may_change: Bool, on.close) {
 
 view LineActions(section: Section, line: Line) {
   live decision = calls.deciding_on(line.plan)
+
+  // The day on which the dialog was opened, if it's open. Midnight mustn't change what it records.
+  var opened_on: Date? = none
   var typed_day: Date? = none
-  live clash_count = clashes_once_laid(section, line, @typed_day else section.today)
-  var is_recording = false
 
   <a class="button" href="/streets/{section.id}/lines/{line.id}">"Move or edit"</a>
   <button
     on.click={
-      @is_recording = true
+      @opened_on = section.today
       @typed_day = none
     }
   >
@@ -69,8 +70,9 @@ view LineActions(section: Section, line: Line) {
   >
     "Remove"
   </button>
-  if @is_recording {
-    <dialog.Dialog aria-label="Record {line.tag()} as laid" on.close={@is_recording = false}>
+  if @opened_on is some(opened_on) {
+    clash_count = clashes_once_laid(section, line, @typed_day else opened_on)
+    <dialog.Dialog aria-label="Record {line.tag()} as laid" on.close={@opened_on = none}>
       <form
         on.submit={
           await Server.lines.record_laid(section.id, line.id, @decision.seen, form)
@@ -81,21 +83,21 @@ view LineActions(section: Section, line: Line) {
         <p>
           "This fixes it {line.plan.position} m from the left boundary and {line.plan.depth} m deep, and can't be undone. If it went in anywhere else, move it first."
         </p>
-        if @clash_count > 0 {
+        if clash_count > 0 {
           <p class="alert warning">
-            "Laid on that day, it will have {@clash_count.with_noun("clash", "clashes")}."
+            "Laid on that day, it will have {clash_count.with_noun("clash", "clashes")}."
           </p>
         }
         <Field
           label="Day it was laid"
           name="day"
           type="date"
-          value="{section.today}"
+          value="{opened_on}"
           on.input={@typed_day = Date.parse(value)}
           required
         />
         <footer>
-          <button type="button" on.click={@is_recording = false}>"Cancel"</button>
+          <button type="button" on.click={@opened_on = none}>"Cancel"</button>
           <button class="primary">"Record it"</button>
         </footer>
       </form>

@@ -19,19 +19,26 @@ view NewLine(street_id: Text) at "/streets/{street_id}/new" in Shell {
   live me = await Server.account.me()
 
   if @me.role.service is some(service) {
-    line = Line {
-      id: "new",
-      service,
-      number: next_number(@sheet.section.lines, service),
-      engineer_id: "",
-      engineer: @me.name,
-      plan: first_guess(@sheet.section, service),
-      laid: none,
-    }
-    <LineForm section={@sheet.section} line={line} is_new={true} key={line.id}/>
+    <NewLineForm section={@sheet.section} service={service} engineer={@me.name} key={street_id}/>
   } else {
     <Locked street_id={street_id}>"Only a service's engineers place lines."</Locked>
   }
+}
+
+view NewLineForm(section: Section, service: Service, engineer: Str) {
+  // A draft follows the value that it edits, so this mustn't follow the street or the date.
+  var first_plan = first_guess(section, service)
+
+  line = Line {
+    id: "new",
+    service,
+    number: next_number(section.lines, service),
+    engineer_id: "",
+    engineer,
+    plan: @first_plan,
+    laid: none,
+  }
+  <LineForm section={section} line={line} is_new={true} key={line.id}/>
 }
 
 view MoveLine(street_id: Text, id: Text) at "/streets/{street_id}/lines/{id}" in Shell {
