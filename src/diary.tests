@@ -55,6 +55,28 @@ test "a note reaches the others at once, and older entries are a page away" {
   })
 }
 
+// Gives the street's diary a second page.
+fn fill_diary(town: Town) {
+  for number in 1..=10 {
+    town.chief.send(Server.diary.add_note(town.street, "Note {number}"))
+  }
+}
+
+test "a note can be finished after looking up an older entry, and then shows at the top" {
+  play(() => {
+    town = Town()
+    fill_diary(town)
+    tab = town.open_street(town.omar)
+    tab.type("Note", "As we agreed")
+    tab.click("Older")
+    expect tab.texts(css(".diary p")) == ["Chief engineer added the street."]
+    if each(true, false) { tab.click("Newest") }
+    expect tab.value("Note") == "As we agreed"
+    tab.click("Add note")
+    expect tab.texts(css(".diary p"))[0] == "Omar As we agreed"
+  })
+}
+
 test "an observer can't write a note" {
   play(() => {
     (town, (dina, _)) = (Town(), invited("Dina"))
