@@ -1,5 +1,5 @@
 import calls { Edit, Seen }
-import test_tabs { css }
+import test_tabs { BrowserTab, css }
 import server/scenarios { wait }
 import ../share/section { march }
 import ./lines
@@ -74,6 +74,38 @@ test "a note can be finished after looking up an older entry, and then shows at 
     expect tab.value("Note") == "As we agreed"
     tab.click("Add note")
     expect tab.texts(css(".diary p"))[0] == "Omar As we agreed"
+  })
+}
+
+type Glance = turn_page | select_line | follow_clash | close_line | sort_lines | get_news
+
+fn take_glance(town: Town, tab: BrowserTab, glance: Glance) {
+  match glance {
+    :turn_page => tab.click(if tab.is_visible("Older") { "Older" } else { "Newest" })
+    :select_line => tab.click("Select T1")
+    :follow_clash => tab.click(css(".clashes a", text: "T1 Fiber duct · Salma"))
+    :close_line => if tab.is_visible("Close T1") { tab.click("Close T1") }
+    :sort_lines => tab.click(css("th button", text: "Engineer"))
+    :get_news => town.salma.send(Server.diary.add_note(town.street, "News"))
+  }
+
+  wait(3s)
+}
+
+test "a note stays in its field, whatever its writer looks at in the street" (
+  glances: [Glance; 4],
+) {
+  set_time_limit(2m)
+  play(() => {
+    town = Town()
+    _ = (town.place(town.omar, sewer), town.place(town.salma, duct))
+    fill_diary(town)
+    tab = town.open_street(town.omar)
+    tab.type("Note", "As we agreed")
+    for glance in glances {
+      take_glance(town, tab, glance)
+      expect tab.value("Note") == "As we agreed"
+    }
   })
 }
 
