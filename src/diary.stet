@@ -14,7 +14,7 @@ pub type Note = Text
 pub data Entry { key id: Text, author: Text, at: Moment, text: Text, is_note: Bool }
 
 // `older` is the cursor for the next page, if there is one.
-pub data Page { entries: List<Entry>, older: Text?, may_write: Bool }
+pub data Page { entries: List<Entry>, older: Text? }
 
 const page_size = 10
 
@@ -26,7 +26,7 @@ export query page(user: User, db: State, street_id: Text, cursor: Text) -> Page 
     Entry { id: key.1, author: account.name_of(db, stored.owner), at, text, is_note }
   })
 
-  Page { entries: found.items, older: found.next, may_write: viewer.role.takes_part() }
+  Page { entries: found.items, older: found.next }
 }
 
 export mutation add_note(_: User, edit db: State, edit tx: Tx, street_id: Text, text: Note) {

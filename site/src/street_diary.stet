@@ -3,13 +3,18 @@ import avatar { Avatar }
 import widgets/relative_time { RelativeTime }
 import ../../src/diary { Entry }
 
-pub view Diary(street_id: Text) {
+pub view Diary(street_id: Text, may_write: Bool) {
   var cursor = ""
+
+  if may_write { <NoteForm street_id={street_id} on.add={@cursor = ""}/> }
+  <Entries street_id={street_id} cursor={edit @cursor}/>
+}
+
+view Entries(street_id: Text, edit cursor: Text) {
   live loaded = Server.diary.page(street_id, @cursor)
 
   shown = @loaded else return
 
-  if shown.may_write and @cursor == "" { <NoteForm street_id={street_id}/> }
   <ul class="diary">
     for entry in shown.entries { <EntryRow entry={entry}/> }
   </ul>
@@ -23,12 +28,13 @@ pub view Diary(street_id: Text) {
   </div>
 }
 
-view NoteForm(street_id: Text) {
+view NoteForm(street_id: Text, on.add) {
   <form
     class="row"
     on.submit={
       await Server.diary.add_note(street_id, form)
       form.reset()
+      await on.add()
     }
   >
     <div>
