@@ -123,6 +123,20 @@ test "a line that's being placed stays where it is if the street is widened" {
   })
 }
 
+test "a line that has been nudged is still there after a look at the standards" {
+  play(() => {
+    town = Town()
+    id = town.place(town.omar, sewer)
+    tab = town.omar.open_tab("/streets/{town.street}/lines/{id}")
+    tab.type("What it is", "Storm drain")
+    tab.press_in(css(".handle"), "right")
+    tab.click("Standards")
+    tab.back()
+    tab.click("Save")
+    expect town.line(id).plan == Plan { ..sewer, name: "Storm drain", position: 6.05 }
+  })
+}
+
 test "there's no form for someone else's line, or for the chief" {
   play(() => {
     town = Town()
