@@ -245,6 +245,10 @@ test "a line is recorded with the day that its dialog showed, even if midnight c
   })
 }
 
+const plan_labels: List<Text> = [
+  "What it is", "Position (m)", "Depth (m)", "Size (mm)", "Trench walls", "Laying date",
+]
+
 type Form = placing | moving | recording
 type News = midnight | wider_street | other_ground | new_gaps | new_line
 
@@ -260,7 +264,7 @@ fn begin_form(town: Town, form: Form) -> (BrowserTab, List<Text>) {
 
   if form is :recording { return (tab, ["Day it was laid"]) }
   tab.type("What it is", "Storm drain")
-  (tab, ["What it is", "Position (m)", "Depth (m)", "Size (mm)", "Trench walls", "Laying date"])
+  (tab, plan_labels)
 }
 
 fn bring_news(town: Town, news: News) {
@@ -287,5 +291,45 @@ test "nothing that happens in the town changes a form that an engineer has begun
     bring_news(town, each(News.all))
     wait(5s)
     expect labels.map(label => tab.value(label)) == shown
+  })
+}
+
+type Way = typing | nudging | suggestion
+type Absence = reload | back | link
+
+fn change_plan(tab: BrowserTab, way: Way) {
+  match way {
+    :typing => tab.type("Depth (m)", "3")
+    :nudging => tab.press_in(css(".handle"), "left")
+    :suggestion => tab.click("Shore the trench")
+  }
+}
+
+fn leave_and_return(tab: BrowserTab, absence: Absence) {
+  editor = tab.address()
+  if absence is :reload { return tab.reload() }
+  tab.click("Standards")
+  if absence is :back { tab.back() } else { tab.visit(editor) }
+}
+
+test "a plan is kept until it's saved or canceled, however it was made" {
+  set_time_limit(3m)
+  play(() => {
+    town = Town()
+    town.lay(town.salma, town.place(town.salma, duct))
+    id = town.place(town.omar, Plan { ..sewer, position: 8.2 })
+    tab = town.omar.open_tab("/streets/{town.street}/{each("new", "lines/{id}")}")
+    (editor, at_first) = (tab.address(), plan_labels.map(label => tab.value(label)))
+    tab.type("What it is", "Storm drain")
+    change_plan(tab, each(Way.all))
+    made = plan_labels.map(label => tab.value(label))
+    leave_and_return(tab, each(Absence.all))
+    expect plan_labels.map(label => tab.value(label)) == made
+
+    ending = each("Save", "Cancel")
+    tab.click(ending)
+    tab.visit(editor)
+    is_moved = ending == "Save" and editor.ends_with(id)
+    expect plan_labels.map(label => tab.value(label)) == if is_moved { made } else { at_first }
   })
 }
