@@ -55,6 +55,8 @@ Clashes:
 - Gaps are shown rounded down to the centimeter, and trenches rounded up.
 - "Today" is the date in Cairo. A laying date can't be set in the past. A line that's overdue keeps
   its date, but clashes are worked out as if it will be laid today.
+- A line that's being placed or moved is kept on the engineer's device, even through a sign-out,
+  until they save, cancel or discard it.
 - A form that's open past midnight keeps the date that it showed.
 - The digging order gives each turn to the line with the earliest date, even an overdue one, that
   isn't waiting for another's trench.

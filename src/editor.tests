@@ -299,7 +299,7 @@ type Absence = reload | back | link
 
 fn change_plan(tab: BrowserTab, way: Way) {
   match way {
-    :typing => tab.type("Depth (m)", "3")
+    :typing => tab.type("Depth (m)", "3.00")
     :nudging => tab.press_in(css(".handle"), "left")
     :suggestion => tab.click("Shore the trench")
   }
@@ -331,5 +331,19 @@ test "a plan is kept until it's saved or canceled, however it was made" {
     tab.visit(editor)
     is_moved = ending == "Save" and editor.ends_with(id)
     expect plan_labels.map(label => tab.value(label)) == if is_moved { made } else { at_first }
+  })
+}
+
+test "a new line can be finished the next day, with no talk of someone else's change" {
+  play(() => {
+    town = Town()
+    first_tab = town.omar.open_tab("/streets/{town.street}/new")
+    first_tab.type("Laying date", "2027-03-20")
+    first_tab.close()
+    wait(24h)
+    tab = town.omar.open_tab("/streets/{town.street}/new")
+    tab.click("Continue here")
+    tab.click("Save")
+    expect town.lines().map(it => it.plan.date) == [march(20)]
   })
 }

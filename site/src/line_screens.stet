@@ -1,4 +1,5 @@
 // Where an engineer places a line or moves one, and sees what it would clash with before saving.
+import drafts
 import editing { Draft }
 import router
 import ../../share/clashes
@@ -19,26 +20,19 @@ view NewLine(street_id: Text) at "/streets/{street_id}/new" in Shell {
   live me = await Server.account.me()
 
   if @me.role.service is some(service) {
-    <NewLineForm section={@sheet.section} service={service} engineer={@me.name} key={street_id}/>
+    line = Line {
+      id: "new",
+      service,
+      number: next_number(@sheet.section.lines, service),
+      engineer_id: "",
+      engineer: @me.name,
+      plan: first_guess(@sheet.section, service),
+      laid: none,
+    }
+    <LineForm section={@sheet.section} line={line} is_new={true} key={line.id}/>
   } else {
     <Locked street_id={street_id}>"Only a service's engineers place lines."</Locked>
   }
-}
-
-view NewLineForm(section: Section, service: Service, engineer: Str) {
-  // A draft follows the value that it edits, so this mustn't follow the street or the date.
-  var first_plan = first_guess(section, service)
-
-  line = Line {
-    id: "new",
-    service,
-    number: next_number(section.lines, service),
-    engineer_id: "",
-    engineer,
-    plan: @first_plan,
-    laid: none,
-  }
-  <LineForm section={section} line={line} is_new={true} key={line.id}/>
 }
 
 view MoveLine(street_id: Text, id: Text) at "/streets/{street_id}/lines/{id}" in Shell {
@@ -56,6 +50,7 @@ view MoveLine(street_id: Text, id: Text) at "/streets/{street_id}/lines/{id}" in
 view Locked(street_id: Str, children: view()) {
   <main class="flow narrow">
     <p class="alert">children()</p>
+    <drafts.UnsavedDrafts/>
     <a href="/streets/{street_id}">"Back to the street"</a>
   </main>
 }
@@ -80,7 +75,10 @@ fn first_guess(section: Section, service: Service) -> Plan {
 }
 
 view LineForm(section: Section, line: Line, is_new: Bool) {
-  var draft = Draft.of(line.plan)
+  live saved: Plan? = if is_new { none } else { line.plan }
+
+  // A draft follows what's saved. A new line's first guess is only a preset, so it stays put.
+  var draft = Draft.of(@saved).preset((edit new) => if is_new { new.set(line.plan) })
   live trial = Line { ..line, plan: as_typed(@draft, line.plan) }
   live found = clashes.against(section, @trial, section.lines)
   live is_complete = @draft.value() is some(plan) and plan.fits_in(section.street)
@@ -95,7 +93,6 @@ view LineForm(section: Section, line: Line, is_new: Bool) {
       on.submit={
         var id = Text(line.id)
         if is_new {
-          // allow(unchecked-edit): a new line replaces nothing.
           id = await Server.lines.place(section.id, form)
         } else {
           await Server.lines.update(section.id, id, form)
@@ -108,12 +105,22 @@ view LineForm(section: Section, line: Line, is_new: Bool) {
         <span role="status">
           if @is_complete { <ClashCount count={@found.size}/> }
         </span>
-        <button type="button" class="end" on.click={router.return_to("/streets/{section.id}")}>
+        <button
+          type="button"
+          class="end"
+          on.click={
+            form.reset()
+            router.return_to("/streets/{section.id}")
+          }
+        >
           "Cancel"
         </button>
         <button class="primary">"Save"</button>
       </header>
       <PlanFields plan={edit @draft}/>
+
+      // Without this, the page would keep what's typed but not a drag or a suggestion.
+      <drafts.Autosave name="plan"/>
     </form>
     <figure class="plate">
       <MovableDrawing
@@ -138,7 +145,7 @@ view LineForm(section: Section, line: Line, is_new: Bool) {
 }
 
 // While a field is half typed, the drawing goes by what it held at first.
-fn as_typed(draft: Draft<Plan>, first: Plan) -> Plan {
+fn as_typed(draft: Draft<Plan?>, first: Plan) -> Plan {
   Plan {
     name: draft.name.value() else first.name,
     position: draft.position.value() else first.position,
@@ -149,7 +156,7 @@ fn as_typed(draft: Draft<Plan>, first: Plan) -> Plan {
   }
 }
 
-view PlanFields(edit plan: Draft<Plan>) {
+view PlanFields(edit plan: Draft<Plan?>) {
   <div class="fields">
     <Field label="What it is" value={edit @plan.name} dir="auto" required/>
     <MeasureField label="Position" hint="Left boundary to center" value={edit @plan.position}/>
