@@ -95,6 +95,18 @@ test "a line isn't handed to someone who has only been invited" with test_tabs {
   })
 }
 
+test "the chief can tell two engineers of one name apart" with test_tabs {
+  play(() => {
+    town = Town()
+    _ = (invited("hany", :sewer, called: "Hany"), invited("hany2", :sewer, called: "Hany"))
+    tab = town.chief.open_tab("/people")
+    tab.click("Change omar@example.com")
+    tab.click("Hand over their lines…")
+    choices = tab.texts(css("dialog option")).filter(choice => choice.starts_with("Hany"))
+    expect choices.size == 2 and choices[0] != choices[1]
+  })
+}
+
 test "a move that races a handover doesn't take the line back, and isn't lost" {
   play(() => {
     (town, (_, hany_id)) = (Town(), invited("Hany", :sewer))

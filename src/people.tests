@@ -7,9 +7,10 @@ import ./reset
 import ../share/roles { Role }
 
 // Returns someone whom the chief has invited, and their account's id.
-pub fn invited(name: Str, given: Role = :observer) -> (TestClient, Text) {
+// Their address is made from `name`, which is also what they're called unless `called` says.
+pub fn invited(name: Str, given: Role = :observer, called: Str? = none) -> (TestClient, Text) {
   (chief, since) = (signed_in("chief"), checkpoint())
-  chief.send(Server.people.invite(name, "{name.lower_ascii()}@example.com", given))
+  chief.send(Server.people.invite(called else name, "{name.lower_ascii()}@example.com", given))
   anonymous().send(Server.reset.set_password(mailed_code(name, since), "a-password"))
   (signed_in(name), id_of(chief, name))
 }
