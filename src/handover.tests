@@ -107,6 +107,26 @@ test "the chief can tell two engineers of one name apart" with test_tabs {
   })
 }
 
+// Only an address is sure to be one person's.
+test "whatever they're called, lines go between the addresses that the chief saw" with test_tabs {
+  set_time_limit(2m)
+  play(() => {
+    (town, name) = (Town(), each("Omar", "Omar ", "عمر"))
+    namesakes = [invited("first", :sewer, called: name), invited("second", :sewer, called: name)]
+    (at, address) = each((0, "first@example.com"), (1, "second@example.com"))
+    id = town.place(town.omar, sewer)
+    tab = town.chief.open_tab("/people")
+    tab.click("Change omar@example.com")
+    tab.click("Hand over their lines…")
+    expect tab.has_text(css("dialog"), "omar@example.com")
+    [choice] = tab.texts(css("dialog option")).filter(it => it.ends_with(" {address}"))
+      else panic("just one choice has that address")
+    tab.type("To", choice)
+    tab.click("Hand over")
+    expect town.line(id).engineer_id == namesakes[at].1
+  })
+}
+
 test "a move that races a handover doesn't take the line back, and isn't lost" {
   play(() => {
     (town, (_, hany_id)) = (Town(), invited("Hany", :sewer))
