@@ -90,8 +90,11 @@ test "a line isn't handed to someone who has only been invited" with test_tabs {
     tab = town.chief.open_tab("/people")
     tab.click("Change omar@example.com")
     tab.click("Hand over their lines…")
-    expect tab.texts(css("dialog option")).sorted()
-      == ["Choose an engineer", "Hany · Sewer engineer", "Salma · Telephone engineer"]
+    expect tab.texts(css("dialog option")).sorted() == [
+      "Choose an engineer",
+      "Hany · Sewer engineer · hany@example.com",
+      "Salma · Telephone engineer · salma@example.com",
+    ]
   })
 }
 

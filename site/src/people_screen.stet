@@ -94,14 +94,15 @@ view HandoverDialog(leaver: Person, everyone: [Person], on.close) {
     >
       <h2>"Hand over {leaver.name}'s lines"</h2>
       <p>
-        "The new engineer gets those of their own service, in every street. None of them moves."
+        "Of the lines that {leaver.email} has, the new engineer gets those of their own service, in every street. None of them moves."
       </p>
+      // Two people can have one name, so the choices have addresses too.
       <label>
         "To"
         <select name="successor_id" required>
           <option value="">"Choose an engineer"</option>
           for person in @engineers if person.id != leaver.id {
-            <option value={person.id}>"{person.name} · {person.role.title}"</option>
+            <option value={person.id}>"{person.name} · {person.role.title} · {person.email}"</option>
           }
         </select>
       </label>
