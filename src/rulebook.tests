@@ -33,6 +33,16 @@ test "the chief sets the figures, and an engineer reads them" with test_tabs {
   })
 }
 
+// Unless it's set apart, a right-to-left name takes the day of the month with it.
+test "a chief's Arabic name is kept apart from the date that follows it" with test_tabs {
+  play(() => {
+    tab = invited("hany", :chief, called: "هاني سعيد").0.open_tab("/standards")
+    tab.click("Save")
+    expect tab.texts(css("hgroup p")) == ["Set for the whole town by هاني سعيد, 1 Mar 2027, 09:00"]
+    expect tab.texts(css("hgroup bdi")) == ["هاني سعيد"]
+  })
+}
+
 test "only the chief sets the figures" with test_tabs {
   play(() => {
     (mona, _) = invited("mona", each(:water, :observer))
