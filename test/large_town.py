@@ -53,14 +53,16 @@ def invite_engineer(chief):
 
 def add_street(chief, engineer, name, positions):
     street = chief.call("streets/add", street=dict(name=name, width=60, sidewalk=5, ground="sand"))
+    place_lines(engineer, street, positions)
+
+
+def place_lines(engineer, street, positions):
     for position in positions:
         plan = dict(name="Main", position=position, depth=1, size=200, walls="sloped", date="2999-01-01")
         engineer.call("lines/place", street_id=street, plan=plan)
 
 
-def check_large_town():
-    chief = eventually(lambda: signed_in("chief@example.com"))
-    mona = invite_engineer(chief)
+def check_large_town(chief, mona):
     for number in range(STREETS):
         add_street(chief, mona, f"Road {number}", [5 + 5 * i for i in range(LINES_IN_EACH)])
     add_street(chief, mona, "Full Street", [30] * LINES_IN_FULL_STREET)
@@ -74,11 +76,25 @@ def check_large_town():
     assert open_count == LINES_IN_FULL_STREET * (LINES_IN_FULL_STREET - 1), open_count
 
 
+def check_crowded_town(chief, mona):
+    """Fills each street up, with lines that are all in one spot that was free."""
+    pile = LINES_IN_FULL_STREET - LINES_IN_EACH
+    for street in mona.call("sections/all"):
+        place_lines(mona, street["id"], [57] * (LINES_IN_FULL_STREET - len(street["lines"])))
+
+    expected = STREETS * pile * (pile - 1) + LINES_IN_FULL_STREET * (LINES_IN_FULL_STREET - 1)
+    assert chief.call("sections/my_open_count") == expected
+    assert chief.call("sections/my_clashes")
+
+
 settings = dict(os.environ, ADMIN_EMAIL="chief@example.com", ADMIN_PASSWORD=PASSWORD, SMTP="log")
 with LOG.open("w") as log:
     server = subprocess.Popen([os.environ["PROGRAM"]], env=settings, stdout=log, stderr=log)
 try:
-    check_large_town()
+    chief = eventually(lambda: signed_in("chief@example.com"))
+    mona = invite_engineer(chief)
+    check_large_town(chief, mona)
+    check_crowded_town(chief, mona)
 finally:
     server.terminate()
     server.wait()
