@@ -42,6 +42,9 @@ export query my_clashes(user: User, db: State, now: Now) -> List<Trouble> {
     are_troubles_for(result, all(user, db, now), user.id, role_of(user))
   }
 
+  // A street can have over a thousand clashes, so a reply mustn't grow with the town.
+  claim if succeeds { result.size <= 10 }
+
   town = all(user, db, now)
   troubles(access.viewer(user), town).sorted_by(trouble => -trouble.open_count())
 }

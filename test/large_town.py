@@ -1,5 +1,5 @@
 #!/usr/bin/env python3
-"""Fills the built server with a large town, and checks its count of clashes."""
+"""Fills the built server with a large town, and then a crowded one, and reads each back."""
 import http.client
 import json
 import os
@@ -11,6 +11,9 @@ from pathlib import Path
 STREETS, LINES_IN_EACH, LINES_IN_FULL_STREET = 300, 10, 40
 PASSWORD = "a-long-password-for-this-test"
 LOG = Path("server.log")
+
+# The names are as long as they can be, in characters of four bytes.
+ENGINEER_NAME, LINE_NAME = "🚧" * 100, "🚧" * 60
 
 
 def eventually(attempt):
@@ -45,7 +48,7 @@ def signed_in(email):
 
 
 def invite_engineer(chief):
-    chief.call("people/invite", name="Mona", email="mona@example.com", role="water")
+    chief.call("people/invite", name=ENGINEER_NAME, email="mona@example.com", role="water")
     link = eventually(lambda: re.search(r"/reset#([\w.-]+)", LOG.read_text()))
     Client().call("reset/set_password", code=link[1], password=PASSWORD)
     return signed_in("mona@example.com")
@@ -58,7 +61,7 @@ def add_street(chief, engineer, name, positions):
 
 def place_lines(engineer, street, positions):
     for position in positions:
-        plan = dict(name="Main", position=position, depth=1, size=200, walls="sloped", date="2999-01-01")
+        plan = dict(name=LINE_NAME, position=position, depth=1, size=200, walls="sloped", date="2999-01-01")
         engineer.call("lines/place", street_id=street, plan=plan)
 
 
@@ -83,8 +86,13 @@ def check_crowded_town(chief, mona):
         place_lines(mona, street["id"], [57] * (LINES_IN_FULL_STREET - len(street["lines"])))
 
     expected = STREETS * pile * (pile - 1) + LINES_IN_FULL_STREET * (LINES_IN_FULL_STREET - 1)
-    assert chief.call("sections/my_open_count") == expected
-    assert chief.call("sections/my_clashes")
+    for reader in chief, mona:
+        town = reader.call("sections/all")
+        assert [len(it["lines"]) for it in town] == [LINES_IN_FULL_STREET] * (STREETS + 1)
+        assert reader.call("sections/get", id=town[0]["id"])["section"] == town[0]
+        assert reader.call("diary/page", street_id=town[0]["id"], cursor="")["entries"]
+        assert reader.call("sections/my_open_count") == expected
+        assert reader.call("sections/my_clashes")
 
 
 settings = dict(os.environ, ADMIN_EMAIL="chief@example.com", ADMIN_PASSWORD=PASSWORD, SMTP="log")
