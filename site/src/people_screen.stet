@@ -102,7 +102,9 @@ view HandoverDialog(leaver: Person, everyone: [Person], on.close) {
         <select name="successor_id" required>
           <option value="">"Choose an engineer"</option>
           for person in @engineers if person.id != leaver.id {
-            <option value={person.id}>"{person.name} · {person.role.title} · {person.email}"</option>
+            <option value={person.id}>
+              "{person.name} · {person.role.title} · {person.email}"
+            </option>
           }
         </select>
       </label>

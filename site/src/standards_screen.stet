@@ -21,7 +21,11 @@ view StandardsScreen() at "/standards" in Shell {
       <hgroup>
         <h1>"Standards"</h1>
         if @book.approval is some(approval) {
-          <p>"Set for the whole town by "<bdi>{approval.name}</bdi>", {locale.date_time(approval.at)}"</p>
+          <p>
+            "Set for the whole town by "
+            <bdi>{approval.name}</bdi>
+            ", {locale.date_time(approval.at)}"
+          </p>
         }
       </hgroup>
     </header>

@@ -83,6 +83,8 @@ view StreetScreen(id: Text, edit line: Text = "") at "/streets/{id}" in Shell {
       <section><h2>"Who digs first"</h2><DigList section={@section}/></section>
     </div>
     <section><h2>"Lines"</h2><LineTable streets={[@section]} is_whole_town={false}/></section>
-    <section class="screen-only"><h2>"Diary"</h2><Diary street_id={id} may_write={@me.role.takes_part()}/></section>
+    <section class="screen-only">
+      <h2>"Diary"</h2><Diary street_id={id} may_write={@me.role.takes_part()}/>
+    </section>
   </main>
 }
