@@ -28,7 +28,7 @@ Of every change that the server saves, and also checked as each is saved (src/st
 Of the server's replies (src/sections.stet, src/handover.stet and src/privacy.stet):
 
 - Anyone with a role gets any street that they ask for, or all of them, with every line and the chief's figures as they're saved.
-- An engineer's list has every clash of their lines, in every street, each once, and no others. The chief's and an observer's have all of the town's. The count in the bar is the number of open clashes in that list.
+- An engineer's list has every clash of their lines, in every street, each once, and no others. The chief's and an observer's have all of the town's. It's sent ten streets to a page, and the count in the bar is the number of open clashes on all of its pages.
 - A handover takes all of the leaver's lines of the new engineer's service, and no others.
 - Someone who has joined and has no role gets the same refusal, whatever is saved, from each call that's listed in privacy.stet. Those are all that touch streets, lines, standards or diaries today.
 
@@ -58,10 +58,10 @@ As each change is saved: only the chief gives roles, or sets someone else's name
 - Everything that a screen shows, and that the page passes the checks the right lines.
 - That today is Cairo's, and the engineer's name that's sent with each line.
 - That a change that's allowed is accepted, is saved as it was asked for and is written in the diary, and the wording of its refusals.
-- Which street names count as the same.
+- Which street names count as the same, and that the streets with the most open clashes come first.
 - That a suggestion is found, and is the nearest.
 - That a visitor learns nothing of a line, that a call that's added later refuses those with no role, and that only the chief sees email addresses. The compiler does check that no query can open a line without the test of who is asking, and that only the chief's list goes through all the accounts.
-- Screens that are out of date, people acting at once, lost replies, crashes, and a town of 300 streets.
+- Screens that are out of date, people acting at once, lost replies, crashes, and that the server answers for a town of 300 full streets.
 
 ## The code
 

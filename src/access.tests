@@ -49,7 +49,7 @@ test "nothing that's done in the town shows the others an email address" with sc
     replies = [
       reader.post_call(Server.sections.get(town.street)),
       reader.post_call(Server.sections.all()),
-      reader.post_call(Server.sections.my_clashes()),
+      reader.post_call(Server.sections.my_clashes(1)),
       reader.post_call(Server.diary.page(town.street, "")),
     ]
     expect replies.all(reply => reply.contains("Hany") and not reply.contains("@"))

@@ -148,7 +148,7 @@ test "of two lines laid on one day the first recorded came first, even if the cl
     if is_sewer_first { town.lay(town.omar, deep) } else { town.lay(town.salma, shallow) }
     move_clock(0s - each(30s, 1h))
     if is_sewer_first { town.lay(town.salma, shallow) } else { town.lay(town.omar, deep) }
-    expect town.salma.send(Server.sections.my_clashes()).is_empty() == is_sewer_first
+    expect town.salma.send(Server.sections.my_clashes(1)).troubles.is_empty() == is_sewer_first
   })
 }
 

@@ -51,6 +51,29 @@ test "the street with the most open clashes is listed first" {
   })
 }
 
+test "clashes come ten streets to a page, and a page that has gone gives way to the last" {
+  play(() => {
+    town = Town()
+    for number in 1..=10 {
+      street = town.chief.send(Server.streets.add(Street { ..nile_street, name: "Road {number}" }))
+      road = Town { ..town, street }
+      _ = (road.place(town.omar, sewer), road.place(town.salma, duct))
+      _ = road.place(town.salma, Plan { ..duct, position: 5 })
+    }
+
+    (id, _) = (town.place(town.omar, sewer), town.place(town.salma, duct))
+    tab = town.omar.open_tab("/clashes")
+    first_page = List.filled_by(10, i => "Road {i + 1}")
+    expect tab.texts(css("nav .badge")) == ["21"] and tab.texts(css("main h2")) == first_page
+    tab.click("Page 2")
+    expect tab.texts(css("nav .badge, main h2")) == ["21", "Nile Street"]
+
+    town.update(town.omar, id, Plan { ..sewer, walls: :shored })
+    wait(5s)
+    expect tab.texts(css("nav .badge")) == ["20"] and tab.texts(css("main h2")) == first_page
+  })
+}
+
 test "a wider gap is put to the engineers at once" {
   play(() => {
     town = Town.busy()

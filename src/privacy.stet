@@ -18,7 +18,7 @@ import ./streets
 pub type Call =
   | section(Text)
   | all_sections
-  | my_clashes
+  | my_clashes(sections.PageNumber)
   | my_open_count
   | standards
   | set_standards(Edit<Standards>)
@@ -56,7 +56,7 @@ fn send(user: User, edit db: State, edit tx: Tx, now: Now, take call: Call) {
   match take call {
     :section(id) => _ = sections.get(user, db, now, id)
     :all_sections => _ = sections.all(user, db, now)
-    :my_clashes => _ = sections.my_clashes(user, db, now)
+    :my_clashes(page) => _ = sections.my_clashes(user, db, now, page)
     :my_open_count => _ = sections.my_open_count(user, db, now)
     :standards => _ = rulebook.get(user, db)
     :set_standards(change) => _ = rulebook.update(user, edit db, edit tx, change)

@@ -92,7 +92,8 @@ def check_crowded_town(chief, mona):
         assert reader.call("sections/get", id=town[0]["id"])["section"] == town[0]
         assert reader.call("diary/page", street_id=town[0]["id"], cursor="")["entries"]
         assert reader.call("sections/my_open_count") == expected
-        assert reader.call("sections/my_clashes")
+        first_page = reader.call("sections/my_clashes", page=1)
+        assert (len(first_page["troubles"]), first_page["page_count"]) == (10, 31)
 
 
 settings = dict(os.environ, ADMIN_EMAIL="chief@example.com", ADMIN_PASSWORD=PASSWORD, SMTP="log")

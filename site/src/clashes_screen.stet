@@ -1,12 +1,13 @@
 // An engineer's own clashes in every street. The chief and observers get everyone's.
+import extra/data_table/pagination { Pagination }
 import ../../src/account
 import ../../src/sections
 import ./clash_list { ClashList }
 import ./drawing { Thumbnail }
 import ./layout { Shell }
 
-view ClashesScreen() at "/clashes" in Shell {
-  live troubles = await Server.sections.my_clashes()
+view ClashesScreen(edit page: Int = 1) at "/clashes" in Shell {
+  live shown = await Server.sections.my_clashes(max(1, @page))
   live me = await Server.account.me()
 
   <title>"Clashes"</title>
@@ -19,8 +20,8 @@ view ClashesScreen() at "/clashes" in Shell {
         <p>"Each clash is shown to both of its engineers."</p>
       </hgroup>
     </header>
-    if @troubles.is_empty() { <p class="empty">"There's nothing to sort out."</p> }
-    for trouble in @troubles key trouble.section.id {
+    if @shown.troubles.is_empty() { <p class="empty">"There's nothing to sort out."</p> }
+    for trouble in @shown.troubles key trouble.section.id {
       section = trouble.section
       <section>
         <h2><a href="/streets/{section.id}"><bdi>{section.street.name}</bdi></a></h2>
@@ -31,6 +32,9 @@ view ClashesScreen() at "/clashes" in Shell {
           </figure>
         </div>
       </section>
+    }
+    if @shown.page_count > 1 {
+      <Pagination page={@shown.number} page_count={@shown.page_count} on.change={@page = value}/>
     }
   </main>
 }
