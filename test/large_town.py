@@ -15,6 +15,9 @@ LOG = Path("server.log")
 # The names are as long as they can be, in characters of four bytes.
 ENGINEER_NAME, LINE_NAME = "🚧" * 100, "🚧" * 60
 
+# All the calls share this, since a connection for each would use up the machine's ports.
+connection = http.client.HTTPConnection("127.0.0.1", int(os.environ["PORT"]), timeout=30)
+
 
 def eventually(attempt):
     for _ in range(600):
@@ -22,7 +25,7 @@ def eventually(attempt):
             if found := attempt():
                 return found
         except ConnectionError:
-            pass
+            connection.close()
         time.sleep(0.1)
     raise TimeoutError(LOG.read_text()[-2000:])
 
@@ -31,7 +34,6 @@ class Client:
     cookie = ""
 
     def call(self, export, **arguments):
-        connection = http.client.HTTPConnection("127.0.0.1", int(os.environ["PORT"]), timeout=30)
         headers = {"content-type": "application/json", "origin": os.environ["URL"], "cookie": self.cookie}
         connection.request("POST", f"/_calls/{export}", json.dumps(arguments), headers)
         reply = connection.getresponse()
