@@ -8,12 +8,27 @@
 2. **Is the same day "before"?** Not for plans: two lines planned for one day clash if either has to
    go first. Of two lines that were laid on one day, the one recorded first counts as first.
 3. **Can a mistaken "laid" be taken back?** No, not even by the chief, since that would be a way to
-   move a laid line. The page shows the figures and asks before it records one.
+   move a laid line. The page shows the figures and asks before it records one. So a mistyped year
+   stays, and so do lines that fill a street's 40 places. The alternative is a correction by the
+   chief, written in the diary.
 4. **Which code of practice applies?** The brief names none. The gaps and trench figures that a new
    server starts with are placeholders, and the Streets and Standards screens say so until
    the chief has saved them.
 5. **How is a gap measured?** As the shortest distance between the outsides of two lines, in any
    direction. There are no separate sideways and vertical gaps, and one set covers the whole town.
+6. **Should the day that a line was laid be taken on trust?** It is, for any day from the year 1000
+   to today. So an engineer whose trench goes through a laid line can end the clash, for both of
+   them, by giving a day before that line's, and only the diary shows it. The alternative is for the
+   chief to confirm a day that comes before a line that's already recorded.
+7. **Should a built clash outlast a change of figures?** It doesn't. If the chief narrows a gap or
+   changes the ground, a clash between laid lines can go, and the old standards aren't kept. The
+   alternative is to keep each trench as it was when its line was laid.
+8. **Who hears of a clash whose engineer has left?** Only the other engineer, the chief and the
+   observers, and no screen says that the line is waiting for a handover. The alternative is to mark
+   such lines, or to ask for a successor when an account is disabled or its role changes.
+9. **May two people have one name?** They may, and the diary and the clashes show only names. So
+   someone who joins as "Omar" or "Chief engineer" reads as that person, once the chief gives them a
+   role. The alternative is to refuse a name that's taken, or to let the chief change it.
 
 ## Rules that always hold
 
@@ -35,7 +50,7 @@ Lines:
 - Nobody records a line as laid on a day that hasn't come.
 - A street's laid lines keep the order in which they were recorded, whatever the server's clock does.
 - Every line lies inside its street. A street isn't narrowed past a line, or removed while it has one.
-- A street's diary is never rewritten, and nobody writes in it under another's name.
+- A street's diary is never rewritten, and nobody writes in it under another's account.
 
 Clashes:
 
@@ -67,5 +82,6 @@ Clashes:
 - An engineer whose role changes can't touch their old lines, which wait for the chief to hand over.
 - A street holds up to 40 lines, and no two streets have the same name. Case, extra spaces and
   invisible marks don't make a name different, but another spelling does, such as ا for أ.
-- A new line's tag, such as W2, follows the highest of its service that's now in the street.
+- A new line's tag, such as W2, follows the highest of its service that's now in the street, so it
+  may be one that the diary has used for a line that was removed.
 - A handover takes all of a person's lines that are of the new engineer's service, in every street.

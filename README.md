@@ -47,7 +47,7 @@ Of the checks on a section, for any lines (share/):
 - A line only goes behind one that's due later if it's waiting for a trench. With no open clash, nothing is stuck and the order is by date. Two lines that have no order are both stuck.
 - A suggested change leaves the line inside the street, with no clash, since each suggestion is checked before it's offered. It changes just the thing that it names, and never to a past date.
 
-The proofs stop at what the server's functions return, and say nothing of a call that panics. They trust Stet's store, and that sign-in finds the right person. Rows that another release saved are only checked for lying inside their street, at a start.
+The proofs take an engineer's word for the day that a line was laid. They stop at what the server's functions return, and say nothing of a call that panics. They trust Stet's store, and that sign-in finds the right person. Rows that another release saved are only checked for lying inside their street, at a start.
 
 ## What's only checked as it runs
 
@@ -67,7 +67,7 @@ As each change is saved: only the chief gives roles, or sets someone else's name
 
 share/ has the geometry and the checks, which the server and the page both run: start at section.stet. Its meaning.stet and points.stet are only proofs. src/ is the server, with the data and its rules in state.stet, and who may do what in access.stet. site/src/ is the page.
 
-The page uses Stet's look, data tables, zoomable picture, dialogs, menus, toasts and tooltips. It leaves out tabs and panes, so that a street reads and prints as one sheet; sortable, since the digging order is worked out and not chosen; combobox, since each list to pick from is short; and shortcuts, since the only keys are the arrows on a line's handle. The chart of gaps is a form, and not a data table.
+The page uses Stet's look, data tables, zoomable picture, drafts, dialogs, menus, toasts and tooltips. It leaves out tabs and panes, so that a street reads and prints as one sheet; sortable, since the digging order is worked out and not chosen; combobox, since each list to pick from is short; and shortcuts, since the only keys are the arrows on a line's handle. The chart of gaps is a form, and not a data table.
 
 ## Putting it online
 Stet's pages are experimental, and `stet doc KNOWN.pages` lists their known bugs.
