@@ -72,7 +72,7 @@ Clashes:
   its date, but clashes are worked out as if it will be laid today.
 - A line that's being placed or moved is kept on the engineer's device, even through a sign-out,
   until they save, cancel or discard it.
-- A form that's open past midnight keeps the date that it showed.
+- Midnight doesn't change the date in "Record as laid", or in a new line's form once it's begun.
 - The digging order gives each turn to the line with the earliest date, even an overdue one, that
   isn't waiting for another's trench.
 - A line that's already in the ground is placed first, and then recorded with the day it was laid.
