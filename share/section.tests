@@ -2,6 +2,7 @@ import ./line { Laying }
 import ./services { Service }
 import ./standards { placeholders }
 
+pub fn february(day: Int) -> Date { Date.of(2027, 2, day) else panic("that isn't in February") }
 pub fn march(day: Int) -> Date { Date.of(2027, 3, day) else panic("that isn't in March") }
 
 // A street of 12 m in gravel, where walls lean 0.5 m for each meter, on 10 March.
