@@ -186,6 +186,21 @@ pub proof fn both_are_warned_of_a_strike(section: Section, digger: Line, laid: L
   claim of_engineer(section, laid.engineer_id).has(warning)
 }
 
+// Recording the trench's line as laid doesn't end that warning, whichever day its engineer gives.
+pub proof fn no_day_hides_a_strike(section: Section, digger: Line, laid: Line) {
+  require section.lines.has(digger) and section.lines.has(laid)
+  require digger.laid is some(later)
+    and laid.laid is some(earlier)
+    and earlier.recorded_at < later.recorded_at
+  require section.digs_through(digger, laid)
+
+  claim every id in [digger.engineer_id, laid.engineer_id] {
+    any clash in of_engineer(section, id) {
+      clash.line == digger and clash.other == laid and clash.is_digging_fault_of(digger.id)
+    }
+  }
+}
+
 // The drawing marks both of two lines that are too close, and not just the one that's named first.
 pub proof fn both_are_marked(section: Section, a: Line, b: Line) {
   require section.lines.has(a) and section.lines.has(b)
