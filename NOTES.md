@@ -16,10 +16,6 @@
    the chief has saved them.
 5. **How is a gap measured?** As the shortest distance between the outsides of two lines, in any
    direction. There are no separate sideways and vertical gaps, and one set covers the whole town.
-6. **Should the day that a line was laid be taken on trust?** It is, for any day from the year 1000
-   to today. So an engineer whose trench goes through a laid line can end the clash, for both of
-   them, by giving a day before that line's, and only the diary shows it. The alternative is for the
-   chief to confirm a day that comes before a line that's already recorded.
 7. **Should a built clash outlast a change of figures?** It doesn't. If the chief narrows a gap or
    changes the ground, a clash between laid lines can go, and the old standards aren't kept. The
    alternative is to keep each trench as it was when its line was laid.
@@ -57,6 +53,8 @@ Clashes:
 - Two lines that are nearer than the chief's gap for their services are marked as too close.
 - A line must be laid before any line that its trench would pass through, or both engineers see the
   clash.
+- No day that an engineer types can, without the chief, hide that their trench passes through a line
+  that was already recorded as laid.
 - The digging order never has someone dig through a line that it put in the ground earlier.
 
 ## Other rules
@@ -76,8 +74,11 @@ Clashes:
 - The digging order gives each turn to the line with the earliest date, even an overdue one, that
   isn't waiting for another's trench.
 - A line that's already in the ground is placed first, and then recorded with the day it was laid.
-- A clash between two laid lines is still shown to both engineers, as "built", but isn't counted as
-  open, since neither line can move.
+- Two laid lines have an open clash, which waits for the chief, while one's trench passes through
+  the other by today's figures, its day is the earlier but it was recorded after, and the chief has
+  neither confirmed nor corrected its day. The record is still accepted, and locks the line.
+- Any other clash between two laid lines is still shown to both engineers, as "built", but isn't
+  counted as open, since neither line can move.
 - New gaps, trench figures or ground apply at once to every line, including those that are laid.
 - An engineer whose role changes can't touch their old lines, which wait for the chief to hand over.
 - A street holds up to 40 lines, and no two streets have the same name. Case, extra spaces and

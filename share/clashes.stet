@@ -5,6 +5,7 @@ import ./section { Section }
 pub type Problem =
   | too_close
   | uncovers  // The trench of `line` passes through `other`, and isn't dug first.
+  | in_doubt  // It passes through, and its engineer says that it was first, but recorded it second.
   | no_order  // Each one's trench passes through the other, so no change of date can help.
 
 pub data Clash { problem: Problem, line: Line, other: Line }
@@ -20,20 +21,20 @@ fn Clash.concerns(self, engineer_id: Str) -> Bool {
 pub fn Clash.is_digging_fault_of(self, id: Str) -> Bool {
   match @problem {
     :too_close => false
-    :uncovers => @line.id == id
+    :uncovers | :in_doubt => @line.id == id
     :no_order => @has_line(id)
   }
 }
 
 pub fn Clash.puts_at_risk(self, id: Str) -> Bool {
-  if @problem is :uncovers { @other.id == id } else { @has_line(id) }
+  if @problem is :uncovers | :in_doubt { @other.id == id } else { @has_line(id) }
 }
 
-// Once both lines are laid, nobody can mend a clash.
+// Once both lines are laid, all that's left to settle is a day that's in doubt.
 pub fn Clash.is_open(self) -> Bool {
-  claim result == (@line.laid is none or @other.laid is none)
+  claim result == (@line.laid is none or @other.laid is none or @problem is :in_doubt)
 
-  not (@line.is_laid() and @other.is_laid())
+  @problem is :in_doubt or not (@line.is_laid() and @other.is_laid())
 }
 
 // ## What a list of clashes has to say
@@ -48,6 +49,7 @@ pub spec fn Clash.is_real(self, section: Section) -> Bool {
   match @problem {
     :too_close => @line.id != @other.id and section.are_too_close(@line, @other)
     :uncovers => section.uncovers(@line, @other) and not have_no_order(section, @line, @other)
+    :in_doubt => section.is_in_doubt(@line, @other)
     :no_order => have_no_order(section, @line, @other)
   }
 }
@@ -69,16 +71,19 @@ pub spec fn reports(found: [Clash], section: Section, a: Line, b: Line) -> Bool 
     has_pair(found, :no_order, a, b)
   } else if section.uncovers(a, b) {
     found.has(Clash { problem: :uncovers, line: a, other: b })
+  } else if section.is_in_doubt(a, b) {
+    found.has(Clash { problem: :in_doubt, line: a, other: b })
   }
 
   has_gap and has_order
 }
 
-// Only a trench that uncovers a line says something else when its two lines change places.
+// Only a clash that blames one trench says something else when its two lines change places.
 spec fn Clash.repeats(self, earlier: Clash) -> Bool {
   is_same_way = @line.id == earlier.line.id and @other.id == earlier.other.id
   is_turned = @line.id == earlier.other.id and @other.id == earlier.line.id
-  @problem == earlier.problem and (is_same_way or (is_turned and @problem is not :uncovers))
+  is_mutual = @problem is :too_close | :no_order
+  @problem == earlier.problem and (is_same_way or (is_turned and is_mutual))
 }
 
 pub spec fn has_no_repeats(found: [Clash]) -> Bool {
@@ -169,6 +174,8 @@ fn between(section: Section, a: Line, b: Line) -> List<Clash> {
 
   if section.uncovers(a, b) { found.push(Clash { problem: :uncovers, line: a, other: b }) }
   if section.uncovers(b, a) { found.push(Clash { problem: :uncovers, line: b, other: a }) }
+  if section.is_in_doubt(a, b) { found.push(Clash { problem: :in_doubt, line: a, other: b }) }
+  if section.is_in_doubt(b, a) { found.push(Clash { problem: :in_doubt, line: b, other: a }) }
   found
 }
 

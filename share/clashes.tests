@@ -48,10 +48,27 @@ test "an overdue line counts as laid today at the earliest" {
 test "of two lines laid on one day, the first to be recorded came first" {
   expect not uncovers_duct(laid(sewer_on(5), 9h), laid(duct_on(5), 15h))
   expect uncovers_duct(laid(sewer_on(5), 15h), laid(duct_on(5), 9h))
-  expect not uncovers_duct(laid(sewer_on(4), 100h), laid(duct_on(5), 9h))
 }
 
-test "a clash is open until both lines are laid" {
+test "an earlier day is only in doubt if it was recorded after the other line" {
+  (duct, in_time, late) = (laid(duct_on(5), 9h), laid(sewer_on(4), 32h), laid(sewer_on(4), 100h))
+  expect not uncovers_duct(in_time, duct)
+  expect found(each([late, duct], [duct, late])) == ["sewer in_doubt telephone"]
+  expect find(section_of([late, duct]))[0].is_open()
+}
+
+test "a late record isn't in doubt if it's the other line's trench that passes through" {
+  expect found([laid(sewer_on(5), 9h), laid(duct_on(4), 100h)]) == ["sewer uncovers telephone"]
+}
+
+test "a day that's in doubt doesn't reopen the pair's built clashes" {
+  (water, duct) = (laid(planned(:water, 3, 1, 5)), laid(planned(:telephone, 3.4, 1, 4), 100h))
+  expect found([water, duct])
+    == ["water too_close telephone", "water uncovers telephone", "telephone in_doubt water"]
+  expect find(section_of([water, duct])).map(it => it.is_open()) == [false, false, true]
+}
+
+test "a trench that's out of turn is an open clash until both lines are laid" {
   expect find(section_of([sewer_on(6), laid(duct_on(5))]))[0].is_open()
   expect not find(section_of([laid(sewer_on(6)), laid(duct_on(5))]))[0].is_open()
 }
@@ -74,8 +91,8 @@ test "each kind of clash marks its own lines and trenches, and has its own id" {
   kinds = Problem.all.map(problem => Clash { problem, line, other })
   ids: [Str] = ["sewer", "telephone", "water"]
   expect kinds.map(clash => ids.filter(id => clash.puts_at_risk(id)).join(" "))
-    == ["sewer telephone", "telephone", "sewer telephone"]
+    == ["sewer telephone", "telephone", "telephone", "sewer telephone"]
   expect kinds.map(clash => ids.filter(id => clash.is_digging_fault_of(id)).join(" "))
-    == ["", "sewer", "sewer telephone"]
-  expect Set.of(kinds.map(clash => clash.id())).size == 3
+    == ["", "sewer", "sewer", "sewer telephone"]
+  expect Set.of(kinds.map(clash => clash.id())).size == 4
 }

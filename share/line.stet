@@ -90,3 +90,9 @@ pub fn Line.comes_before(self, other: Line, today: Date) -> Bool {
   theirs = other.laid else return true
   mine.day < theirs.day or (mine.day == theirs.day and mine.recorded_at < theirs.recorded_at)
 }
+
+// Whether this line only comes first by its engineer's word, given once the other was recorded.
+pub fn Line.is_backdated_before(self, other: Line) -> Bool {
+  (mine, theirs) = (@laid else return false, other.laid else return false)
+  mine.day < theirs.day and mine.recorded_at > theirs.recorded_at
+}

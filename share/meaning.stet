@@ -183,6 +183,16 @@ pub proof fn out_of_turn(section: Section, a: Line, b: Line) {
   }
 }
 
+// A clash waits for the chief while a laid line's trench passes through another, and its day is the
+// earlier but it was recorded after.
+pub proof fn waiting_for_the_chief(section: Section, a: Line, b: Line) {
+  claim section.is_in_doubt(a, b) == match (a.laid, b.laid) {
+    (some(mine), some(theirs)) =>
+      section.digs_through(a, b) and mine.day < theirs.day and theirs.recorded_at < mine.recorded_at
+    else => false
+  }
+}
+
 // The required gap is the chief's, and the actual one is the true gap, rounded down to a
 // centimeter.
 pub proof fn shown_gaps(section: Section, a: Line, b: Line) {

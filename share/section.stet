@@ -69,6 +69,11 @@ pub fn Section.uncovers(self, digger: Line, other: Line) -> Bool {
   @digs_through(digger, other) and not digger.comes_before(other, @today)
 }
 
+// Or whether it says that it was first, and that has to be vouched for.
+pub fn Section.is_in_doubt(self, digger: Line, other: Line) -> Bool {
+  digger.is_backdated_before(other) and @digs_through(digger, other)
+}
+
 // ## The harm that must never happen
 
 // No date that's typed for a planned line lets its trench go through a laid one unnoticed.

@@ -3,7 +3,9 @@ import test_tabs { css }
 import server/scenarios { kill, start }
 import ../share/line { Plan }
 import ../share/section { february }
+import ../share/street { Street }
 import ./main { play }
+import ./streets { nile_street }
 import ./town { Town, duct, sewer }
 
 with scenarios, test_tabs
@@ -42,5 +44,59 @@ test "an earlier day locks the line, but its clash waits for the chief, even aft
     kill()
     start([])
     expect_clashes(town, waiting)
+  })
+}
+
+test "a clash that waits for the chief is drawn and counted like any that's open" {
+  play(() => {
+    town = Town()
+    _ = backdate_sewer(town)
+    tab = town.open_street(town.salma)
+    expect tab.texts(css("hgroup .badge, .clashes :is(h3, p)"))
+      == ["1 clash", waiting[1], waiting[2]]
+    expect tab.count(css(".drawing .uncovering")) == 1 and tab.count(css(".sewer.uncovering")) == 1
+    expect tab.count(css(".drawing .marked")) == 1 and tab.count(css(".telephone.marked")) == 1
+    expect tab.texts(css("tbody td:last-child")) == ["1", "1"]
+    tab.click("Streets")
+    expect tab.texts(css(".stats dd, .caption .badge")) == ["1", "2 of 2", "0", "1", "1 clash"]
+  })
+}
+
+test "nothing waits if the earlier line was recorded first" {
+  play(() => {
+    town = Town()
+    town.lay(town.omar, town.place(town.omar, sewer), february(19))
+    town.lay(town.salma, town.place(town.salma, duct), february(20))
+    expect_clashes(town, [])
+  })
+}
+
+test "nothing waits if the trench was shored, and so missed the other line" {
+  play(() => {
+    town = Town()
+    _ = backdate_sewer(town, plan: Plan { ..sewer, walls: :shored })
+    expect_clashes(town, [])
+  })
+}
+
+test "whether a clash waits goes by today's ground" {
+  play(() => {
+    town = Town()
+    _ = backdate_sewer(town)
+    town.edit_street(Street { ..nile_street, ground: :rock })
+    expect_clashes(town, [])
+    town.edit_street(nile_street)
+    expect_clashes(town, waiting)
+  })
+}
+
+test "an engineer is warned that an earlier day won't end their clash" {
+  play(() => {
+    town = Town()
+    town.lay(town.salma, town.place(town.salma, duct), february(20))
+    tab = town.omar.open_tab("/streets/{town.street}?line={town.place(town.omar, sewer)}")
+    tab.click("Record as laid")
+    tab.type("Day it was laid", "2027-02-19")
+    expect tab.is_visible("Laid on that day, it will have 1 clash.")
   })
 }

@@ -38,7 +38,7 @@ fn headline(clash: Clash) -> Text {
   match clash.problem {
     :too_close => "{line} and {other} are too close"
     :uncovers if clash.is_open() => "{line}'s trench would uncover {other}"
-    :uncovers => "{line}'s trench may have uncovered {other}"
+    :uncovers | :in_doubt => "{line}'s trench may have uncovered {other}"
     :no_order => "Neither {line} nor {other} can go first"
   }
 }
@@ -48,6 +48,7 @@ fn explanation(section: Section, clash: Clash) -> Text {
   facts = match problem {
     :too_close => "{distance(line, other)}, and need {section.required_gap(line, other)} m."
     :uncovers => "{timing(section, line)}, and {timing(section, other)}."
+    :in_doubt => "{line.tag()} is recorded as laid on {day_of(section, line)}, but {other.tag()} had already been recorded as laid on {day_of(section, other)}."
     :no_order => "Each one's trench passes through the other."
   }
 
@@ -62,12 +63,15 @@ fn distance(a: Line, b: Line) -> Text {
 fn timing(section: Section, line: Line) -> Text {
   if line.is_overdue(section.today) { return "{line.tag()} is overdue" }
   verb = if line.is_laid() { "was laid" } else { "is due" }
-  "{line.tag()} {verb} on {locale.date(line.day(section.today))}"
+  "{line.tag()} {verb} on {day_of(section, line)}"
 }
+
+fn day_of(section: Section, line: Line) -> Text { locale.date(line.day(section.today)) }
 
 fn remedy(clash: Clash) -> Text {
   (line, other) = (clash.line.tag(), clash.other.tag())
   match (clash.line.is_laid(), clash.other.is_laid(), clash.problem) {
+    (_, _, :in_doubt) => "This is waiting for the chief to confirm or correct {line}'s day."
     (true, true, _) => "Neither can move now."
     (true, false, _) => "{line} is laid, so {other} has to move."
     (false, true, :too_close) => "{other} is laid, so {line} has to move."
