@@ -42,7 +42,9 @@ Lines:
 - Engineers move, remove and record as laid only their own lines. The chief can hand a line to
   another engineer of its service, who has accepted their invitation and isn't disabled, but can't
   move it.
-- A line recorded as laid is never moved, changed or removed, though it can be handed over.
+- A laid line is never moved, resized, removed or made a plan again, even by the chief. It can be
+  handed over.
+- Only the chief confirms or changes a laid line's day, and the diary always shows it.
 - Nobody records a line as laid on a day that hasn't come.
 - A street's laid lines keep the order in which they were recorded, whatever the server's clock does.
 - Every line lies inside its street. A street isn't narrowed past a line, or removed while it has one.

@@ -194,11 +194,13 @@ pub proof fn both_are_warned_of_a_strike(section: Section, digger: Line, laid: L
 }
 
 // Recording the trench's line as laid doesn't end that warning, whichever day its engineer gives.
+// Only the chief can.
 pub proof fn no_day_hides_a_strike(section: Section, digger: Line, laid: Line) {
   require section.lines.has(digger) and section.lines.has(laid)
   require digger.laid is some(later)
     and laid.laid is some(earlier)
     and earlier.recorded_at < later.recorded_at
+    and not later.is_vouched_for
   require section.digs_through(digger, laid)
 
   claim every id in [digger.engineer_id, laid.engineer_id] {

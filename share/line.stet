@@ -51,7 +51,8 @@ pub fn Plan.moved_in(self, street: Street, right: Meters, down: Meters) -> Plan 
   }
 }
 
-pub data Laying { day: Date, recorded_at: Moment }
+// `is_vouched_for` says that the chief has confirmed or corrected the day.
+pub data Laying { day: Date, recorded_at: Moment, is_vouched_for: Bool = false }
 
 // `number` counts the street's lines of this service.
 pub data Line {
@@ -94,5 +95,5 @@ pub fn Line.comes_before(self, other: Line, today: Date) -> Bool {
 // Whether this line only comes first by its engineer's word, given once the other was recorded.
 pub fn Line.is_backdated_before(self, other: Line) -> Bool {
   (mine, theirs) = (@laid else return false, other.laid else return false)
-  mine.day < theirs.day and mine.recorded_at > theirs.recorded_at
+  mine.day < theirs.day and mine.recorded_at > theirs.recorded_at and not mine.is_vouched_for
 }

@@ -183,11 +183,11 @@ pub proof fn out_of_turn(section: Section, a: Line, b: Line) {
   }
 }
 
-// A clash waits for the chief while a laid line's trench passes through another, and its day is the
-// earlier but it was recorded after.
+// A clash waits for the chief while a laid line's trench passes through another, its day is the
+// earlier but it was recorded after, and the chief has neither confirmed nor corrected that day.
 pub proof fn waiting_for_the_chief(section: Section, a: Line, b: Line) {
   claim section.is_in_doubt(a, b) == match (a.laid, b.laid) {
-    (some(mine), some(theirs)) =>
+    (some(mine), some(theirs)) if not mine.is_vouched_for =>
       section.digs_through(a, b) and mine.day < theirs.day and theirs.recorded_at < mine.recorded_at
     else => false
   }

@@ -172,10 +172,14 @@ pub fn Viewer.may_change(self, line: Line) -> Bool {
   line_refusal(line.engineer_id == @id, @role.service == line.service, line.is_laid()) is none
 }
 
+pub fn stored_line(db: State, _viewer: Viewer, street_id: Str, id: Str) -> Private<SavedLine> {
+  db.lines.get((street_id, id)) else fail calls.not_found("That line has been removed.")
+}
+
 // Returns the caller and the line, if they may change it.
 pub fn own_line(db: State, tx: Tx, street_id: Str, id: Str) -> (Viewer, SavedLine) {
   person = actor(tx)
-  stored = db.lines.get((street_id, id)) else fail calls.not_found("That line has been removed.")
+  stored = stored_line(db, person, street_id, id)
   line = open(person, stored)
   refusal = line_refusal(
     stored.owner == person.id,

@@ -2,6 +2,7 @@ import calls { Edit, Seen }
 import server/access_test { Customer }
 import server/scenarios { TestClient, anonymous }
 import server/two_worlds
+import ../share/section { march }
 import ../share/standards { placeholders }
 import ../share/street { Street }
 import ./account { joined, signed_in }
@@ -10,6 +11,7 @@ import ./people { invited }
 import ./rulebook
 import ./streets { nile_street }
 import ./town { Town, sewer }
+import ./laying_days
 import ./lines
 import ./handover
 import ./sections
@@ -79,6 +81,7 @@ fn try_the_chiefs_calls(outsider: TestClient, street: Str) {
   _ = outsider.post_call(Server.streets.update(street, narrowing))
   _ = outsider.post_call(Server.streets.remove(street, Seen.of(nile_street)))
   _ = outsider.post_call(Server.rulebook.update(Edit.of(placeholders, placeholders)))
+  _ = outsider.post_call(Server.laying_days.confirm(street, "a line", Seen.of(march(1))))
   _ = outsider.post_call(Server.handover.hand_over("someone", "someone else"))
 }
 
@@ -100,6 +103,9 @@ fn set_up_users(name: Str) -> Customer {
   street = chief.send(Server.streets.add(Street { ..nile_street, name: "{name} street" }))
   line = engineer.send(Server.lines.place(street, sewer))
   _ = engineer.send(Server.lines.update(street, line, Edit.of(sewer, sewer)))
+  laid = engineer.send(Server.lines.place(street, sewer))
+  engineer.send(Server.lines.record_laid(street, laid, Seen.of(sewer), march(1)))
+  chief.send(Server.laying_days.confirm(street, laid, Seen.of(march(1))))
   Customer {
     people: [copy chief, copy engineer],
     refused: [

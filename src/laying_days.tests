@@ -4,7 +4,9 @@ import server/scenarios { kill, start }
 import ../share/line { Plan }
 import ../share/section { february }
 import ../share/street { Street }
+import ./diary
 import ./main { play }
+import ./people { invited }
 import ./streets { nile_street }
 import ./town { Town, duct, sewer }
 
@@ -98,5 +100,65 @@ test "an engineer is warned that an earlier day won't end their clash" {
     tab.click("Record as laid")
     tab.type("Day it was laid", "2027-02-19")
     expect tab.is_visible("Laid on that day, it will have 1 clash.")
+  })
+}
+
+// The street's latest entries, newest first.
+fn diary_of(town: Town) -> List<Text> {
+  town.chief.send(Server.diary.page(town.street, "")).entries.map(it => "{it.author} {it.text}")
+}
+
+test "the chief confirms the day from the clash, which then goes for everyone" {
+  play(() => {
+    town = Town()
+    _ = backdate_sewer(town)
+    tab = town.chief.open_tab(each("/clashes", "/streets/{town.street}"))
+    tab.click("Confirm S1's day")
+    expect tab.is_visible("Was S1 laid on 19 Feb 2027?")
+    tab.click("Confirm it")
+    expect tab.is_visible("S1's day is confirmed.")
+    tab.close()
+    kill()
+    start([])
+    expect_clashes(town, [])
+    expect diary_of(town)[0] == "Chief engineer confirmed that S1 was laid on 19 Feb 2027."
+  })
+}
+
+test "confirming the other line's day doesn't end the wait" {
+  play(() => {
+    town = Town()
+    _ = backdate_sewer(town)
+    duct_id = town.lines()[1].id
+    town.chief.send(Server.laying_days.confirm(town.street, duct_id, Seen.of(february(20))))
+    expect_clashes(town, waiting)
+  })
+}
+
+test "nobody else has a say on a day" {
+  play(() => {
+    town = Town()
+    (id, seen) = (backdate_sewer(town), Seen.of(february(19)))
+    written = diary_of(town)
+    for other in [town.omar, town.salma, invited("Dina").0] {
+      expect other.send(Server.laying_days.confirm(town.street, id, seen)) fails e
+        and e.message == "Only the chief engineer can do that."
+      tab = other.open_tab("/streets/{town.street}?line={id}")
+      expect tab.count(css(".clashes button")) == 0
+      tab.close()
+    }
+
+    expect_clashes(town, waiting)
+    expect diary_of(town) == written
+  })
+}
+
+test "a line that's still planned has no day to settle" {
+  play(() => {
+    town = Town()
+    (id, seen) = (town.place(town.omar, sewer), Seen.of(sewer.date))
+    refusal = "That line hasn't been recorded as laid."
+    expect town.chief.send(Server.laying_days.confirm(town.street, id, seen)) fails e
+      and e.message == refusal
   })
 }

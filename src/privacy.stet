@@ -8,6 +8,7 @@ import ../share/standards { Standards }
 import ../share/street { Street }
 import ./diary { Note }
 import ./handover
+import ./laying_days
 import ./lines
 import ./rulebook
 import ./sections
@@ -31,6 +32,7 @@ pub type Call =
   | update_line(Text, Text, Edit<Plan>)
   | remove_line(Text, Text, Seen<Plan>)
   | record_laid(Text, Text, Seen<Plan>, Date)
+  | confirm_day(Text, Text, Seen<Date>)
   | hand_over(Text, Text)
 
 // Whatever is saved, each call gets the same refusal. Rank 0 is what everyone joins with.
@@ -70,6 +72,7 @@ fn send(user: User, edit db: State, edit tx: Tx, now: Now, take call: Call) {
     :remove_line(street, id, seen) => lines.remove(user, edit db, edit tx, street, id, seen)
     :record_laid(street, id, seen, day) =>
       lines.record_laid(user, edit db, edit tx, street, id, seen, day)
+    :confirm_day(street, id, seen) => laying_days.confirm(user, edit db, edit tx, street, id, seen)
     :hand_over(leaver, successor) =>
       _ = handover.hand_over(user, edit db, edit tx, leaver, successor)
   }

@@ -5,6 +5,7 @@ import ./account
 import ./account_mail
 import ./diary
 import ./handover
+import ./laying_days
 import ./lines
 import ./people
 import ./reset
@@ -25,6 +26,7 @@ pub fn add(edit router: backend.Router) {
   account.add_routes(edit router)
   diary.add_routes(edit router)
   handover.add_routes(edit router)
+  laying_days.add_routes(edit router)
   lines.add_routes(edit router)
   people.add_routes(edit router)
   reset.add_routes(edit router)

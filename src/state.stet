@@ -84,7 +84,7 @@ pub State is saved_state.Stored {
 
     only_own_lines = lines.all_changes(before.lines, (_, old_line, new_line) => {
       (is_callers(old_line, tx) and is_callers(new_line, tx))
-        or (is_chief and is_handover(old_line, new_line))
+        or (is_chief and (is_handover(old_line, new_line) or is_vouching(old_line, new_line)))
     })
 
     kept_own_lines = tx.keeps_rule("engineers change only their own lines", only_own_lines)
@@ -101,16 +101,30 @@ pub State is saved_state.Stored {
 
     laid_lines_stay = lines.all_changes(before.lines, (_, old_line, new_line) => {
       was = contents(old_line else return true)
-      was.laid is none or (new_line is some(stored) and contents(stored) == was)
+      was.laid is none or (new_line is some(stored) and differs_only_in_day(was, contents(stored)))
     })
 
-    kept_laid_lines = tx.keeps_rule("a laid line is never changed or removed", laid_lines_stay)
+    kept_laid_lines = tx.keeps_rule("a laid line stays as it is, but for its day", laid_lines_stay)
     proved require kept_laid_lines
+
+    chief_settles_days = lines.all_changes(before.lines, (key, old_line, new_line) => {
+      laying = laying_of(new_line) else return true
+      is_settled = if laying_of(old_line) is some(was) {
+        laying != was
+      } else {
+        laying.is_vouched_for
+      }
+
+      not is_settled or (is_chief and diary.count_under(key.0) > before.diary.count_under(key.0))
+    })
+
+    kept_days = tx.keeps_rule("only the chief settles a day, and in the diary", chief_settles_days)
+    proved require kept_days
 
     not_laid_early = lines.all_new_values(
       before.lines,
-      stored => contents(stored).laid,
-      laid => if laid is some(laying) { laying.day <= calendar.today(tx.now) } else { true },
+      stored => contents(stored).laid?.day,
+      laid_on => if laid_on is some(day) { day <= calendar.today(tx.now) } else { true },
     )
     kept_laying_days = tx.keeps_rule("no line is laid on a day that hasn't come", not_laid_early)
     proved require kept_laying_days
@@ -198,6 +212,20 @@ pub spec fn is_of_service(line: Private<SavedLine>, service: Service) -> Bool {
 // Whether nothing has changed but whose line it is.
 pub fn is_handover(old_line: Private<SavedLine>?, new_line: Private<SavedLine>?) -> Bool {
   old_line is some(was) and new_line is some(stored) and contents(stored) == contents(was)
+}
+
+// Whether nothing has changed but a laid line's day, which is now vouched for.
+fn is_vouching(old_line: Private<SavedLine>?, new_line: Private<SavedLine>?) -> Bool {
+  (was, stored) = (old_line else return false, new_line else return false)
+  stored.owner == was.owner
+    and differs_only_in_day(contents(was), contents(stored))
+    and contents(stored).laid?.is_vouched_for == true
+}
+
+// Whether both are laid, and are the same line in the same place, recorded at the same time.
+fn differs_only_in_day(was: SavedLine, line: SavedLine) -> Bool {
+  (first, laying) = (was.laid else return false, line.laid else return false)
+  line == SavedLine { ..was, laid: laying } and laying.recorded_at == first.recorded_at
 }
 
 fn State.has_room(self, street_id: Str, stored: Private<SavedLine>) -> Bool {

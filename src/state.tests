@@ -136,10 +136,42 @@ test "every line lies inside its street" {
   expect not is_allowed("ann", :chief, db => db.streets.remove("nile"))
 }
 
-test "a laid line is never changed or removed" (role: Role) {
-  changed = each(SavedLine { ..laid, plan: moved.plan }, laid_on(4), planned)
-  expect not is_allowed("omar", role, db => db.put_line("laid", "omar", changed))
+fn vouched(line: SavedLine) -> SavedLine {
+  SavedLine { ..line, laid: line.laid.map(laying => Laying { ..laying, is_vouched_for: true }) }
+}
+
+// Saves one of Omar's lines, with an entry of his in a street's diary.
+fn State.put_with_entry(edit self, id: Str, line: SavedLine, street: Str = "nile") {
+  @put_line(id, "omar", line)
+  @diary.put((street, "new"), note("omar", "I changed it"))
+}
+
+test "a laid line stays as it is, but for its day" (role: Role) {
+  changed = each(
+    SavedLine { ..laid, plan: moved.plan },
+    SavedLine { ..laid, plan: Plan { ..sewer, size: 100 } },
+    SavedLine { ..laid, number: 2 },
+    laid_on(4),
+    laid_on(5, recorded_on: 5),
+    planned,
+  )
+  saved = each(changed, vouched(changed))
+  expect not is_allowed("omar", role, db => db.put_with_entry("laid", saved))
   expect not is_allowed("omar", role, db => db.lines.remove(("nile", "laid")))
+}
+
+test "only the chief settles a day, and in the diary" (role: Role) {
+  settled = vouched(laid_on(each(4, 5), recorded_on: 6))
+  expect is_allowed("omar", role, db => db.put_with_entry("laid", settled)) == (role is :chief)
+  expect not is_allowed("omar", role, db => db.put_line("laid", "omar", settled))
+  expect not is_allowed("omar", role, db => db.put_with_entry("laid", settled, street: "bare"))
+  expect not is_allowed("omar", role, db => db.put_with_entry("laid", laid_on(4, recorded_on: 6)))
+}
+
+test "no line is vouched for as it's recorded" (role: Role) {
+  id = each("planned", "new")
+  expect is_allowed("omar", role, db => db.put_with_entry(id, laid_on(4))) == (role is :sewer)
+  expect not is_allowed("omar", role, db => db.put_with_entry(id, vouched(laid_on(4))))
 }
 
 test "no line is laid on a day that hasn't come" {

@@ -4,9 +4,15 @@ import locale
 import ../../share/clashes { Clash }
 import ../../share/line { Line }
 import ../../share/section { Section, actual_gap }
+import ./laying_day { ConfirmDay }
 import ./tags { LineLink, Tag }
 
-pub view ClashList(section: Section, found: [Clash], has_links: Bool = true) {
+pub view ClashList(
+  section: Section,
+  found: [Clash],
+  is_chief: Bool = false,
+  has_links: Bool = true,
+) {
   <ul class="clashes">
     for clash in found.sorted_by(it => not it.is_open()) key clash.id() {
       <li class.built={not clash.is_open()}>
@@ -26,6 +32,11 @@ pub view ClashList(section: Section, found: [Clash], has_links: Bool = true) {
               }
             }
           </div>
+          if is_chief and clash.problem is :in_doubt and clash.line.laid is some(laying) {
+            <div class="row screen-only">
+              <ConfirmDay street_id={section.id} line={clash.line} day={laying.day}/>
+            </div>
+          }
         </div>
         if not clash.is_open() { <span class="badge">"Built"</span> }
       </li>

@@ -26,7 +26,7 @@ view ClashesScreen(edit page: Int = 1) at "/clashes" in Shell {
       <section>
         <h2><a href="/streets/{section.id}"><bdi>{section.street.name}</bdi></a></h2>
         <div class="trouble">
-          <ClashList section={section} found={trouble.found}/>
+          <ClashList section={section} found={trouble.found} is_chief={@me.is_chief}/>
           <figure class="plate wide-only">
             <Thumbnail section={section} found={trouble.found}/>
           </figure>

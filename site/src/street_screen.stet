@@ -78,7 +78,7 @@ view StreetScreen(id: Text, edit line: Text = "") at "/streets/{id}" in Shell {
         if @found.is_empty() {
           <p class="alert success">"Nothing clashes in this street."</p>
         }
-        <ClashList section={@section} found={@found}/>
+        <ClashList section={@section} found={@found} is_chief={@me.is_chief}/>
       </section>
       <section><h2>"Who digs first"</h2><DigList section={@section}/></section>
     </div>
