@@ -1,8 +1,9 @@
 // The day that a line was laid: when an engineer's word is enough, and what the chief can do.
 import test_tabs { css }
+import time { Date }
 import server/scenarios { kill, start }
 import ../share/line { Plan }
-import ../share/section { february }
+import ../share/section { february, march }
 import ../share/street { Street }
 import ./diary
 import ./main { play }
@@ -160,5 +161,40 @@ test "a line that's still planned has no day to settle" {
     refusal = "That line hasn't been recorded as laid."
     expect town.chief.send(Server.laying_days.confirm(town.street, id, seen)) fails e
       and e.message == refusal
+  })
+}
+
+const first_of_1900 = Date { year: 1900, month: 1, day: 1 }
+const last_of_1899 = Date { year: 1899, month: 12, day: 31 }
+const too_early = "Enter a day from 1 Jan 1900 on, with the year in four digits."
+
+test "a line isn't recorded as laid before 1900" {
+  play(() => {
+    town = Town()
+    id = town.place(town.omar, sewer)
+    for day in [Date { ..march(1), year: 1027 }, last_of_1899] {
+      expect town.lay(town.omar, id, day) fails e and e.message == too_early
+      expect not town.line(id).is_laid()
+    }
+
+    town.lay(town.omar, id, first_of_1900)
+    expect town.line(id).laid?.day == first_of_1900
+  })
+}
+
+test "the chief puts a mistyped day right, though it's in no clash" {
+  play(() => {
+    town = Town()
+    id = town.place(town.omar, sewer)
+    town.lay(town.omar, id, Date { ..march(1), year: 1927 })
+    tab = town.chief.open_tab("/streets/{town.street}?line={id}")
+    tab.click("Correct S1's day")
+    expect tab.value("Day it was laid") == "1927-03-01"
+    tab.type("Day it was laid", "2027-03-01")
+    tab.type("Reason", "A slip in the year")
+    tab.click("Correct it")
+    expect tab.is_visible("Omar · Laid 1 Mar 2027") and tab.count(css("dialog")) == 0
+    expect diary_of(town)[0]
+      == "Chief engineer corrected the day that S1 was laid from 1 Mar 1927 to 1 Mar 2027: “A slip in the year”"
   })
 }
