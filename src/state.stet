@@ -129,6 +129,14 @@ pub State is saved_state.Stored {
     kept_laying_days = tx.keeps_rule("no line is laid on a day that hasn't come", not_laid_early)
     proved require kept_laying_days
 
+    not_before_1900 = lines.all_new_values(
+      before.lines,
+      stored => contents(stored).laid?.day,
+      laid_on => if laid_on is some(day) { day.year >= 1900 } else { true },
+    )
+    kept_years = tx.keeps_rule("no line is laid before 1900", not_before_1900)
+    proved require kept_years
+
     not_backdated = lines.all_new_values(
       before.lines,
       stored => contents(stored).plan.date,

@@ -1,6 +1,7 @@
 // These tests break each rule on purpose. The mutations never do, so nothing else would notice if a
 // rule were weakened or removed.
 import system { FakeDisk }
+import time { Date }
 import ../share/section { march }
 import ./streets { nile_street }
 import ./town { sewer }
@@ -181,6 +182,20 @@ test "no line is laid on a day that hasn't come" {
     :sewer,
     db => db.put_line(each("planned", "new"), "omar", laid_on(21)),
   )
+}
+
+fn laid_in(year: time.Year) -> SavedLine {
+  day = Date { year, month: 1, day: 1 }
+  SavedLine { ..planned, laid: Laying { day, recorded_at: march(20).start_of_day() } }
+}
+
+test "no line is laid before 1900" {
+  year = each(1027, 1899, 1900)
+  expect is_allowed(
+    "omar",
+    :sewer,
+    db => db.put_line(each("planned", "new"), "omar", laid_in(year)),
+  ) == (year == 1900)
 }
 
 test "a laying date isn't set in the past" {
