@@ -45,7 +45,7 @@ Lines:
 - A laid line is never moved, resized, removed or made a plan again, even by the chief. It can be
   handed over.
 - Only the chief confirms or changes a laid line's day, and the diary always shows it.
-- Nobody records a line as laid on a day that hasn't come.
+- Nobody records a line as laid on a day that hasn't come, or before 1 January 1900.
 - A street's laid lines keep the order in which they were recorded, whatever the server's clock does.
 - Every line lies inside its street. A street isn't narrowed past a line, or removed while it has one.
 - A street's diary is never rewritten, and nobody writes in it under another's account.

@@ -51,6 +51,9 @@ pub fn Plan.moved_in(self, street: Street, right: Meters, down: Meters) -> Plan 
   }
 }
 
+// No day before this is recorded or vouched for, though an older row may have one.
+pub const earliest_day = Date { year: 1900, month: 1, day: 1 }
+
 // `is_vouched_for` says that the chief has confirmed or corrected the day.
 pub data Laying { day: Date, recorded_at: Moment, is_vouched_for: Bool = false }
 

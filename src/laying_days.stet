@@ -3,7 +3,7 @@ import calls { Seen }
 import time { Date }
 import server/backend { Tx, User }
 import server/private_rows { Private }
-import ../share/line { Laying }
+import ../share/line { Laying, earliest_day }
 import ./access
 import ./calendar
 import ./diary
@@ -29,7 +29,25 @@ fn vouch(edit db: State, tx: Tx, street_id: Str, id: Str, seen: Seen<Date>) -> T
   line = access.open(chief, stored)
   laying = line.laid else fail calls.invalid("That line hasn't been recorded as laid.")
   seen.check_unchanged(laying.day)
+  check_day(laying.day, tx.now)
   laid = Laying { ..laying, is_vouched_for: true }
   db.lines.put((street_id, id), Private(stored.owner, SavedLine { ..line, laid }))
   line.tag()
+}
+
+// Refuses a day on which no line can have been laid, whoever gives it.
+pub fn check_day(day: Date, now: Moment) {
+  claim succeeds == (1900 <= day.year and day <= calendar.today(now))
+
+  if day > calendar.today(now) {
+    fail calls.invalid("That day hasn't come yet.", field: "day")
+  }
+
+  // A browser takes a year typed as 27 for AD 27.
+  if day < earliest_day {
+    fail calls.invalid(
+      "Enter a day from {calendar.written(earliest_day)} on, with the year in four digits.",
+      field: "day",
+    )
+  }
 }

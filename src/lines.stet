@@ -8,6 +8,7 @@ import ../share/street { Street }
 import ./access { Viewer }
 import ./calendar
 import ./diary { plan_facts }
+import ./laying_days
 import ./state { SavedLine, State }
 
 // With more than this, a drawing has no room for their tags.
@@ -77,15 +78,7 @@ export mutation record_laid(
 ) {
   (engineer, saved) = access.own_line(db, tx, street_id, id)
   seen.check_unchanged(saved.plan)
-  if day > calendar.today(tx.now) {
-    fail calls.invalid("That day hasn't come yet.", field: "day")
-  }
-
-  // A browser takes a year typed as 27 for AD 27, and this can't be corrected afterward.
-  if day.year < 1000 {
-    fail calls.invalid("Write the year in four digits.", field: "day")
-  }
-
+  laying_days.check_day(day, tx.now)
   laid = Laying { day, recorded_at: after_the_rest(db, engineer, street_id, tx.now) }
   db.lines.put((street_id, id), Private(engineer.id, SavedLine { ..saved, laid }))
   recorded = "recorded {saved.tag()} as laid on {calendar.written(day)}."

@@ -123,7 +123,7 @@ test "a laid line can't be moved, removed or laid again, even after a restart" {
     id = town.place(town.omar, sewer)
     expect town.lay(town.omar, id, march(2)) fails e and e.message == "That day hasn't come yet."
     expect town.lay(town.omar, id, Date { ..march(1), year: 27 }) fails e
-      and e.message == "Write the year in four digits."
+      and e.message == "Enter a day from 1 Jan 1900 on, with the year in four digits."
     town.lay(town.omar, id)
     kill()
     start([])

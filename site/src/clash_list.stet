@@ -2,7 +2,7 @@
 import icons { Icon }
 import locale
 import ../../share/clashes { Clash }
-import ../../share/line { Line }
+import ../../share/line { Line, earliest_day }
 import ../../share/section { Section, actual_gap }
 import ./laying_day { ConfirmDay }
 import ./tags { LineLink, Tag }
@@ -34,7 +34,9 @@ pub view ClashList(
           </div>
           if is_chief and clash.problem is :in_doubt and clash.line.laid is some(laying) {
             <div class="row screen-only">
-              <ConfirmDay street_id={section.id} line={clash.line} day={laying.day}/>
+              if laying.day >= earliest_day {
+                <ConfirmDay street_id={section.id} line={clash.line} day={laying.day}/>
+              }
             </div>
           }
         </div>
