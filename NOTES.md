@@ -7,10 +7,6 @@
    each of two trenches passes through the other's line, both engineers are told that no order works.
 2. **Is the same day "before"?** Not for plans: two lines planned for one day clash if either has to
    go first. Of two lines that were laid on one day, the one recorded first counts as first.
-3. **Can a mistaken "laid" be taken back?** No, not even by the chief, since that would be a way to
-   move a laid line. The page shows the figures and asks before it records one. So a mistyped year
-   stays, and so do lines that fill a street's 40 places. The alternative is a correction by the
-   chief, written in the diary.
 4. **Which code of practice applies?** The brief names none. The gaps and trench figures that a new
    server starts with are placeholders, and the Streets and Standards screens say so until
    the chief has saved them.
@@ -61,6 +57,11 @@ Clashes:
 
 ## Other rules
 
+- The chief can correct any laid line's day, to one from 1 January 1900 to today, with a reason that
+  isn't blank. The diary gives both days and the reason. Clashes follow the new day at once, and
+  nothing else about the line changes, not even when it was recorded.
+- The chief confirms a day, and not a clash, so none of that line's clashes waits again. A correction
+  to the same day has that effect too. A saved day before 1900 can only be corrected.
 - A clash is a warning. It doesn't stop a line from being saved or recorded as laid.
 - A line's position is from the street's left boundary to its center. Its depth is from the surface
   to its top, and its size is its outside diameter. Widening a street adds ground on the right.

@@ -77,11 +77,13 @@ test "someone with no role can't tell where a line is" with scenarios {
 // it.
 fn try_the_chiefs_calls(outsider: TestClient, street: Str) {
   narrowing = Edit.of(nile_street, Street { ..nile_street, width: 4 })
+  seen = Seen.of(march(1))
   _ = outsider.post_call(Server.streets.add(nile_street))
   _ = outsider.post_call(Server.streets.update(street, narrowing))
   _ = outsider.post_call(Server.streets.remove(street, Seen.of(nile_street)))
   _ = outsider.post_call(Server.rulebook.update(Edit.of(placeholders, placeholders)))
-  _ = outsider.post_call(Server.laying_days.confirm(street, "a line", Seen.of(march(1))))
+  _ = outsider.post_call(Server.laying_days.confirm(street, "a line", seen))
+  _ = outsider.post_call(Server.laying_days.correct(street, "a line", seen, march(1), "Site log"))
   _ = outsider.post_call(Server.handover.hand_over("someone", "someone else"))
 }
 
@@ -106,6 +108,7 @@ fn set_up_users(name: Str) -> Customer {
   laid = engineer.send(Server.lines.place(street, sewer))
   engineer.send(Server.lines.record_laid(street, laid, Seen.of(sewer), march(1)))
   chief.send(Server.laying_days.confirm(street, laid, Seen.of(march(1))))
+  chief.send(Server.laying_days.correct(street, laid, Seen.of(march(1)), march(1), "Site log"))
   Customer {
     people: [copy chief, copy engineer],
     refused: [

@@ -9,6 +9,8 @@ import ./calendar
 import ./diary
 import ./state { SavedLine, State }
 
+pub type Reason = Text where not it.is_blank(), "Give a reason."
+
 export mutation confirm(
   _: User,
   edit db: State,
@@ -17,20 +19,36 @@ export mutation confirm(
   id: Text,
   seen: Seen<Date>,
 ) {
-  tag = vouch(edit db, tx, street_id, id, seen)
+  tag = vouch(edit db, tx, street_id, id, seen, seen.value)
   confirmed = "confirmed that {tag} was laid on {calendar.written(seen.value)}."
   diary.record(edit db, edit tx, street_id, confirmed)
 }
 
-// Returns the line's tag.
-fn vouch(edit db: State, tx: Tx, street_id: Str, id: Str, seen: Seen<Date>) -> Text {
+export mutation correct(
+  _: User,
+  edit db: State,
+  edit tx: Tx,
+  street_id: Text,
+  id: Text,
+  seen: Seen<Date>,
+  day: Date,
+  reason: Reason,
+) {
+  tag = vouch(edit db, tx, street_id, id, seen, day)
+  days = "from {calendar.written(seen.value)} to {calendar.written(day)}"
+  corrected = "corrected the day that {tag} was laid {days}: “{reason}”"
+  diary.record(edit db, edit tx, street_id, corrected)
+}
+
+// Puts `day`, on the chief's word, in place of the one that they've seen. Returns the line's tag.
+fn vouch(edit db: State, tx: Tx, street_id: Str, id: Str, seen: Seen<Date>, day: Date) -> Text {
   chief = access.chief(tx)
   stored = access.stored_line(db, chief, street_id, id)
   line = access.open(chief, stored)
   laying = line.laid else fail calls.invalid("That line hasn't been recorded as laid.")
   seen.check_unchanged(laying.day)
-  check_day(laying.day, tx.now)
-  laid = Laying { ..laying, is_vouched_for: true }
+  check_day(day, tx.now)
+  laid = Laying { ..laying, day, is_vouched_for: true }
   db.lines.put((street_id, id), Private(stored.owner, SavedLine { ..line, laid }))
   line.tag()
 }

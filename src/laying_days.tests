@@ -1,11 +1,15 @@
 // The day that a line was laid: when an engineer's word is enough, and what the chief can do.
+import tasks
 import test_tabs { css }
 import time { Date }
-import server/scenarios { kill, start }
-import ../share/line { Plan }
+import server/saved_state
+import server/scenarios { TestClient, kill, start, wait }
+import ../share/line { Line, Plan }
+import ../share/roles { Role }
 import ../share/section { february, march }
 import ../share/street { Street }
 import ./diary
+import ./handover
 import ./main { play }
 import ./people { invited }
 import ./streets { nile_street }
@@ -109,6 +113,11 @@ fn diary_of(town: Town) -> List<Text> {
   town.chief.send(Server.diary.page(town.street, "")).entries.map(it => "{it.author} {it.text}")
 }
 
+fn correct_day(town: Town, person: TestClient, id: Str, day: Date) {
+  seen = Seen.of(town.line(id).laid?.day else panic("that line isn't laid"))
+  person.send(Server.laying_days.correct(town.street, id, seen, day, "Site log"))
+}
+
 test "the chief confirms the day from the clash, which then goes for everyone" {
   play(() => {
     town = Town()
@@ -144,8 +153,10 @@ test "nobody else has a say on a day" {
     for other in [town.omar, town.salma, invited("Dina").0] {
       expect other.send(Server.laying_days.confirm(town.street, id, seen)) fails e
         and e.message == "Only the chief engineer can do that."
+      expect correct_day(town, other, id, february(22)) fails e
+        and e.message == "Only the chief engineer can do that."
       tab = other.open_tab("/streets/{town.street}?line={id}")
-      expect tab.count(css(".clashes button")) == 0
+      expect tab.count(css(".clashes button")) == 0 and not tab.is_visible("Correct S1's day")
       tab.close()
     }
 
@@ -161,6 +172,9 @@ test "a line that's still planned has no day to settle" {
     refusal = "That line hasn't been recorded as laid."
     expect town.chief.send(Server.laying_days.confirm(town.street, id, seen)) fails e
       and e.message == refusal
+    expect town.chief.send(
+      Server.laying_days.correct(town.street, id, seen, march(1), "Log")
+    ) fails e and e.message == refusal
   })
 }
 
@@ -197,4 +211,144 @@ test "the chief puts a mistyped day right, though it's in no clash" {
     expect diary_of(town)[0]
       == "Chief engineer corrected the day that S1 was laid from 1 Mar 1927 to 1 Mar 2027: “A slip in the year”"
   })
+}
+
+fn built(day: Str) -> List<Text> {
+  [
+    "S1's trench may have uncovered T1",
+    "S1 was laid on {day}, and T1 was laid on 20 Feb 2027. Neither can move now.",
+    "Built",
+  ]
+}
+
+test "the chief corrects the day from the clash, and clashes follow it, but nothing else does" {
+  play(() => {
+    town = Town()
+    id = backdate_sewer(town)
+    at_first = town.line(id)
+    tab = town.chief.open_tab(each("/clashes", "/streets/{town.street}"))
+    tab.click("Correct S1's day")
+    tab.type("Day it was laid", "2027-02-22")
+    tab.type("Reason", "Site log")
+    tab.click("Correct it")
+    expect tab.is_visible("S1's day is corrected.")
+    tab.close()
+    expect_clashes(town, built("22 Feb 2027"))
+    expect diary_of(town)[0]
+      == "Chief engineer corrected the day that S1 was laid from 19 Feb 2027 to 22 Feb 2027: “Site log”"
+
+    correct_day(town, town.chief, id, february(20))
+    expect_clashes(town, built("20 Feb 2027"))
+    correct_day(town, town.chief, id, february(18))
+    expect_clashes(town, [])
+    expect Line { ..town.line(id), laid: at_first.laid } == at_first
+  })
+}
+
+test "a line that's corrected to another's day still comes first if it was recorded first" {
+  play(() => {
+    town = Town()
+    id = town.place(town.omar, sewer)
+    town.lay(town.omar, id, february(22))
+    town.lay(town.salma, town.place(town.salma, duct), february(20))
+    correct_day(town, town.chief, id, february(20))
+    expect_clashes(town, [])
+  })
+}
+
+test "correcting the other line's day can leave a clash waiting" {
+  play(() => {
+    town = Town()
+    shallow = town.place(town.salma, duct)
+    town.lay(town.salma, shallow, february(10))
+    town.lay(town.omar, town.place(town.omar, sewer), february(19))
+    correct_day(town, town.chief, shallow, february(20))
+    expect_clashes(town, waiting)
+  })
+}
+
+test "a correction can be to any day from 1900 to today, even the one that it had" {
+  play(() => {
+    town = Town()
+    (id, day) = (backdate_sewer(town), each(first_of_1900, february(19), march(1)))
+    correct_day(town, town.chief, id, day)
+    expect town.line(id).laid?.day == day and town.line(id).laid?.is_vouched_for == true
+    expect diary_of(town)[0].contains("from 19 Feb 2027 to {calendar.written(day)}")
+  })
+}
+
+test "a correction that's refused is explained, and changes neither the clash nor the diary" {
+  play(() => {
+    town = Town()
+    _ = backdate_sewer(town)
+    (written, tab) = (diary_of(town), town.open_street(town.chief))
+    (day, reason, message) = each(
+      ("2027-03-02", "Site log", "That day hasn't come yet."),
+      ("1899-12-31", "Site log", too_early),
+      ("2027-02-22", " \u{a0} ", "Give a reason."),
+    )
+    tab.click("Correct S1's day")
+    tab.type("Day it was laid", day)
+    tab.type("Reason", reason)
+    tab.click("Correct it")
+    expect tab.has_text(css(".field-error"), message)
+    tab.close()
+    expect_clashes(town, waiting)
+    expect diary_of(town) == written
+  })
+}
+
+test "a chief's form keeps its day when another corrects it, and isn't saved unnoticed" {
+  play(() => {
+    (town, (other_chief, _)) = (Town(), invited("Laila", :chief))
+    id = town.place(town.omar, sewer)
+    town.lay(town.omar, id, february(19))
+    tab = town.chief.open_tab("/streets/{town.street}?line={id}")
+    tab.click("Correct S1's day")
+    tab.type("Reason", "It was right")
+    correct_day(town, other_chief, id, february(22))
+    wait(5s)
+    expect tab.value("Day it was laid") == "2027-02-19"
+      and tab.has_text(css("dialog"), "22 Feb 2027")
+    tab.click("Correct it")
+    expect town.line(id).laid?.day == february(22)
+    expect town.chief.send(
+      Server.laying_days.confirm(town.street, id, Seen.of(february(19)))
+    ) fails e and e.code == "changed_elsewhere"
+  })
+}
+
+test "of two corrections at once just one is saved, and neither undoes a handover" {
+  play(() => {
+    (town, (laila, _), (_, hany_id)) = (Town(), invited("Laila", :chief), invited("Hany", :sewer))
+    (id, seen) = (backdate_sewer(town), Seen.of(february(19)))
+    (chiefs, days) = ([town.chief, laila], [february(21), february(22)])
+    handing = Server.handover.hand_over(town.line(id).engineer_id, hany_id)
+    replies = simulate(only: [], () => tasks.map_index(3, i => {
+      if i == 2 { return laila.post_call(handing) }
+      chiefs[i].post_call(Server.laying_days.correct(town.street, id, seen, days[i], "Site log"))
+    }))
+
+    expect replies[..2].count(reply => reply.status() == 200) == 1
+    expect town.line(id).laid?.day == if replies[0].status() == 200 { days[0] } else { days[1] }
+    expect town.line(id).engineer == "Hany"
+    expect diary_of(town).count(entry => entry.contains("corrected")) == 1
+  })
+}
+
+// No call can save such a line now, so this begins from the tables.
+test "a line that was saved as laid in 1027 can be corrected, but not confirmed" {
+  (chief, mistyped) = (backend.fake_user("ann"), Date { ..march(1), year: 1027 })
+  var db = State {}, tx = saved_state.fake_tx("ann", march(1).start_of_day(), Role.chief.rank)
+  laid = Laying { day: mistyped, recorded_at: tx.now }
+  db.lines.put(("nile", "s1"), Private("omar", SavedLine {
+    service: :sewer,
+    number: 1,
+    plan: sewer,
+    laid,
+  }))
+
+  expect confirm(chief, edit db, edit tx, "nile", "s1", Seen.of(mistyped)) fails _
+  correct(chief, edit db, edit tx, "nile", "s1", Seen.of(mistyped), march(1), "A slip in the year")
+  expect access.lines_in(db, access.chief(tx), "nile")[0].laid?.day == march(1)
 }

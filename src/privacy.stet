@@ -33,6 +33,7 @@ pub type Call =
   | remove_line(Text, Text, Seen<Plan>)
   | record_laid(Text, Text, Seen<Plan>, Date)
   | confirm_day(Text, Text, Seen<Date>)
+  | correct_day(Text, Text, Seen<Date>, Date, laying_days.Reason)
   | hand_over(Text, Text)
 
 // Whatever is saved, each call gets the same refusal. Rank 0 is what everyone joins with.
@@ -73,6 +74,8 @@ fn send(user: User, edit db: State, edit tx: Tx, now: Now, take call: Call) {
     :record_laid(street, id, seen, day) =>
       lines.record_laid(user, edit db, edit tx, street, id, seen, day)
     :confirm_day(street, id, seen) => laying_days.confirm(user, edit db, edit tx, street, id, seen)
+    :correct_day(street, id, seen, day, reason) =>
+      laying_days.correct(user, edit db, edit tx, street, id, seen, day, reason)
     :hand_over(leaver, successor) =>
       _ = handover.hand_over(user, edit db, edit tx, leaver, successor)
   }

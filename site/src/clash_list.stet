@@ -4,7 +4,7 @@ import locale
 import ../../share/clashes { Clash }
 import ../../share/line { Line, earliest_day }
 import ../../share/section { Section, actual_gap }
-import ./laying_day { ConfirmDay }
+import ./laying_day { ConfirmDay, CorrectDay }
 import ./tags { LineLink, Tag }
 
 pub view ClashList(
@@ -37,6 +37,7 @@ pub view ClashList(
               if laying.day >= earliest_day {
                 <ConfirmDay street_id={section.id} line={clash.line} day={laying.day}/>
               }
+              <CorrectDay street_id={section.id} line={clash.line} day={laying.day}/>
             </div>
           }
         </div>

@@ -1,4 +1,4 @@
-// The selected line's figures, and what its engineer can do with it.
+// The selected line's figures, and what its engineer or the chief can do with it.
 import calls
 import icons { Icon }
 import time { Date }
@@ -9,10 +9,11 @@ import ../../share/line { Laying, Line }
 import ../../share/section { Section }
 import ../../src/lines
 import ./findings { TrenchFigures }
+import ./laying_day { CorrectDay }
 import ./layout { Field }
 import ./tags { LayingDay, Tag }
 
-pub view LinePanel(section: Section, line: Line, may_change: Bool, on.close) {
+pub view LinePanel(section: Section, line: Line, may_change: Bool, is_chief: Bool, on.close) {
   <div class="line-panel">
     <div class="row">
       <h2><Tag line={line}/>" "<bdi>{line.plan.name}</bdi></h2>
@@ -21,7 +22,10 @@ pub view LinePanel(section: Section, line: Line, may_change: Bool, on.close) {
       </p>
       <div class="row end">
         if may_change { <LineActions section={section} line={line}/> }
-        if line.is_laid() {
+        if line.laid is some(laying) {
+          if is_chief {
+            <CorrectDay street_id={section.id} line={line} day={laying.day}/>
+          }
           <span class="badge"><Icon name={icons.lock}/>"Can't be moved"</span>
         }
         <button class="ghost icon close" aria-label="Close {line.tag()}" on.click={on.close()}>

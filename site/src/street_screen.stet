@@ -67,6 +67,7 @@ view StreetScreen(id: Text, edit line: Text = "") at "/streets/{id}" in Shell {
           section={@section}
           line={chosen}
           may_change={@sheet.movable.has(chosen.id)}
+          is_chief={@me.is_chief}
           key={chosen.id}
           on.close={@line = ""}
         />
