@@ -1,8 +1,10 @@
 // Lines whose engineer has left, as the screens show them.
 import test_tabs { BrowserTab, css }
 import server/scenarios { wait }
+import ../share/line { Plan }
+import ../share/roles { Role }
 import ./main { play }
-import ./people { invited }
+import ./people { id_of, invited }
 import ./town { Town, duct, sewer }
 
 with scenarios, test_tabs
@@ -49,5 +51,56 @@ test "a line is marked while its engineer is disabled or in another role, until 
     expect [street, clashes, office].all(tab => not tab.screen().contains(mark))
     expect hany.open_tab("/clashes").texts(css("nav .badge, .clashes h3"))
       == ["1", "S1's trench would uncover T1"]
+  })
+}
+
+data Account { role: Role, is_disabled: Bool }
+
+fn Account.can_work_on(self, role: Role) -> Bool { @role == role and not @is_disabled }
+
+fn set_account(town: Town, name: Str, account: Account) {
+  id = id_of(town.chief, name)
+  town.chief.send(Server.people.set_role(id, account.role))
+  town.chief.send(Server.people.set_disabled(id, account.is_disabled))
+}
+
+// Omar has S1, which is laid, and S2, and from another job W1. Salma has T1. All four clash.
+fn mixed_town() -> Town {
+  town = Town()
+  town.lay(town.omar, town.place(town.omar, sewer))
+  _ = town.place(town.omar, Plan { ..sewer, position: 6.4 })
+  _ = town.place(town.salma, duct)
+  set_account(town, "Omar", Account { role: :water, is_disabled: false })
+  _ = town.place(town.omar, Plan { ..sewer, position: 5 })
+  town
+}
+
+test "whatever becomes of the accounts, just the lines that nobody answers for are marked" (
+  omar: Account,
+  salma: Account,
+) {
+  set_time_limit(2m)
+  play(() => {
+    town = mixed_town()
+    (street, office) = (town.open_street(invited("Dina").0), town.chief.open_tab("/"))
+    clashes = css("nav .badge, hgroup .badge, .clashes :is(h3, p)")
+    at_first = street.texts(clashes)
+    set_account(town, "Omar", omar)
+    set_account(town, "Salma", salma)
+    wait(5s)
+
+    var expected = List<Text>(), named = List<Text>()
+    if not omar.can_work_on(:sewer) { expected.extend(["S1", "S2"]) }
+    if not omar.can_work_on(:water) { expected.push("W1") }
+    named.extend(["Omar", expected.size.with_noun("line", "lines")])
+    if not salma.can_work_on(:telephone) {
+      expected.push("T1")
+      named.extend(["Salma", "1 line"])
+    }
+
+    expect marked(street, in_table) == expected.sorted()
+    expect Set.of(marked(street, in_clashes)) == Set.of(expected)
+    expect office.texts(css(".leavers li > div > *")) == named
+    expect street.texts(clashes) == at_first
   })
 }
