@@ -45,7 +45,7 @@ pub view CorrectDay(street_id: Text, line: Line, day: Date) {
         on.submit={
           await Server.laying_days.correct(street_id, line.id, @decision.seen, form)
           toasts.show("{line.tag()}'s day is corrected.", kind: :success)
-          @opened_with = none
+          if @opened_with == opened_with { @opened_with = none }
         }
       >
         <h2>"Correct the day that {line.tag()} was laid"</h2>
