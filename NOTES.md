@@ -15,9 +15,6 @@
 7. **Should a built clash outlast a change of figures?** It doesn't. If the chief narrows a gap or
    changes the ground, a clash between laid lines can go, and the old standards aren't kept. The
    alternative is to keep each trench as it was when its line was laid.
-8. **Who hears of a clash whose engineer has left?** Only the other engineer, the chief and the
-   observers, and no screen says that the line is waiting for a handover. The alternative is to mark
-   such lines, or to ask for a successor when an account is disabled or its role changes.
 9. **May two people have one name?** They may, and the diary and the clashes show only names. So
    someone who joins as "Omar" or "Chief engineer" reads as that person, once the chief gives them a
    role. The alternative is to refuse a name that's taken, or to let the chief change it.
@@ -83,7 +80,12 @@ Clashes:
 - Any other clash between two laid lines is still shown to both engineers, as "built", but isn't
   counted as open, since neither line can move.
 - New gaps, trench figures or ground apply at once to every line, including those that are laid.
-- An engineer whose role changes can't touch their old lines, which wait for the chief to hand over.
+- An engineer whose role changes can't touch their old lines.
+- A line, planned or laid, is marked "Waiting for a handover" while its engineer is disabled or
+  doesn't have its service's role. Everyone sees that in the tables of lines, the digging order,
+  the line's panel and each of its clashes. It doesn't say why, and changes no clash and no count.
+- The chief's Streets screen names each person who has such lines, with how many, and leads to the
+  handover.
 - A street holds up to 40 lines, and no two streets have the same name. Case, extra spaces and
   invisible marks don't make a name different, but another spelling does, such as ا for أ.
 - A new line's tag, such as W2, follows the highest of its service that's now in the street, so it

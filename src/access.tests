@@ -90,7 +90,7 @@ fn try_the_chiefs_calls(outsider: TestClient, street: Str) {
 // What a role may use follows `except`, so that a route that's added later is refused too.
 const own_account = "/_calls/account/* /_calls/reset/* /_calls/session /_calls/sign_out"
 const not_for_newcomers = "/_calls/* except {own_account}"
-const reading = "{own_account} /_calls/rulebook/get /_calls/sections/* /_calls/diary/page"
+const reading = "{own_account} /_calls/rulebook/get /_calls/sections/* /_calls/diary/page /_calls/handover/leavers"
 const not_for_observers = "/_calls/* except {reading}"
 const not_for_engineers = "{not_for_observers} /_calls/lines/* /_calls/diary/add_note"
 

@@ -1,14 +1,37 @@
 // When an engineer leaves, the chief gives their lines to another. Otherwise nobody could move
 // them, and their clashes would reach only one side.
 import calls
-import server/backend { Tx, User }
+import server/backend { Request, Tx, User }
+import server/members { Members }
 import server/private_rows { Private }
+import ../share/leaver { Leaver }
 import ../share/roles
 import ../share/services { Service }
-import ./access
+import ./access { Viewer }
 import ./account
 import ./diary
-import ./state { State, is_handover }
+import ./state { State, database, is_handover, works_on }
+
+// The people whose lines are waiting for a handover. A query that takes `db` can't read the
+// accounts, so this goes beside those that give the lines.
+export query leavers(user: User, request: Request) -> List<Leaver> {
+  (viewer, accounts) = (access.viewer(user), database.members())
+  database.read(request, db => leavers_in(db, viewer, accounts))
+}
+
+fn leavers_in(db: State, viewer: Viewer, accounts: Members) -> List<Leaver> {
+  lines = db.lines.all().values().map(stored => (stored.owner, access.open(viewer, stored).service))
+  waiting = lines.filter(((id, service)) => not works_on(accounts.get(id), service))
+  Set.of(waiting.map(it => it.0)).map(id => {
+    services = waiting.filter(it => it.0 == id).map(it => it.1)
+    Leaver {
+      id,
+      name: account.name_of(db, id),
+      services: Service.all.filter(service => services.has(service)),
+      line_count: services.size,
+    }
+  })
+}
 
 // Hands over the lines that are of the successor's service, and returns how many those were.
 export mutation hand_over(

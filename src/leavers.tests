@@ -3,8 +3,12 @@ import test_tabs { BrowserTab, css }
 import server/scenarios { wait }
 import ../share/line { Plan }
 import ../share/roles { Role }
+import ../share/street { Street }
+import ./handover
+import ./lines
 import ./main { play }
 import ./people { id_of, invited }
+import ./streets { nile_street }
 import ./town { Town, duct, sewer }
 
 with scenarios, test_tabs
@@ -102,5 +106,52 @@ test "whatever becomes of the accounts, just the lines that nobody answers for a
     expect Set.of(marked(street, in_clashes)) == Set.of(expected)
     expect office.texts(css(".leavers li > div > *")) == named
     expect street.texts(clashes) == at_first
+  })
+}
+
+test "the mark is in the line's panel, the digging order, the schedule and an unsaved clash" {
+  play(() => {
+    town = Town()
+    id = town.place(town.omar, sewer)
+    own_line = town.place(town.salma, duct)
+    set_account(town, "Omar", Account { role: :sewer, is_disabled: true })
+    tab = town.salma.open_tab("/streets/{town.street}?line={id}")
+    expect marked(tab, ".line-panel") == ["S1"]
+    expect marked(tab, ".dig-order li > div") == ["S1"]
+    tab.click("Select T1")
+    expect marked(tab, ".line-panel").is_empty()
+    tab.visit("/streets/{town.street}/{each("new", "lines/{own_line}")}")
+    expect marked(tab, in_clashes) == ["S1"]
+    tab.click("Schedule")
+    expect marked(tab, in_table) == ["S1"]
+    tab.click("Streets")
+    expect tab.count(css(".leavers")) == 0
+  })
+}
+
+test "what an engineer is sent doesn't say why a line is waiting" {
+  play(() => {
+    town = Town()
+    _ = town.place(town.omar, sewer)
+    set_account(town, "Omar", Account { role: :sewer, is_disabled: true })
+    if_disabled = town.salma.send(Server.handover.leavers())
+    set_account(town, "Omar", Account { role: each(:water, :observer), is_disabled: false })
+    expect town.salma.send(Server.handover.leavers()) == if_disabled and if_disabled.size == 1
+    expect not town.salma.post_call(Server.handover.leavers()).contains("@")
+  })
+}
+
+test "the chief's count covers every street, and what a handover leaves behind" {
+  play(() => {
+    (town, (_, hany_id)) = (mixed_town(), invited("Hany", :sewer))
+    palm_street = town.chief.send(Server.streets.add(Street { ..nile_street, name: "Palm Street" }))
+    _ = town.omar.send(Server.lines.place(palm_street, sewer))
+    set_account(town, "Omar", Account { role: :water, is_disabled: true })
+    office = town.chief.open_tab("/")
+    expect office.texts(css(".leavers li > div > *")) == ["Omar", "4 lines"]
+    _ = town.chief.send(Server.handover.hand_over(id_of(town.chief, "Omar"), hany_id))
+    wait(5s)
+    expect office.texts(css(".leavers li > div > *")) == ["Omar", "2 lines"]
+    expect marked(town.open_street(town.salma), in_table) == ["W1"]
   })
 }

@@ -2,7 +2,7 @@
 // calls this code.
 import calls { Edit, Seen }
 import time { Date }
-import server/backend { Now, Tx, User }
+import server/backend { Now, Request, Tx, User }
 import ../share/line { Plan }
 import ../share/standards { Standards }
 import ../share/street { Street }
@@ -34,6 +34,7 @@ pub type Call =
   | record_laid(Text, Text, Seen<Plan>, Date)
   | confirm_day(Text, Text, Seen<Date>)
   | correct_day(Text, Text, Seen<Date>, Date, laying_days.Reason)
+  | leavers
   | hand_over(Text, Text)
 
 // Whatever is saved, each call gets the same refusal. Rank 0 is what everyone joins with.
@@ -42,20 +43,21 @@ pub fn newcomers_learn_nothing(
   edit db: State,
   edit tx: Tx,
   now: Now,
+  request: Request,
   take call: Call,
 ) -> ProofOnly<Bool> fails nothing {
   claim result
 
   if user.role != 0 or tx.role != 0 { return proof_only(true) }
   expected = calls.forbidden("You've joined. Now ask the chief engineer to give you a role.")
-  send(user, edit db, edit tx, now, call) catch failure {
+  send(user, edit db, edit tx, now, request, call) catch failure {
     return proof_only(failure is calls.CallError(refusal) and identical(refusal, expected))
   }
 
   proof_only(false)
 }
 
-fn send(user: User, edit db: State, edit tx: Tx, now: Now, take call: Call) {
+fn send(user: User, edit db: State, edit tx: Tx, now: Now, request: Request, take call: Call) {
   match take call {
     :section(id) => _ = sections.get(user, db, now, id)
     :all_sections => _ = sections.all(user, db, now)
@@ -76,6 +78,7 @@ fn send(user: User, edit db: State, edit tx: Tx, now: Now, take call: Call) {
     :confirm_day(street, id, seen) => laying_days.confirm(user, edit db, edit tx, street, id, seen)
     :correct_day(street, id, seen, day, reason) =>
       laying_days.correct(user, edit db, edit tx, street, id, seen, day, reason)
+    :leavers => _ = handover.leavers(user, request)
     :hand_over(leaver, successor) =>
       _ = handover.hand_over(user, edit db, edit tx, leaver, successor)
   }

@@ -208,7 +208,7 @@ fn is_callers(line: Private<SavedLine>?, tx: saved_state.Tx) -> Bool {
 }
 
 // Whether this is an engineer of the service, who can sign in.
-fn works_on(account: members.Member?, service: Service) -> Bool {
+pub fn works_on(account: members.Member?, service: Service) -> Bool {
   member = account else return false
   roles.with_rank(member.role).service == service and not member.disabled and not member.invited
 }

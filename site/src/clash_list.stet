@@ -2,14 +2,16 @@
 import icons { Icon }
 import locale
 import ../../share/clashes { Clash }
+import ../../share/leaver { Leaver }
 import ../../share/line { Line, earliest_day }
 import ../../share/section { Section, actual_gap }
 import ./laying_day { ConfirmDay, CorrectDay }
-import ./tags { LineLink, Tag }
+import ./tags { HandoverMark, LineLink, Tag }
 
 pub view ClashList(
   section: Section,
   found: [Clash],
+  leavers: [Leaver],
   is_chief: Bool = false,
   has_links: Bool = true,
 ) {
@@ -25,11 +27,18 @@ pub view ClashList(
           <div class="row">
             for line in [clash.line, clash.other] {
               caption = "{line.plan.name} · {line.engineer}"
-              if has_links {
-                <LineLink street_id={section.id} line={line}>{caption}</LineLink>
-              } else {
-                <span><Tag line={line}/>" "<bdi>{caption}</bdi></span>
-              }
+              <span>
+                if has_links {
+                  <LineLink street_id={section.id} line={line}>{caption}</LineLink>
+                } else {
+                  <Tag line={line}/>" "<bdi>{caption}</bdi>
+                }
+                <HandoverMark
+                  leavers={leavers}
+                  engineer_id={line.engineer_id}
+                  service={line.service}
+                />
+              </span>
             }
           </div>
           if is_chief and clash.problem is :in_doubt and clash.line.laid is some(laying) {

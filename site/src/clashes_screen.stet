@@ -1,6 +1,7 @@
 // An engineer's own clashes in every street. The chief and observers get everyone's.
 import extra/data_table/pagination { Pagination }
 import ../../src/account
+import ../../src/handover
 import ../../src/sections
 import ./clash_list { ClashList }
 import ./drawing { Thumbnail }
@@ -8,6 +9,7 @@ import ./layout { Shell }
 
 view ClashesScreen(edit page: Int = 1) at "/clashes" in Shell {
   live shown = await Server.sections.my_clashes(max(1, @page))
+  live leavers = await Server.handover.leavers()
   live me = await Server.account.me()
 
   <title>"Clashes"</title>
@@ -26,7 +28,12 @@ view ClashesScreen(edit page: Int = 1) at "/clashes" in Shell {
       <section>
         <h2><a href="/streets/{section.id}"><bdi>{section.street.name}</bdi></a></h2>
         <div class="trouble">
-          <ClashList section={section} found={trouble.found} is_chief={@me.is_chief}/>
+          <ClashList
+            section={section}
+            found={trouble.found}
+            leavers={@leavers}
+            is_chief={@me.is_chief}
+          />
           <figure class="plate wide-only">
             <Thumbnail section={section} found={trouble.found}/>
           </figure>

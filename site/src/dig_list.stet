@@ -1,18 +1,23 @@
 // Who digs first in a street.
 import ../../share/dig_order
+import ../../share/leaver { Leaver }
 import ../../share/line { Line }
 import ../../share/section { Section }
-import ./tags { LayingDay, LineLink }
+import ./tags { HandoverMark, LayingDay, LineLink }
 
-pub view DigList(section: Section) {
+pub view DigList(section: Section, leavers: [Leaver]) {
   live order = dig_order.of(section)
 
   if section.lines.all(line => line.is_laid()) {
     <p class="muted">"There's nothing left to dig."</p>
   }
   <ol class="list dig-order">
-    for at, line in @order.in_turn { <DigRow section={section} line={line} turn="{at + 1}"/> }
-    for line in @order.stuck { <DigRow section={section} line={line} turn="?"/> }
+    for at, line in @order.in_turn {
+      <DigRow section={section} line={line} leavers={leavers} turn="{at + 1}"/>
+    }
+    for line in @order.stuck {
+      <DigRow section={section} line={line} leavers={leavers} turn="?"/>
+    }
   </ol>
   if not @order.stuck.is_empty() {
     <p class="alert warning">
@@ -21,7 +26,7 @@ pub view DigList(section: Section) {
   }
 }
 
-view DigRow(section: Section, line: Line, turn: Str) {
+view DigRow(section: Section, line: Line, leavers: [Leaver], turn: Str) {
   live diggers = section.lines.filter(it => not it.is_laid() and section.digs_through(it, line))
   live in_the_way = section.lines.filter(it => it.is_laid() and section.digs_through(line, it))
   live is_too_early = @diggers.any(digger => section.uncovers(digger, line))
@@ -30,7 +35,10 @@ view DigRow(section: Section, line: Line, turn: Str) {
     <b class="turn">{turn}</b>
     <div>
       <LineLink street_id={section.id} line={line}>{line.plan.name}</LineLink>
-      <small>{line.engineer}</small>
+      <small>
+        <bdi>{line.engineer}</bdi>
+        <HandoverMark leavers={leavers} engineer_id={line.engineer_id} service={line.service}/>
+      </small>
     </div>
     <p class="when">
       <LayingDay line={line} today={section.today}/>

@@ -2,11 +2,12 @@
 import locale
 import ../../share/clashes { Clash }
 import ../../share/fixes { Fix }
+import ../../share/leaver { Leaver }
 import ../../share/line { Line, Plan }
 import ../../share/section { Section }
 import ./clash_list { ClashList }
 
-pub view Findings(section: Section, line: Line, found: [Clash], on.fix: Plan) {
+pub view Findings(section: Section, line: Line, found: [Clash], leavers: [Leaver], on.fix: Plan) {
   live offered = fixes.find(section, line)
 
   <div class="columns halves">
@@ -25,7 +26,7 @@ pub view Findings(section: Section, line: Line, found: [Clash], on.fix: Plan) {
             <button class="small" on.click={on.fix(fix.plan)}>{describe(fix)}</button>
           }
         </div>
-        <ClashList section={section} found={found} has_links={false}/>
+        <ClashList section={section} found={found} leavers={leavers} has_links={false}/>
       }
     </section>
     <section><h2>"Its trench"</h2><TrenchFigures section={section} plan={line.plan}/></section>

@@ -5,20 +5,29 @@ import time { Date }
 import widgets/dialog
 import widgets/toasts
 import ../../share/clashes
+import ../../share/leaver { Leaver }
 import ../../share/line { Laying, Line }
 import ../../share/section { Section }
 import ../../src/lines
 import ./findings { TrenchFigures }
 import ./laying_day { CorrectDay }
 import ./layout { Field }
-import ./tags { LayingDay, Tag }
+import ./tags { HandoverMark, LayingDay, Tag }
 
-pub view LinePanel(section: Section, line: Line, may_change: Bool, is_chief: Bool, on.close) {
+pub view LinePanel(
+  section: Section,
+  line: Line,
+  leavers: [Leaver],
+  may_change: Bool,
+  is_chief: Bool,
+  on.close,
+) {
   <div class="line-panel">
     <div class="row">
       <h2><Tag line={line}/>" "<bdi>{line.plan.name}</bdi></h2>
       <p class="muted">
         <bdi>{line.engineer}</bdi>" · "<LayingDay line={line} today={section.today}/>
+        <HandoverMark leavers={leavers} engineer_id={line.engineer_id} service={line.service}/>
       </p>
       <div class="row end">
         if may_change { <LineActions section={section} line={line}/> }

@@ -3,10 +3,12 @@ import drafts
 import editing { Draft }
 import router
 import ../../share/clashes
+import ../../share/leaver { Leaver }
 import ../../share/line { Depth, Diameter, Line, Plan, Walls, next_number }
 import ../../share/section { Section }
 import ../../share/services { Service }
 import ../../src/account
+import ../../src/handover
 import ../../src/lines
 import ../../src/sections
 import ./dragging { MovableDrawing }
@@ -17,6 +19,7 @@ import ./tags { ClashCount }
 
 view NewLine(street_id: Text) at "/streets/{street_id}/new" in Shell {
   live sheet = await Server.sections.get(street_id)
+  live leavers = await Server.handover.leavers()
   live me = await Server.account.me()
 
   if @me.role.service is some(service) {
@@ -29,7 +32,7 @@ view NewLine(street_id: Text) at "/streets/{street_id}/new" in Shell {
       plan: first_guess(@sheet.section, service),
       laid: none,
     }
-    <LineForm section={@sheet.section} line={line} is_new={true} key={line.id}/>
+    <LineForm section={@sheet.section} line={line} leavers={@leavers} is_new={true} key={line.id}/>
   } else {
     <Locked street_id={street_id}>"Only a service's engineers place lines."</Locked>
   }
@@ -37,9 +40,10 @@ view NewLine(street_id: Text) at "/streets/{street_id}/new" in Shell {
 
 view MoveLine(street_id: Text, id: Text) at "/streets/{street_id}/lines/{id}" in Shell {
   live sheet = await Server.sections.get(street_id)
+  live leavers = await Server.handover.leavers()
 
   if @sheet.movable.has(id) and @sheet.section.line(id) is some(line) {
-    <LineForm section={@sheet.section} line={line} is_new={false} key={line.id}/>
+    <LineForm section={@sheet.section} line={line} leavers={@leavers} is_new={false} key={line.id}/>
   } else {
     <Locked street_id={street_id}>
       "Only your own lines can be moved, and only until they're laid."
@@ -74,7 +78,7 @@ fn first_guess(section: Section, service: Service) -> Plan {
   }
 }
 
-view LineForm(section: Section, line: Line, is_new: Bool) {
+view LineForm(section: Section, line: Line, leavers: [Leaver], is_new: Bool) {
   live saved: Plan? = if is_new { none } else { line.plan }
 
   // A draft follows what's saved. A new line's first guess is only a preset, so it stays put.
@@ -135,7 +139,13 @@ view LineForm(section: Section, line: Line, is_new: Bool) {
       <Legend>"Drag {line.tag()} to move it"</Legend>
     </figure>
     if @is_complete {
-      <Findings section={section} line={@trial} found={@found} on.fix={@draft.set(value)}/>
+      <Findings
+        section={section}
+        line={@trial}
+        found={@found}
+        leavers={leavers}
+        on.fix={@draft.set(value)}
+      />
     } else {
       <p class="alert">
         "Once every field is right and the line is inside the street, it will be checked."

@@ -9,7 +9,9 @@ import ../../src/handover
 import ../../src/people { Person }
 import ./layout { Field, Shell }
 
-view PeopleScreen() at "/people" in Shell {
+// `leaver` is the id of the person whose lines are being handed over, so that a link can lead
+// there.
+view PeopleScreen(edit leaver: Text = "") at "/people" in Shell {
   live everyone = await Server.people.list()
   live columns = [
     data_table.column("name", "Name"),
@@ -18,7 +20,6 @@ view PeopleScreen() at "/people" in Shell {
     data_table.actions_column("Actions"),
   ]
   live table = data_table.table(@everyone, person => person.id, @columns, default_sort: "role")
-  var leaver: Person? = none
 
   <title>"People"</title>
   <main class="flow">
@@ -32,14 +33,14 @@ view PeopleScreen() at "/people" in Shell {
       view cell(person, field) {
         match field {
           "role" => <RoleCell person={person}/>
-          "actions" => <PersonMenu person={person} on.hand_over={@leaver = person}/>
+          "actions" => <PersonMenu person={person} on.hand_over={@leaver = person.id}/>
           else => "{@table.cell_text(person, field)}"
         }
       }
     </data_table.DataTable>
     <section><h2>"Invite someone"</h2><InviteForm/></section>
-    if @leaver is some(leaver) {
-      <HandoverDialog leaver={leaver} everyone={@everyone} on.close={@leaver = none}/>
+    if @everyone.first_where(it => it.id == @leaver) is some(person) {
+      <HandoverDialog leaver={person} everyone={@everyone} key={person.id} on.close={@leaver = ""}/>
     }
   </main>
 }

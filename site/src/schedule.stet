@@ -4,22 +4,26 @@ import locale
 import time { Date }
 import extra/data_table { Query, column }
 import ../../share/clashes
+import ../../share/leaver { Leaver }
 import ../../share/line { Line }
 import ../../share/measures { Meters }
 import ../../share/section { Section }
 import ../../share/services { Service }
+import ../../src/handover
 import ../../src/sections
 import ./layout { Shell }
+import ./tags { HandoverMark }
 
 view ScheduleScreen() at "/schedule" in Shell {
   live town = await Server.sections.all()
+  live leavers = await Server.handover.leavers()
 
   <title>"Schedule"</title>
   <main class="flow">
     <header>
       <hgroup><h1>"Schedule"</h1><p>"Every line in the town, by its laying date."</p></hgroup>
     </header>
-    <LineTable streets={@town} is_whole_town={true}/>
+    <LineTable streets={@town} leavers={@leavers} is_whole_town={true}/>
   </main>
 }
 
@@ -32,6 +36,7 @@ data Row {
   service: Service,
   street_id: Text,
   street: Text,
+  engineer_id: Text,
   engineer: Text,
   position: Meters,
   depth: Meters,
@@ -53,6 +58,7 @@ fn rows_of(section: Section) -> List<Row> {
     service: line.service,
     street_id: section.id,
     street: section.street.name,
+    engineer_id: line.engineer_id,
     engineer: line.engineer,
     position: line.plan.position,
     depth: line.plan.depth,
@@ -68,13 +74,13 @@ fn status_of(line: Line, today: Date) -> Status {
   if line.is_laid() { :laid } else if line.is_overdue(today) { :overdue } else { :planned }
 }
 
-pub view LineTable(streets: [Section], is_whole_town: Bool) {
+pub view LineTable(streets: [Section], leavers: [Leaver], is_whole_town: Bool) {
   live rows = streets.flat_map(section => rows_of(section))
   live columns = [
     column("name", "Line", cell_class: "wrap", also_shows: ["tag"]),
     column("street", "Street", hidden: not is_whole_town, cell_class: "wrap"),
     column("service", "Service", filter: true, hidden: true),
-    column("engineer", "Engineer", filter: true),
+    column("engineer", "Engineer", filter: true, cell_class: "wrap"),
     column("position", "Position (m)", hidden: is_whole_town),
     column("depth", "Depth (m)"),
     column("size", "Size (mm)", hidden: is_whole_town),
@@ -101,6 +107,10 @@ pub view LineTable(streets: [Section], is_whole_town: Bool) {
         "name" => <a class="line-link" href="/streets/{row.street_id}?line={row.id}">
           <span class="tag {row.service.name}">{row.tag}</span>" "<bdi>{row.name}</bdi>
         </a>
+        "engineer" => <span>
+          <bdi>{text}</bdi>
+          <HandoverMark leavers={leavers} engineer_id={row.engineer_id} service={row.service}/>
+        </span>
         "status" => <span
           class="status"
           class.success={row.status is :laid}

@@ -3,6 +3,7 @@ import icons { Icon }
 import extra/zoomable { Zoomable }
 import ../../share/clashes
 import ../../src/account
+import ../../src/handover
 import ../../src/sections
 import ./clash_list { ClashList }
 import ./dig_list { DigList }
@@ -18,6 +19,7 @@ import ./tags { ClashCount }
 // The selected `line` is kept in the address, so that a link can point at one.
 view StreetScreen(id: Text, edit line: Text = "") at "/streets/{id}" in Shell {
   live sheet = await Server.sections.get(id)
+  live leavers = await Server.handover.leavers()
   live me = await Server.account.me()
   live section = @sheet.section
   live street = @section.street
@@ -66,6 +68,7 @@ view StreetScreen(id: Text, edit line: Text = "") at "/streets/{id}" in Shell {
         <LinePanel
           section={@section}
           line={chosen}
+          leavers={@leavers}
           may_change={@sheet.movable.has(chosen.id)}
           is_chief={@me.is_chief}
           key={chosen.id}
@@ -79,11 +82,13 @@ view StreetScreen(id: Text, edit line: Text = "") at "/streets/{id}" in Shell {
         if @found.is_empty() {
           <p class="alert success">"Nothing clashes in this street."</p>
         }
-        <ClashList section={@section} found={@found} is_chief={@me.is_chief}/>
+        <ClashList section={@section} found={@found} leavers={@leavers} is_chief={@me.is_chief}/>
       </section>
-      <section><h2>"Who digs first"</h2><DigList section={@section}/></section>
+      <section><h2>"Who digs first"</h2><DigList section={@section} leavers={@leavers}/></section>
     </div>
-    <section><h2>"Lines"</h2><LineTable streets={[@section]} is_whole_town={false}/></section>
+    <section>
+      <h2>"Lines"</h2><LineTable streets={[@section]} leavers={@leavers} is_whole_town={false}/>
+    </section>
     <section class="screen-only">
       <h2>"Diary"</h2><Diary street_id={id} may_write={@me.role.takes_part()}/>
     </section>

@@ -4,8 +4,10 @@ import locale
 import text_search
 import extra/data_table/pagination { Pagination }
 import ../../share/clashes
+import ../../share/leaver { Leaver }
 import ../../share/section { Section }
 import ../../src/account
+import ../../src/handover
 import ../../src/rulebook
 import ../../src/sections
 import ./drawing { Thumbnail }
@@ -17,6 +19,7 @@ view StreetsScreen() at "/" in Shell {
   live town = await Server.sections.all()
   live me = await Server.account.me()
   live book = await Server.rulebook.get()
+  live leavers = await Server.handover.leavers()
   var is_adding = false
 
   <title>"Streets"</title>
@@ -38,6 +41,7 @@ view StreetsScreen() at "/" in Shell {
         </span>
       </p>
     }
+    if @me.is_chief and not @leavers.is_empty() { <LeaverList leavers={@leavers}/> }
     if @town.is_empty() {
       <div class="empty">
         <p>"There are no streets yet."</p>
@@ -50,6 +54,28 @@ view StreetsScreen() at "/" in Shell {
       <StreetCards town={@town}/>
     }
   </main>
+}
+
+view LeaverList(leavers: [Leaver]) {
+  <div class="leavers card">
+    <h2>"Waiting for a handover"</h2>
+    <ul class="list">
+      for leaver in leavers {
+        <li>
+          <div>
+            <bdi>{leaver.name}</bdi><small>{leaver.line_count.with_noun("line", "lines")}</small>
+          </div>
+          <a
+            class="button small"
+            href="/people?leaver={leaver.id}"
+            aria-label="Hand over {leaver.name}'s lines"
+          >
+            "Hand over"
+          </a>
+        </li>
+      }
+    </ul>
+  </div>
 }
 
 view Totals(town: [Section]) {

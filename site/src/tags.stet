@@ -1,6 +1,7 @@
 // Small labels for a service or a line.
 import locale
 import time { Date }
+import ../../share/leaver { Leaver, are_waiting }
 import ../../share/line { Line }
 import ../../share/services { Service }
 
@@ -24,6 +25,12 @@ pub view LayingDay(line: Line, today: Date) {
     <span class="warning">"Overdue since {locale.date(line.plan.date)}"</span>
   } else {
     <span>"Due {locale.date(line.plan.date)}"</span>
+  }
+}
+
+pub view HandoverMark(leavers: [Leaver], engineer_id: Str, service: Service) {
+  if are_waiting(leavers, engineer_id, service) {
+    " "<span class="badge warning">"Waiting for a handover"</span>
   }
 }
 
