@@ -55,9 +55,9 @@ test "a note reaches the others at once, and older entries are a page away" {
   })
 }
 
-// Gives the street's diary a second page.
-fn fill_diary(town: Town) {
-  for number in 1..=10 {
+// With the entry that the street began with, ten notes give its diary a second page.
+fn fill_diary(town: Town, note_count: Int = 10) {
+  for number in 1..=note_count {
     town.chief.send(Server.diary.add_note(town.street, "Note {number}"))
   }
 }
@@ -74,6 +74,20 @@ test "a note can be finished after looking up an older entry, and then shows at 
     expect tab.value("Note") == "As we agreed"
     tab.click("Add note")
     expect tab.texts(css(".diary p"))[0] == "Omar As we agreed"
+  })
+}
+
+test "the keyboard's focus stays on Older, or on Newest at the last page" {
+  play(() => {
+    town = Town()
+    fill_diary(town, note_count: 25)
+    tab = town.open_street(town.omar)
+    tab.focus("Older")
+    for (number, focused) in [(15, "Older"), (5, "Newest"), (25, "Older")] {
+      tab.press("enter")
+      expect tab.texts(css(".diary p"))[0] == "Chief engineer Note {number}"
+      expect tab.is_focused(focused)
+    }
   })
 }
 
