@@ -56,7 +56,7 @@ test "a note reaches the others at once, and older entries are a page away" {
 }
 
 // With the entry that the street began with, ten notes give its diary a second page.
-fn fill_diary(town: Town, note_count: Int = 10) {
+pub fn fill_diary(town: Town, note_count: Int = 10) {
   for number in 1..=note_count {
     town.chief.send(Server.diary.add_note(town.street, "Note {number}"))
   }
