@@ -73,6 +73,8 @@ Clashes:
 - Midnight doesn't change the date in "Record as laid", or in a new line's form once it's begun.
 - The digging order gives each turn to the line with the earliest date, even an overdue one, that
   isn't waiting for another's trench.
+- After Older or Newest in a diary, the keyboard's focus is on Older, or on Newest if there's no
+  older page, unless the reader has gone to a field meanwhile.
 - A line that's already in the ground is placed first, and then recorded with the day it was laid.
 - Two laid lines have an open clash, which waits for the chief, while one's trench passes through
   the other by today's figures, its day is the earlier but it was recorded after, and the chief has

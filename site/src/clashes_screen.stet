@@ -13,7 +13,9 @@ view ClashesScreen(edit page: Int = 1) at "/clashes" in Shell {
   live me = await Server.account.me()
 
   <title>"Clashes"</title>
-  <main class="flow">
+
+  // This takes the focus from a clash that goes when the chief settles it.
+  <main class="flow" tabindex="-1">
     <header>
       <hgroup>
         <h1>

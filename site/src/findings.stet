@@ -11,7 +11,8 @@ pub view Findings(section: Section, line: Line, found: [Clash], leavers: [Leaver
   live offered = fixes.find(section, line)
 
   <div class="columns halves">
-    <section>
+    // This takes the focus from a suggestion's button, which goes when it's pressed.
+    <section tabindex="-1">
       <h2>"If you save this"</h2>
       if found.is_empty() {
         <p class="alert success">"{line.tag()} clashes with nothing."</p>

@@ -1,5 +1,6 @@
 // A street's diary, with a form for adding a note.
 import avatar { Avatar }
+import calls
 import widgets/relative_time { RelativeTime }
 import ../../src/diary { Entry }
 
@@ -13,17 +14,28 @@ pub view Diary(street_id: Text, may_write: Bool) {
 view Entries(street_id: Text, edit cursor: Text) {
   live loaded = Server.diary.page(street_id, @cursor)
 
-  shown = @loaded else return
+  // The last page stays while the next one loads, so that Older isn't taken from under the focus.
+  live kept = calls.keep_previous(@loaded)
+
+  action turn_to(wanted: Text) {
+    restart if running
+
+    @cursor = wanted
+    await until @loaded is not none
+    Window.focus(if @loaded?.older is none { "diary-newest" } else { "diary-older" })
+  }
+
+  shown = @kept.value else return
 
   <ul class="diary">
     for entry in shown.entries { <EntryRow entry={entry}/> }
   </ul>
   <div class="row">
     if @cursor != "" {
-      <button class="small" on.click={@cursor = ""}>"Newest"</button>
+      <button id="diary-newest" class="small" on.click={turn_to("")}>"Newest"</button>
     }
     if shown.older is some(older) {
-      <button class="small" on.click={@cursor = older}>"Older"</button>
+      <button id="diary-older" class="small" on.click={turn_to(older)}>"Older"</button>
     }
   </div>
 }

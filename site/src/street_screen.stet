@@ -51,7 +51,9 @@ view StreetScreen(id: Text, edit line: Text = "") at "/streets/{id}" in Shell {
     if @is_editing {
       <EditStreetDialog section={@section} key={id} on.close={@is_editing = false}/>
     }
-    <figure class="plate">
+
+    // With a tabindex, an element takes the focus from a button in it that goes when it's pressed.
+    <figure class="plate" tabindex="-1">
       <Zoomable label="Drawing">
         <Drawing
           section={@section}
@@ -77,7 +79,7 @@ view StreetScreen(id: Text, edit line: Text = "") at "/streets/{id}" in Shell {
       }
     </figure>
     <div class="columns halves">
-      <section>
+      <section tabindex="-1">
         <h2>"Clashes"</h2>
         if @found.is_empty() {
           <p class="alert success">"Nothing clashes in this street."</p>
