@@ -4,7 +4,7 @@ import calls
 import server/backend { Request, Tx, User }
 import server/members { Members }
 import server/private_rows { Private }
-import ../share/leaver { Leaver }
+import ../share/leaver { Leaver, are_waiting }
 import ../share/roles
 import ../share/services { Service }
 import ./access { Viewer }
@@ -20,17 +20,34 @@ export query leavers(user: User, request: Request) -> List<Leaver> {
 }
 
 fn leavers_in(db: State, viewer: Viewer, accounts: Members) -> List<Leaver> {
-  lines = db.lines.all().values().map(stored => (stored.owner, access.open(viewer, stored).service))
-  waiting = lines.filter(((id, service)) => not works_on(accounts.get(id), service))
-  Set.of(waiting.map(it => it.0)).map(id => {
-    services = waiting.filter(it => it.0 == id).map(it => it.1)
-    Leaver {
-      id,
-      name: account.name_of(db, id),
-      services: Service.all.filter(service => services.has(service)),
-      line_count: services.size,
+  claim every key: (Text, Text) {
+    every service: Service {
+      if db.lines.row(key) is some(stored) and state.is_of_service(stored, service) {
+        are_waiting(result, stored.owner, service) == has_left(accounts, stored.owner, service)
+      }
     }
+  }
+
+  lines = db.lines.all().values().map(stored => (stored.owner, access.open(viewer, stored).service))
+  by_person(db, lines.filter(((id, service)) => not works_on(accounts.get(id), service)))
+}
+
+// `waiting` has the engineer and the service of each line.
+fn by_person(db: State, waiting: [(Text, Service)]) -> List<Leaver> {
+  claim every line: (Text, Service) { are_waiting(result, line.0, line.1) == waiting.has(line) }
+
+  Set.of(waiting.map(it => it.0)).into_list().map(id => Leaver {
+    id,
+    name: account.name_of(db, id),
+    services: Service.all.filter(service => waiting.has((id, service))),
+    line_count: waiting.count(it => it.0 == id),
   })
+}
+
+// Whether this person can't sign in, or isn't an engineer of the service.
+spec fn has_left(accounts: Members, id: Text, service: Service) -> Bool {
+  member = accounts.get(id) else return true
+  member.disabled or member.invited or roles.with_rank(member.role).service != service
 }
 
 // Hands over the lines that are of the successor's service, and returns how many those were.

@@ -243,7 +243,9 @@ fn State.has_room(self, street_id: Str, stored: Private<SavedLine>) -> Bool {
 // Whether each of the street's laid lines was recorded before this time.
 pub fn State.all_laid_before(self, street_id: Str, time: Moment) -> Bool {
   claim result == every key: (Text, Text) {
-    if key.0 == street_id and laying_of(@lines.row(key)) is some(laying) {
+    if key.0 == street_id
+        and @lines.row(key) is some(stored)
+        and contents(stored).laid is some(laying) {
       laying.recorded_at < time
     }
   }
