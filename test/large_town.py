@@ -6,6 +6,7 @@ import os
 import re
 import subprocess
 import time
+from datetime import date, timedelta
 from pathlib import Path
 
 STREETS, LINES_IN_EACH, LINES_IN_FULL_STREET = 300, 10, 40
@@ -98,6 +99,33 @@ def check_crowded_town(chief, mona):
         assert (len(first_page["troubles"]), first_page["page_count"]) == (10, 31)
 
 
+def check_days_in_doubt(chief, mona):
+    """Lays the full street's lines, each on the day before the last, and then settles their days."""
+    [street] = [it for it in mona.call("sections/all") if it["street"]["name"] == "Full Street"]
+    pairs = LINES_IN_FULL_STREET * (LINES_IN_FULL_STREET - 1) // 2
+    elsewhere = chief.call("sections/my_open_count") - 2 * pairs
+    days = [str(date(2020, 3, 1) - timedelta(days=i)) for i in range(LINES_IN_FULL_STREET)]
+    for line, day in zip(street["lines"], days):
+        mona.call("lines/record_laid", street_id=street["id"], id=line["id"], seen=line["plan"], day=day)
+    assert chief.call("sections/my_open_count") == elsewhere + pairs
+
+    for line, day in zip(street["lines"], days):
+        seen = dict(street_id=street["id"], id=line["id"], seen=day)
+        chief.call("laying_days/confirm", **seen)
+        chief.call("laying_days/correct", **seen, day="2020-03-01", reason="🚧" * 10_000)
+    assert chief.call("sections/my_open_count") == elsewhere
+    assert len(mona.call("diary/page", street_id=street["id"], cursor="")["entries"]) == 10
+
+
+def check_leaver(chief):
+    [mona] = [it for it in chief.call("people/list") if it["role"] == "water"]
+    chief.call("people/set_disabled", id=mona["id"], is_disabled=True)
+    began = time.monotonic()
+    leavers = chief.call("handover/leavers")
+    print(f"The lines that wait for a handover were counted in {time.monotonic() - began:.3f} s.")
+    assert [it["line_count"] for it in leavers] == [(STREETS + 1) * LINES_IN_FULL_STREET]
+
+
 settings = dict(os.environ, ADMIN_EMAIL="chief@example.com", ADMIN_PASSWORD=PASSWORD, SMTP="log")
 with LOG.open("w") as log:
     server = subprocess.Popen([os.environ["PROGRAM"]], env=settings, stdout=log, stderr=log)
@@ -106,6 +134,8 @@ try:
     mona = invite_engineer(chief)
     check_large_town(chief, mona)
     check_crowded_town(chief, mona)
+    check_days_in_doubt(chief, mona)
+    check_leaver(chief)
 finally:
     server.terminate()
     server.wait()
