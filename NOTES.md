@@ -2,22 +2,9 @@
 
 ## Open questions
 
-1. **What if a trench passes through a line that isn't shallower?** The brief only names shallower
-   lines, but a trench can as well cut a neighbor at its own depth. That counts as a clash too. If
-   each of two trenches passes through the other's line, both engineers are told that no order works.
-2. **Is the same day "before"?** Not for plans: two lines planned for one day clash if either has to
-   go first. Of two lines that were laid on one day, the one recorded first counts as first.
-4. **Which code of practice applies?** The brief names none. The gaps and trench figures that a new
-   server starts with are placeholders, and the Streets and Standards screens say so until
-   the chief has saved them.
-5. **How is a gap measured?** As the shortest distance between the outsides of two lines, in any
-   direction. There are no separate sideways and vertical gaps, and one set covers the whole town.
-7. **Should a built clash outlast a change of figures?** It doesn't. If the chief narrows a gap or
-   changes the ground, a clash between laid lines can go, and the old standards aren't kept. The
-   alternative is to keep each trench as it was when its line was laid.
-9. **May two people have one name?** They may, and the diary and the clashes show only names. So
-   someone who joins as "Omar" or "Chief engineer" reads as that person, once the chief gives them a
-   role. The alternative is to refuse a name that's taken, or to let the chief change it.
+1. **May a chief vouch for a day that they typed themselves?** They may. An engineer who is later
+   made a chief can confirm or correct their own old record, and the diary shows both entries under
+   their name. The alternative is to need another chief, which a town may not have.
 
 ## Rules that always hold
 
@@ -57,11 +44,19 @@ Clashes:
 - The chief can correct any laid line's day, to one from 1 January 1900 to today, with a reason that
   isn't blank. The diary gives both days and the reason. Clashes follow the new day at once, and
   nothing else about the line changes, not even when it was recorded.
-- The chief confirms a day, and not a clash, so none of that line's clashes waits again. A correction
-  to the same day has that effect too. A saved day before 1900 can only be corrected.
+- The chief confirms a day, and not a clash, so no clash waits on that line's day again. Nor does
+  one after a correction, even to the same day. A saved day before 1900 can only be corrected.
 - A clash is a warning. It doesn't stop a line from being saved or recorded as laid.
 - A line's position is from the street's left boundary to its center. Its depth is from the surface
   to its top, and its size is its outside diameter. Widening a street adds ground on the right.
+- A gap is the shortest distance between the outsides of two lines, in any direction. One set of
+  gaps covers the whole town.
+- The gaps and trench figures that a new server starts with are placeholders, from no code of
+  practice. The Streets and Standards screens say so until the chief has saved them.
+- A trench clashes with any line that it passes through, even one that isn't shallower. If each of
+  two planned trenches passes through the other's line, both engineers are told that no order works.
+- Two lines planned for one day clash if either has to go first. Of two lines that were laid on one
+  day, the one recorded first counts as first, even after a correction.
 - A trench's floor is the line's size plus the working room on each side, and lies the bedding's
   thickness under the line. Its walls slope as the street's ground needs, or are upright if shored.
 - Exactly the required gap is enough, and a trench that only touches a line doesn't uncover it.
@@ -82,6 +77,7 @@ Clashes:
 - Any other clash between two laid lines is still shown to both engineers, as "built", but isn't
   counted as open, since neither line can move.
 - New gaps, trench figures or ground apply at once to every line, including those that are laid.
+  The old figures aren't kept, so a clash between laid lines can go, or come back.
 - An engineer whose role changes can't touch their old lines.
 - A line, planned or laid, is marked "Waiting for a handover" while its engineer is disabled or
   doesn't have its service's role. Everyone sees that in the tables of lines, the digging order,
@@ -90,6 +86,7 @@ Clashes:
   handover.
 - A street holds up to 40 lines, and no two streets have the same name. Case, extra spaces and
   invisible marks don't make a name different, but another spelling does, such as ا for أ.
+- Two people may have one name, and the diary and the clashes show only names.
 - A new line's tag, such as W2, follows the highest of its service that's now in the street, so it
   may be one that the diary has used for a line that was removed.
 - A handover takes all of a person's lines that are of the new engineer's service, in every street.

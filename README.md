@@ -3,10 +3,10 @@
 A web app in which a new town's water, sewer, power and telephone engineers share each street's cross-section. It draws the section to scale, sizes each trench, marks the lines that are too close or would be uncovered, and says who has to dig first.
 
 - **Engineers** type or drag their own lines into place. They see any clash before they save, with a date, a shored trench or a position that would clear it, if one is found. Each clash is put to both of its engineers, who can settle it in the street's diary.
-- **The chief engineer** adds the streets, sets the gaps and the trench figures, and gives roles.
+- **The chief engineer** adds the streets, sets the gaps and the trench figures, and gives roles. They also confirm or correct the day that a line was laid, and hand over the lines of anyone who has left.
 - **Observers,** such as a contractor, can read and print it all.
 
-[NOTES.md](NOTES.md) has the rules, and the questions that the brief leaves open.
+[NOTES.md](NOTES.md) has the rules, and what the brief leaves open.
 
 ## Starting it
 
@@ -20,8 +20,9 @@ To check a change, run `stet prove --thorough` and `stet test --thorough --scrip
 
 Of every change that the server saves, and also checked as each is saved (src/state.stet):
 
-- Only a line's own engineer places, moves or removes it. The chief can change whose it is, and nothing else about it, and only to an engineer of its service who can sign in.
-- A laid line is never moved or removed. None is laid on a day after today, and no plan is given a date before today. A street's lines keep the order in which they were recorded as laid.
+- Only a line's own engineer places, moves or removes it. The chief can change whose it is, and only to an engineer of its service who can sign in, or the day that it was laid, and nothing else about it.
+- A laid line is never moved, resized, removed or made a plan again. None is given a day after today or before 1900, and no plan is given a date before today. A street's lines keep the order in which they were recorded as laid.
+- Only the chief confirms or changes a laid line's day, and the street's diary gains an entry each time. What that entry says is only tested.
 - Only the chief changes the standards or the streets. No change leaves a line outside its street, puts over 40 lines in one, or gives two streets the same name.
 - A diary is only added to, and only under the writer's own account.
 
@@ -30,6 +31,7 @@ Of the server's replies (src/sections.stet, src/handover.stet and src/privacy.st
 - Anyone with a role gets any street that they ask for, or all of them, with every line and the chief's figures as they're saved.
 - An engineer's list has every clash of their lines, in every street, each once, and no others. The chief's and an observer's have all of the town's. It's sent ten streets to a page, and the count in the bar is the number of open clashes on all of its pages.
 - A handover takes all of the leaver's lines of the new engineer's service, and no others.
+- A line is reported as waiting for a handover exactly when its engineer can't sign in, or doesn't have its service's role.
 - Someone who has joined and has no role gets the same refusal, whatever is saved, from each call that's listed in privacy.stet. Those are all that touch streets, lines, standards or diaries today.
 
 Of what the words mean, against definitions that call none of the code (share/meaning.stet):
@@ -38,16 +40,18 @@ Of what the words mean, against definitions that call none of the code (share/me
 - A trench passes through a line exactly when some point is in both, with the floor and walls that NOTES.md describes. A line is inside its street exactly when all of it is.
 - A gap that's worked out is the true one rounded down to a centimeter, and a trench's figures are the true ones rounded up.
 - A laid line comes before a planned one. Two laid lines go by their days, and then by which was recorded first. A plan comes before another if it's due on an earlier day, and the other is due after today.
+- A clash waits for the chief exactly when a laid line's trench passes through another laid line, its day is the earlier but it was recorded after, and the chief has neither confirmed nor corrected that day.
 
 Of the checks on a section, for any lines (share/):
 
-- Every pair that's too close, or dug in the wrong order, is a clash of the right kind, and no clash is made up. A clash is open unless both of its lines are laid.
+- Every pair that's too close, or dug in the wrong order, is a clash of the right kind, and no clash is made up. A clash between two laid lines is open only if it waits for the chief, and any other is always open.
 - A planned trench through a laid line is an open clash for both engineers, whatever its date, and says which line would be uncovered. Only two plans can have "no order".
+- If a trench passes through a line that was recorded as laid before its own, both engineers have a clash, open or built, whatever day is given, until the chief confirms or corrects that day.
 - The digging order has each planned line once, in its turn or as stuck, and no line's turn digs through an earlier one. A line is only stuck if it's in a stuck line's trench.
 - A line only goes behind one that's due later if it's waiting for a trench. With no open clash, nothing is stuck and the order is by date. Two lines that have no order are both stuck.
 - A suggested change leaves the line inside the street, with no clash, since each suggestion is checked before it's offered. It changes just the thing that it names, and never to a past date.
 
-The proofs take an engineer's word for the day that a line was laid. They stop at what the server's functions return, and say nothing of a call that panics. They trust Stet's store, and that sign-in finds the right person. Rows that another release saved are only checked for lying inside their street, at a start.
+The proofs take an engineer's word for where a line is and for its trench's walls, and the chief's for a day. They stop at what the server's functions return, and say nothing of a call that panics. They trust Stet's store, and that sign-in finds the right person. Rows that another release saved are only checked for lying inside their street, at a start.
 
 ## What's only checked as it runs
 
@@ -55,9 +59,9 @@ As each change is saved: only the chief gives roles, or sets someone else's name
 
 ## What's only tested
 
-- Everything that a screen shows, and that the page passes the checks the right lines.
-- That today is Cairo's, and the engineer's name that's sent with each line.
-- That a change that's allowed is accepted, is saved as it was asked for and is written in the diary, and the wording of its refusals.
+- Everything that a screen shows, where the keyboard's focus goes, and that the page passes the checks the right lines.
+- That today is Cairo's, the engineer's name that's sent with each line, and how many lines each person has waiting for a handover.
+- That a change that's allowed is accepted, is saved as it was asked for and is written in the diary, that a correction needs a reason, and the wording of refusals.
 - Which street names count as the same, and that the streets with the most open clashes come first.
 - That a suggestion is found, and is the nearest.
 - That a visitor learns nothing of a line, that a call that's added later refuses those with no role, and that only the chief sees email addresses. The compiler does check that no query can open a line without the test of who is asking, and that only the chief's list goes through all the accounts.
