@@ -60,7 +60,7 @@ view LeaverList(leavers: [Leaver]) {
   <div class="leavers card">
     <h2>"Waiting for a handover"</h2>
     <ul class="list">
-      for leaver in leavers {
+      for leaver in by_name(leavers) {
         <li>
           <div>
             <bdi>{leaver.name}</bdi><small>{leaver.line_count.with_noun("line", "lines")}</small>
@@ -76,6 +76,11 @@ view LeaverList(leavers: [Leaver]) {
       }
     </ul>
   </div>
+}
+
+fn by_name(take leavers: List<Leaver>) -> List<Leaver> {
+  locale.sort_by(edit leavers, leaver => leaver.name)
+  leavers
 }
 
 view Totals(town: [Section]) {
