@@ -2,9 +2,9 @@
 
 ## Open questions
 
-1. **May a chief vouch for a day that they typed themselves?** They may. An engineer who is later
-   made a chief can confirm or correct their own old record, and the diary shows both entries under
-   their name. The alternative is to need another chief, which a town may not have.
+1. **Should the timetable leave a line alone once its work is under way?** It doesn't. The deepest
+   trench goes first, so a shallower one whose first day has passed can be offered a later date, as
+   if it weren't open yet. The app isn't told when digging really begins.
 
 ## Rules that always hold
 
@@ -33,11 +33,19 @@ Lines:
 Clashes:
 
 - Two lines that are nearer than the chief's gap for their services are marked as too close.
-- A line must be laid before any line that its trench would pass through, or both engineers see the
-  clash.
+- A line must be laid before the first day of work on any line that its trench would pass through,
+  or both engineers see the clash.
+- Two planned trenches are never due to be open on one day, nearer than the chief allows, without
+  both engineers seeing a clash.
 - No day that an engineer types can, without the chief, hide that their trench passes through a line
   that was already recorded as laid.
 - The digging order never has someone dig through a line that it put in the ground earlier.
+
+The timetable:
+
+- Once all the proposed dates are taken, in any order, those lines have no clash of dates with each
+  other. Taking one changes no other proposed date.
+- Only a line's own engineer takes its date, and no date changes by itself.
 
 ## Other rules
 
@@ -46,6 +54,7 @@ Clashes:
   nothing else about the line changes, not even when it was recorded.
 - The chief confirms a day, and not a clash, so no clash waits on that line's day again. Nor does
   one after a correction, even to the same day. A saved day before 1900 can only be corrected.
+- A chief may vouch for a day that they typed themselves, as an engineer.
 - A clash is a warning. It doesn't stop a line from being saved or recorded as laid.
 - A line's position is from the street's left boundary to its center. Its depth is from the surface
   to its top, and its size is its outside diameter. Widening a street adds ground on the right.
@@ -55,19 +64,38 @@ Clashes:
   practice. The Streets and Standards screens say so until the chief has saved them.
 - A trench clashes with any line that it passes through, even one that isn't shallower. If each of
   two planned trenches passes through the other's line, both engineers are told that no order works.
-- Two lines planned for one day clash if either has to go first. Of two lines that were laid on one
-  day, the one recorded first counts as first, even after a correction.
+- A line has 1 to 365 days of work, and 1 until that's changed. They're calendar days, and its laying
+  date is the last. The first may be in the past. A laid line keeps the number, but its trench is
+  closed, and its clashes go by the day that it was laid.
+- Two planned lines are "open together" if they share a day of work, neither trench passes through
+  the other's line, and less ground lies between the trenches' true edges at the surface than the
+  chief has set. That's 0 to 10 m, and 1 m until it's changed. Exactly that much is enough. The clash
+  gives the shared days, and the ground that's left or that the trenches overlap.
+- A suggested change clears every kind of clash, and keeps the days of work.
+- Of two lines that were laid on one day, the one recorded first counts as first, even after a
+  correction.
 - A trench's floor is the line's size plus the working room on each side, and lies the bedding's
   thickness under the line. Its walls slope as the street's ground needs, or are upright if shored.
 - Exactly the required gap is enough, and a trench that only touches a line doesn't uncover it.
-- Gaps are shown rounded down to the centimeter, and trenches rounded up.
+- Gaps and the ground between trenches are shown rounded down to the centimeter, and trenches
+  rounded up.
 - "Today" is the date in Cairo. A laying date can't be set in the past. A line that's overdue keeps
-  its date, but clashes are worked out as if it will be laid today.
+  its date and its first day, and its days of work run on to today.
 - A line that's being placed or moved is kept on the engineer's device, even through a sign-out,
   until they save, cancel or discard it.
 - Midnight doesn't change the date in "Record as laid", or in a new line's form once it's begun.
-- The digging order gives each turn to the line with the earliest date, even an overdue one, that
-  isn't waiting for another's trench.
+- The digging order gives each turn to the line with the earliest first day, even an overdue one,
+  that isn't waiting for another's trench.
+- The timetable takes next the line with the deepest trench floor, of those that no remaining line's
+  trench passes through, and of equals the one further left. It proposes the earliest laying date,
+  no earlier than the line's own or today, with no clash of dates with the lines before it at their
+  proposed dates. A clash of dates is a planned trench out of turn, or two that are open together.
+- A line that's stuck in the digging order gets no date, holds up no other, and says why. A line
+  whose date would fall after 31 December 9999 gets none either. The street's finish is the last
+  proposed date, and says when it leaves lines out.
+- A line that's too close to another, or whose trench passes through a laid line, gets a date, but
+  is marked as still clashing. A clash of dates with a stuck line is only in the list of clashes.
+- Taking a proposed date is an ordinary edit, of the laying date alone.
 - After Older or Newest in a diary, the keyboard's focus is on Older, or on Newest if there's no
   older page, unless the reader has gone to a field meanwhile.
 - A line that's already in the ground is placed first, and then recorded with the day it was laid.
