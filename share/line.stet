@@ -14,6 +14,7 @@ const most_depth: Meters = 12
 pub type Position = Meters where 0 <= it <= 60, "Enter a position inside the street."
 pub type Depth = Meters where least_depth <= it <= most_depth, "Enter a depth from 0.1 to 12 m."
 pub type Diameter = Int where 10 <= it <= 3_000, "Enter a size from 10 to 3,000 mm."
+pub type WorkDays = Int where 1 <= it <= 365, "Enter a whole number of days from 1 to 365."
 
 pub table Walls | label: Str {
   sloped        | "Sloped"
@@ -28,6 +29,7 @@ pub data Plan {
   size: Diameter,      // outside, in millimeters
   walls: Walls,
   date: Date,
+  work_days: WorkDays = 1,  // of which `date` is the last
 }
 
 // A diameter in millimeters is a radius in ticks.

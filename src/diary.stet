@@ -67,7 +67,7 @@ pub fn record_changes(
 }
 
 pub fn plan_facts(plan: Plan) -> List<Fact> {
-  Plan { name, position, depth, size, walls, date } = plan
+  Plan { name, position, depth, size, walls, date, work_days } = plan
   [
     Fact("name", "“{name}”"),
     Fact("position", "{position} m"),
@@ -75,6 +75,7 @@ pub fn plan_facts(plan: Plan) -> List<Fact> {
     Fact("size", "{size} mm"),
     Fact("walls", walls.name),
     Fact("laying date", calendar.written(date)),
+    Fact("days of work", "{work_days}"),
   ]
 }
 

@@ -183,7 +183,7 @@ test "an engineer records a line as laid, and it can't be moved again" {
     expect not tab.is_visible("Move or edit") and not tab.is_visible("Record as laid")
     tab.press_in("Select S1", "enter")
     expect tab.texts(css(".line-panel dd"))
-      == ["6.00 m", "2.70 m", "200 mm", "3.70 m", "0.70 m", "3.00 m", "Sloped"]
+      == ["6.00 m", "2.70 m", "200 mm", "1", "3.70 m", "0.70 m", "3.00 m", "Sloped"]
     expect tab.is_visible("Move or edit")
 
     tab.click("Record as laid")
@@ -247,6 +247,7 @@ test "a line is recorded with the day that its dialog showed, even if midnight c
 
 const plan_labels: List<Text> = [
   "What it is", "Position (m)", "Depth (m)", "Size (mm)", "Trench walls", "Laying date",
+  "Days of work",
 ]
 
 type Form = placing | moving | recording

@@ -145,20 +145,20 @@ test "the schedule has every line by its date, and leads to the line's street" {
     wait(48h)
     tab = town.chief.open_tab("/schedule")
     expect table_rows(tab) == [
-      "W2 Irrigation | Nile Street | Mona | 1.00 | 1.92 | 1 Mar 2027 | Laid | 0",
-      "S1 Foul sewer | Market Avenue | Omar | 2.70 | 8.50 | 1 Mar 2027 | Laid | 0",
-      "W1 Drinking water main | Market Avenue | Mona | 1.60 | 4.80 | 2 Mar 2027 | Overdue | 0",
-      "T1 Fiber duct | Nile Street | Salma | 0.60 | 1.40 | 10 Mar 2027 | Planned | 1",
-      "S1 Foul sewer | Nile Street | Omar | 2.70 | 3.70 | 20 Mar 2027 | Planned | 2",
-      "W1 Drinking water main | Nile Street | Mona | 1.60 | 2.80 | 22 Mar 2027 | Planned | 1",
-      "P1 11 kV feeder | Nile Street | Karim | 1.00 | 1.92 | 24 Mar 2027 | Planned | 0",
-      "P2 Street lighting | Nile Street | Karim | 0.60 | 1.30 | 28 Mar 2027 | Planned | 0",
+      "W2 Irrigation | Nile Street | Mona | 1.00 | 1.92 | 1 | 1 Mar 2027 | Laid | 0",
+      "S1 Foul sewer | Market Avenue | Omar | 2.70 | 8.50 | 1 | 1 Mar 2027 | Laid | 0",
+      "W1 Drinking water main | Market Avenue | Mona | 1.60 | 4.80 | 1 | 2 Mar 2027 | Overdue | 0",
+      "T1 Fiber duct | Nile Street | Salma | 0.60 | 1.40 | 1 | 10 Mar 2027 | Planned | 1",
+      "S1 Foul sewer | Nile Street | Omar | 2.70 | 3.70 | 1 | 20 Mar 2027 | Planned | 2",
+      "W1 Drinking water main | Nile Street | Mona | 1.60 | 2.80 | 1 | 22 Mar 2027 | Planned | 1",
+      "P1 11 kV feeder | Nile Street | Karim | 1.00 | 1.92 | 1 | 24 Mar 2027 | Planned | 0",
+      "P2 Street lighting | Nile Street | Karim | 0.60 | 1.30 | 1 | 28 Mar 2027 | Planned | 0",
     ]
 
     tab.click("T1 Fiber duct")
     expect tab.texts(css(".line-panel h2")) == ["T1 Fiber duct"]
     expect table_rows(tab).size == 6
     expect table_rows(tab)[1]
-      == "T1 Fiber duct | Salma | 7.00 | 0.60 | 100 | 1.40 | 10 Mar 2027 | Planned | 1"
+      == "T1 Fiber duct | Salma | 7.00 | 0.60 | 100 | 1.40 | 1 | 10 Mar 2027 | Planned | 1"
   })
 }

@@ -70,6 +70,29 @@ pub fn Town.open_street(self, person: TestClient) -> BrowserTab {
   person.open_tab("/streets/{@street}")
 }
 
+// Nile Street with three lines whose work takes days, and no clash. Karim is a power engineer.
+pub data Works { town: Town, karim: TestClient, s1: Text, t1: Text, p1: Text }
+
+// At the surface, their trenches are from 4.15 to 7.85 m, 6.30 to 7.70 m and 8.54 to 10.46 m.
+pub const long_sewer = Plan { ..sewer, work_days: 10 }
+pub const long_duct = Plan { ..duct, date: march(23), work_days: 3 }
+
+pub const long_cable = Plan {
+  name: "Feeder",
+  position: 9.5,
+  depth: 1,
+  size: 160,
+  walls: :sloped,
+  date: march(10),
+  work_days: 5,
+}
+
+pub fn Works.new() -> Works {
+  (town, karim) = (Town(), invited("Karim", :power).0)
+  (s1, t1) = (town.place(town.omar, long_sewer), town.place(town.salma, long_duct))
+  Works { town, karim, s1, t1, p1: town.place(karim, long_cable) }
+}
+
 // A town with three streets, whose first has six lines. It's also good for screenshots.
 pub fn Town.busy() -> Town {
   town = Town()

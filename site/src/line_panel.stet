@@ -47,6 +47,7 @@ pub view LinePanel(
         <div><dt>"Position"</dt><dd>"{line.plan.position} m"</dd></div>
         <div><dt>"Depth"</dt><dd>"{line.plan.depth} m"</dd></div>
         <div><dt>"Size"</dt><dd>"{line.plan.size} mm"</dd></div>
+        <div><dt>"Days of work"</dt><dd>"{line.plan.work_days}"</dd></div>
       </dl>
       <TrenchFigures section={section} plan={line.plan}/>
     </div>

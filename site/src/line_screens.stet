@@ -163,6 +163,7 @@ fn as_typed(draft: Draft<Plan?>, first: Plan) -> Plan {
     size: draft.size.value() else first.size,
     walls: draft.walls.value() else first.walls,
     date: draft.date.value() else first.date,
+    work_days: draft.work_days.value() else first.work_days,
   }
 }
 
@@ -179,5 +180,12 @@ view PlanFields(edit plan: Draft<Plan?>) {
       </select>
     </label>
     <Field label="Laying date" type="date" value={edit @plan.date} required/>
+    <div>
+      <label>
+        "Days of work"
+        <input aria-label="Days of work" inputmode="numeric" value={edit @plan.work_days} required/>
+        <small>"Ending on the laying date"</small>
+      </label>
+    </div>
   </div>
 }

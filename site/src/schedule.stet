@@ -42,6 +42,7 @@ data Row {
   depth: Meters,
   size: Int,
   trench: Meters,
+  work_days: Int,
   day: Date,
   status: Status,
   clash_count: Int,
@@ -64,6 +65,7 @@ fn rows_of(section: Section) -> List<Row> {
     depth: line.plan.depth,
     size: line.plan.size,
     trench: section.trench_size(line.plan).top,
+    work_days: line.plan.work_days,
     day: line.laid?.day else line.plan.date,
     status: status_of(line, section.today),
     clash_count: open.count(clash => clash.has_line(line.id)),
@@ -85,6 +87,7 @@ pub view LineTable(streets: [Section], leavers: [Leaver], is_whole_town: Bool) {
     column("depth", "Depth (m)"),
     column("size", "Size (mm)", hidden: is_whole_town),
     column("trench", "Trench (m)"),
+    column("work_days", "Days of work"),
     column("day", "Laying date"),
     column("status", "Status", filter: true),
     column("clash_count", "Clashes"),

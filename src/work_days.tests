@@ -1,0 +1,75 @@
+// Work that takes more than a day.
+import test_tabs { css }
+import server/scenarios { wait }
+import ../share/line { Plan }
+import ./main { play }
+import ./town { Town, Works, long_duct, long_sewer }
+
+with scenarios, test_tabs
+
+test "days of work are edited, and show in the diary, the panel and the tables" {
+  play(() => {
+    Works { town, t1, .. } = Works()
+    tab = town.salma.open_tab("/streets/{town.street}/lines/{t1}")
+    expect tab.value("Days of work") == "3"
+    tab.type("Days of work", "4")
+    tab.click("Save")
+    expect town.line(t1).plan == Plan { ..long_duct, work_days: 4 }
+    expect tab.texts(css(".diary p"))[0] == "Salma changed T1's days of work from 3 to 4."
+    expect tab.texts(css(".line-panel dl > div"))[3] == "Days of work 4"
+    expect tab.texts(css("table tr > :nth-child(7)")) == ["Days of work", "5", "10", "4"]
+    tab.click("Schedule")
+    expect tab.texts(css("table tr > :nth-child(6)")) == ["Days of work", "5", "10", "4"]
+  })
+}
+
+test "a new line has one day of work" {
+  play(() => {
+    town = Town()
+    tab = town.omar.open_tab("/streets/{town.street}/new")
+    expect tab.value("Days of work") == "1"
+    tab.click("Save")
+    expect town.lines().map(it => it.plan.work_days) == [1]
+  })
+}
+
+test "days of work are a whole number from 1 to 365, and may begin in the past" {
+  play(() => {
+    Works { town, s1, .. } = Works()
+    tab = town.omar.open_tab("/streets/{town.street}/lines/{s1}")
+    for typed in ["0", "366", "2.5"] {
+      tab.type("Days of work", typed)
+      tab.click("Save")
+      expect tab.has_text(css(".field-error"), "whole number") and town.line(s1).plan == long_sewer
+    }
+
+    tab.type("Days of work", "365")
+    tab.click("Save")
+    expect town.line(s1).plan == Plan { ..long_sewer, work_days: 365 }
+  })
+}
+
+test "the server refuses those days too" {
+  play(() => {
+    town = Town()
+    (days, status) = each(("0", 400), ("366", 400), ("2.5", 400), ("365", 200))
+    plan = `"name":"Main","position":6,"depth":1,"size":200,"walls":"sloped","date":"2027-03-20"`
+    body = "\{\"street_id\":\"{town.street}\",\"plan\":\{{plan},\"work_days\":{days}}}"
+    expect town.omar.post("/_calls/lines/place", body).status() == status
+  })
+}
+
+test "only a line's engineer changes its days of work, and only until it's laid" {
+  play(() => {
+    (Works { town, s1, .. }, longer) = (Works(), Plan { ..long_sewer, work_days: 11 })
+    for other in [town.salma, town.chief] {
+      expect town.update(other, s1, longer) fails e
+        and e.message == "Only a line's own engineer can change it."
+    }
+
+    town.lay(town.omar, s1)
+    expect town.update(town.omar, s1, longer) fails e
+      and e.message == "That line has been laid, so it can't be changed."
+    expect town.line(s1).plan == long_sewer
+  })
+}
