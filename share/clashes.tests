@@ -1,4 +1,4 @@
-import ./section { laid, planned, section_of }
+import ./section { laid, lasting, planned, section_of }
 
 fn found(lines: List<Line>) -> List<Text> {
   find(section_of(lines)).map(it => "{it.line.id} {it.problem.name} {it.other.id}")
@@ -27,6 +27,18 @@ test "water and sewer need 1.5 m between their outsides" {
 test "the deeper line has to be laid on an earlier day" {
   expect not uncovers_duct(sewer_on(14), duct_on(15))
   expect uncovers_duct(sewer_on(each(15, 16)), duct_on(15))
+}
+
+test "it has to be laid before the first day of work on the other, even one that has passed" {
+  expect not uncovers_duct(lasting(each(1, 365), sewer_on(14)), lasting(3, duct_on(17)))
+  expect uncovers_duct(sewer_on(14), lasting(each(4, 365), duct_on(17)))
+  expect not uncovers_duct(sewer_on(1), lasting(3, duct_on(13)))
+  expect uncovers_duct(sewer_on(1), lasting(4, duct_on(13)))
+}
+
+test "days of work don't count once either line is laid" {
+  expect not uncovers_duct(laid(sewer_on(10)), lasting(365, duct_on(17)))
+  expect not uncovers_duct(laid(sewer_on(4)), laid(lasting(365, duct_on(5))))
 }
 
 test "a shored trench can be dug later, if it passes the shallow line by" {

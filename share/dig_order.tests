@@ -1,4 +1,4 @@
-import ./section { laid, planned, section_of }
+import ./section { laid, lasting, planned, section_of }
 
 fn order_of(lines: List<Line>) -> Text {
   order = of(section_of(lines))
@@ -30,4 +30,10 @@ test "two lines in each other's trenches are stuck, and hold up the one above th
 
 test "overdue lines go by their dates too, whichever was placed first" {
   expect order_of([planned(:sewer, 9, 3, 8), planned(:power, 1, 0.8, 2)]) == "power sewer"
+}
+
+test "lines go by their first days, and not their laying dates" {
+  power = planned(:power, 1, 0.8, 15)
+  expect order_of([power, lasting(7, planned(:sewer, 9, 3, 20))]) == "sewer power"
+  expect order_of([lasting(5, planned(:sewer, 9, 3, 20)), power]) == "power sewer"
 }

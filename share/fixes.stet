@@ -49,7 +49,8 @@ fn is_clear(section: Section, line: Line, plan: Plan) -> Bool {
     and clashes.against(section, Line { ..line, plan }, section.lines).is_empty()
 }
 
-// The nearest day that works is always next to some other line's.
+// At the nearest date that works, the line's days always end just before some other line's, or
+// begin just after.
 fn nearest_date(section: Section, line: Line) -> Plan? {
   claim if result is some(plan) {
     plan == Plan { ..line.plan, date: plan.date } and plan.date >= section.today
@@ -57,7 +58,7 @@ fn nearest_date(section: Section, line: Line) -> Plan? {
 
   var plans = List<Plan>()
   for other in section.lines {
-    for step in [-1, 1] {
+    for step in [-Int(other.plan.work_days), Int(line.plan.work_days)] {
       date = other.day(section.today).plus_days(step) else continue
       plan = Plan { ..line.plan, date }
       if date >= section.today and is_clear(section, line, plan) { plans.push(plan) }

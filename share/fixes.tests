@@ -1,4 +1,4 @@
-import ./section { laid, planned, section_of }
+import ./section { laid, lasting, planned, section_of }
 
 // The fixes for the first line.
 fn offered(lines: List<Line>) -> List<Text> {
@@ -26,4 +26,9 @@ test "no date is offered if it would have to be in the past" {
 test "a move never takes the trench out of the street" {
   near_the_edge: List<Line> = [planned(:sewer, 2, 2.7, 20), laid(planned(:telephone, 3, 0.6, 5))]
   expect offered(near_the_edge) == ["shored", "4.65"]
+}
+
+test "a date that's offered leaves room for both lines' days of work" {
+  expect offered([lasting(10, sewer), lasting(3, duct)])[0] == "2027-03-12"
+  expect offered([lasting(3, duct), lasting(10, sewer)])[0] == "2027-03-23"
 }

@@ -32,6 +32,9 @@ pub data Plan {
   work_days: WorkDays = 1,  // of which `date` is the last
 }
 
+// This is a day number and not a Date, so that counting back can't fall off the calendar.
+pub fn Plan.first_day(self) -> Int { Int(@date.day_number()) - @work_days + 1 }
+
 // A diameter in millimeters is a radius in ticks.
 pub fn Plan.circle(self) -> Circle {
   Circle { x: ticks(@position), y: ticks(@depth) + @size, radius: @size }
@@ -92,7 +95,7 @@ pub fn Line.day(self, today: Date) -> Date {
 // Whether this line is in the ground before work on the other begins. A laid line comes before
 // every planned one, whatever their dates say.
 pub fn Line.comes_before(self, other: Line, today: Date) -> Bool {
-  mine = @laid else return other.laid is none and @day(today) < other.day(today)
+  mine = @laid else return other.laid is none and @day(today).day_number() < other.plan.first_day()
   theirs = other.laid else return true
   mine.day < theirs.day or (mine.day == theirs.day and mine.recorded_at < theirs.recorded_at)
 }

@@ -86,6 +86,20 @@ spec fn is_struck(point: Point, section: Section, digger: Line, other: Line) -> 
   is_in_trench(point, section, digger.plan) and is_in_line(point, other.plan)
 }
 
+// Every calendar day counts, the laying date is the last, and an overdue line's run on to today.
+spec fn is_work_day(day: Int, plan: Plan, today: Date) -> Bool {
+  has_begun = plan.date.day_number() - day < plan.work_days
+  has_begun and (day <= plan.date.day_number() or day <= today.day_number())
+}
+
+spec fn is_done_first(a: Plan, b: Plan, today: Date) -> Bool {
+  every mine: Int {
+    every theirs: Int {
+      if is_work_day(mine, a, today) and is_work_day(theirs, b, today) { mine < theirs }
+    }
+  }
+}
+
 spec fn sticks_out(point: Point, plan: Plan, street: Street) -> Bool {
   is_in_line(point, plan) and not 0 < point.x < mm(street.width) * point.scale
 }
@@ -163,14 +177,19 @@ pub proof fn inside_the_street(plan: Plan, street: Street) {
   }
 }
 
-// Which of two lines is in the ground first. An overdue plan counts as due today.
+// Which of two lines is in the ground before work on the other begins.
 pub proof fn laid_first(a: Line, b: Line, today: Date) {
   claim a.comes_before(b, today) == match (a.laid, b.laid) {
     (some(_), none) => true
     (none, some(_)) => false
-    (none, none) => a.plan.date < b.plan.date and today < b.plan.date
+    (none, none) => is_done_first(a.plan, b.plan, today)
     (some(mine), some(theirs)) if mine.day == theirs.day => mine.recorded_at < theirs.recorded_at
     (some(mine), some(theirs)) => mine.day < theirs.day
+  }
+
+  if a.laid is none {
+    prove is_work_day(a.day(today).day_number(), a.plan, today)
+    prove is_work_day(b.plan.first_day(), b.plan, today)
   }
 }
 

@@ -82,12 +82,13 @@ pub proof fn laid_lines_are_guarded(section: Section, digger: Line, other: Line)
   claim section.uncovers(digger, other)
 }
 
-// Between plans, a trench through a line only passes if it's due on an earlier day, and there's
-// still time.
+// Between plans, a trench through a line only passes if it's due before work on that line begins,
+// and there's still time.
 pub proof fn plans_need_an_earlier_day(section: Section, digger: Line, other: Line) {
   require other.laid is none and digger.laid is none and section.digs_through(digger, other)
   claim section.uncovers(digger, other)
-    != (digger.plan.date < other.plan.date and section.today < other.plan.date)
+    != (time.days_between(digger.plan.date, other.plan.date) >= other.plan.work_days
+      and time.days_between(section.today, other.plan.date) >= other.plan.work_days)
 }
 
 // Lines are marked just when the gap that's shown is less than the chief's, whichever is named

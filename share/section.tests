@@ -25,6 +25,10 @@ pub fn planned(service: Service, position: Meters, depth: Meters, day: Int) -> L
   }
 }
 
+pub fn lasting(work_days: Int, line: Line) -> Line {
+  Line { ..line, plan: Plan { ..line.plan, work_days } }
+}
+
 pub fn laid(line: Line, recorded_after: Duration = 0s) -> Line {
   day = line.plan.date
   Line { ..line, laid: Laying { day, recorded_at: day.start_of_day() + recorded_after } }

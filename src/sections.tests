@@ -54,7 +54,7 @@ test "lines that are too close are marked, until one of them moves" {
 
 pub fn clashes_on(tab: BrowserTab) -> List<Text> { tab.texts(css(".clashes h3, .clashes p")) }
 
-fn dig_order_on(tab: BrowserTab) -> Text {
+pub fn dig_order_on(tab: BrowserTab) -> Text {
   tab.texts(css(".dig-order .turn, .dig-order .tag, .dig-order .when > *")).join(" | ")
 }
 

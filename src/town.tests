@@ -93,6 +93,11 @@ pub fn Works.new() -> Works {
   Works { town, karim, s1, t1, p1: town.place(karim, long_cable) }
 }
 
+// How many open clashes Omar, Salma and Karim each have.
+pub fn Works.open_counts(self) -> List<Int> {
+  [@town.omar, @town.salma, @karim].map(it => it.send(Server.sections.my_open_count()))
+}
+
 // A town with three streets, whose first has six lines. It's also good for screenshots.
 pub fn Town.busy() -> Town {
   town = Town()

@@ -2,8 +2,10 @@
 import test_tabs { css }
 import server/scenarios { wait }
 import ../share/line { Plan }
+import ../share/section { march }
 import ./main { play }
-import ./town { Town, Works, long_duct, long_sewer }
+import ./sections { clashes_on, dig_order_on }
+import ./town { Town, Works, long_cable, long_duct, long_sewer }
 
 with scenarios, test_tabs
 
@@ -71,5 +73,40 @@ test "only a line's engineer changes its days of work, and only until it's laid"
     expect town.update(town.omar, s1, longer) fails e
       and e.message == "That line has been laid, so it can't be changed."
     expect town.line(s1).plan == long_sewer
+  })
+}
+
+test "a trench has to be closed before the first day of work on a line that it passes through" {
+  play(() => {
+    works = Works()
+    Works { town, t1, .. } = works
+    expect works.open_counts() == [0, 0, 0]
+    town.update(town.salma, t1, Plan { ..long_duct, work_days: 4 })
+    expect works.open_counts() == [1, 1, 0]
+    tab = town.salma.open_tab("/streets/{town.street}/lines/{t1}")
+    expect clashes_on(tab) == [
+      "S1's trench would uncover T1",
+      "S1 is due on 20 Mar 2027, and the first day of work on T1 is 20 Mar 2027. S1 has to be laid first.",
+    ]
+
+    tab.click("Lay it on 24 Mar 2027")
+    tab.click("Save")
+    expect town.line(t1).plan == Plan { ..long_duct, date: march(24), work_days: 4 }
+    expect works.open_counts() == [0, 0, 0]
+    town.update(town.salma, t1, Plan { ..long_duct, date: march(21), work_days: 1 })
+    expect works.open_counts() == [0, 0, 0]
+  })
+}
+
+test "who digs first goes by first days, and gives them" {
+  play(() => {
+    Works { town, karim, p1, .. } = Works()
+    town.update(karim, p1, Plan { ..long_cable, date: march(18), position: 9.81 })
+    expect dig_order_on(town.open_street(town.chief))
+      == [
+        "1 | S1 | Due 20 Mar 2027 | First day 11 Mar 2027",
+        "2 | P1 | Due 18 Mar 2027 | First day 14 Mar 2027",
+        "3 | T1 | Due 23 Mar 2027 | First day 21 Mar 2027 | Must wait for S1",
+      ].join(" | ")
   })
 }

@@ -5,6 +5,7 @@ import ../../share/clashes { Clash }
 import ../../share/leaver { Leaver }
 import ../../share/line { Line, earliest_day }
 import ../../share/section { Section, actual_gap }
+import ./dates { written }
 import ./laying_day { ConfirmDay, CorrectDay }
 import ./tags { HandoverMark, LineLink, Tag }
 
@@ -70,7 +71,7 @@ fn explanation(section: Section, clash: Clash) -> Text {
   Clash { problem, line, other } = clash
   facts = match problem {
     :too_close => "{distance(line, other)}, and need {section.required_gap(line, other)} m."
-    :uncovers => "{timing(section, line)}, and {timing(section, other)}."
+    :uncovers => "{timing(section, line)}, and {beginning(section, other)}."
     :in_doubt => "{line.tag()} is recorded as laid on {day_of(section, line)}, but {other.tag()} had already been recorded as laid on {day_of(section, other)}."
     :no_order => "Each one's trench passes through the other."
   }
@@ -87,6 +88,13 @@ fn timing(section: Section, line: Line) -> Text {
   if line.is_overdue(section.today) { return "{line.tag()} is overdue" }
   verb = if line.is_laid() { "was laid" } else { "is due" }
   "{line.tag()} {verb} on {day_of(section, line)}"
+}
+
+// Another's trench has to be closed by the first day of work on a line, and not just by its last.
+fn beginning(section: Section, line: Line) -> Text {
+  is_dated_by_start = line.plan.work_days > 1 and not line.is_laid()
+  if line.is_overdue(section.today) or not is_dated_by_start { return timing(section, line) }
+  "the first day of work on {line.tag()} is {written(line.plan.first_day())}"
 }
 
 fn day_of(section: Section, line: Line) -> Text { locale.date(line.day(section.today)) }

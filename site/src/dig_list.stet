@@ -3,6 +3,7 @@ import ../../share/dig_order
 import ../../share/leaver { Leaver }
 import ../../share/line { Line }
 import ../../share/section { Section }
+import ./dates { written }
 import ./tags { HandoverMark, LayingDay, LineLink }
 
 pub view DigList(section: Section, leavers: [Leaver]) {
@@ -42,6 +43,7 @@ view DigRow(section: Section, line: Line, leavers: [Leaver], turn: Str) {
     </div>
     <p class="when">
       <LayingDay line={line} today={section.today}/>
+      if line.plan.work_days > 1 { <small>"First day {written(line.plan.first_day())}"</small> }
       if not @diggers.is_empty() {
         <small class.danger={@is_too_early}>"Must wait for {tags_of(@diggers)}"</small>
       }
