@@ -7,6 +7,7 @@ pub type Problem =
   | uncovers  // The trench of `line` passes through `other`, and isn't dug first.
   | in_doubt  // It passes through, and its engineer says that it was first, but recorded it second.
   | no_order  // Each one's trench passes through the other, so no change of date can help.
+  | open_together  // The two trenches are open on one day, with too little ground between them.
 
 pub data Clash { problem: Problem, line: Line, other: Line }
 
@@ -17,10 +18,10 @@ fn Clash.concerns(self, engineer_id: Str) -> Bool {
   @line.engineer_id == engineer_id or @other.engineer_id == engineer_id
 }
 
-// Whether this line's trench does the harm.
+// Whether this line's trench passes through the other out of turn.
 pub fn Clash.is_digging_fault_of(self, id: Str) -> Bool {
   match @problem {
-    :too_close => false
+    :too_close | :open_together => false
     :uncovers | :in_doubt => @line.id == id
     :no_order => @has_line(id)
   }
@@ -51,6 +52,7 @@ pub spec fn Clash.is_real(self, section: Section) -> Bool {
     :uncovers => section.uncovers(@line, @other) and not have_no_order(section, @line, @other)
     :in_doubt => section.is_in_doubt(@line, @other)
     :no_order => have_no_order(section, @line, @other)
+    :open_together => section.are_open_together(@line, @other)
   }
 }
 
@@ -75,14 +77,15 @@ pub spec fn reports(found: [Clash], section: Section, a: Line, b: Line) -> Bool 
     found.has(Clash { problem: :in_doubt, line: a, other: b })
   }
 
-  has_gap and has_order
+  has_ground = if section.are_open_together(a, b) { has_pair(found, :open_together, a, b) }
+  has_gap and has_order and has_ground
 }
 
 // Only a clash that blames one trench says something else when its two lines change places.
 spec fn Clash.repeats(self, earlier: Clash) -> Bool {
   is_same_way = @line.id == earlier.line.id and @other.id == earlier.other.id
   is_turned = @line.id == earlier.other.id and @other.id == earlier.line.id
-  is_mutual = @problem is :too_close | :no_order
+  is_mutual = @problem is :too_close | :no_order | :open_together
   @problem == earlier.problem and (is_same_way or (is_turned and is_mutual))
 }
 
@@ -170,6 +173,10 @@ fn between(section: Section, a: Line, b: Line) -> List<Clash> {
   if are_planned and section.digs_through(a, b) and section.digs_through(b, a) {
     found.push(Clash { problem: :no_order, line: a, other: b })
     return found
+  }
+
+  if section.are_open_together(a, b) {
+    found.push(Clash { problem: :open_together, line: a, other: b })
   }
 
   if section.uncovers(a, b) { found.push(Clash { problem: :uncovers, line: a, other: b }) }

@@ -1,3 +1,4 @@
+import ./measures { Meters }
 import ./section { laid, lasting, planned, section_of }
 
 fn found(lines: List<Line>) -> List<Text> {
@@ -18,9 +19,9 @@ expect found([]).is_empty() and found([sewer_on(15)]).is_empty()
 
 test "water and sewer need 1.5 m between their outsides" {
   water = planned(:water, 3, 1, 15)
-  expect found([water, planned(:sewer, 4.7, 1, 15)]).is_empty()
-  expect found([water, planned(:sewer, 4.69, 1, 15)]) == ["water too_close sewer"]
-  expect found([water, planned(:power, 4.69, 1, 15)]).is_empty()
+  expect found([water, planned(:sewer, 4.7, 1, 16)]).is_empty()
+  expect found([water, planned(:sewer, 4.69, 1, 16)]) == ["water too_close sewer"]
+  expect found([water, planned(:power, 4.69, 1, 16)]).is_empty()
   expect found([water, planned(:sewer, 3, 2.69, 11)]) == ["water too_close sewer"]
 }
 
@@ -91,6 +92,32 @@ test "two lines in each other's trenches have no order, until one is laid" {
   expect found([laid(water), duct]) == ["water too_close telephone", "telephone uncovers water"]
 }
 
+// The sewer's trench ends at 7.85 m, and the cable's begins 1 m to the left of it.
+fn cable_at(position: Meters, day: Int) -> Line { planned(:power, position, 1, day) }
+
+const together: List<Text> = ["sewer open_together power"]
+
+test "two trenches need the chief's ground between them on any day that they share" {
+  sewer = lasting(5, sewer_on(20))
+  expect found([sewer, cable_at(9.5, each(16, 18, 20))]) == together
+  expect found([sewer, lasting(each(2, 365), cable_at(9.5, 21))]) == together
+  expect found([sewer, cable_at(9.5, each(15, 21))]).is_empty()
+  expect found([sewer, cable_at(each(9.85, 2.15), 18)]).is_empty()
+  expect found([sewer, cable_at(each(9.84, 2.16), 18)]) == together
+}
+
+test "an overdue trench stays open until today, and a laid line's is closed" {
+  expect found([sewer_on(1), cable_at(9.5, each(5, 10))]) == together
+  expect found([sewer_on(1), cable_at(9.5, 11)]).is_empty()
+  expect found([laid(sewer_on(10)), cable_at(9.5, 10)]).is_empty()
+  expect found([sewer_on(10), laid(cable_at(9.5, 10))]).is_empty()
+}
+
+test "lines that are too close can also be open together" {
+  expect found([planned(:water, 3, 1, 15), planned(:sewer, 4.69, 1, 15)])
+    == ["water too_close sewer", "water open_together sewer"]
+}
+
 test "an engineer's list has a clash once, even if both of its lines are theirs" {
   (sewer, duct) = (sewer_on(16), duct_on(15))
   own_duct = Line { ..duct, engineer_id: sewer.engineer_id }
@@ -103,8 +130,8 @@ test "each kind of clash marks its own lines and trenches, and has its own id" {
   kinds = Problem.all.map(problem => Clash { problem, line, other })
   ids: [Str] = ["sewer", "telephone", "water"]
   expect kinds.map(clash => ids.filter(id => clash.puts_at_risk(id)).join(" "))
-    == ["sewer telephone", "telephone", "telephone", "sewer telephone"]
+    == ["sewer telephone", "telephone", "telephone", "sewer telephone", "sewer telephone"]
   expect kinds.map(clash => ids.filter(id => clash.is_digging_fault_of(id)).join(" "))
-    == ["", "sewer", "sewer", "sewer telephone"]
-  expect Set.of(kinds.map(clash => clash.id())).size == 4
+    == ["", "sewer", "sewer", "sewer telephone", ""]
+  expect Set.of(kinds.map(clash => clash.id())).size == 5
 }

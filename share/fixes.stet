@@ -29,7 +29,8 @@ spec fn is_harmless(section: Section, line: Line) -> Bool {
     other.id == line.id
       or not (section.are_too_close(line, other)
         or section.uncovers(line, other)
-        or section.uncovers(other, line))
+        or section.uncovers(other, line)
+        or section.are_open_together(line, other))
   }
 }
 

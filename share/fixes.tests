@@ -32,3 +32,9 @@ test "a date that's offered leaves room for both lines' days of work" {
   expect offered([lasting(10, sewer), lasting(3, duct)])[0] == "2027-03-12"
   expect offered([lasting(3, duct), lasting(10, sewer)])[0] == "2027-03-23"
 }
+
+test "a suggestion doesn't swap one clash for two trenches that are open together" {
+  expect offered([sewer, planned(:telephone, 7, 0.6, 20)]) == ["2027-03-19", "3.35"]
+  expect offered([lasting(5, planned(:power, 9.5, 1, 18)), lasting(10, sewer)])
+    == ["2027-03-25", "shored", "9.85"]
+}

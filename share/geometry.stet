@@ -32,6 +32,13 @@ pub proof fn clearance_decides(a: Circle, b: Circle, gap: Length) {
 // Half of the trench's width at the surface, rounded up.
 pub fn Trench.half_top(self) -> Int { @half_floor + (@floor * @lean).ceil_div(rise) }
 
+// The ground between two trenches' true edges at the surface, rounded down. It's negative if they
+// overlap.
+pub fn ground_between(a: Trench, b: Trench) -> Int {
+  leaning = (a.floor * a.lean + b.floor * b.lean).ceil_div(rise)
+  (a.x - b.x).abs() - a.half_floor - b.half_floor - leaning
+}
+
 // Whether digging this trench would lay bare any part of the circle.
 pub fn Trench.passes_through(self, circle: Circle) -> Bool {
   // The center is `out` beyond the floor's nearer corner, and `up` above it.

@@ -12,6 +12,13 @@ const sloped = Trench { x: 1000, floor: 1000, half_floor: 100, lean: 75 }
 expect sloped.half_top() == 850
 expect Trench { ..sloped, floor: 1001 }.half_top() == 851
 
+test "the ground between two trenches is rounded once, and not at each edge" {
+  // Their tops are 851.5 to each side.
+  (one, other) = (Trench { ..sloped, floor: 1002 }, Trench { ..sloped, floor: 1002, x: 3000 })
+  expect ground_between(one, other) == 297 and ground_between(other, one) == 297
+  expect ground_between(sloped, other) == 298 and ground_between(sloped, sloped) == -1700
+}
+
 test "a circle that touches the floor, a corner or a wall is spared, and a larger one isn't" {
   (out, y) = each((0, 1050), (130, 1040), (440, 630))
   touching = Circle { x: 1000 + each(out, -out), y, radius: 50 }

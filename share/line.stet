@@ -1,5 +1,6 @@
 // A pipe or a cable.
 import time { Date }
+import ./days { Days }
 import ./geometry { Circle }
 import ./measures { Meters, rounded_up, ticks }
 import ./services { Service }
@@ -90,6 +91,11 @@ pub fn Line.is_overdue(self, today: Date) -> Bool { @laid is none and @plan.date
 // When the line went into the ground, or will. One that's overdue can't be laid before today.
 pub fn Line.day(self, today: Date) -> Date {
   if @laid is some(laying) { laying.day } else if @plan.date < today { today } else { @plan.date }
+}
+
+// The days on which a planned line's trench is open. An overdue one's run on to today.
+pub fn Line.days(self, today: Date) -> Days {
+  Days { first: @plan.first_day(), last: @day(today).day_number() }
 }
 
 // Whether this line is in the ground before work on the other begins. A laid line comes before

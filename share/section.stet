@@ -1,6 +1,7 @@
 // A street's cross-section on a given day, with all that's needed to check it. The server checks
 // the saved lines, and the page checks a line that's still being moved, by the same functions.
 import time { Date }
+import ./days { Days }
 import ./geometry { Trench }
 import ./line { Line, Plan }
 import ./measures { Meters, rounded_down, rounded_up, ticks }
@@ -72,6 +73,27 @@ pub fn Section.uncovers(self, digger: Line, other: Line) -> Bool {
 // Or whether it says that it was first, and that has to be vouched for.
 pub fn Section.is_in_doubt(self, digger: Line, other: Line) -> Bool {
   digger.is_backdated_before(other) and @digs_through(digger, other)
+}
+
+// This is negative if the two trenches overlap.
+pub fn Section.ground_between(self, a: Line, b: Line) -> Meters {
+  rounded_down(geometry.ground_between(@trench(a.plan), @trench(b.plan)))
+}
+
+pub fn Section.are_trenches_too_near(self, a: Line, b: Line) -> Bool {
+  @ground_between(a, b) < @standards.digging.ground_between
+}
+
+pub fn Section.shared_days(self, a: Line, b: Line) -> Days {
+  a.days(@today).shared_with(b.days(@today))
+}
+
+// If either trench passes through the other's line, that's what is wrong, and this doesn't apply.
+pub fn Section.are_open_together(self, a: Line, b: Line) -> Bool {
+  a.id != b.id
+    and not (a.is_laid() or b.is_laid() or @shared_days(a, b).is_empty())
+    and @are_trenches_too_near(a, b)
+    and not (@digs_through(a, b) or @digs_through(b, a))
 }
 
 // ## The harm that must never happen

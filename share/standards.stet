@@ -6,6 +6,7 @@ import ./street { Ground }
 pub type Gap = Meters where 0 <= it <= 10, "Enter a gap from 0 to 10 m."
 pub type WorkingRoom = Meters where 0 <= it <= 2, "Enter from 0 to 2 m."
 pub type Bedding = Meters where 0 <= it <= 1, "Enter from 0 to 1 m."
+pub type GroundBetween = Meters where 0 <= it <= 10, "Enter from 0 to 10 m."
 
 // How far a trench's wall leans out for each meter that it rises.
 pub type Slope = Meters where 0 <= it <= 3, "Enter from 0 to 3 m."
@@ -45,6 +46,7 @@ pub data Digging {
   sand_slope: Slope,
   gravel_slope: Slope,
   rock_slope: Slope,
+  ground_between: GroundBetween = 1,  // at the surface, between two trenches that are open at once
 }
 
 pub fn Digging.slope_in(self, ground: Ground) -> Slope {

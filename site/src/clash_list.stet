@@ -5,7 +5,7 @@ import ../../share/clashes { Clash }
 import ../../share/leaver { Leaver }
 import ../../share/line { Line, earliest_day }
 import ../../share/section { Section, actual_gap }
-import ./dates { written }
+import ./dates { during, written }
 import ./laying_day { ConfirmDay, CorrectDay }
 import ./tags { HandoverMark, LineLink, Tag }
 
@@ -64,6 +64,7 @@ fn headline(clash: Clash) -> Text {
     :uncovers if clash.is_open() => "{line}'s trench would uncover {other}"
     :uncovers | :in_doubt => "{line}'s trench may have uncovered {other}"
     :no_order => "Neither {line} nor {other} can go first"
+    :open_together => "{line}'s and {other}'s trenches would be open together"
   }
 }
 
@@ -74,6 +75,7 @@ fn explanation(section: Section, clash: Clash) -> Text {
     :uncovers => "{timing(section, line)}, and {beginning(section, other)}."
     :in_doubt => "{line.tag()} is recorded as laid on {day_of(section, line)}, but {other.tag()} had already been recorded as laid on {day_of(section, other)}."
     :no_order => "Each one's trench passes through the other."
+    :open_together => "Both are open {during(section.shared_days(line, other))}, {ground_left(section, line, other)}."
   }
 
   "{facts} {remedy(clash)}"
@@ -82,6 +84,12 @@ fn explanation(section: Section, clash: Clash) -> Text {
 fn distance(a: Line, b: Line) -> Text {
   gap = actual_gap(a, b)
   if gap < 0 { "They overlap" } else { "They're {gap} m apart" }
+}
+
+fn ground_left(section: Section, a: Line, b: Line) -> Text {
+  (ground, needed) = (section.ground_between(a, b), section.standards.digging.ground_between)
+  if ground < 0 { return "and they overlap" }
+  "with {ground} m between them where {needed} m is needed"
 }
 
 fn timing(section: Section, line: Line) -> Text {
@@ -110,5 +118,6 @@ fn remedy(clash: Clash) -> Text {
     (false, false, :too_close) => "One of them has to move."
     (false, false, :uncovers) => "{line} has to be laid first."
     (false, false, :no_order) => "No change of date will help."
+    (false, false, :open_together) => "They need different days, or more ground between them."
   }
 }

@@ -97,6 +97,11 @@ view DiggingFields(edit digging: Draft<Digging>) {
         value={edit @digging.working_room}
       />
       <MeasureField label="Bedding" hint="Dug out under a line" value={edit @digging.bedding}/>
+      <MeasureField
+        label="Ground to leave"
+        hint="Between open trenches"
+        value={edit @digging.ground_between}
+      />
     </div>
     <h3>"Slope of the walls"</h3>
     <p class="muted">

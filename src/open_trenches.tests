@@ -1,0 +1,98 @@
+// Trenches that would be open together.
+import test_tabs { css }
+import server/scenarios { wait }
+import ../share/line { Plan }
+import ../share/measures { Meters }
+import ../share/section { march }
+import ./main { play }
+import ./sections { clashes_on }
+import ./town { Works, long_cable, long_sewer }
+
+with scenarios, test_tabs
+
+const late_cable = Plan { ..long_cable, date: march(18) }
+const headline = "S1's and P1's trenches would be open together"
+const remedy = "They need different days, or more ground between them."
+
+fn clashing_works() -> Works {
+  works = Works()
+  works.town.update(works.karim, works.p1, late_cable)
+  works
+}
+
+test "both engineers are told the days that they share, and the ground that's left" {
+  play(() => {
+    works = Works()
+    Works { town, karim, p1, .. } = works
+    shared = "from 14 Mar 2027 to 18 Mar 2027"
+    (day, centimeters, facts) = each(
+      (18, 950, "{shared}, with 0.69 m between them where 1.00 m is needed"),
+      (11, 950, "on 11 Mar 2027, with 0.69 m between them where 1.00 m is needed"),
+      (18, 980, "{shared}, with 0.99 m between them where 1.00 m is needed"),
+      (18, 881, "{shared}, with 0.00 m between them where 1.00 m is needed"),
+      (18, 880, "{shared}, and they overlap"),
+    )
+    town.update(karim, p1, Plan {
+      ..long_cable,
+      date: march(day),
+      position: Meters.units(centimeters),
+    })
+
+    expect works.open_counts() == [1, 0, 1]
+    for tab in [karim.open_tab("/clashes"), town.open_street(town.omar)] {
+      expect clashes_on(tab) == [headline, "Both are open {facts}. {remedy}"]
+    }
+
+    town.update(karim, p1, Plan { ..late_cable, position: 9.81 })
+    expect works.open_counts() == [0, 0, 0]
+  })
+}
+
+test "the clash shows before saving, and each suggestion clears it and keeps the days" {
+  play(() => {
+    works = Works()
+    tab = works.karim.open_tab("/streets/{works.town.street}/lines/{works.p1}")
+    tab.type("Laying date", "2027-03-18")
+    expect tab.is_visible("1 clash") and clashes_on(tab)[0] == headline
+    (suggestion, expected) = each(
+      ("Lay it on 10 Mar 2027", long_cable),
+      ("Shore the trench", Plan { ..late_cable, walls: :shored }),
+      ("Move it to 9.85 m", Plan { ..late_cable, position: 9.85 }),
+    )
+    if suggestion.starts_with("Lay") { tab.type("Laying date", "2027-03-17") }
+    tab.click(suggestion)
+    tab.click("Save")
+    expect works.town.line(works.p1).plan == expected and works.open_counts() == [0, 0, 0]
+  })
+}
+
+test "the clash goes if a trench is shored or closed" {
+  play(() => {
+    works = clashing_works()
+    if each(true, false) {
+      works.town.update(works.town.omar, works.s1, Plan { ..long_sewer, walls: :shored })
+    } else {
+      works.town.lay(works.karim, works.p1)
+    }
+
+    expect works.open_counts() == [0, 0, 0]
+  })
+}
+
+const ground_field = "Ground to leave (m)"
+
+test "only the chief sets the ground to leave, up to 10 m, and exactly that much is enough" {
+  play(() => {
+    works = clashing_works()
+    expect works.karim.open_tab("/standards").is_disabled(ground_field)
+    office = works.town.chief.open_tab("/standards")
+    expect office.value(ground_field) == "1.00"
+    for (typed, count) in [("0.70", 1), ("0.69", 0), ("10", 1), ("0", 0), ("10.01", 0)] {
+      office.type(ground_field, typed)
+      office.click("Save")
+      expect works.open_counts() == [count, 0, count]
+    }
+
+    expect office.is_visible("Enter from 0 to 10 m.")
+  })
+}
