@@ -5,7 +5,7 @@ import ../share/line { Plan }
 import ../share/measures { Meters }
 import ../share/section { march }
 import ./main { play }
-import ./sections { clashes_on }
+import ./sections { clashes_on, measured }
 import ./town { Works, long_cable, long_sewer }
 
 with scenarios, test_tabs
@@ -48,12 +48,28 @@ test "both engineers are told the days that they share, and the ground that's le
   })
 }
 
+// The street begins at x = 70, and has 88⅓ units to the meter.
+test "the ground between them is marked on the drawing, and the clash is counted" {
+  play(() => {
+    town = clashing_works().town
+    tab = town.open_street(town.salma)
+    expect measured(tab, ".open-together", ["x1", "x2", "y1"]) == "763.4 824.4 112.0"
+    expect tab.count(css(".drawing .crowded:is(.sewer, .power)")) == 2
+    expect tab.count(css(".drawing :is(.crowded, .uncovering)")) == 2
+    expect tab.texts(css("hgroup .badge, table td:last-child")) == ["1 clash", "1", "1", "0"]
+    tab.click("Streets")
+    expect tab.count(css(".thumbnail .open-together")) == 1
+    expect tab.texts(css(".stats dd")).last() == "1"
+  })
+}
+
 test "the clash shows before saving, and each suggestion clears it and keeps the days" {
   play(() => {
     works = Works()
     tab = works.karim.open_tab("/streets/{works.town.street}/lines/{works.p1}")
     tab.type("Laying date", "2027-03-18")
     expect tab.is_visible("1 clash") and clashes_on(tab)[0] == headline
+    expect tab.count(css(".drawing .open-together")) == 1
     (suggestion, expected) = each(
       ("Lay it on 10 Mar 2027", long_cable),
       ("Shore the trench", Plan { ..late_cable, walls: :shored }),

@@ -4,10 +4,12 @@
 .trench.shored { stroke-dasharray: none; stroke-width: 2 }
 .trench.filled-in { fill-opacity: .04; stroke-opacity: .25 }
 .trench.selected { fill-opacity: .24; stroke-opacity: 1; stroke-width: 2 }
+.trench.crowded { stroke: var(--clash); stroke-opacity: 1; stroke-width: 1.75 }
 .trench.uncovering { fill: var(--clash); stroke: var(--clash); stroke-opacity: 1; stroke-width: 1.75 }
 
 .gap-ring { fill: var(--background); fill-opacity: .22; stroke: var(--service); stroke-width: 1.5; stroke-dasharray: .1 4; stroke-linecap: round }
 .too-close { stroke: var(--clash); stroke-width: 3.5; stroke-linecap: round }
+.open-together { stroke: var(--clash); stroke-width: 12; stroke-linecap: square }
 
 .drawing :is(.pipe, .label) { cursor: pointer }
 .bore { fill: var(--background); stroke: var(--service); stroke-width: 2.5 }
@@ -19,6 +21,7 @@
 .thumbnail .bore { stroke-width: 8 }
 .thumbnail .marked .halo { stroke-width: 12; stroke-opacity: .6 }
 .thumbnail .too-close { stroke-width: 8 }
+.thumbnail .open-together { stroke-width: 20 }
 
 .label { text-anchor: middle }
 .label:focus { outline: none }

@@ -62,9 +62,26 @@ view Trenches(section: Section, frame: Frame, found: [Clash], selected: Str) {
       class.filled-in={line.is_laid()}
       class.selected={line.id == selected}
       class.uncovering={found.any(it => it.is_digging_fault_of(line.id))}
+      class.crowded={found.any(it => it.problem is :open_together and it.has_line(line.id))}
       points={frame.outline(section.trench(line.plan))}
     />
   }
+  for clash in found if clash.problem is :open_together key clash.id() {
+    <GroundMark section={section} clash={clash} frame={frame}/>
+  }
+}
+
+// Covers the ground that's left between two trenches, or else the stretch where they overlap.
+view GroundMark(section: Section, clash: Clash, frame: Frame) {
+  (a, b) = (section.trench(clash.line.plan), section.trench(clash.other.plan))
+
+  <line
+    class="open-together"
+    x1={frame.x(min(a.x + a.half_top(), b.x + b.half_top()))}
+    x2={frame.x(max(a.x - a.half_top(), b.x - b.half_top()))}
+    y1={surface}
+    y2={surface}
+  />
 }
 
 view Pipes(section: Section, frame: Frame, found: [Clash], on.pick: Text) {
@@ -164,6 +181,7 @@ pub view Legend(children: view()) {
     <Key label="Uncovers a line">
       <polygon class="trench uncovering" points="1,2 8,18 18,18 25,2"/>
     </Key>
+    <Key label="Open together"><line class="open-together" x1="8" y1="10" x2="18" y2="10"/></Key>
     <li class="hint screen-only">children()</li>
   </ul>
 }
