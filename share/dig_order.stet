@@ -32,7 +32,7 @@ pub fn of(section: Section) -> DigOrder {
   DigOrder { in_turn, stuck: waiting }
 }
 
-fn has_to_wait(section: Section, line: Line, diggers: [Line]) -> Bool {
+pub fn has_to_wait(section: Section, line: Line, diggers: [Line]) -> Bool {
   diggers.any(digger => section.digs_through(digger, line))
 }
 
