@@ -4,7 +4,7 @@ import ../../share/leaver { Leaver }
 import ../../share/line { Line }
 import ../../share/section { Section }
 import ./dates { written }
-import ./tags { HandoverMark, LayingDay, LineLink }
+import ./tags { HandoverMark, LayingDay, LineLink, tags_of }
 
 pub view DigList(section: Section, leavers: [Leaver]) {
   live order = dig_order.of(section)
@@ -53,5 +53,3 @@ view DigRow(section: Section, line: Line, leavers: [Leaver], turn: Str) {
     </p>
   </li>
 }
-
-fn tags_of(lines: [Line]) -> Text { lines.map(line => line.tag()).join(", ") }

@@ -1,4 +1,4 @@
-// One street: its drawing, what clashes in it, and who digs first.
+// One street: its drawing, what clashes in it, who digs first, and its timetable.
 import icons { Icon }
 import extra/zoomable { Zoomable }
 import ../../share/clashes
@@ -15,6 +15,7 @@ import ./schedule { LineTable }
 import ./street_diary { Diary }
 import ./street_form { EditStreetDialog }
 import ./tags { ClashCount }
+import ./timetable_chart { TimetableChart }
 
 // The selected `line` is kept in the address, so that a link can point at one.
 view StreetScreen(id: Text, edit line: Text = "") at "/streets/{id}" in Shell {
@@ -88,6 +89,9 @@ view StreetScreen(id: Text, edit line: Text = "") at "/streets/{id}" in Shell {
       </section>
       <section><h2>"Who digs first"</h2><DigList section={@section} leavers={@leavers}/></section>
     </div>
+    <section tabindex="-1">
+      <h2>"Timetable"</h2><TimetableChart section={@section} movable={@sheet.movable}/>
+    </section>
     <section>
       <h2>"Lines"</h2><LineTable streets={[@section]} leavers={@leavers} is_whole_town={false}/>
     </section>

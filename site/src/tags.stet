@@ -11,6 +11,8 @@ pub view ServiceName(service: Service) {
 
 pub view Tag(line: Line) { <span class="tag {line.service.name}">{line.tag()}</span> }
 
+pub fn tags_of(lines: [Line]) -> Text { lines.map(line => line.tag()).join(", ") }
+
 // Opens the line's street, with the line selected.
 pub view LineLink(street_id: Str, line: Line, children: view()) {
   <a class="line-link" href="/streets/{street_id}?line={line.id}">
