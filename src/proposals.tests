@@ -71,6 +71,38 @@ test "everyone sees the proposals, but only a line's engineer can take one" {
   })
 }
 
+// Where each of these begins and ends, in days from the chart's left edge.
+fn charted(tab: BrowserTab, marks: Str, day_count: F64) -> List<Text> {
+  chart = tab.bounding_box(css(".axis .track"))
+  tab.bounding_boxes(css(".timetable {marks}")).map(box => {
+    days =
+      [box.x, box.x + box.width].map(x => ((x - chart.x) / chart.width * day_count).to_fixed(1))
+    days.join(" to ")
+  })
+}
+
+test "the chart has each line's days and proposed days, and today, on any screen and on paper" {
+  play(() => {
+    Works { town, karim, .. } = clashing_works()
+    wait(24h * 8)
+    tab = town.open_street(karim)
+    (width, is_printing) = each((1280, false), (390, false), (720, true))
+    tab.resize(width, 900)
+    tab.set_printing(is_printing)
+
+    // It begins with T1's first day, and T1 is overdue, so its days run on to 9 March.
+    expect tab.texts(css(".axis .column"))
+      == ["5 Mar 2027", "12 Mar 2027", "19 Mar 2027", "26 Mar 2027"]
+    expect charted(tab, ".bar:not(.proposed)", 28.0) == ["6.0 to 16.0", "9.0 to 14.0", "0.0 to 5.0"]
+    expect charted(tab, ".proposed", 28.0) == ["16.0 to 21.0", "21.0 to 24.0"]
+    expect charted(tab, ".today", 28.0) == ["4.0 to 5.0", "4.0 to 5.0", "4.0 to 5.0"]
+    expect tab.name_of(css(".timetable .power .proposed"))
+      == "Proposed from 21 Mar 2027 to 25 Mar 2027"
+    expect tab.is_visible("Today, 9 Mar 2027") and tab.is_visible("Proposed 25 Mar 2027")
+    expect tab.is_visible("Take this date for P1") != is_printing
+  })
+}
+
 test "each engineer takes their date with one press, in either order" {
   play(() => {
     Works { town, karim, .. } = clashing_works()

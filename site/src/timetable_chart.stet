@@ -1,35 +1,58 @@
-// A street's timetable: each planned line's days, and the date that's proposed for it.
+// A street's timetable: each planned line's days on a calendar, and the date that's proposed for
+// it.
 import calls { Edit }
 import locale
 import time { Date }
 import widgets/toasts
+import ../../share/days { Days }
 import ../../share/line { Line, Plan }
 import ../../share/section { Section }
 import ../../share/timetable { Timetable, Turn }
 import ../../src/lines
+import ./calendar_axis { Axis }
+import ./dates { during }
 import ./tags { LayingDay, LineLink, tags_of }
 
 // `movable` has the ids of the lines whose dates this user may take.
 pub view TimetableChart(section: Section, movable: [Text]) {
   live table = timetable.of(section)
+  live axis = Axis(days_shown(section, @table))
 
   if section.lines.all(line => line.is_laid()) {
     <p class="muted">"There are no planned lines."</p>
     return
   }
   <p class="finish">{finish(@table)}</p>
+  <Key today={section.today}/>
+  <ColumnHeads axis={@axis}/>
   <ol class="timetable">
     for turn in @table.turns key turn.line.id {
-      <Row section={section} line={turn.line}>
+      <Row section={section} axis={@axis} line={turn.line} proposed={moved_days(turn)}>
         <Proposal section={section} turn={turn} may_take={movable.has(turn.line.id)}/>
       </Row>
     }
     for line in @table.stuck {
-      <Row section={section} line={line}>
+      <Row section={section} axis={@axis} line={line} proposed={none}>
         <small class="danger">"No date: {why_stuck(section, line, @table.stuck)}"</small>
       </Row>
     }
   </ol>
+}
+
+// The proposed days, if the date would change.
+fn moved_days(turn: Turn) -> Days? {
+  if (try turn.date()) == turn.line.plan.date { none } else { turn.days() }
+}
+
+// Just enough for every bar, and for today.
+fn days_shown(section: Section, table: Timetable) -> Days {
+  present = section.lines.filter(it => not it.is_laid()).map(line => line.days(section.today))
+  var shown = Days { first: section.today.day_number(), last: section.today.day_number() }
+  for days in present + table.turns.filter_map(moved_days) {
+    shown = Days { first: min(shown.first, days.first), last: max(shown.last, days.last) }
+  }
+
+  shown
 }
 
 fn finish(table: Timetable) -> Text {
@@ -49,7 +72,53 @@ fn why_stuck(section: Section, line: Line, stuck: [Line]) -> Text {
   "no order works with {tags_of(mutual)}, as each is in the other's trench."
 }
 
-view Row(section: Section, line: Line, children: view()) {
+view Key(today: Date) {
+  <ul class="key">
+    <li><span class="bar"></span>"Days of work"</li>
+    <li><span class="bar proposed"></span>"Proposed"</li>
+    <li><span class="today"></span>"Today, {locale.date(today)}"</li>
+  </ul>
+}
+
+view ColumnHeads(axis: Axis) {
+  <div class="axis" aria-hidden="true">
+    <div class="track">
+      for column in 0..axis.columns {
+        date = Date.from_day_number(axis.column_start(column))
+        <div class="column">{locale.date(date, :month_and_day)}<span>"{date.year}"</span></div>
+      }
+    </div>
+  </div>
+}
+
+view Track(axis: Axis, today: Date, present: Days, proposed: Days?) {
+  <div class="track">
+    for _ in 0..axis.columns { <div class="column"></div> }
+    <div
+      class="today"
+      style.left="{axis.left(today.day_number())}%"
+      style.width="{axis.width(1)}%"
+    ></div>
+    <Bar axis={axis} days={present} is_proposed={false}/>
+    if proposed is some(days) { <Bar axis={axis} days={days} is_proposed={true}/> }
+  </div>
+}
+
+view Bar(axis: Axis, days: Days, is_proposed: Bool) {
+  words = "{if is_proposed { "Proposed" } else { "Work" }} {during(days)}"
+
+  <div
+    class="bar"
+    class.proposed={is_proposed}
+    role="img"
+    aria-label={words}
+    data-tip={words}
+    style.left="{axis.left(days.first)}%"
+    style.width="{axis.width(days.last - days.first + 1)}%"
+  ></div>
+}
+
+view Row(section: Section, axis: Axis, line: Line, proposed: Days?, children: view()) {
   <li class={line.service.name}>
     <div class="who">
       <LineLink street_id={section.id} line={line}>{line.plan.name}</LineLink>
@@ -58,6 +127,12 @@ view Row(section: Section, line: Line, children: view()) {
       </small>
     </div>
     <div class="dates"><LayingDay line={line} today={section.today}/>children()</div>
+    <Track
+      axis={axis}
+      today={section.today}
+      present={line.days(section.today)}
+      proposed={proposed}
+    />
   </li>
 }
 
