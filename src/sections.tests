@@ -26,7 +26,7 @@ test "lines and trenches are drawn to scale" {
     expect tab.attribute(css(".drawing .uncovering"), "points")
       == "436.6,112.0 569.1,377.0 630.9,377.0 763.4,112.0"
     expect measured(tab, ".marked .bore", ["cx"]) == "688.3"
-    expect tab.texts(css(".label text")) == ["S1", "3.70 m", "T1", "1.40 m"]
+    expect tab.texts(css(".label text")) == ["S1", "3.70 m wide", "T1", "1.40 m wide"]
     expect tab.texts(css(".depths text")) == ["1 m", "2 m", "3 m", "4 m"]
     expect measured(tab, ".positions text:last-of-type", ["x"]) == "1130.0"
 

@@ -85,7 +85,7 @@ test "the chief changes the ground, which widens the trenches" with scenarios, t
     expect not tab.is_visible("Remove the street")
     tab.type("Ground", "sand")
     tab.click("Save")
-    expect tab.texts(css(".label text")) == ["S1", "6.70 m"]
+    expect tab.texts(css(".label text")) == ["S1", "6.70 m wide"]
   })
 }
 

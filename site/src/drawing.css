@@ -26,11 +26,11 @@
 .label { text-anchor: middle }
 .label:focus { outline: none }
 .label:focus-visible rect { outline: 2px solid var(--ring); outline-offset: 3px }
-.label path { fill: none; stroke: var(--service); stroke-opacity: .6 }
+.leader { fill: none; stroke: var(--service); stroke-opacity: .6 }
 .label rect { fill: var(--service) }
 .label.selected rect { stroke: var(--service); stroke-opacity: .35; stroke-width: 7 }
 .label .name { fill: var(--background); font-size: 14px; font-weight: 700 }
-.label .across { fill: var(--foreground); font-size: 12px }
+.label .across { fill: var(--foreground); stroke: var(--sky); stroke-width: 4; stroke-linejoin: round; paint-order: stroke; font-size: 12px }
 
 .legend { --service: var(--muted-foreground); display: flex; flex-wrap: wrap; gap: .25rem 1.25rem; margin: 0; padding: .5rem 1rem; list-style: none; font-size: .8rem; color: var(--muted-foreground) }
 .legend li { display: flex; align-items: center; gap: .35rem; margin: 0 }

@@ -4,7 +4,7 @@ import ../../share/line { Line }
 import ../../share/measures { ticks }
 import ../../share/section { Section }
 import ./backdrop { Backdrop, Rulers }
-import ./frame { Frame, spread, surface, width }
+import ./frame { Frame, label_height, label_rows, label_width, spread, surface, width }
 
 // The `selected` line's trench is picked out, with the gap that it has to keep from each other
 // line.
@@ -17,9 +17,11 @@ pub view Drawing(
   children: view(),
   ...svg,
 ) {
+  live top = min(0.0, label_top(label_rows(section.lines.size) - 1) - 2.0)
+
   <svg
     class="drawing"
-    viewBox="0 0 {width} {frame.height()}"
+    viewBox="0 {@top} {width} {frame.height() - @top}"
     role="group"
     aria-label="Cross-section of {section.street.name}"
     ...
@@ -137,22 +139,31 @@ view GapMark(clash: Clash, frame: Frame) {
   <line class="too-close" x1={frame.x(a.x)} y1={frame.y(a.y)} x2={frame.x(b.x)} y2={frame.y(b.y)}/>
 }
 
-const label_spacing = 56.0
+// The rows of labels are counted from the lowest.
+fn label_top(row: Int) -> F64 { surface - (30.0 + label_height * F64(row + 1)) }
 
-// Each line's tag and the width of its trench, in the sky above it. A crowded street takes two
+// Each line's tag and the width of its trench, in the sky above it. A crowded street takes several
 // rows.
 view Labels(section: Section, frame: Frame, selected: Str, on.pick: Text) {
   live lines = section.lines.sorted_by(line => line.plan.position)
-  live rows = if @lines.size > 20 { 2 } else { 1 }
-  live places =
-    spread(@lines.map(line => frame.x(line.plan.circle().x)), label_spacing / F64(@rows))
+  live rows = label_rows(@lines.size)
+  live places = spread(@lines.map(line => frame.x(line.plan.circle().x)), label_width, @rows)
 
+  // These come first, so that none is drawn across a label.
   for at, line in @lines {
-    (x, y) = (@places.get(at) else continue, 42.0 - 40.0 * F64(at % @rows))
+    (x, y) = (@places.get(at) else continue, label_top(at % @rows) + label_height)
     circle = line.plan.circle()
+    <path
+      class="leader {line.service.name}"
+      d="M{x} {y} V{label_top(-1)} L{frame.x(circle.x)} {surface - 12.0} V{frame.y(circle.y)}"
+    />
+  }
+  for at, line in @lines {
+    x = @places.get(at) else continue
     <g
       class="label {line.service.name}"
       class.selected={line.id == selected}
+      transform="translate({x} {label_top(at % @rows)})"
       role="button"
       tabindex="0"
       aria-label="Select {line.tag()}"
@@ -160,10 +171,9 @@ view Labels(section: Section, frame: Frame, selected: Str, on.pick: Text) {
       on.keydown.space.prevent={on.pick(line.id)}
       on.click={on.pick(line.id)}
     >
-      <path d="M{x} {y + 40.0} L{frame.x(circle.x)} {surface - 12.0} V{frame.y(circle.y)}"/>
-      <rect x={x - 19.0} y={y} width="38" height="22" rx="5"/>
-      <text class="name" x={x} y={y + 16.0}>{line.tag()}</text>
-      <text class="across" x={x} y={y + 36.0}>"{section.trench_size(line.plan).top} m"</text>
+      <rect x="-19" width="38" height="22" rx="5"/>
+      <text class="name" y="16">{line.tag()}</text>
+      <text class="across" y="35">"{section.trench_size(line.plan).top} m wide"</text>
     </g>
   }
 }

@@ -36,12 +36,25 @@ pub fn Frame.outline(self, trench: Trench) -> Text {
   corners.map(((out, down)) => "{@x(trench.x + out).to_fixed(1)},{@y(down).to_fixed(1)}").join(" ")
 }
 
-// Moves labels, which are in order from the left, until they're `spacing` apart and on the drawing.
-pub fn spread(wanted: [F64], spacing: F64) -> List<F64> {
-  var places = List<F64>()
-  for x in wanted { places.push(max(x, (places.last() else 0.0) + spacing)) }
+// The room that a line's tag takes, with the width under it.
+pub const label_width = 80.0
+pub const label_height = 40.0
 
-  var limit = width - spacing
+// The fewest rows that `spread` can fit this many labels in.
+pub fn label_rows(count: Int) -> Int {
+  (F64(count - 1) * label_width / (width - label_width)).ceil().to_int_clamped(1, max(1, count))
+}
+
+// Moves labels, which are in order from the left and take the rows in turn, until they're on the
+// drawing and those in one row are `room` apart.
+pub fn spread(wanted: [F64], room: F64, rows: Int) -> List<F64> {
+  spacing = room / F64(rows)
+  var places = List<F64>()
+  for x in wanted {
+    places.push(max(x, places.last().map(it => it + spacing) else room / 2.0))
+  }
+
+  var limit = width - room / 2.0
   for at in reverse 0..places.size {
     places[at] = min(places[at], limit)
     limit = places[at] - spacing
@@ -50,5 +63,7 @@ pub fn spread(wanted: [F64], spacing: F64) -> List<F64> {
   places
 }
 
-expect spread([300.0, 310.0, 600.0], 50.0) == [300.0, 350.0, 600.0]
-expect spread([10.0, 1140.0, 1140.0], 50.0) == [50.0, 1100.0, 1150.0]
+expect spread([300.0, 310.0, 600.0], 50.0, 1) == [300.0, 350.0, 600.0]
+expect spread([10.0, 1170.0, 1190.0], 50.0, 1) == [25.0, 1125.0, 1175.0]
+expect spread([10.0, 10.0, 10.0], 50.0, 2) == [25.0, 50.0, 75.0]
+expect [0, 15, 16, 40].map(count => label_rows(count)) == [1, 1, 2, 3]
