@@ -3,7 +3,9 @@ import test_tabs { BrowserTab, css }
 import server/scenarios { becomes_true, wait }
 import ../share/line { Plan }
 import ../share/section { march }
+import ../share/street { Street }
 import ./main { play }
+import ./streets { nile_street }
 import ./town { Town, duct, sewer }
 
 with scenarios, test_tabs
@@ -153,5 +155,35 @@ test "every screen fits a phone, and a link to a line brings its drawing into vi
     tab.click(css("table a", text: "P2 Street lighting"))
     wait(1s)
     expect tab.bounding_box(css(".drawing")).y > 0.0
+  })
+}
+
+test "on a phone, the drawing's and the chart's words can be read, and none covers another" {
+  set_time_limit(2m)
+  play(() => {
+    town = Town.busy()
+    if each(false, true) {
+      town.edit_street(Street { ..nile_street, width: 60, ground: :sand })
+      for _ in 0..34 {
+        _ = town.place(town.omar, Plan { ..sewer, depth: 12, work_days: 365 })
+      }
+    }
+
+    tab = town.open_street(town.omar)
+    for width in [320, 390, 844] {
+      tab.resize(width, 800)
+      wait(1s)
+      plate = tab.bounding_box(css(".drawing"))
+      expect not tab.overflows_horizontally(css("html"))
+      for words in [".label text", ".depths text", ".positions text", ".axis span"] {
+        boxes = tab.bounding_boxes(css(words))
+        expect boxes.size >= 2 and boxes.all(box => box.height >= 12.0)
+        for at, box in boxes {
+          expect not boxes[..at].any(other => other.overlaps(box))
+          expect box.x >= plate.x - 1.0 and box.x + box.width <= plate.x + plate.width + 1.0
+          expect box.y >= plate.y
+        }
+      }
+    }
   })
 }

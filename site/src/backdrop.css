@@ -6,7 +6,7 @@
 .opening { fill: light-dark(#b8966a, #c79f55) }
 .boundary { stroke: var(--foreground); stroke-opacity: .45; stroke-dasharray: 10 3 2 3 }
 
-.ruler text { fill: var(--foreground); opacity: .75; font-size: 12px }
+.ruler text { fill: var(--foreground); opacity: .75 }
 .ruler line { stroke: var(--foreground); stroke-opacity: .5 }
 .depths line { stroke-opacity: .1 }
 .positions { text-anchor: middle }

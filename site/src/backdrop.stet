@@ -36,24 +36,29 @@ pub view Backdrop(street: Street, frame: Frame) {
   }
 }
 
-pub view Rulers(street: Street, frame: Frame) {
+pub view Rulers(street: Street, frame: Frame, lettering: F64) {
   meter = ticks(1)
-  step = if frame.span(meter) < 36.0 { 2 } else { 1 }
+  (down, across) = (step(frame, 16.0 * lettering), step(frame, 35.0 * lettering))
 
-  <g class="ruler depths" aria-hidden="true">
+  <g class="ruler depths" font-size={12.0 * lettering} aria-hidden="true">
     for depth in 1..=frame.depth {
       y = frame.y(depth * meter)
       <line x2={width} y1={y} y2={y}/>
-      <text x="10" y={y - 5.0}>"{depth} m"</text>
+      if depth % down == 0 { <text x="10" y={y - 5.0}>"{depth} m"</text> }
     }
   </g>
-  <g class="ruler positions" aria-hidden="true">
+  <g class="ruler positions" font-size={12.0 * lettering} aria-hidden="true">
     for position in 0..=street.width.to_int(:down) {
       x = frame.x(position * meter)
-      <line x1={x} x2={x} y1={frame.bottom()} y2={frame.bottom() + 6.0}/>
-      if position % step == 0 {
-        <text x={x} y={frame.bottom() + 21.0}>"{position}"</text>
+      <line x1={x} x2={x} y1={frame.bottom()} y2={frame.bottom() + 6.0 * lettering}/>
+      if position % across == 0 {
+        <text x={x} y={frame.bottom() + 21.0 * lettering}>"{position}"</text>
       }
     }
   </g>
+}
+
+// How many meters apart a ruler's figures are, if each needs this much room.
+fn step(frame: Frame, room: F64) -> Int {
+  [1, 2, 3, 5, 10].first_where(meters => frame.span(meters * ticks(1)) >= room) else 20
 }

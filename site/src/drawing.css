@@ -26,7 +26,7 @@
 .label { text-anchor: middle }
 .label:focus { outline: none }
 .label:focus-visible rect { outline: 2px solid var(--ring); outline-offset: 3px }
-.leader { fill: none; stroke: var(--service); stroke-opacity: .6 }
+.leader { fill: none; stroke: var(--service); stroke-opacity: .6; vector-effect: non-scaling-stroke }
 .label rect { fill: var(--service) }
 .label.selected rect { stroke: var(--service); stroke-opacity: .35; stroke-width: 7 }
 .label .name { fill: var(--background); font-size: 14px; font-weight: 700 }
@@ -38,6 +38,5 @@
 .legend svg { width: 1.4rem }
 
 @media (width <= 40rem) {
-  .label :is(rect, .name) { transform: scale(1.45); transform-box: fill-box; transform-origin: bottom }
   .legend { gap: .15rem .75rem; font-size: .72rem }
 }

@@ -1,10 +1,13 @@
 // The drawing of a cross-section.
+import viewport
 import ../../share/clashes { Clash }
 import ../../share/line { Line }
 import ../../share/measures { ticks }
 import ../../share/section { Section }
 import ./backdrop { Backdrop, Rulers }
-import ./frame { Frame, label_height, label_rows, label_width, spread, surface, width }
+import ./frame {
+  Frame, label_height, label_rows, label_width, lettering_in, spread, surface, width,
+}
 
 // The `selected` line's trench is picked out, with the gap that it has to keep from each other
 // line.
@@ -17,18 +20,20 @@ pub view Drawing(
   children: view(),
   ...svg,
 ) {
-  live top = min(0.0, label_top(label_rows(section.lines.size) - 1) - 2.0)
+  live lettering = lettering_in(viewport.width)
+  live rows = label_rows(section.lines.size, label_width * @lettering)
+  live top = min(0.0, label_top(@rows - 1, @lettering) - 2.0 * @lettering)
 
   <svg
     class="drawing"
-    viewBox="0 {@top} {width} {frame.height() - @top}"
+    viewBox="0 {@top} {width} {frame.height(@lettering) - @top}"
     role="group"
     aria-label="Cross-section of {section.street.name}"
     ...
   >
     <Backdrop street={section.street} frame={frame}/>
-    <Rulers street={section.street} frame={frame}/>
     <Trenches section={section} frame={frame} found={found} selected={selected}/>
+    <Rulers street={section.street} frame={frame} lettering={@lettering}/>
     if section.line(selected) is some(chosen) {
       <clipPath id="underground">
         <rect y={surface} width={width} height={frame.bottom() - surface}/>
@@ -37,7 +42,14 @@ pub view Drawing(
         <GapRings section={section} frame={frame} chosen={chosen}/>
       </g>
     }
-    <Labels section={section} frame={frame} selected={selected} on.pick={on.pick(value)}/>
+    <Labels
+      section={section}
+      frame={frame}
+      rows={@rows}
+      lettering={@lettering}
+      selected={selected}
+      on.pick={on.pick(value)}
+    />
     <Pipes section={section} frame={frame} found={found} on.pick={on.pick(value)}/>
     children()
   </svg>
@@ -140,22 +152,31 @@ view GapMark(clash: Clash, frame: Frame) {
 }
 
 // The rows of labels are counted from the lowest.
-fn label_top(row: Int) -> F64 { surface - (30.0 + label_height * F64(row + 1)) }
+fn label_top(row: Int, lettering: F64) -> F64 {
+  surface - (30.0 + label_height * F64(row + 1)) * lettering
+}
 
 // Each line's tag and the width of its trench, in the sky above it. A crowded street takes several
 // rows.
-view Labels(section: Section, frame: Frame, selected: Str, on.pick: Text) {
+view Labels(
+  section: Section,
+  frame: Frame,
+  rows: Int,
+  lettering: F64,
+  selected: Str,
+  on.pick: Text,
+) {
   live lines = section.lines.sorted_by(line => line.plan.position)
-  live rows = label_rows(@lines.size)
-  live places = spread(@lines.map(line => frame.x(line.plan.circle().x)), label_width, @rows)
+  live places =
+    spread(@lines.map(line => frame.x(line.plan.circle().x)), label_width * lettering, rows)
 
   // These come first, so that none is drawn across a label.
   for at, line in @lines {
-    (x, y) = (@places.get(at) else continue, label_top(at % @rows) + label_height)
+    (x, y) = (@places.get(at) else continue, label_top(at % rows - 1, lettering))
     circle = line.plan.circle()
     <path
       class="leader {line.service.name}"
-      d="M{x} {y} V{label_top(-1)} L{frame.x(circle.x)} {surface - 12.0} V{frame.y(circle.y)}"
+      d="M{x} {y} V{label_top(-1, lettering)} L{frame.x(circle.x)} {surface - 12.0} V{frame.y(circle.y)}"
     />
   }
   for at, line in @lines {
@@ -163,7 +184,7 @@ view Labels(section: Section, frame: Frame, selected: Str, on.pick: Text) {
     <g
       class="label {line.service.name}"
       class.selected={line.id == selected}
-      transform="translate({x} {label_top(at % @rows)})"
+      transform="translate({x} {label_top(at % rows, lettering)}) scale({lettering})"
       role="button"
       tabindex="0"
       aria-label="Select {line.tag()}"

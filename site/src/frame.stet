@@ -27,7 +27,7 @@ pub fn Frame.x(self, across: Int) -> F64 { @left + @span(across) }
 pub fn Frame.y(self, down: Int) -> F64 { surface + @span(down) }
 pub fn Frame.right(self) -> F64 { width - @left }
 pub fn Frame.bottom(self) -> F64 { @y(@depth * ticks(1)) }
-pub fn Frame.height(self) -> F64 { @bottom() + ruler_height }
+pub fn Frame.height(self, lettering: F64) -> F64 { @bottom() + ruler_height * lettering }
 
 // The trench's corners, as a polygon's `points`.
 pub fn Frame.outline(self, trench: Trench) -> Text {
@@ -36,13 +36,21 @@ pub fn Frame.outline(self, trench: Trench) -> Text {
   corners.map(((out, down)) => "{@x(trench.x + out).to_fixed(1)},{@y(down).to_fixed(1)}").join(" ")
 }
 
+// What the page's margins take from a small window's width, in pixels.
+const page_margins = 34
+
+// How much to enlarge the drawing's words, so that they don't shrink with it in a small window.
+pub fn lettering_in(window_width: Int) -> F64 {
+  if F64(window_width) >= width { 1.0 } else { width / F64(max(240, window_width) - page_margins) }
+}
+
 // The room that a line's tag takes, with the width under it.
 pub const label_width = 80.0
 pub const label_height = 40.0
 
 // The fewest rows that `spread` can fit this many labels in.
-pub fn label_rows(count: Int) -> Int {
-  (F64(count - 1) * label_width / (width - label_width)).ceil().to_int_clamped(1, max(1, count))
+pub fn label_rows(count: Int, room: F64) -> Int {
+  (F64(count - 1) * room / (width - room)).ceil().to_int_clamped(1, max(1, count))
 }
 
 // Moves labels, which are in order from the left and take the rows in turn, until they're on the
@@ -66,4 +74,4 @@ pub fn spread(wanted: [F64], room: F64, rows: Int) -> List<F64> {
 expect spread([300.0, 310.0, 600.0], 50.0, 1) == [300.0, 350.0, 600.0]
 expect spread([10.0, 1170.0, 1190.0], 50.0, 1) == [25.0, 1125.0, 1175.0]
 expect spread([10.0, 10.0, 10.0], 50.0, 2) == [25.0, 50.0, 75.0]
-expect [0, 15, 16, 40].map(count => label_rows(count)) == [1, 1, 2, 3]
+expect [0, 15, 16, 40].map(count => label_rows(count, label_width)) == [1, 1, 2, 3]
