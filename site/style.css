@@ -56,4 +56,7 @@ fieldset[name=code] { display: contents }
 
 @media print {
   .screen-only, header :is(button, .button), .plate :is(button, .button) { display: none !important }
+
+  /* A table of lines only fits the paper if its headings wrap. */
+  table :is(th, td, th *) { min-width: 0 !important; white-space: normal !important }
 }

@@ -100,6 +100,7 @@ test "the chart has each line's days and proposed days, and today, on any screen
       == "Proposed from 21 Mar 2027 to 25 Mar 2027"
     expect tab.is_visible("Today, 9 Mar 2027") and tab.is_visible("Proposed 25 Mar 2027")
     expect tab.is_visible("Take this date for P1") != is_printing
+    expect not tab.overflows_horizontally(css("html"))
   })
 }
 

@@ -24,8 +24,10 @@
 .key .bar { width: 1.4rem }
 .key .today { width: .6rem; height: 1.1rem }
 
+@media print { .timetable li, .axis { grid-template-columns: 9rem 1fr 10.5rem } }
+
 /* The bars get the whole width, under each line's words. */
-@media (width <= 52rem) {
+@media screen and (width <= 52rem) {
   .timetable li { grid-template: "who dates" "track track" / 1fr 1fr; align-items: start }
   .axis { grid-template: "track" / 1fr }
 }
