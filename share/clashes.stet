@@ -217,6 +217,19 @@ pub proof fn no_day_hides_a_strike(section: Section, digger: Line, laid: Line) {
   }
 }
 
+// Each engineer has an open clash of some kind, if their plans have a clash of dates.
+pub proof fn both_are_told(section: Section, a: Line, b: Line, engineer_id: Text) {
+  require section.lines.has(a) and section.lines.has(b) and a.laid is none and b.laid is none
+  require engineer_id == a.engineer_id or engineer_id == b.engineer_id
+  require section.are_open_together(a, b) or section.uncovers(a, b) or section.uncovers(b, a)
+  claim any clash in of_engineer(section, engineer_id) {
+    clash.is_open() and clash.has_line(a.id) and clash.has_line(b.id)
+  }
+
+  spec found = of_engineer(section, engineer_id)
+  prove reports(found, section, a, b) and reports(found, section, b, a)
+}
+
 // The drawing marks both of two lines that are too close, and not just the one that's named first.
 pub proof fn both_are_marked(section: Section, a: Line, b: Line) {
   require section.lines.has(a) and section.lines.has(b)

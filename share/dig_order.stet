@@ -135,4 +135,8 @@ proof fn keep_their_dates(section: Section, in_turn: [Line], earlier: Int, later
 pub proof fn no_order_gets_no_turn(section: Section, clash: clashes.Clash) {
   require clashes.find(section).has(clash) and clash.problem is :no_order
   claim of(section).stuck.has(clash.line) and of(section).stuck.has(clash.other)
+
+  DigOrder { in_turn, stuck } = of(section)
+  prove clashes.have_no_order(section, clash.line, clash.other) and clash.is_among(section.lines)
+  prove (in_turn + stuck).has(clash.line) and (in_turn + stuck).has(clash.other)
 }

@@ -1,9 +1,10 @@
-// What NOTES.md means by too close, in a trench, outside the street and laid first, and proofs that
-// the checks mean the same. Nothing here runs.
+// What NOTES.md means by too close, in a trench, outside the street, laid first and open together,
+// and proofs that the checks mean the same. Nothing here runs.
 //
 // The definitions are written from NOTES.md's words, in millimeters, and call none of the code that
 // they judge. Keep it so, or one slip would change a check together with its claim.
 import time { Date }
+import ./clashes
 import ./line { Line, Plan }
 import ./measures { Meters }
 import ./points { Point }
@@ -55,6 +56,26 @@ spec fn lean(section: Section, plan: Plan) -> Int {
     (:sloped, :gravel) => mm(digging.gravel_slope)
     (:sloped, :rock) => mm(digging.rock_slope)
   }
+}
+
+// A trench's left and right edges at the surface. These are doubled, and in thousandths of a
+// millimeter, so that nothing is rounded.
+spec fn edges(section: Section, plan: Plan) -> (Int, Int) {
+  top = floor_width(section, plan) * 1_000 + 2 * lean(section, plan) * floor_depth(section, plan)
+  (fine(plan.position) - top, fine(plan.position) + top)
+}
+
+spec fn fine(length: Meters) -> Int { 2_000 * mm(length) }
+
+spec fn ground_left(section: Section, a: Plan, b: Plan) -> Int {
+  ((a_left, a_right), (b_left, b_right)) = (edges(section, a), edges(section, b))
+  max(b_left - a_right, a_left - b_right)
+}
+
+spec fn are_open_too_near(day: Int, section: Section, a: Line, b: Line) -> Bool {
+  is_shared = is_work_day(day, a.plan, section.today) and is_work_day(day, b.plan, section.today)
+  is_near = ground_left(section, a.plan, b.plan) < fine(section.standards.digging.ground_between)
+  a.id != b.id and a.laid is none and b.laid is none and is_shared and is_near
 }
 
 spec fn chiefs_gap(gaps: Gaps, one: Service, other: Service) -> Meters {
@@ -222,6 +243,45 @@ pub proof fn shown_gaps(section: Section, a: Line, b: Line) {
   spec down = 2 * (mm(a.plan.depth) - mm(b.plan.depth)) + a.plan.size - b.plan.size
   spec least = 2 * mm(actual_gap(a, b)) + a.plan.size + b.plan.size
   claim least <= (across * across + down * down).isqrt() < least + 2 * mm(0.01)
+}
+
+// The days that a clash gives are just those that both plans have, and the ground is the true one,
+// rounded down to a centimeter.
+pub proof fn shown_days_and_ground(section: Section, a: Line, b: Line, day: Int) {
+  spec shared = section.shared_days(a, b)
+  claim if a.laid is none and b.laid is none {
+    (shared.first <= day <= shared.last)
+      == (is_work_day(day, a.plan, section.today) and is_work_day(day, b.plan, section.today))
+  }
+
+  spec least = fine(section.ground_between(a, b))
+  claim least <= ground_left(section, a.plan, b.plan) < least + fine(0.01)
+}
+
+// Two plans are open together just if they share a day with less than the chief's ground between
+// them, and neither trench passes through the other's line.
+pub proof fn open_together(section: Section, a: Line, b: Line) {
+  spec is_through = section.digs_through(a, b) or section.digs_through(b, a)
+  claim section.are_open_together(a, b)
+    == (not is_through and any day: Int { are_open_too_near(day, section, a, b) })
+
+  first = section.shared_days(a, b).first
+  shown_days_and_ground(section, a, b, first)
+  if section.are_open_together(a, b) { prove are_open_too_near(first, section, a, b) }
+}
+
+// The harm: two crews are never sent into the same ground unwarned, whatever kind the clash is.
+pub proof fn both_crews_are_warned(section: Section, a: Line, b: Line, day: Int) {
+  require section.lines.has(a) and section.lines.has(b) and are_open_too_near(day, section, a, b)
+  claim every id in [a.engineer_id, b.engineer_id] {
+    any clash in clashes.of_engineer(section, id) {
+      clash.is_open() and clash.has_line(a.id) and clash.has_line(b.id)
+    }
+  }
+
+  open_together(section, a, b)
+  clashes.both_are_told(section, a, b, a.engineer_id)
+  clashes.both_are_told(section, a, b, b.engineer_id)
 }
 
 // A trench's figures are the true ones, rounded up to a centimeter.

@@ -73,7 +73,7 @@ fn street_of(drawn: [Drawn]) -> Section {
   }))
 }
 
-fn due_on(line: Line, date: Date) -> Line { Line { ..line, plan: Plan { ..line.plan, date } } }
+fn redated(line: Line, date: Date) -> Line { Line { ..line, plan: Plan { ..line.plan, date } } }
 
 fn has_clash_of_dates(section: Section, line: Line, others: [Line]) -> Bool {
   clashes.against(section, line, others).any(clash => clash.problem is not :too_close)
@@ -87,11 +87,11 @@ fn by_the_model(section: Section) -> List<Line> {
     equals = free.filter(line => section.trench(line.plan).floor == deepest)
     next = equals.min_by(line => line.plan.position) else panic("these lines aren't stuck")
     var date = if next.plan.date < section.today { section.today } else { next.plan.date }
-    while has_clash_of_dates(section, due_on(next, date), dated) {
+    while has_clash_of_dates(section, redated(next, date), dated) {
       date = date.plus_days(1) else panic("the calendar is long enough")
     }
 
-    dated.push(due_on(next, date))
+    dated.push(redated(next, date))
     remaining.retain(line => line.id != next.id)
   }
 
@@ -99,7 +99,7 @@ fn by_the_model(section: Section) -> List<Line> {
 }
 
 fn at_proposed_dates(section: Section) -> List<Line> {
-  of(section).turns.filter_map(turn => due_on(turn.line, try turn.date()))
+  of(section).turns.filter_map(turn => redated(turn.line, try turn.date()))
 }
 
 test "the timetable is what trying each day in turn gives" (drawn: [Drawn; 7]) {

@@ -13,7 +13,8 @@ import server/http
 import server/members
 import server/private_rows
 import server/saved_state
-import ../share/meaning  // so that a release proves it
+import ../share/meaning           // so that a release proves it
+import ../share/timetable_proofs  // so that a release proves it
 import ./access
 import ./people
 import ./privacy  // so that a release proves it
