@@ -267,7 +267,6 @@ pub proof fn open_together(section: Section, a: Line, b: Line) {
 
   first = section.shared_days(a, b).first
   shown_days_and_ground(section, a, b, first)
-  if section.are_open_together(a, b) { prove are_open_too_near(first, section, a, b) }
 }
 
 // The harm: two crews are never sent into the same ground unwarned, whatever kind the clash is.
@@ -279,6 +278,7 @@ pub proof fn both_crews_are_warned(section: Section, a: Line, b: Line, day: Int)
     }
   }
 
+  // If they aren't open together, then one's trench passes through the other, and not in time.
   open_together(section, a, b)
   clashes.both_are_told(section, a, b, a.engineer_id)
   clashes.both_are_told(section, a, b, b.engineer_id)

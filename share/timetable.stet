@@ -157,10 +157,6 @@ fn earliest_turn(section: Section, line: Line, before: [Turn]) -> Turn {
     invariant turn.line == line and turn.last_day >= least
     invariant every day in least..turn.last_day { is_taken(section, line, day, before) }
 
-    prove every day in turn.last_day..earlier.last_day + line.plan.work_days {
-      is_blocked(section, line, day, earlier)
-    }
-
     turn.last_day = earlier.last_day + line.plan.work_days
   }
 

@@ -46,9 +46,7 @@ proof fn keeps_clear(section: Section, turns: [Turn], earlier: Int, later: Int, 
   claim not have_clash_of_dates(section, first, second)
   claim not have_clash_of_dates(section, second, first)
 
-  prove is_right(section, turns[earlier], turns[..earlier])
-  prove is_right(section, turns[later], turns[..later])
-  prove turns[..later][earlier] == turns[earlier]
+  // The later line still remained at the earlier one's turn, so its trench misses that one.
   prove remains(section, turns[later].line, turns[..earlier])
   prove not section.digs_through(turns[later].line, turns[earlier].line)
   prove not is_blocked(section, turns[later].line, turns[later].last_day, turns[earlier])
@@ -87,11 +85,6 @@ pub proof fn taking_a_date_moves_no_other(
   (was, now) = (first.turns, second.turns)
   nothing_is_ready(section, first)
   nothing_is_ready(after, second)
-  prove every other in was {
-    if other.line == turn.line { other == turn }
-  } by {
-    one_turn_each(section, was, other, turn)
-  }
 
   stay_alike(section, after, was, now, turn.line, date, min(was.size, now.size))
   if was.size < now.size {
@@ -138,16 +131,6 @@ proof fn nothing_is_ready(section: Section, table: Timetable) {
   claim every line in section.lines { not is_ready(section, line, table.turns) }
 }
 
-proof fn one_turn_each(section: Section, turns: [Turn], one: Turn, other: Turn) {
-  require are_right(section, turns) and turns.has(one) and turns.has(other)
-  claim if one.line == other.line { one == other }
-
-  (i, j) = (turns.find(one) else never, turns.find(other) else never)
-  (earlier, later) = (min(i, j), max(i, j))
-  prove is_right(section, turns[later], turns[..later])
-  if earlier < later { prove turns[..later][earlier] == turns[earlier] }
-}
-
 proof fn ready_alike(
   section: Section,
   after: Section,
@@ -162,9 +145,6 @@ proof fn ready_alike(
   }
 
   prove every id: Text { has_turn(was, id) == has_turn(now, id) }
-  prove every line in section.lines {
-    remains(section, line, was) == remains(after, once_taken(line, moved, date), now)
-  }
 
   prove every a in section.lines {
     every b in section.lines {
@@ -196,7 +176,6 @@ proof fn stay_alike(
   if count == 0 { return }
   at = count - 1
   stay_alike(section, after, was, now, moved, date, at)
-  prove is_right(section, was[at], was[..at]) and is_right(after, now[at], now[..at])
   same_line_is_next(section, after, was[..at], now[..at], moved, date, was[at].line, now[at].line)
   same_day_is_earliest(section, after, was[..at], now[..at], moved, date, was[at], now[at])
 }
@@ -222,7 +201,6 @@ proof fn same_line_is_next(
 
   // Two lines with one floor and one position would be in each other's trenches.
   prove after.trench(same.plan).passes_through(b.plan.circle())
-  prove same.id == b.id
 }
 
 proof fn same_day_is_earliest(
@@ -247,8 +225,6 @@ proof fn same_day_is_earliest(
   prove every at in 0..was.size {
     is_blocked(section, a.line, day, was[at]) == is_blocked(after, b.line, day, now[at])
   }
-
-  prove is_taken(section, a.line, day, was) == is_taken(after, b.line, day, now)
 }
 
 // ## The lines that get no date
@@ -258,12 +234,7 @@ pub proof fn stuck_as_in_the_digging_order(section: Section, table: Timetable, l
   claim table.stuck.has(line) == dig_order.of(section).stuck.has(line)
 
   order = dig_order.of(section)
-  prove every it in order.stuck { section.lines.has(it) and it.laid is none }
   never_get_turns(section, table.turns, order.stuck, table.turns.size)
-  prove table.turns[..table.turns.size] == table.turns
-  prove every it in table.stuck { section.lines.filter(one => not one.is_laid()).has(it) }
-  prove every it in table.stuck { (order.in_turn + order.stuck).has(it) }
-  prove every it in table.stuck { order.in_turn.has(it) or order.stuck.has(it) }
   are_never_reached(section, order, table.stuck, order.in_turn.size)
 }
 
@@ -283,7 +254,6 @@ proof fn never_get_turns(section: Section, turns: [Turn], held: [Line], count: I
   at = count - 1
   never_get_turns(section, turns, held, at)
   prove is_right(section, turns[at], turns[..at])
-  prove every line in held { line.id != turns[at].line.id }
 }
 
 proof fn are_never_reached(section: Section, order: dig_order.DigOrder, held: [Line], count: Int) {
