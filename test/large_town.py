@@ -65,6 +65,7 @@ def add_street(chief, engineer, name, positions):
 def place_lines(engineer, street, positions):
     for position in positions:
         plan = dict(name=LINE_NAME, position=position, depth=1, size=200, walls="sloped", date="2999-01-01")
+        plan["work_days"] = 365
         engineer.call("lines/place", street_id=street, plan=plan)
 
 
@@ -97,6 +98,19 @@ def check_crowded_town(chief, mona):
         assert reader.call("sections/my_open_count") == expected
         first_page = reader.call("sections/my_clashes", page=1)
         assert (len(first_page["troubles"]), first_page["page_count"]) == (10, 31)
+
+
+def check_open_trenches(chief, mona):
+    """Asks for the most ground between trenches, which are all 3.3 m wide and open on the same days."""
+    before, was = chief.call("sections/my_open_count"), chief.call("rulebook/get")["standards"]
+    chief.call("rulebook/update", change=dict(was=was, now=dict(was, digging=dict(was["digging"], ground_between=10))))
+
+    # Those that are 5 or 10 m apart now clash, and so does the pile with the two that are nearest.
+    in_each = (LINES_IN_EACH - 1) + (LINES_IN_EACH - 2) + 2 * (LINES_IN_FULL_STREET - LINES_IN_EACH)
+    began = time.monotonic()
+    assert mona.call("sections/my_open_count") == before + STREETS * in_each
+    print(f"The crowded town's clashes were counted in {time.monotonic() - began:.3f} s.")
+    assert len(mona.call("sections/my_clashes", page=31)["troubles"]) == 1
 
 
 def check_days_in_doubt(chief, mona):
@@ -134,6 +148,7 @@ try:
     mona = invite_engineer(chief)
     check_large_town(chief, mona)
     check_crowded_town(chief, mona)
+    check_open_trenches(chief, mona)
     check_days_in_doubt(chief, mona)
     check_leaver(chief)
 finally:
