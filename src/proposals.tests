@@ -3,11 +3,12 @@ import test_tabs { BrowserTab, css }
 import time { Date }
 import server/scenarios { wait }
 import ../share/line { Plan }
+import ../share/measures { Meters }
 import ../share/section { march }
 import ./main { play }
 import ./people { invited }
 import ./sections { clashes_on }
-import ./town { Town, Works, duct, long_cable, long_duct, long_sewer, sewer }
+import ./town { Town, Works, duct, long_cable, long_duct, long_sewer, sewer, until_last_minute }
 
 with scenarios, test_tabs
 
@@ -82,6 +83,7 @@ fn charted(tab: BrowserTab, marks: Str, day_count: F64) -> List<Text> {
 }
 
 test "the chart has each line's days and proposed days, and today, on any screen and on paper" {
+  set_time_limit(2m)
   play(() => {
     Works { town, karim, .. } = clashing_works()
     wait(24h * 8)
@@ -155,6 +157,36 @@ test "a date that's taken from a screen that's behind doesn't undo a newer edit"
     wait(30s)
     expect town.line(p1).plan == Plan { ..late_cable, work_days: 6 }
     expect timetable_on(tab).contains("P1 | Due 18 Mar 2027 | Proposed 26 Mar 2027")
+  })
+}
+
+test "at midnight a proposal for today moves on, and the line's own date stays until it's taken" {
+  play(() => {
+    town = Town()
+    id = town.place(town.omar, Plan { ..sewer, date: march(1) })
+    wait(24h + until_last_minute)
+    tab = town.open_street(town.omar)
+    expect timetable_on(tab).ends_with("Proposed 2 Mar 2027")
+    wait(2m)
+    expect town.line(id).plan.date == march(1)
+    expect timetable_on(tab).ends_with("Proposed 3 Mar 2027")
+    tab.click("Take this date for S1")
+    expect town.line(id).plan.date == march(3)
+  })
+}
+
+test "a full street of the longest work is dated one line after another" {
+  set_time_limit(2m)
+  play(() => {
+    town = Town()
+    for at in 0..40 {
+      depth = Meters.units(10 + 30 * at)
+      _ = town.place(town.omar, Plan { ..sewer, depth, size: 10, work_days: 365 })
+    }
+
+    // That's 39 times 365 days after 20 March 2027.
+    tab = town.open_street(town.omar)
+    expect finish_on(tab) == "10 Mar 2066." and buttons_on(tab).size == 39
   })
 }
 

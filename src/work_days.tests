@@ -110,3 +110,14 @@ test "who digs first goes by first days, and gives them" {
       ].join(" | ")
   })
 }
+
+test "a date whose year is mistyped is still checked, however long the work" {
+  play(() => {
+    Works { town, karim, p1, .. } = Works()
+    town.update(town.omar, town.lines()[0].id, Plan { ..long_sewer, work_days: 365 })
+    tab = karim.open_tab("/streets/{town.street}/lines/{p1}")
+    tab.type("Days of work", "365")
+    tab.type("Laying date", "1027-03-10")
+    expect clashes_on(tab)[1].starts_with("Both are open from 21 Mar 2026 to 1 Mar 2027,")
+  })
+}
