@@ -1,8 +1,8 @@
 # Under the New Street
 
-A web app in which a new town's water, sewer, power and telephone engineers share each street's cross-section. It draws the section to scale, sizes each trench, marks the lines that are too close or would be uncovered, and says who has to dig first.
+A web app in which a new town's water, sewer, power and telephone engineers share each street's cross-section. It draws the section to scale, sizes each trench, marks the lines that are too close or would be uncovered and the trenches that would be open together, says who has to dig first, and proposes a timetable.
 
-- **Engineers** type or drag their own lines into place. They see any clash before they save, with a date, a shored trench or a position that would clear it, if one is found. Each clash is put to both of its engineers, who can settle it in the street's diary.
+- **Engineers** type or drag their own lines into place. They see any clash before they save, with a date, a shored trench or a position that would clear it, if one is found. Each clash is put to both of its engineers, who can settle it in the street's diary. Each takes the timetable's date for their own line with one press.
 - **The chief engineer** adds the streets, sets the gaps and the trench figures, and gives roles. They also confirm or correct the day that a line was laid, and hand over the lines of anyone who has left.
 - **Observers,** such as a contractor, can read and print it all.
 
@@ -38,20 +38,29 @@ Of what the words mean, against definitions that call none of the code (share/me
 
 - Two lines are too close exactly when part of one is nearer to the other than the chief's gap for their services.
 - A trench passes through a line exactly when some point is in both, with the floor and walls that NOTES.md describes. A line is inside its street exactly when all of it is.
-- A gap that's worked out is the true one rounded down to a centimeter, and a trench's figures are the true ones rounded up.
-- A laid line comes before a planned one. Two laid lines go by their days, and then by which was recorded first. A plan comes before another if it's due on an earlier day, and the other is due after today.
+- A gap, or the ground between two trenches, is the true one rounded down to a centimeter, and a trench's figures are the true ones rounded up.
+- A laid line comes before a planned one. Two laid lines go by their days, and then by which was recorded first. A plan comes before another exactly when all of its days of work are before all of the other's, and an overdue line's run on to today.
+- Two plans are open together exactly when they share a day of work, less than the chief's ground lies between their trenches' true edges at the surface, and neither trench passes through the other's line. The shared days that are worked out are just those that both have.
 - A clash waits for the chief exactly when a laid line's trench passes through another laid line, its day is the earlier but it was recorded after, and the chief has neither confirmed nor corrected that day.
 
 Of the checks on a section, for any lines (share/):
 
-- Every pair that's too close, or dug in the wrong order, is a clash of the right kind, and no clash is made up. A clash between two laid lines is open only if it waits for the chief, and any other is always open.
+- Every pair that's too close, dug in the wrong order or open together is a clash of the right kind, and no clash is made up. A clash between two laid lines is open only if it waits for the chief, and any other is always open.
+- If two planned trenches share a day of work with less than the chief's ground between them, both engineers have an open clash between those lines.
 - A planned trench through a laid line is an open clash for both engineers, whatever its date, and says which line would be uncovered. Only two plans can have "no order".
 - If a trench passes through a line that was recorded as laid before its own, both engineers have a clash, open or built, whatever day is given, until the chief confirms or corrects that day.
 - The digging order has each planned line once, in its turn or as stuck, and no line's turn digs through an earlier one. A line is only stuck if it's in a stuck line's trench.
-- A line only goes behind one that's due later if it's waiting for a trench. With no open clash, nothing is stuck and the order is by date. Two lines that have no order are both stuck.
+- A line only goes behind one whose first day is later if it's waiting for a trench. With no open clash, nothing is stuck and the order is by first days. Two lines that have no order are both stuck.
 - A suggested change leaves the line inside the street, with no clash, since each suggestion is checked before it's offered. It changes just the thing that it names, and never to a past date.
 
-The proofs take an engineer's word for where a line is and for its trench's walls, and the chief's for a day. They stop at what the server's functions return, and say nothing of a call that panics. They trust Stet's store, and that sign-in finds the right person. Rows that another release saved are only checked for lying inside their street, at a start.
+Of the timetable, for any of a street's saved lines (share/timetable.stet and timetable_proofs.stet):
+
+- Each planned line has one turn or is stuck, and the stuck ones are those of the digging order. Next is always the deepest floor, and of equals the one further left, of those that no remaining line's trench passes through.
+- Each turn has the earliest date, from the line's own and from today, with no clash of dates with the turns before it. It only has none if that would be past the calendar's end.
+- No two lines have a clash of dates at their proposed dates. Taking one date leaves every turn and every proposed date as it was, so they can be taken in any order.
+- A line is found to be still clashing with just the lines that are too close to it, and the laid ones in its trench.
+
+The proofs take an engineer's word for where a line is, for its days of work and for its trench's walls, and the chief's for a day. They stop at what the server's functions and the checks return, and say nothing of a call that panics or never ends. They trust Stet's store, and that sign-in finds the right person. Rows that another release saved are only checked for lying inside their street, at a start.
 
 ## What's only checked as it runs
 
@@ -64,14 +73,15 @@ As each change is saved: only the chief gives roles, or sets someone else's name
 - That a change that's allowed is accepted, is saved as it was asked for and is written in the diary, that a correction needs a reason, and the wording of refusals.
 - Which street names count as the same, and that the streets with the most open clashes come first.
 - That a suggestion is found, and is the nearest.
+- The street's finish, the chart, and that the timetable's button saves the date that's shown and nothing else.
 - That a visitor learns nothing of a line, that a call that's added later refuses those with no role, and that only the chief sees email addresses. The compiler does check that no query can open a line without the test of who is asking, and that only the chief's list goes through all the accounts.
 - Screens that are out of date, people acting at once, lost replies, crashes, and that the server answers for a town of 300 full streets.
 
 ## The code
 
-share/ has the geometry and the checks, which the server and the page both run: start at section.stet. Its meaning.stet and points.stet are only proofs. src/ is the server, with the data and its rules in state.stet, and who may do what in access.stet. site/src/ is the page.
+share/ has the geometry and the checks, which the server and the page both run: start at section.stet. Its meaning.stet, points.stet and timetable_proofs.stet are only proofs. src/ is the server, with the data and its rules in state.stet, and who may do what in access.stet. site/src/ is the page.
 
-The page uses Stet's look, data tables, zoomable picture, drafts, dialogs, menus, toasts and tooltips. It leaves out tabs and panes, so that a street reads and prints as one sheet; sortable, since the digging order is worked out and not chosen; combobox, since each list to pick from is short; and shortcuts, since the only keys are the arrows on a line's handle. The chart of gaps is a form, and not a data table.
+The page uses Stet's look, data tables, zoomable picture, drafts, dialogs, menus, toasts and tooltips. It leaves out tabs and panes, so that a street reads and prints as one sheet; sortable, since the digging order is worked out and not chosen; combobox, since each list to pick from is short; and shortcuts, since the only keys are the arrows on a line's handle. The chart of gaps is a form, and not a data table. Nor is the timetable one, since its order is worked out and its bars share one calendar.
 
 ## Putting it online
 Stet's pages are experimental, and `stet doc KNOWN.pages` lists their known bugs.
