@@ -2,9 +2,7 @@
 
 ## Open questions
 
-1. **Should the timetable leave a line alone once its work is under way?** It doesn't. The deepest
-   trench goes first, so a shallower one whose first day has passed can be offered a later date, as
-   if it weren't open yet. The app isn't told when digging really begins.
+None.
 
 ## Rules that always hold
 
@@ -29,6 +27,13 @@ Lines:
 - A street's laid lines keep the order in which they were recorded, whatever the server's clock does.
 - Every line lies inside its street. A street isn't narrowed past a line, or removed while it has one.
 - A street's diary is never rewritten, and nobody writes in it under another's account.
+
+A street's width:
+
+- Only the chief changes it, and the diary always shows how much each side gained or lost.
+- A change of width that's refused changes nothing at all.
+- A change of width moves no line in the ground, whether it's planned or laid. If the left boundary
+  moves, every position in the street changes by just that much, and nothing else about a line does.
 
 Clashes:
 
@@ -57,7 +62,15 @@ The timetable:
 - A chief may vouch for a day that they typed themselves, as an engineer.
 - A clash is a warning. It doesn't stop a line from being saved or recorded as laid.
 - A line's position is from the street's left boundary to its center. Its depth is from the surface
-  to its top, and its size is its outside diameter. Widening a street adds ground on the right.
+  to its top, and its size is its outside diameter.
+- A street gains or loses its ground on the right, on the left, or half on each side, with an odd
+  centimeter on the right. Its form always opens with the right chosen, and says what each side would
+  gain or lose. The choice does nothing if the width stays the same, and a new street has none.
+- A change of width has an entry of its own in the diary, with both widths and both sides. Earlier
+  entries keep their figures, so their positions are from where the left boundary was then.
+- If the left boundary moves while a line is being placed or moved, the line keeps its place in the
+  ground, and its form's position changes to match. That goes for a form that's kept on the device,
+  and for a save that's on its way.
 - A gap is the shortest distance between the outsides of two lines, in any direction. One set of
   gaps covers the whole town.
 - The gaps and trench figures that a new server starts with are placeholders, from no code of
@@ -71,6 +84,9 @@ The timetable:
   the other's line, and less ground lies between the trenches' true edges at the surface than the
   chief has set. That's 0 to 10 m, and 1 m until it's changed. Exactly that much is enough. The clash
   gives the shared days, and the ground that's left or that the trenches overlap.
+- In a drawing, only a trench that uncovers a line is outlined in red. Trenches that would be open
+  together have a heavy dotted outline, and a red bar on the ground between them. A trench that has
+  both clashes is red, and has the bar.
 - A suggested change clears every kind of clash, and keeps the days of work.
 - Of two lines that were laid on one day, the one recorded first counts as first, even after a
   correction.
@@ -90,6 +106,8 @@ The timetable:
   trench passes through, and of equals the one further left. It proposes the earliest laying date,
   no earlier than the line's own or today, with no clash of dates with the lines before it at their
   proposed dates. A clash of dates is a planned trench out of turn, or two that are open together.
+- The timetable may propose a later date for a line whose first day has passed. Only its engineer
+  knows whether digging has begun, and they needn't take the date.
 - A line that's stuck in the digging order gets no date, holds up no other, and says why. A line
   whose date would fall after 31 December 9999 gets none either. The street's finish is the last
   proposed date, and says when it leaves lines out.
