@@ -63,6 +63,16 @@ test "the ground between them is marked on the drawing, and the clash is counted
   })
 }
 
+test "the key draws them as the drawing does, and not as a trench that uncovers a line" {
+  play(() => {
+    town = clashing_works().town
+    tab = town.open_street(town.salma)
+    expect tab.texts(css(".legend li:has(.crowded):has(.open-together)")) == ["Open together"]
+    expect tab.texts(css(".legend li:has(.uncovering)")) == ["Uncovers a line"]
+    expect tab.count(css(".drawing .crowded")) == 2 and tab.count(css(".drawing .uncovering")) == 0
+  })
+}
+
 test "the clash shows before saving, and each suggestion clears it and keeps the days" {
   play(() => {
     works = Works()

@@ -4,7 +4,7 @@
 .trench.shored { stroke-dasharray: none; stroke-width: 2 }
 .trench.filled-in { fill-opacity: .04; stroke-opacity: .25 }
 .trench.selected { fill-opacity: .24; stroke-opacity: 1; stroke-width: 2 }
-.trench.crowded { stroke: var(--clash); stroke-opacity: 1; stroke-width: 1.75 }
+.trench.crowded:not(.uncovering) { stroke: var(--foreground); stroke-opacity: 1; stroke-width: var(--dot, 4px); stroke-dasharray: 0 calc(2 * var(--dot, 4px)); stroke-linecap: round }
 .trench.uncovering { fill: var(--clash); stroke: var(--clash); stroke-opacity: 1; stroke-width: 1.75 }
 
 .gap-ring { fill: var(--background); fill-opacity: .22; stroke: var(--service); stroke-width: 1.5; stroke-dasharray: .1 4; stroke-linecap: round }
@@ -17,6 +17,7 @@
 .halo { fill: transparent }
 .marked .halo { fill: var(--clash); fill-opacity: .25; stroke: var(--clash); stroke-width: 1.5 }
 
+.thumbnail { --dot: 9px }
 .thumbnail .trench { stroke-width: 3; stroke-dasharray: none }
 .thumbnail .bore { stroke-width: 8 }
 .thumbnail .marked .halo { stroke-width: 12; stroke-opacity: .6 }
@@ -32,10 +33,11 @@
 .label .name { fill: var(--background); font-size: 14px; font-weight: 700 }
 .label .across { fill: var(--foreground); stroke: var(--sky); stroke-width: 4; stroke-linejoin: round; paint-order: stroke; font-size: 12px }
 
-.legend { --service: var(--muted-foreground); display: flex; flex-wrap: wrap; gap: .25rem 1.25rem; margin: 0; padding: .5rem 1rem; list-style: none; font-size: .8rem; color: var(--muted-foreground) }
+.legend { --dot: 2.5px; --service: var(--muted-foreground); display: flex; flex-wrap: wrap; gap: .25rem 1.25rem; margin: 0; padding: .5rem 1rem; list-style: none; font-size: .8rem; color: var(--muted-foreground) }
 .legend li { display: flex; align-items: center; gap: .35rem; margin: 0 }
 .legend .hint { margin-inline-start: auto; color: var(--primary-text); font-weight: 600 }
-.legend svg { width: 1.4rem }
+.legend svg { height: 1.1rem }
+.legend .open-together { stroke-width: 5 }
 
 @media (width <= 40rem) {
   .legend { gap: .15rem .75rem; font-size: .72rem }

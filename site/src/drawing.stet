@@ -212,11 +212,15 @@ pub view Legend(children: view()) {
     <Key label="Uncovers a line">
       <polygon class="trench uncovering" points="1,2 8,18 18,18 25,2"/>
     </Key>
-    <Key label="Open together"><line class="open-together" x1="8" y1="10" x2="18" y2="10"/></Key>
+    <Key label="Open together" length={60}>
+      <polygon class="trench crowded" points="2,3 8,18 18,18 24,3"/>
+      <polygon class="trench crowded" points="36,3 42,18 52,18 58,3"/>
+      <line class="open-together" x1="26" y1="3" x2="34" y2="3"/>
+    </Key>
     <li class="hint screen-only">children()</li>
   </ul>
 }
 
-view Key(label: Str, children: view()) {
-  <li><svg viewBox="0 0 26 20" aria-hidden="true">children()</svg>{label}</li>
+view Key(label: Str, length: Int = 26, children: view()) {
+  <li><svg viewBox="0 0 {length} 20" aria-hidden="true">children()</svg>{label}</li>
 }
