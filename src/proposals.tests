@@ -175,6 +175,17 @@ test "at midnight a proposal for today moves on, and the line's own date stays u
   })
 }
 
+test "a line is still proposed a later date once its first day has passed" {
+  play(() => {
+    Works { town, karim, p1, .. } = Works()
+    town.update(karim, p1, late_cable)
+    wait(24h * 15)
+    tab = town.open_street(karim)
+    expect tab.is_visible("Today, 16 Mar 2027") and timetable_on(tab).contains(cable_moved)
+    expect tab.is_visible("Take this date for P1") and town.line(p1).plan == late_cable
+  })
+}
+
 test "a full street of the longest work is dated one line after another" {
   set_time_limit(2m)
   play(() => {
