@@ -2,7 +2,8 @@
 import server/backend { Tx, User }
 import server/private_rows { Private }
 import ../share/line { Plan }
-import ../share/street { Street }
+import ../share/street { Street, StreetWidth }
+import ../share/widths { Gains }
 import ./access
 import ./account
 import ./calendar
@@ -79,11 +80,14 @@ pub fn plan_facts(plan: Plan) -> List<Fact> {
   ]
 }
 
+pub fn width_entry(old_width: StreetWidth, new_width: StreetWidth, gains: Gains) -> Text {
+  "changed the street's width from {old_width} m to {new_width} m. {gains.in_words(:past)}"
+}
+
 pub fn street_facts(street: Street) -> List<Fact> {
-  Street { name, width, sidewalk, ground } = street
+  Street { name, width: _, sidewalk, ground } = street  // A width has an entry of its own.
   [
     Fact("name", "“{name}”"),
-    Fact("width", "{width} m"),
     Fact("sidewalks", "{sidewalk} m"),
     Fact("ground", ground.label.lower_ascii()),
   ]

@@ -2,8 +2,9 @@
 import calls { Edit, Seen }
 import server/backend { Tx, User }
 import ../share/street { Street }
+import ../share/widths { Side }
 import ./access
-import ./diary { street_facts }
+import ./diary { street_facts, width_entry }
 import ./state { SavedStreet, State, name_key }
 
 // Returns the new street's id.
@@ -41,6 +42,11 @@ export mutation update(
   db.streets.put(id, SavedStreet { details: street })
   (before, after) = (street_facts(saved), street_facts(street))
   diary.record_changes(edit db, edit tx, id, "the street", before, after)
+  if street.width != saved.width {
+    gains = Side.right.gains(saved.width, street.width)
+    diary.record(edit db, edit tx, id, width_entry(saved.width, street.width, gains))
+  }
+
   street
 }
 
