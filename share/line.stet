@@ -45,6 +45,12 @@ pub fn Plan.fits_in(self, street: Street) -> Bool {
   @size <= ticks(@position) <= ticks(street.width) - @size
 }
 
+// The same place in the ground, once the street has gained this much on the left. It's none if
+// that's no position in any street.
+pub fn Plan.remeasured(self, gain: Meters) -> Plan? {
+  Plan { ..self, position: try Position.of(@position + gain) }
+}
+
 // Moves the line as far as it can go without leaving the street.
 pub fn Plan.moved_in(self, street: Street, right: Meters, down: Meters) -> Plan {
   claim result.fits_in(street)

@@ -6,6 +6,7 @@ import server/backend { Now, Request, Tx, User }
 import ../share/line { Plan }
 import ../share/standards { Standards }
 import ../share/street { Street }
+import ../share/widths { Side }
 import ./diary { Note }
 import ./handover
 import ./laying_days
@@ -26,7 +27,7 @@ pub type Call =
   | diary_page(Text, Text)
   | add_note(Text, Note)
   | add_street(Street)
-  | update_street(Text, Edit<Street>)
+  | update_street(Text, Edit<Street>, Side)
   | remove_street(Text, Seen<Street>)
   | place_line(Text, Plan)
   | update_line(Text, Text, Edit<Plan>)
@@ -68,7 +69,7 @@ fn send(user: User, edit db: State, edit tx: Tx, now: Now, request: Request, tak
     :diary_page(street, cursor) => _ = diary.page(user, db, street, cursor)
     :add_note(street, text) => diary.add_note(user, edit db, edit tx, street, text)
     :add_street(street) => _ = streets.add(user, edit db, edit tx, street)
-    :update_street(id, change) => _ = streets.update(user, edit db, edit tx, id, change)
+    :update_street(id, change, side) => _ = streets.update(user, edit db, edit tx, id, change, side)
     :remove_street(id, seen) => streets.remove(user, edit db, edit tx, id, seen)
     :place_line(street, plan) => _ = lines.place(user, edit db, edit tx, street, plan)
     :update_line(street, id, change) => _ = lines.update(user, edit db, edit tx, street, id, change)

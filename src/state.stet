@@ -8,16 +8,21 @@ import server/store
 import ../share/standards { Standards }
 import ../share/street { Street }
 import ./calendar
+import ./diary { width_entry }
 import ../share/line { Laying, Plan }
+import ../share/measures { Meters }
 import ../share/roles { Role }
 import ../share/services { Service }
+import ../share/widths { Gains }
 
 // A form shows the message that follows each `where`.
 pub type UserName = Text
   where not it.is_blank() and it.char_count() <= 100, "Enter a name of up to 100 characters."
 
 pub data SavedStandards { figures: Standards, set_by: Text, set_at: Moment }
-pub data SavedStreet { details: Street }
+
+// `left_gain` is how far the left boundary has moved out since the street was added.
+pub data SavedStreet { details: Street, left_gain: Meters = 0 }
 
 pub data SavedLine { service: Service, number: Int, plan: Plan, laid: Laying? = none }
 
@@ -39,6 +44,8 @@ pub type State {
 }
 
 pub State is store.Tables
+
+pub fn State.left_gain(self, street_id: Str) -> Meters { @streets.get(street_id)?.left_gain else 0 }
 
 pub const database = saved_state.Database<State>.new()
 
@@ -82,9 +89,38 @@ pub State is saved_state.Stored {
     kept_street_names = tx.keeps_rule("no two streets have the same name", names_differ)
     proved require kept_street_names
 
-    only_own_lines = lines.all_changes(before.lines, (_, old_line, new_line) => {
+    left_follows_width = streets.all_changes(before.streets, (_, old_street, new_street) => {
+      Gains { left, right } =
+        gains_between(old_street else return true, new_street else return true)
+      (left >= 0 and right >= 0) or (left <= 0 and right <= 0)
+    })
+
+    kept_sides = tx.keeps_rule("a boundary only moves as the width does", left_follows_width)
+    proved require kept_sides
+
+    lines_stay_put = streets.all_changes(before.streets, (id, old_street, new_street) => {
+      gain = gains_between(old_street else return true, new_street else return true).left
+      gain == 0 or before.lines.all().under(id).keys().all(key => is_remeasured(before, after, key))
+    })
+
+    kept_places = tx.keeps_rule("lines stay put as the left boundary moves", lines_stay_put)
+    proved require kept_places
+
+    width_is_told = streets.all_changes(before.streets, (id, old_street, new_street) => {
+      (was, saved) = (old_street else return true, new_street else return true)
+      if was.details.width == saved.details.width { return true }
+      text = width_entry(was.details.width, saved.details.width, gains_between(was, saved))
+      entry = Private(tx.user_id, SavedEntry { at: tx.now, text, is_note: false })
+      not diary.all_changes(before.diary, (key, _, added) => key.0 != id or added != entry)
+    })
+
+    kept_widths = tx.keeps_rule("the diary shows what each side gained or lost", width_is_told)
+    proved require kept_widths
+
+    only_own_lines = lines.all_changes(before.lines, (key, old_line, new_line) => {
       (is_callers(old_line, tx) and is_callers(new_line, tx))
         or (is_chief and (is_handover(old_line, new_line) or is_vouching(old_line, new_line)))
+        or (is_chief and is_remeasured(before, after, key))
     })
 
     kept_own_lines = tx.keeps_rule("engineers change only their own lines", only_own_lines)
@@ -99,9 +135,11 @@ pub State is saved_state.Stored {
       tx.keeps_rule("a line only goes to an engineer of its service", goes_to_an_engineer)
     proved require kept_handovers
 
-    laid_lines_stay = lines.all_changes(before.lines, (_, old_line, new_line) => {
+    laid_lines_stay = lines.all_changes(before.lines, (key, old_line, new_line) => {
       was = contents(old_line else return true)
-      was.laid is none or (new_line is some(stored) and differs_only_in_day(was, contents(stored)))
+      was.laid is none
+        or (new_line is some(stored) and differs_only_in_day(was, contents(stored)))
+        or is_remeasured(before, after, key)
     })
 
     kept_laid_lines = tx.keeps_rule("a laid line stays as it is, but for its day", laid_lines_stay)
@@ -234,6 +272,21 @@ fn is_vouching(old_line: Private<SavedLine>?, new_line: Private<SavedLine>?) -> 
 fn differs_only_in_day(was: SavedLine, line: SavedLine) -> Bool {
   (first, laying) = (was.laid else return false, line.laid else return false)
   line == SavedLine { ..was, laid: laying } and laying.recorded_at == first.recorded_at
+}
+
+fn gains_between(was: SavedStreet, saved: SavedStreet) -> Gains {
+  left = saved.left_gain - was.left_gain
+  Gains { left, right: saved.details.width - was.details.width - left }
+}
+
+// Whether nothing has changed but the line's position, by just what its street gained on the left.
+fn is_remeasured(before: State, after: State, key: (Text, Text)) -> Bool {
+  (stored_before, stored) =
+    (before.lines.get(key) else return false, after.lines.get(key) else return false)
+  (was, line) = (contents(stored_before), contents(stored))
+  stored.owner == stored_before.owner
+    and line == SavedLine { ..was, plan: Plan { ..was.plan, position: line.plan.position } }
+    and line.plan.position - was.plan.position == after.left_gain(key.0) - before.left_gain(key.0)
 }
 
 fn State.has_room(self, street_id: Str, stored: Private<SavedLine>) -> Bool {

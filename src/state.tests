@@ -2,7 +2,9 @@
 // rule were weakened or removed.
 import system { FakeDisk }
 import time { Date }
+import ../share/line { Position }
 import ../share/section { march }
+import ../share/street { StreetWidth }
 import ./streets { nile_street }
 import ./town { sewer }
 
@@ -132,9 +134,91 @@ test "every line lies inside its street" {
     db => db.lines.put(("nowhere", "new"), Private("omar", planned)),
   )
 
-  narrow = SavedStreet { details: Street { ..nile_street, width: 6 } }
-  expect not is_allowed("ann", :chief, db => db.streets.put("nile", narrow))
+  narrowed = broken_rule(change_by("ann", :chief), db => {
+    db.put_width(6, 0)
+    db.put_entry(width_entry(12, 6, Gains { left: 0, right: -6 }))
+  })
+
+  expect narrowed == "a street keeps room for its lines"
   expect not is_allowed("ann", :chief, db => db.streets.remove("nile"))
+}
+
+// Makes Nile Street this wide, with its left boundary further out by `left`.
+fn State.put_width(edit self, width: StreetWidth, left: Meters) {
+  @streets.put("nile", SavedStreet { details: Street { ..nile_street, width }, left_gain: left })
+}
+
+fn at(position: Position, line: SavedLine) -> SavedLine {
+  SavedLine { ..line, plan: Plan { ..line.plan, position } }
+}
+
+fn State.put_lines_at(edit self, position: Position) {
+  @put_line("planned", "omar", at(position, planned))
+  @put_line("laid", "omar", at(position, laid))
+}
+
+fn State.put_entry(edit self, text: Str, street: Str = "nile", is_note: Bool = false) {
+  entry = SavedEntry { at: march(20).start_of_day(), text, is_note }
+  @diary.put((street, "new"), Private("ann", entry))
+}
+
+const widening = "changed the street's width from 12.00 m to 14.00 m."
+const on_the_left = "{widening} The left gained 2.00 m, and the right didn't change."
+
+// All that has to be saved for Nile Street to gain 2 m on the left.
+fn State.widen(edit self) {
+  @put_width(14, 2)
+  @put_lines_at(8)
+  @put_entry(on_the_left)
+}
+
+test "only the chief changes a street's width" (role: Role) {
+  expect is_allowed("ann", role, db => db.widen()) == (role is :chief)
+}
+
+test "the chief can't move lines by moving a boundary further than the width has changed" {
+  width: StreetWidth = each(11, 12, 13)
+  broken = broken_rule(change_by("ann", :chief), db => {
+    db.widen()
+    db.put_width(width, 2)
+  })
+
+  expect broken == "a boundary only moves as the width does"
+  expect not is_allowed("ann", :chief, db => db.put_lines_at(8))
+}
+
+test "lines stay put as the left boundary moves" {
+  (id, line) = each(("planned", planned), ("laid", laid))
+  (owner, saved) = each(
+    ("omar", line),
+    ("omar", at(8.01, line)),
+    ("omar", SavedLine { ..line, plan: Plan { ..sewer, position: 8, depth: 3 } }),
+    ("omar", SavedLine { ..at(8, line), number: 2 }),
+    ("hany", at(8, line)),
+  )
+  broken = broken_rule(change_by("ann", :chief), db => {
+    db.widen()
+    db.put_line(id, owner, saved)
+  })
+
+  expect broken == "lines stay put as the left boundary moves"
+}
+
+test "the diary shows what each side gained or lost" {
+  (text, street, is_note) = each(
+    (widening, "nile", false),
+    ("{widening} The left didn't change, and the right gained 2.00 m.", "nile", false),
+    (on_the_left, "bare", false),
+    (on_the_left, "nile", true),
+  )
+  broken = broken_rule(change_by("ann", :chief), db => {
+    db.widen()
+    db.diary.remove(("nile", "new"))
+    db.put_entry(text, street: street, is_note: is_note)
+  })
+
+  expect broken == "the diary shows what each side gained or lost"
+  expect not is_allowed("ann", :chief, db => db.put_width(14, 0))
 }
 
 fn vouched(line: SavedLine) -> SavedLine {

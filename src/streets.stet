@@ -1,11 +1,13 @@
 // The town's streets, which the chief engineer keeps.
 import calls { Edit, Seen }
 import server/backend { Tx, User }
+import server/private_rows { Private }
+import ../share/measures { Meters }
 import ../share/street { Street }
 import ../share/widths { Side }
 import ./access
 import ./diary { street_facts, width_entry }
-import ./state { SavedStreet, State, name_key }
+import ./state { SavedLine, SavedStreet, State, name_key }
 
 // Returns the new street's id.
 export mutation add(_: User, edit db: State, edit tx: Tx, street: Street) -> Text {
@@ -17,37 +19,44 @@ export mutation add(_: User, edit db: State, edit tx: Tx, street: Street) -> Tex
   id
 }
 
+// `side` is where any ground is gained or lost.
 export mutation update(
   _: User,
   edit db: State,
   edit tx: Tx,
   id: Text,
   change: Edit<Street>,
+  side: Side = :right,
 ) -> Street {
   chief = access.chief(tx)
   saved = access.street(db, chief, id)
   street = change.over(saved)
   check_name_is_free(db, chief, id, street.name)
-  if access.lines_in(db, chief, id).first_where(it => not it.plan.fits_in(street)) is some(line) {
-    fail calls.invalid("That would leave {line.tag()} outside the street.", field: "width")
-  }
-
-  // For the proof that a street keeps room for its lines.
-  prove every key: (Text, Text) {
-    if key.0 == id and db.lines.row(key) is some(stored) {
-      access.open(chief, stored).plan.fits_in(street)
+  gains = side.gains(saved.width, street.width)
+  for line in access.lines_in(db, chief, id) {
+    if line.plan.remeasured(gains.left)?.fits_in(street) != true {
+      fail calls.invalid("That would leave {line.tag()} outside the street.", field: "width")
     }
   }
 
-  db.streets.put(id, SavedStreet { details: street })
+  if gains.left != 0 { remeasure_lines(edit db, chief, id, gains.left) }
+  db.streets.put(id, SavedStreet { details: street, left_gain: db.left_gain(id) + gains.left })
   (before, after) = (street_facts(saved), street_facts(street))
   diary.record_changes(edit db, edit tx, id, "the street", before, after)
   if street.width != saved.width {
-    gains = Side.right.gains(saved.width, street.width)
     diary.record(edit db, edit tx, id, width_entry(saved.width, street.width, gains))
   }
 
   street
+}
+
+// The lines stay where they are in the ground, so their positions change as the boundary moves.
+fn remeasure_lines(edit db: State, chief: access.Viewer, street_id: Str, gain: Meters) {
+  for (key, stored) in db.lines.all().under(street_id).to_list() {
+    line = access.open(chief, stored)
+    plan = line.plan.remeasured(gain) else panic("each line was found to fit")
+    db.lines.put(key, Private(stored.owner, SavedLine { ..line, plan }))
+  }
 }
 
 export mutation remove(_: User, edit db: State, edit tx: Tx, id: Text, seen: Seen<Street>) {

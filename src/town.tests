@@ -5,7 +5,8 @@ import time
 import server/scenarios { TestClient }
 import ../share/line { Line, Plan }
 import ../share/section { march }
-import ../share/street { Street }
+import ../share/street { Street, StreetWidth }
+import ../share/widths { Side }
 import ./account { signed_in }
 import ./lines
 import ./people { invited }
@@ -55,9 +56,13 @@ pub fn Town.lay(self, engineer: TestClient, id: Str, day: time.Date = march(1)) 
   engineer.send(Server.lines.record_laid(@street, id, Seen.of(@line(id).plan), day))
 }
 
-pub fn Town.edit_street(self, street: Street) {
+pub fn Town.edit_street(self, street: Street, side: Side = :right) {
   saved = @chief.send(Server.sections.get(@street)).section.street
-  _ = @chief.send(Server.streets.update(@street, Edit.of(saved, street)))
+  _ = @chief.send(Server.streets.update(@street, Edit.of(saved, street), side: side))
+}
+
+pub fn Town.set_width(self, width: StreetWidth, side: Side) {
+  @edit_street(Street { ..nile_street, width }, side: side)
 }
 
 pub fn Town.lines(self) -> List<Line> { @chief.send(Server.sections.get(@street)).section.lines }
