@@ -4,11 +4,9 @@ import tasks
 import server/scenarios { kill, start, wait }
 import ../share/line { Plan }
 import ../share/measures { Meters }
-import ../share/section { march }
 import ../share/street { Street }
 import ../share/widths { Side }
 import ./diary
-import ./lines
 import ./main { play }
 import ./people { invited }
 import ./sections

@@ -4,7 +4,8 @@ import editing { Draft }
 import router
 import widgets/dialog
 import ../../share/section { Section }
-import ../../share/street { Ground, Street }
+import ../../share/street { Ground, Street, StreetWidth }
+import ../../share/widths { Side }
 import ../../src/streets
 import ./layout { Field, MeasureField }
 
@@ -44,7 +45,9 @@ pub view EditStreetDialog(section: Section, on.close) {
       }
     >
       <h2>"Edit the street"</h2>
-      <StreetFields street={edit @draft}/>
+      <StreetFields street={edit @draft}>
+        <SideField old_width={section.street.width} new_width={@draft.width.value()}/>
+      </StreetFields>
       <footer>
         if section.lines.is_empty() {
           <button
@@ -71,12 +74,41 @@ pub view EditStreetDialog(section: Section, on.close) {
   </dialog.Dialog>
 }
 
-view StreetFields(edit street: Draft<Street>) {
+view SideField(old_width: StreetWidth, new_width: StreetWidth?) {
+  var side = Side.right
+
+  <fieldset>
+    <legend>"Where the width changes"</legend>
+    for choice in Side.all {
+      <label>
+        <input
+          type="radio"
+          name="side"
+          value={choice}
+          checked={@side == choice}
+          on.change={@side = choice}
+        />
+        {choice.label}
+      </label>
+    }
+    <p role="status">
+      if new_width == old_width {
+        "The width stays the same."
+      } else if new_width is some(width) {
+        {@side.gains(old_width, width).in_words(:present)}
+      }
+    </p>
+  </fieldset>
+}
+
+// The children go under the width.
+view StreetFields(edit street: Draft<Street>, children: view()) {
   <Field label="Name" value={edit @street.name} dir="auto" required autofocus/>
   <div class="fields">
     <MeasureField label="Width" hint="Between the boundaries" value={edit @street.width}/>
     <MeasureField label="Sidewalk" hint="On each side" value={edit @street.sidewalk}/>
   </div>
+  children()
   <label>
     "Ground"
     <select value={edit @street.ground}>
