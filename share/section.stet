@@ -11,6 +11,7 @@ import ./street { Street }
 pub data Section {
   key id: Text,
   street: Street,
+  left_gain: Meters = 0,  // since the street was added
   standards: Standards,
   today: Date,
   lines: List<Line>,

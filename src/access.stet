@@ -110,6 +110,7 @@ pub fn lines_in(db: State, person: Viewer, street_id: Str) -> List<Line> {
 // Whether the section has a saved street, with its lines and the chief's figures.
 pub spec fn is_as_saved(shown: Section, db: State) -> Bool {
   db.streets.row(shown.id)?.details == shown.street
+    and shown.left_gain == db.left_gain(shown.id)
     and shown.standards == (db.standards?.figures else placeholders)
     and are_saved_lines(shown.lines, db, shown.id)
 }
@@ -123,6 +124,7 @@ pub fn section(db: State, person: Viewer, id: Str, today: Date) -> Section {
   Section {
     id,
     street: street(db, person, id),
+    left_gain: db.left_gain(id),
     standards: town_standards(db, person),
     today,
     lines: lines_in(db, person, id),

@@ -10,7 +10,7 @@ import ./main { play }
 import ./people { invited }
 import ./rulebook
 import ./streets { nile_street }
-import ./town { Town, sewer }
+import ./town { Town, sewer, sewer_changed_to, sewer_sketch }
 import ./laying_days
 import ./lines
 import ./handover
@@ -37,7 +37,7 @@ test "only the chief can tell what a member's email address is" with scenarios {
       () => chief.post_call(Server.people.invite("Ann", "ann@example.com", :observer)),
       () => chief.post_call(Server.people.invite("Ann", "amy@example.com", :observer)),
     )
-    for outsider in [bo, anonymous()] { try_the_chiefs_calls(outsider, "no-such-street") }
+    for outsider in [bo, anonymous()] { try_other_calls(outsider, "no-such-street") }
   })
 }
 
@@ -67,20 +67,21 @@ test "someone with no role can't tell where a line is" with scenarios {
     _ = worlds.secretly(
       owner: town.omar,
       outsiders: [newcomer, anonymous()],
-      () => town.omar.post_call(Server.lines.place(town.street, sewer)),
+      () => town.omar.post_call(Server.lines.place(town.street, sewer_sketch)),
     )
-    for outsider in [newcomer, anonymous()] { try_the_chiefs_calls(outsider, town.street) }
+    for outsider in [newcomer, anonymous()] { try_other_calls(outsider, town.street) }
   })
 }
 
 // two_worlds can't make up arguments for these. A refusal to narrow a street would name a line in
 // it.
-fn try_the_chiefs_calls(outsider: TestClient, street: Str) {
+fn try_other_calls(outsider: TestClient, street: Str) {
   narrowing = Edit.of(nile_street, Street { ..nile_street, width: 4 })
   seen = Seen.of(march(1))
   _ = outsider.post_call(Server.streets.add(nile_street))
   _ = outsider.post_call(Server.streets.update(street, narrowing))
   _ = outsider.post_call(Server.streets.remove(street, Seen.of(nile_street)))
+  _ = outsider.post_call(Server.lines.update(street, "a line", sewer_changed_to(sewer)))
   _ = outsider.post_call(Server.rulebook.update(Edit.of(placeholders, placeholders)))
   _ = outsider.post_call(Server.laying_days.confirm(street, "a line", seen))
   _ = outsider.post_call(Server.laying_days.correct(street, "a line", seen, march(1), "Site log"))
@@ -103,9 +104,11 @@ fn set_up_users(name: Str) -> Customer {
   ((observer, _), (leaver, leaver_id)) = (invited("guest-{name}"), invited("left-{name}", :chief))
   chief.send(Server.people.set_disabled(leaver_id, true))
   street = chief.send(Server.streets.add(Street { ..nile_street, name: "{name} street" }))
-  line = engineer.send(Server.lines.place(street, sewer))
-  _ = engineer.send(Server.lines.update(street, line, Edit.of(sewer, sewer)))
-  laid = engineer.send(Server.lines.place(street, sewer))
+  line = engineer.send(Server.lines.place(street, sewer_sketch))
+  _ = engineer.send(Server.lines.update(street, line, sewer_changed_to(sewer)))
+  spare = engineer.send(Server.lines.place(street, sewer_sketch))
+  engineer.send(Server.lines.remove(street, spare, Seen.of(sewer)))
+  laid = engineer.send(Server.lines.place(street, sewer_sketch))
   engineer.send(Server.lines.record_laid(street, laid, Seen.of(sewer), march(1)))
   chief.send(Server.laying_days.confirm(street, laid, Seen.of(march(1))))
   chief.send(Server.laying_days.correct(street, laid, Seen.of(march(1)), march(1), "Site log"))

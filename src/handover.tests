@@ -5,7 +5,7 @@ import server/scenarios
 import ../share/line { Plan }
 import ./main { play }
 import ./people { id_of, invited }
-import ./town { Town, duct, sewer }
+import ./town { Town, duct, sewer, sewer_changed_to }
 import ./lines
 
 with scenarios
@@ -134,7 +134,7 @@ test "a move that races a handover doesn't take the line back, and isn't lost" {
   play(() => {
     (town, (_, hany_id)) = (Town(), invited("Hany", :sewer))
     (id, moved) = (town.place(town.omar, sewer), Plan { ..sewer, position: 3 })
-    moving = Server.lines.update(town.street, id, Edit.of(sewer, moved))
+    moving = Server.lines.update(town.street, id, sewer_changed_to(moved))
     handing = Server.handover.hand_over(town.line(id).engineer_id, hany_id)
     replies = simulate(only: [], () => tasks.map_index(2, i => {
       if i == 0 { town.omar.post_call(moving) } else { town.chief.post_call(handing) }

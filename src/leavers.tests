@@ -9,7 +9,7 @@ import ./lines
 import ./main { play }
 import ./people { id_of, invited }
 import ./streets { nile_street }
-import ./town { Town, duct, sewer }
+import ./town { Town, duct, sewer, sewer_sketch }
 
 with scenarios, test_tabs
 
@@ -145,7 +145,7 @@ test "the chief's count covers every street, and what a handover leaves behind" 
   play(() => {
     (town, (_, hany_id)) = (mixed_town(), invited("Hany", :sewer))
     palm_street = town.chief.send(Server.streets.add(Street { ..nile_street, name: "Palm Street" }))
-    _ = town.omar.send(Server.lines.place(palm_street, sewer))
+    _ = town.omar.send(Server.lines.place(palm_street, sewer_sketch))
     set_account(town, "Omar", Account { role: :water, is_disabled: true })
     office = town.chief.open_tab("/")
     expect office.texts(css(".leavers li > div > *")) == ["Omar", "4 lines"]

@@ -4,7 +4,7 @@ import time { Date }
 import server/backend { Tx, User }
 import server/private_rows { Private }
 import ../share/line { Laying, Plan, next_number }
-import ../share/street { Street }
+import ../share/sketch { Sketch }
 import ./access { Viewer }
 import ./calendar
 import ./diary { plan_facts }
@@ -15,20 +15,24 @@ import ./state { SavedLine, State }
 const most_lines = 40
 
 // Returns the new line's id. Its service is always the engineer's own.
-export mutation place(_: User, edit db: State, edit tx: Tx, street_id: Text, plan: Plan) -> Text {
+export mutation place(_: User, edit db: State, edit tx: Tx, street_id: Text, plan: Sketch) -> Text {
   (engineer, service) = access.engineer(tx)
-  check_fits(plan, access.street(db, engineer, street_id))
-  check_not_past(plan.date, tx.now)
+  placed = fitted(db, engineer, street_id, plan)
+  check_not_past(placed.date, tx.now)
   if db.lines.count_under(street_id) >= most_lines {
     fail calls.invalid("A street can't hold more than {most_lines} lines.")
   }
 
   number = next_number(access.lines_in(db, engineer, street_id), service)
   id = tx.new_id()
-  db.lines.insert((street_id, id), Private(engineer.id, SavedLine { service, number, plan }))
-  placed =
-    "placed {service.tag(number)}, “{plan.name}”, at {plan.position} m and {plan.depth} m deep."
-  diary.record(edit db, edit tx, street_id, placed)
+  db.lines.insert((street_id, id), Private(engineer.id, SavedLine {
+    service,
+    number,
+    plan: placed,
+  }))
+
+  entry = "placed {service.tag(number)}, “{placed.name}”, at {placed.position} m and {placed.depth} m deep."
+  diary.record(edit db, edit tx, street_id, entry)
   id
 }
 
@@ -38,18 +42,18 @@ export mutation update(
   edit tx: Tx,
   street_id: Text,
   id: Text,
-  change: Edit<Plan>,
-) -> Plan {
+  change: Edit<Sketch>,
+) -> Sketch {
   (engineer, saved) = access.own_line(db, tx, street_id, id)
-  plan = change.over(saved.plan)
-  check_fits(plan, access.street(db, engineer, street_id))
+  left_gain = db.left_gain(street_id)
+  plan = fitted(db, engineer, street_id, change.over(Sketch(saved.plan, left_gain)))
 
   // An overdue line can be moved before anyone knows its new date.
   if plan.date != saved.plan.date { check_not_past(plan.date, tx.now) }
   db.lines.put((street_id, id), Private(engineer.id, SavedLine { ..saved, plan }))
   (before, after) = (plan_facts(saved.plan), plan_facts(plan))
   diary.record_changes(edit db, edit tx, street_id, saved.tag(), before, after)
-  plan
+  Sketch(plan, left_gain)
 }
 
 export mutation remove(
@@ -95,13 +99,11 @@ fn after_the_rest(db: State, engineer: Viewer, street_id: Str, now: Moment) -> M
   max(now, latest + 1ms)
 }
 
-fn check_fits(plan: Plan, street: Street) {
-  if not plan.fits_in(street) {
-    fail calls.invalid(
-      "Keep the whole line inside the street's {street.width} m.",
-      field: "position",
-    )
-  }
+// The sketch's plan, measured from where the left boundary now is.
+fn fitted(db: State, engineer: Viewer, street_id: Str, sketch: Sketch) -> Plan {
+  street = access.street(db, engineer, street_id)
+  if sketch.plan(db.left_gain(street_id)) is some(plan) and plan.fits_in(street) { return plan }
+  fail calls.invalid("Keep the whole line inside the street's {street.width} m.", field: "position")
 }
 
 fn check_not_past(date: Date, now: Moment) {

@@ -2,12 +2,13 @@
 import tasks
 import server/scenarios { anonymous, kill, move_clock, start, wait }
 import ../share/section { march }
+import ../share/street { Street }
 import ./account { joined }
 import ./main { play }
 import ./people { invited }
 import ./sections
 import ./streets { nile_street }
-import ./town { Town, duct, sewer }
+import ./town { Town, duct, sewer, sewer_changed_to, sewer_sketch }
 
 with scenarios
 
@@ -89,7 +90,7 @@ test "a screen that's behind can't overwrite or remove a line that has moved" {
     town = Town()
     id = town.place(town.omar, sewer)
     town.update(town.omar, id, Plan { ..sewer, position: 5 })
-    deepening = Server.lines.update(town.street, id, Edit.of(sewer, Plan { ..sewer, depth: 3 }))
+    deepening = Server.lines.update(town.street, id, sewer_changed_to(Plan { ..sewer, depth: 3 }))
     expect town.omar.send(deepening) fails e and e.code == "changed_elsewhere"
     expect town.omar.send(Server.lines.remove(town.street, id, Seen.of(sewer))) fails e
       and e.code == "changed_elsewhere"
@@ -100,8 +101,10 @@ test "engineers who place lines at once get different tags, and can't overfill t
   play(() => {
     town = Town()
     engineers = [town.omar, invited("Hany", :sewer).0]
-    replies =
-      tasks.map_index(44, i => engineers[i % 2].post_call(Server.lines.place(town.street, sewer)))
+    replies = tasks.map_index(
+      44,
+      i => engineers[i % 2].post_call(Server.lines.place(town.street, sewer_sketch)),
+    )
     expect replies.count(reply => reply.contains("can't hold more than 40 lines")) == 4
     expect town.lines().map(it => it.number) == List.filled_by(40, i => i + 1)
   })
@@ -111,7 +114,7 @@ test "a line is saved once, even if the server crashes or its disk fails" {
   play(() => {
     town = Town()
     same_call = town.omar.with_header("idempotency-key", "first-line")
-    _ = simulate(() => same_call.post_call(Server.lines.place(town.street, sewer)))
+    _ = simulate(() => same_call.post_call(Server.lines.place(town.street, sewer_sketch)))
     _ = town.place(same_call, sewer)
     expect town.lines().map(it => it.plan) == [sewer]
   })
@@ -156,7 +159,7 @@ test "if a line is moved and recorded as laid at once, just one of those happens
   play(() => {
     town = Town()
     id = town.place(town.omar, sewer)
-    moving = Server.lines.update(town.street, id, Edit.of(sewer, Plan { ..sewer, position: 5 }))
+    moving = Server.lines.update(town.street, id, sewer_changed_to(Plan { ..sewer, position: 5 }))
     laying = Server.lines.record_laid(town.street, id, Seen.of(sewer), march(1))
     replies = simulate(only: [], () => tasks.map_index(2, i => {
       if i == 0 { town.omar.post_call(moving) } else { town.omar.post_call(laying) }
@@ -173,7 +176,7 @@ test "if a line is placed as its street is narrowed or removed, just one of thos
     (is_removal, narrow) = (each(true, false), Street { ..nile_street, width: 5 })
     replies = simulate(only: [], () => tasks.map_index(2, i => {
       if i == 0 {
-        town.omar.post_call(Server.lines.place(town.street, sewer))
+        town.omar.post_call(Server.lines.place(town.street, sewer_sketch))
       } else if is_removal {
         town.chief.post_call(Server.streets.remove(town.street, Seen.of(nile_street)))
       } else {

@@ -5,6 +5,7 @@ import server/scenarios { wait }
 import ../share/line { Plan }
 import ../share/section { march }
 import ../share/standards { placeholders }
+import ../share/sketch { Sketch }
 import ../share/street { Street }
 import ./account { signed_in }
 import ./main { play }
@@ -45,7 +46,7 @@ test "the street with the most open clashes is listed first" {
       _ = (street.place(town.omar, sewer), street.place(town.salma, duct))
     }
 
-    _ = town.salma.send(Server.lines.place(palm_street, Plan { ..duct, position: 5 }))
+    _ = town.salma.send(Server.lines.place(palm_street, Sketch(Plan { ..duct, position: 5 }, 0)))
     tab = town.omar.open_tab("/clashes")
     expect tab.texts(css("nav .badge, main h2")) == ["3", "Palm Street", "Nile Street"]
   })

@@ -4,6 +4,7 @@ import calls { Edit, Seen }
 import time { Date }
 import server/backend { Now, Request, Tx, User }
 import ../share/line { Plan }
+import ../share/sketch { Sketch }
 import ../share/standards { Standards }
 import ../share/street { Street }
 import ../share/widths { Side }
@@ -29,8 +30,8 @@ pub type Call =
   | add_street(Street)
   | update_street(Text, Edit<Street>, Side)
   | remove_street(Text, Seen<Street>)
-  | place_line(Text, Plan)
-  | update_line(Text, Text, Edit<Plan>)
+  | place_line(Text, Sketch)
+  | update_line(Text, Text, Edit<Sketch>)
   | remove_line(Text, Text, Seen<Plan>)
   | record_laid(Text, Text, Seen<Plan>, Date)
   | confirm_day(Text, Text, Seen<Date>)

@@ -5,6 +5,7 @@ import time
 import server/scenarios { TestClient }
 import ../share/line { Line, Plan }
 import ../share/section { march }
+import ../share/sketch { Sketch }
 import ../share/street { Street, StreetWidth }
 import ../share/widths { Side }
 import ./account { signed_in }
@@ -44,12 +45,23 @@ pub const duct = Plan {
   date: march(10),
 }
 
+// The sewer as a form sends it, in a street whose left boundary hasn't moved.
+pub const sewer_sketch = Sketch(sewer, 0)
+
+pub fn sewer_changed_to(plan: Plan) -> Edit<Sketch> { Edit.of(sewer_sketch, Sketch(plan, 0)) }
+
+fn Town.sketch(self, plan: Plan) -> Sketch {
+  Sketch(plan, @chief.send(Server.sections.get(@street)).section.left_gain)
+}
+
 pub fn Town.place(self, engineer: TestClient, plan: Plan) -> Text {
-  engineer.send(Server.lines.place(@street, plan))
+  engineer.send(Server.lines.place(@street, @sketch(plan)))
 }
 
 pub fn Town.update(self, engineer: TestClient, id: Str, plan: Plan) {
-  _ = engineer.send(Server.lines.update(@street, id, Edit.of(@line(id).plan, plan)))
+  _ = engineer.send(
+    Server.lines.update(@street, id, Edit.of(@sketch(@line(id).plan), @sketch(plan)))
+  )
 }
 
 pub fn Town.lay(self, engineer: TestClient, id: Str, day: time.Date = march(1)) {

@@ -4,9 +4,11 @@ import editing { Draft }
 import router
 import ../../share/clashes
 import ../../share/leaver { Leaver }
-import ../../share/line { Depth, Diameter, Line, Plan, Walls, next_number }
+import ../../share/line { Depth, Diameter, Line, Plan, Position, Walls, next_number }
+import ../../share/measures { Meters }
 import ../../share/section { Section }
 import ../../share/services { Service }
+import ../../share/sketch { Sketch, Spot }
 import ../../src/account
 import ../../src/handover
 import ../../src/lines
@@ -15,6 +17,7 @@ import ./dragging { MovableDrawing }
 import ./drawing { Legend }
 import ./findings { Findings }
 import ./layout { Field, MeasureField, Shell }
+import ./position_field { PositionField }
 import ./tags { ClashCount }
 
 view NewLine(street_id: Text) at "/streets/{street_id}/new" in Shell {
@@ -79,13 +82,15 @@ fn first_guess(section: Section, service: Service) -> Plan {
 }
 
 view LineForm(section: Section, line: Line, leavers: [Leaver], is_new: Bool) {
-  live saved: Plan? = if is_new { none } else { line.plan }
+  live sketch = Sketch(line.plan, section.left_gain)
+  live saved: Sketch? = if is_new { none } else { @sketch }
 
   // A draft follows what's saved. A new line's first guess is only a preset, so it stays put.
-  var draft = Draft.of(@saved).preset((edit new) => if is_new { new.set(line.plan) })
-  live trial = Line { ..line, plan: as_typed(@draft, line.plan) }
+  var draft = Draft.of(@saved).preset((edit new) => if is_new { new.set(@sketch) })
+  live trial = Line { ..line, plan: as_typed(@draft, line.plan, section.left_gain) }
   live found = clashes.against(section, @trial, section.lines)
-  live is_complete = @draft.value() is some(plan) and plan.fits_in(section.street)
+  live is_complete =
+    @draft.value()?.plan(section.left_gain) is some(plan) and plan.fits_in(section.street)
   live heading = "{if is_new { "Place" } else { "Move" }} {line.tag()}"
 
   <title>"{@heading} in {section.street.name}"</title>
@@ -121,7 +126,7 @@ view LineForm(section: Section, line: Line, leavers: [Leaver], is_new: Bool) {
         </button>
         <button class="primary">"Save"</button>
       </header>
-      <PlanFields plan={edit @draft}/>
+      <PlanFields plan={edit @draft} left_gain={section.left_gain}/>
 
       // Without this, the page would keep what's typed but not a drag or a suggestion.
       <drafts.Autosave name="plan"/>
@@ -132,7 +137,7 @@ view LineForm(section: Section, line: Line, leavers: [Leaver], is_new: Bool) {
         line={@trial}
         found={@found}
         on.move={
-          @draft.position.set(value.position)
+          @draft.position.set(Spot { position: value.position, left_gain: section.left_gain })
           @draft.depth.set(value.depth)
         }
       />
@@ -144,7 +149,7 @@ view LineForm(section: Section, line: Line, leavers: [Leaver], is_new: Bool) {
         line={@trial}
         found={@found}
         leavers={leavers}
-        on.fix={@draft.set(value)}
+        on.fix={@draft.set(Sketch(value, section.left_gain))}
       />
     } else {
       <p class="alert">
@@ -155,10 +160,11 @@ view LineForm(section: Section, line: Line, leavers: [Leaver], is_new: Bool) {
 }
 
 // While a field is half typed, the drawing goes by what it held at first.
-fn as_typed(draft: Draft<Plan?>, first: Plan) -> Plan {
+fn as_typed(draft: Draft<Sketch?>, first: Plan, left_gain: Meters) -> Plan {
+  position = draft.position.value()?.position_after(left_gain) else first.position
   Plan {
     name: draft.name.value() else first.name,
-    position: draft.position.value() else first.position,
+    position: Position.of(position) else first.position,
     depth: draft.depth.value() else first.depth,
     size: draft.size.value() else first.size,
     walls: draft.walls.value() else first.walls,
@@ -167,10 +173,10 @@ fn as_typed(draft: Draft<Plan?>, first: Plan) -> Plan {
   }
 }
 
-view PlanFields(edit plan: Draft<Plan?>) {
+view PlanFields(edit plan: Draft<Sketch?>, left_gain: Meters) {
   <div class="fields">
     <Field label="What it is" value={edit @plan.name} dir="auto" required/>
-    <MeasureField label="Position" hint="Left boundary to center" value={edit @plan.position}/>
+    <PositionField spot={edit @plan.position} left_gain={left_gain}/>
     <MeasureField label="Depth" hint="Surface to top" value={edit @plan.depth}/>
     <MeasureField label="Size" unit="mm" hint="Outside diameter" value={edit @plan.size}/>
     <label>

@@ -5,8 +5,9 @@ import locale
 import time { Date }
 import widgets/toasts
 import ../../share/days { Days }
-import ../../share/line { Line, Plan }
+import ../../share/line { Line }
 import ../../share/section { Section }
+import ../../share/sketch { Sketch }
 import ../../share/timetable { Timetable, Turn }
 import ../../src/lines
 import ./calendar_axis { Axis }
@@ -145,7 +146,7 @@ view Proposal(section: Section, turn: Turn, may_take: Bool) {
     some(date) if date != @line.plan.date => {
       <b>"Proposed {locale.date(date)}"</b>
       if may_take {
-        <TakeDate street_id={section.id} line={@line} date={date}/>
+        <TakeDate section={section} line={@line} date={date}/>
       }
     }
     some(_) => {}
@@ -155,12 +156,12 @@ view Proposal(section: Section, turn: Turn, may_take: Bool) {
   }
 }
 
-view TakeDate(street_id: Text, line: Line, date: Date) {
+view TakeDate(section: Section, line: Line, date: Date) {
   <button
     class="small screen-only"
     on.click={
-      change = Edit.of(line.plan, Plan { ..line.plan, date })
-      await Server.lines.update(street_id, line.id, change)
+      shown = Sketch(line.plan, section.left_gain)
+      await Server.lines.update(section.id, line.id, Edit.of(shown, Sketch { ..shown, date }))
       toasts.show("{line.tag()} is now due on {locale.date(date)}.", kind: :success)
     }
   >

@@ -1,0 +1,175 @@
+// Lines that are being placed or moved as the street's left boundary moves.
+import calls { Edit }
+import tasks
+import test_tabs { BrowserTab, css }
+import server/scenarios { wait }
+import ../share/line { Plan }
+import ../share/section { march }
+import ../share/street { Street }
+import ./lines
+import ./main { play }
+import ./streets { nile_street }
+import ./town { Town, Works, long_cable, sewer, sewer_changed_to, sewer_sketch }
+
+with scenarios, test_tabs
+
+const field = "Position (m)"
+
+fn open_editor(town: Town, is_new: Bool) -> BrowserTab {
+  path = if is_new { "new" } else { "lines/{town.place(town.omar, sewer)}" }
+  town.omar.open_tab("/streets/{town.street}/{path}")
+}
+
+// A form for a saved line stops once, since that line's position has changed.
+fn save(tab: BrowserTab) {
+  tab.click("Save")
+  if tab.is_visible("Keep mine") { tab.click("Keep mine") }
+  if tab.is_visible("Save") { tab.click("Save") }
+}
+
+fn positions(town: Town) -> List<Text> { town.lines().map(it => "{it.plan.position}") }
+
+type Choice = untouched | typed(Text) | nudged
+type Wait = watching | elsewhere | closed
+
+test "a line in a form keeps its place in the ground, even if the form is only on the device" {
+  set_time_limit(3m)
+  play(() => {
+    town = Town()
+    tab = open_editor(town, each(true, false))
+    editor = tab.address()
+    tab.type("Depth (m)", "3")
+
+    // 4 m comes to read as the saved line did, and 8 m is what that comes to read.
+    (choice, expected) = each(
+      (Choice.untouched, "8.00"),
+      (Choice.typed("4"), "6.00"),
+      (Choice.typed("8"), "10.00"),
+      (Choice.nudged, "8.05"),
+    )
+    match choice {
+      :untouched => {}
+      :typed(position) => tab.type(field, position)
+      :nudged => tab.press_in(css(".handle"), "right")
+    }
+
+    waiting = each(Wait.all)
+    if waiting is :elsewhere { tab.click("Standards") }
+    if waiting is :closed { tab.close() }
+    town.set_width(14, :left)
+    wait(5s)
+    if waiting is :elsewhere { tab.back() }
+    again = if waiting is :closed { town.omar.open_tab(editor) } else { tab }
+    if again.is_visible("Continue here") { again.click("Continue here") }
+    expect again.value(field) == expected
+    save(again)
+    expect positions(town) == [expected] and town.lines()[0].plan.depth == 3
+  })
+}
+
+test "a position that's typed once the boundary has moved is from the new one" {
+  play(() => {
+    town = Town()
+    tab = open_editor(town, each(true, false))
+    tab.type(field, "4")
+    town.set_width(14, :left)
+    wait(5s)
+    tab.type(field, "1")
+    tab.reload()
+    if tab.is_visible("Continue here") { tab.click("Continue here") }
+    expect tab.value(field) == "1.00"
+    save(tab)
+    expect positions(town) == ["1.00"]
+  })
+}
+
+test "an engineer who is asked whose position to keep is given both from the new boundary" {
+  play(() => {
+    town = Town()
+    tab = open_editor(town, false)
+    tab.type(field, "5")
+    town.set_width(14, :left)
+    wait(5s)
+    tab.click("Save")
+    expect tab.value(field) == "7.00"
+    expect tab.screen().contains("This changed to “8.00 (+2.00 on the left)”")
+    tab.click("Use theirs")
+    expect tab.value(field) == "8.00"
+  })
+}
+
+test "a line in a form can't be saved on ground that the street has lost" {
+  play(() => {
+    town = Town()
+    tab = open_editor(town, true)
+    tab.type(field, "1")
+    town.set_width(10, :left)
+    wait(5s)
+    tab.click("Save")
+    expect tab.value(field) == "-1.00" and tab.is_visible("Enter a position inside the street.")
+    town.set_width(6, :left)
+    expect town.omar.send(Server.lines.place(town.street, sewer_sketch)) fails e
+      and e.message == "Keep the whole line inside the street's 6.00 m."
+    expect town.lines().is_empty()
+  })
+}
+
+test "a line that's placed as the boundary moves is in the same ground, whichever comes first" {
+  play(() => {
+    town = Town()
+    widening = Edit.of(nile_street, Street { ..nile_street, width: 14 })
+    _ = simulate(only: [], () => tasks.map_index(2, i => {
+      if i == 0 {
+        town.omar.post_call(Server.lines.place(town.street, sewer_sketch))
+      } else {
+        town.chief.post_call(Server.streets.update(town.street, widening, side: :left))
+      }
+    }))
+
+    expect positions(town) == ["8.00"]
+  })
+}
+
+test "a screen that's behind can't put a line back at its old figure" {
+  play(() => {
+    town = Town()
+    id = town.place(town.omar, sewer)
+    town.set_width(14, :left)
+    deepening = Server.lines.update(town.street, id, sewer_changed_to(Plan { ..sewer, depth: 3 }))
+    expect town.omar.send(deepening) fails e and e.code == "changed_elsewhere"
+  })
+}
+
+test "a proposed date or a suggestion that's taken afterwards leaves the line where it is" {
+  play(() => {
+    Works { town, karim, p1, .. } = Works()
+    town.update(karim, p1, Plan { ..long_cable, date: march(18) })
+    town.set_width(14, :left)
+    tab = town.open_street(karim)
+    remeasured = Plan { ..long_cable, position: 11.5, date: march(18) }
+    if each(true, false) {
+      tab.click("Take this date for P1")
+      expect town.line(p1).plan == Plan { ..remeasured, date: march(25) }
+    } else {
+      for button in ["Select P1", "Move or edit", "Shore the trench", "Save"] { tab.click(button) }
+      expect town.line(p1).plan == Plan { ..remeasured, walls: :shored }
+    }
+  })
+}
+
+test "a position is read as the other numbers are, and what's half typed is left alone" {
+  play(() => {
+    town = Town()
+    tab = open_editor(town, true)
+    tab.type(field, "4,5")
+    tab.reload()
+    tab.click("Save")
+    expect tab.value(field) == "4,5"
+    expect tab.is_visible("Enter a plain number such as 1.50, with at most 2 decimal places.")
+    tab.type(field, "4.")
+    expect tab.value(field) == "4."
+    tab.type(field, "٤٫٥")
+    tab.click("Save")
+    expect positions(town) == ["4.50"]
+  })
+}
