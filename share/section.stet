@@ -122,3 +122,25 @@ pub proof fn marks_match_the_figures(section: Section, a: Line, b: Line) {
 
   geometry.clearance_decides(a.plan.circle(), b.plan.circle(), ticks(section.required_gap(a, b)))
 }
+
+// A change of width neither makes a clash nor hides one, and changes no gap.
+pub proof fn clashes_ignore_the_width(
+  section: Section,
+  a: Line,
+  b: Line,
+  gain: Meters,
+  after: Section,
+  new_a: Line,
+  new_b: Line,
+) {
+  require after.standards == section.standards and after.today == section.today
+  require after.street.ground == section.street.ground
+  require a.plan.remeasured(gain) == new_a.plan and new_a == Line { ..a, plan: new_a.plan }
+  require b.plan.remeasured(gain) == new_b.plan and new_b == Line { ..b, plan: new_b.plan }
+  claim after.are_too_close(new_a, new_b) == section.are_too_close(a, b)
+  claim after.uncovers(new_a, new_b) == section.uncovers(a, b)
+  claim after.is_in_doubt(new_a, new_b) == section.is_in_doubt(a, b)
+  claim after.are_open_together(new_a, new_b) == section.are_open_together(a, b)
+  claim after.ground_between(new_a, new_b) == section.ground_between(a, b)
+  claim actual_gap(new_a, new_b) == actual_gap(a, b)
+}

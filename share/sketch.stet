@@ -47,6 +47,9 @@ pub fn Sketch.new(plan: Plan, left_gain: Meters) -> Sketch {
 // The plan in a street that has now gained `left_gain`. It's none if that's no position in any
 // street.
 pub fn Sketch.plan(self, left_gain: Meters) -> Plan? {
+  spec centimeters = @position.position.units + left_gain.units - @position.left_gain.units
+  claim if result is some(plan) { plan.position.units == centimeters }
+
   Sketch { name, position: spot, depth, size, walls, date, work_days } = self
   position = try Position.of(try spot.position_after(left_gain))
   Plan { name, position, depth, size, walls, date, work_days }

@@ -12,6 +12,16 @@ pub table Side | label: Str {
 pub data Gains { left: Meters, right: Meters }
 
 pub fn Side.gains(self, old_width: StreetWidth, new_width: StreetWidth) -> Gains {
+  claim old_width + result.left + result.right == new_width
+  claim match self {
+    :right => result.left == 0
+    :left => result.right == 0
+    :both => 0 <= result.right.units.abs() - result.left.units.abs() <= 1
+  }
+
+  // Neither side loses ground as the other gains it, so the same width moves neither boundary.
+  claim (result.left >= 0 and result.right >= 0) or (result.left <= 0 and result.right <= 0)
+
   change = new_width - old_width
   left: Meters = match self {
     :right => 0

@@ -224,7 +224,7 @@ pub State is saved_state.Stored {
     proved require kept_lines_fit
 
     streets_fit = streets.all_changes(before.streets, (id, old_street, _) => {
-      old_street is none or lines.all().under(id).values().all(stored => after.has_room(id, stored))
+      old_street is none or after.has_room_for_all(id)
     })
 
     kept_streets_fit = checks.keeps_rule("a street keeps room for its lines", streets_fit)
@@ -279,18 +279,37 @@ fn gains_between(was: SavedStreet, saved: SavedStreet) -> Gains {
   Gains { left, right: saved.details.width - was.details.width - left }
 }
 
-// Whether nothing has changed but the line's position, by just what its street gained on the left.
-fn is_remeasured(before: State, after: State, key: (Text, Text)) -> Bool {
-  (stored_before, stored) =
-    (before.lines.get(key) else return false, after.lines.get(key) else return false)
-  (was, line) = (contents(stored_before), contents(stored))
-  stored.owner == stored_before.owner
+// Whether nothing has changed but the line's position, and that by just this much.
+pub fn is_shifted(
+  old_line: Private<SavedLine>?,
+  new_line: Private<SavedLine>?,
+  gain: Meters,
+) -> Bool {
+  (first, stored) = (old_line else return false, new_line else return false)
+  (was, line) = (contents(first), contents(stored))
+  stored.owner == first.owner
     and line == SavedLine { ..was, plan: Plan { ..was.plan, position: line.plan.position } }
-    and line.plan.position - was.plan.position == after.left_gain(key.0) - before.left_gain(key.0)
+    and line.plan.position - was.plan.position == gain
+}
+
+// Whether the line is where it was in the ground, and is measured from where the boundary now is.
+fn is_remeasured(before: State, after: State, key: (Text, Text)) -> Bool {
+  gain = after.left_gain(key.0) - before.left_gain(key.0)
+  is_shifted(before.lines.get(key), after.lines.get(key), gain)
 }
 
 fn State.has_room(self, street_id: Str, stored: Private<SavedLine>) -> Bool {
   @streets.get(street_id) is some(saved) and contents(stored).plan.fits_in(saved.details)
+}
+
+fn State.has_room_for_all(self, street_id: Str) -> Bool {
+  claim result == every key: (Text, Text) {
+    if key.0 == street_id and @lines.row(key) is some(stored) {
+      @streets.row(street_id) is some(saved) and contents(stored).plan.fits_in(saved.details)
+    }
+  }
+
+  @lines.all().under(street_id).to_list().all(((_, stored)) => @has_room(street_id, stored))
 }
 
 // Whether each of the street's laid lines was recorded before this time.

@@ -2,12 +2,13 @@
 import calls { Edit, Seen }
 import server/backend { Tx, User }
 import server/private_rows { Private }
+import ../share/line { Plan }
 import ../share/measures { Meters }
 import ../share/street { Street }
 import ../share/widths { Side }
 import ./access
 import ./diary { street_facts, width_entry }
-import ./state { SavedLine, SavedStreet, State, name_key }
+import ./state { SavedLine, SavedStreet, State, is_shifted, name_key }
 
 // Returns the new street's id.
 export mutation add(_: User, edit db: State, edit tx: Tx, street: Street) -> Text {
@@ -28,17 +29,18 @@ export mutation update(
   change: Edit<Street>,
   side: Side = :right,
 ) -> Street {
+  claim if fails { identical(db, old db) }
+  claim if succeeds and (old db).streets.row(id) is some(was) {
+    gain = side.gains(was.details.width, result.width).left
+    db.streets.row(id) == SavedStreet { details: result, left_gain: was.left_gain + gain }
+  }
+
   chief = access.chief(tx)
   saved = access.street(db, chief, id)
   street = change.over(saved)
   check_name_is_free(db, chief, id, street.name)
   gains = side.gains(saved.width, street.width)
-  for line in access.lines_in(db, chief, id) {
-    if line.plan.remeasured(gains.left)?.fits_in(street) != true {
-      fail calls.invalid("That would leave {line.tag()} outside the street.", field: "width")
-    }
-  }
-
+  check_room(db, chief, id, street, gains.left)
   if gains.left != 0 { remeasure_lines(edit db, chief, id, gains.left) }
   db.streets.put(id, SavedStreet { details: street, left_gain: db.left_gain(id) + gains.left })
   (before, after) = (street_facts(saved), street_facts(street))
@@ -50,9 +52,42 @@ export mutation update(
   street
 }
 
+// Refuses a street that would leave a line outside, once it has gained this much on the left.
+fn check_room(db: State, chief: access.Viewer, id: Str, street: Street, gain: Meters) {
+  claim succeeds == every key: (Text, Text) {
+    if key.0 == id and db.lines.row(key) is some(stored) {
+      plan = access.open(chief, stored).plan
+      plan.size <= 20 * (plan.position.units + gain.units) <= 20 * street.width.units - plan.size
+    }
+  }
+
+  lines = access.lines_in(db, chief, id)
+  if lines.first_where(it => it.plan.remeasured(gain)?.fits_in(street) != true) is some(line) {
+    fail calls.invalid("That would leave {line.tag()} outside the street.", field: "width")
+  }
+}
+
 // The lines stay where they are in the ground, so their positions change as the boundary moves.
 fn remeasure_lines(edit db: State, chief: access.Viewer, street_id: Str, gain: Meters) {
-  for (key, stored) in db.lines.all().under(street_id).to_list() {
+  claim identical(db, State { ..old db, lines: db.lines })
+  claim every key: (Text, Text) {
+    (was, now) = ((old db).lines.row(key), db.lines.row(key))
+    if key.0 == street_id and was is not none {
+      is_shifted(was, now, gain)
+    } else {
+      identical(was, now)
+    }
+  }
+
+  spec at_first = db.lines
+  keys = db.lines.all().under(street_id).keys()
+  for done, key in keys {
+    invariant every any_key: (Text, Text) {
+      (was, now) = (at_first.row(any_key), db.lines.row(any_key))
+      if keys[..done].has(any_key) { is_shifted(was, now, gain) } else { identical(was, now) }
+    }
+
+    stored = db.lines.get(key) else never
     line = access.open(chief, stored)
     plan = line.plan.remeasured(gain) else panic("each line was found to fit")
     db.lines.put(key, Private(stored.owner, SavedLine { ..line, plan }))
