@@ -131,6 +131,26 @@ def check_days_in_doubt(chief, mona):
     assert len(mona.call("diary/page", street_id=street["id"], cursor="")["entries"]) == 10
 
 
+def check_boundaries(chief):
+    """Takes 2 m off the left of every street, which are all full, and gives it back."""
+    town, open_count = chief.call("sections/all"), chief.call("sections/my_open_count")
+    began = time.monotonic()
+    for it in town:
+        change = dict(was=it["street"], now=dict(it["street"], width=58))
+        chief.call("streets/update", id=it["id"], change=change, side="left")
+    print(f"{len(town)} full streets were narrowed on the left in {time.monotonic() - began:.3f} s.")
+
+    def positions(streets):
+        return [line["plan"]["position"] for it in streets for line in it["lines"]]
+
+    assert positions(chief.call("sections/all")) == [position - 2 for position in positions(town)]
+    assert chief.call("sections/my_open_count") == open_count
+    for it in town:
+        change = dict(was=dict(it["street"], width=58), now=it["street"])
+        chief.call("streets/update", id=it["id"], change=change, side="left")
+    assert chief.call("sections/all") == town
+
+
 def check_leaver(chief):
     [mona] = [it for it in chief.call("people/list") if it["role"] == "water"]
     chief.call("people/set_disabled", id=mona["id"], is_disabled=True)
@@ -151,6 +171,7 @@ try:
     check_open_trenches(chief, mona)
     check_days_in_doubt(chief, mona)
     check_leaver(chief)
+    check_boundaries(chief)
 finally:
     server.terminate()
     server.wait()
