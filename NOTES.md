@@ -20,8 +20,8 @@ Lines:
 - Engineers move, remove and record as laid only their own lines. The chief can hand a line to
   another engineer of its service, who has accepted their invitation and isn't disabled, but can't
   move it.
-- A laid line is never moved, resized, removed or made a plan again, even by the chief. It can be
-  handed over.
+- A laid line is never moved in the ground, resized, removed or made a plan again, even by the
+  chief. It can be handed over.
 - Only the chief confirms or changes a laid line's day, and the diary always shows it.
 - Nobody records a line as laid on a day that hasn't come, or before 1 January 1900.
 - A street's laid lines keep the order in which they were recorded, whatever the server's clock does.
@@ -70,7 +70,8 @@ The timetable:
   entries keep their figures, so their positions are from where the left boundary was then.
 - If the left boundary moves while a line is being placed or moved, the line keeps its place in the
   ground, and its form's position changes to match. That goes for a form that's kept on the device,
-  and for a save that's on its way.
+  and for a new line that's on its way. A saved line's form stops once before it saves, to show that
+  the position has changed.
 - A gap is the shortest distance between the outsides of two lines, in any direction. One set of
   gaps covers the whole town.
 - The gaps and trench figures that a new server starts with are placeholders, from no code of

@@ -3,10 +3,10 @@
 A web app in which a new town's water, sewer, power and telephone engineers share each street's cross-section. It draws the section to scale, sizes each trench, marks the lines that are too close or would be uncovered and the trenches that would be open together, says who has to dig first, and proposes a timetable.
 
 - **Engineers** type or drag their own lines into place. They see any clash before they save, with a date, a shored trench or a position that would clear it, if one is found. Each clash is put to both of its engineers, who can settle it in the street's diary. Each takes the timetable's date for their own line with one press.
-- **The chief engineer** adds the streets, sets the gaps and the trench figures, and gives roles. They also confirm or correct the day that a line was laid, and hand over the lines of anyone who has left.
+- **The chief engineer** adds the streets, changes their widths on either side, sets the gaps and the trench figures, and gives roles. They also confirm or correct the day that a line was laid, and hand over the lines of anyone who has left.
 - **Observers,** such as a contractor, can read and print it all.
 
-[NOTES.md](NOTES.md) has the rules, and what the brief leaves open.
+[NOTES.md](NOTES.md) has the rules.
 
 ## Starting it
 
@@ -20,11 +20,19 @@ To check a change, run `stet prove --thorough` and `stet test --thorough --scrip
 
 Of every change that the server saves, and also checked as each is saved (src/state.stet):
 
-- Only a line's own engineer places, moves or removes it. The chief can change whose it is, and only to an engineer of its service who can sign in, or the day that it was laid, and nothing else about it.
-- A laid line is never moved, resized, removed or made a plan again. None is given a day after today or before 1900, and no plan is given a date before today. A street's lines keep the order in which they were recorded as laid.
+- Only a line's own engineer places, moves or removes it. The chief can change whose it is, and only to an engineer of its service who can sign in, or the day that it was laid. Nothing else about it changes, but for its position as the left boundary moves.
+- A laid line is never moved in the ground, resized, removed or made a plan again. None is given a day after today or before 1900, and no plan is given a date before today. A street's lines keep the order in which they were recorded as laid.
 - Only the chief confirms or changes a laid line's day, and the street's diary gains an entry each time. What that entry says is only tested.
 - Only the chief changes the standards or the streets. No change leaves a line outside its street, puts over 40 lines in one, or gives two streets the same name.
+- A street's left boundary only moves when its width changes, in the same direction and no further. Every line in it, laid or planned, then has its position changed by exactly that much, and is otherwise as it was.
+- Each change of width adds an entry to the street's diary, in the chief's name, that's made from the two widths and what each side really gained or lost. Putting those figures into words is only tested.
 - A diary is only added to, and only under the writer's own account.
+
+Of a change to a street (src/streets.stet and share/widths.stet):
+
+- One that's refused leaves all the town's data as it was. One that's accepted moves the left boundary by the left's share.
+- The two sides' shares add up to the change of width. All of it is on the side that's chosen, or else half is on each, with an odd centimeter on the right.
+- The check for room refuses it exactly when part of a line would be outside the new boundaries.
 
 Of the server's replies (src/sections.stet, src/handover.stet and src/privacy.stet):
 
@@ -47,6 +55,7 @@ Of the checks on a section, for any lines (share/):
 
 - Every pair that's too close, dug in the wrong order or open together is a clash of the right kind, and no clash is made up. A clash between two laid lines is open only if it waits for the chief, and any other is always open.
 - If two planned trenches share a day of work with less than the chief's ground between them, both engineers have an open clash between those lines.
+- Measuring two lines from a new left boundary changes neither the gap nor the ground between them, nor whether they're too close, dug out of turn, in doubt or open together.
 - A planned trench through a laid line is an open clash for both engineers, whatever its date, and says which line would be uncovered. Only two plans can have "no order".
 - If a trench passes through a line that was recorded as laid before its own, both engineers have a clash, open or built, whatever day is given, until the chief confirms or corrects that day.
 - The digging order has each planned line once, in its turn or as stuck, and no line's turn digs through an earlier one. A line is only stuck if it's in a stuck line's trench.
@@ -68,10 +77,12 @@ As each change is saved: only the chief gives roles, or sets someone else's name
 
 ## What's only tested
 
-- Everything that a screen shows, where the keyboard's focus goes, and that the page passes the checks the right lines.
+- Everything that a screen shows, including what each side of a street would gain, where the keyboard's focus goes, and that the page passes the checks the right lines.
 - That today is Cairo's, the engineer's name that's sent with each line, and how many lines each person has waiting for a handover.
 - That a change that's allowed is accepted, is saved as it was asked for and is written in the diary, that a correction needs a reason, and the wording of refusals.
+- Which trenches and keys have each kind of clash's marks. Their colors and dots were only checked by eye.
 - Which street names count as the same, and that the streets with the most open clashes come first.
+- That a line in a form keeps its place in the ground as the left boundary moves. The sum for its new position is proved, but not that the form and the server use it.
 - That a suggestion is found, and is the nearest.
 - The street's finish, the chart, and that the timetable's button saves the date that's shown and nothing else.
 - That a visitor learns nothing of a line, that a call that's added later refuses those with no role, and that only the chief sees email addresses. The compiler does check that no query can open a line without the test of who is asking, and that only the chief's list goes through all the accounts.
