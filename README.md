@@ -18,31 +18,33 @@ To check a change, run `stet prove --thorough` and `stet test --thorough --scrip
 
 ## What's proved
 
-Of every change that the server saves, and also checked as each is saved (src/state.stet):
+Every change that the server saves keeps these rules, which are also checked as it's saved (src/state.stet):
 
-- Only a line's own engineer places, moves or removes it. The chief can change whose it is, and only to an engineer of its service who can sign in, or the day that it was laid. Nothing else about it changes, but for its position as the left boundary moves.
-- A laid line is never moved in the ground, resized, removed or made a plan again. None is given a day after today or before 1900, and no plan is given a date before today. A street's lines keep the order in which they were recorded as laid.
+- Only a line's own engineer places it, edits it, removes it or records it as laid.
+- The chief can do just three things to a line: hand it to an engineer of its service who can sign in, confirm or correct the day that it was laid, and have it measured from a new left boundary.
+- A laid line is never moved in the ground, resized, removed or made a plan again. A street's lines keep the order in which they were recorded as laid.
+- No line is recorded as laid on a day after today or before 1900, and no plan is given a date before today.
 - Only the chief confirms or changes a laid line's day, and the street's diary gains an entry each time. What that entry says is only tested.
 - Only the chief changes the standards or the streets. No change leaves a line outside its street, puts over 40 lines in one, or gives two streets the same name.
-- A street's left boundary only moves when its width changes, in the same direction and no further. Every line in it, laid or planned, then has its position changed by exactly that much, and is otherwise as it was.
-- Each change of width adds an entry to the street's diary, in the chief's name, that's made from the two widths and what each side really gained or lost. Putting those figures into words is only tested.
+- A street's left boundary only moves out as the street widens, or in as it narrows, and by no more than the change of width. The position of every saved line in it, laid or planned, changes by just what the left gained or lost, and nothing else about the line does.
+- Each change of width adds an entry to the street's diary, in the chief's name. It's made from the two widths, and what each side really gained or lost. Putting those figures into words is only tested.
 - A diary is only added to, and only under the writer's own account.
 
-Of a change to a street (src/streets.stet and share/widths.stet):
+When the chief edits a street (src/streets.stet and share/widths.stet):
 
-- One that's refused leaves all the town's data as it was. One that's accepted moves the left boundary by the left's share.
+- An edit that's refused leaves all the town's data as it was. One that's accepted moves the left boundary by the left's share.
 - The two sides' shares add up to the change of width. All of it is on the side that's chosen, or else half is on each, with an odd centimeter on the right.
-- The check for room refuses it exactly when part of a line would be outside the new boundaries.
+- The check for room refuses a width exactly when part of a line would be outside the new boundaries.
 
-Of the server's replies (src/sections.stet, src/handover.stet and src/privacy.stet):
+In the server's replies (src/sections.stet, src/handover.stet and src/privacy.stet):
 
 - Anyone with a role gets any street that they ask for, or all of them, with every line and the chief's figures as they're saved.
-- An engineer's list has every clash of their lines, in every street, each once, and no others. The chief's and an observer's have all of the town's. It's sent ten streets to a page, and the count in the bar is the number of open clashes on all of its pages.
+- An engineer's list has every clash of their lines, in every street, each once, and no others. The chief's list and an observer's have all of the town's. A list is sent ten streets to a page, and the count beside "Clashes" is of the open ones on all its pages.
 - A handover takes all of the leaver's lines of the new engineer's service, and no others.
 - A line is reported as waiting for a handover exactly when its engineer can't sign in, or doesn't have its service's role.
 - Someone who has joined and has no role gets the same refusal, whatever is saved, from each call that's listed in privacy.stet. Those are all that touch streets, lines, standards or diaries today.
 
-Of what the words mean, against definitions that call none of the code (share/meaning.stet):
+The checks agree with these definitions, which are written apart from the code (share/meaning.stet):
 
 - Two lines are too close exactly when part of one is nearer to the other than the chief's gap for their services.
 - A trench passes through a line exactly when some point is in both, with the floor and walls that NOTES.md describes. A line is inside its street exactly when all of it is.
@@ -51,25 +53,29 @@ Of what the words mean, against definitions that call none of the code (share/me
 - Two plans are open together exactly when they share a day of work, less than the chief's ground lies between their trenches' true edges at the surface, and neither trench passes through the other's line. The shared days that are worked out are just those that both have.
 - A clash waits for the chief exactly when a laid line's trench passes through another laid line, its day is the earlier but it was recorded after, and the chief has neither confirmed nor corrected that day.
 
-Of the checks on a section, for any lines (share/):
+In a street's clashes, digging order and suggestions, for any lines (share/):
 
-- Every pair that's too close, dug in the wrong order or open together is a clash of the right kind, and no clash is made up. A clash between two laid lines is open only if it waits for the chief, and any other is always open.
+- Every pair that's too close, dug in the wrong order or open together is a clash of the right kind, and no clash is made up. A clash between two laid lines is "built", unless it waits for the chief. Every other clash is open.
 - If two planned trenches share a day of work with less than the chief's ground between them, both engineers have an open clash between those lines.
-- Measuring two lines from a new left boundary changes neither the gap nor the ground between them, nor whether they're too close, dug out of turn, in doubt or open together.
-- A planned trench through a laid line is an open clash for both engineers, whatever its date, and says which line would be uncovered. Only two plans can have "no order".
+- Measuring two lines from a new left boundary changes neither the gap nor the ground between them, nor whether they're too close, dug out of turn, waiting for the chief or open together.
+- A planned trench through a laid line is an open clash for both engineers, whatever its date, and says which line would be uncovered. Only two plans, each in the other's trench, are told that no order works.
 - If a trench passes through a line that was recorded as laid before its own, both engineers have a clash, open or built, whatever day is given, until the chief confirms or corrects that day.
-- The digging order has each planned line once, in its turn or as stuck, and no line's turn digs through an earlier one. A line is only stuck if it's in a stuck line's trench.
-- A line only goes behind one whose first day is later if it's waiting for a trench. With no open clash, nothing is stuck and the order is by first days. Two lines that have no order are both stuck.
+- The digging order has each planned line once, with a turn or as stuck. A line is only stuck if it's in another stuck line's trench, and two lines for which no order works are both stuck.
+- No trench passes through a line that had an earlier turn. A line still gets a turn if its trench passes through one that's already laid.
+- The turns go by first days of work, except where a line has to wait for a trench that passes through it. With no open clash, nothing is stuck and no line is held back.
 - A suggested change leaves the line inside the street, with no clash, since each suggestion is checked before it's offered. It changes just the thing that it names, and never to a past date.
 
-Of the timetable, for any of a street's saved lines (share/timetable.stet and timetable_proofs.stet):
+In the timetable, for any of a street's saved lines (share/timetable.stet and timetable_proofs.stet):
 
-- Each planned line has one turn or is stuck, and the stuck ones are those of the digging order. Next is always the deepest floor, and of equals the one further left, of those that no remaining line's trench passes through.
-- Each turn has the earliest date, from the line's own and from today, with no clash of dates with the turns before it. It only has none if that would be past the calendar's end.
-- No two lines have a clash of dates at their proposed dates. Taking one date leaves every turn and every proposed date as it was, so they can be taken in any order.
+- Each planned line has one turn or is stuck, and the stuck ones are those of the digging order. A line is ready once no remaining line's trench passes through it. Of the ready lines, the one with the deepest trench goes next, or in a tie the one further left.
+- Each turn has the earliest date at which it's neither dug out of turn nor open together with the turns before it. That's never before today or the line's own date. A turn only has no date if it would be after the year 9999.
+- Two lines that are both at their proposed dates have neither of those clashes. But taking a date can make a new clash with a stuck line, or with one whose date hasn't been taken yet.
+- Taking one date leaves every turn and every proposed date as it was, so they can be taken in any order.
 - A line is found to be still clashing with just the lines that are too close to it, and the laid ones in its trench.
 
-The proofs take an engineer's word for where a line is, for its days of work and for its trench's walls, and the chief's for a day. They stop at what the server's functions and the checks return, and say nothing of a call that panics or never ends. They trust Stet's store, and that sign-in finds the right person. Rows that another release saved are only checked for lying inside their street, at a start.
+The proofs take an engineer's word for where a line is, for its days of work and for its trench's walls, and the chief's for a day. They go by today's gaps, trench figures and ground, even for laid lines, so changing those can end any clash that's promised above.
+
+The proofs stop at what the server's functions and the checks return, and say nothing of a call that panics or never ends. They trust Stet's store, and that sign-in finds the right person. Rows that another release saved are only checked for lying inside their street, at a start.
 
 ## What's only checked as it runs
 
@@ -82,8 +88,8 @@ As each change is saved: only the chief gives roles, or sets someone else's name
 - That a change that's allowed is accepted, is saved as it was asked for and is written in the diary, that a correction needs a reason, and the wording of refusals.
 - Which trenches and keys have each kind of clash's marks. Their colors and dots were only checked by eye.
 - Which street names count as the same, and that the streets with the most open clashes come first.
-- That a line in a form keeps its place in the ground as the left boundary moves. The sum for its new position is proved, but not that the form and the server use it.
-- That a suggestion is found, and is the nearest.
+- That a line in a form is saved where the form showed it, and keeps its place in the ground as the left boundary moves. The sum for its new position is proved, but not that the form and the server use it. [REVIEWS.md](REVIEWS.md) has two cases in which this fails.
+- That a suggestion is found, and is the nearest. Positions are only tried in steps of 5 cm, and where the trench would stay inside the street.
 - The street's finish, the chart, and that the timetable's button saves the date that's shown and nothing else.
 - That a visitor learns nothing of a line, that a call that's added later refuses those with no role, and that only the chief sees email addresses. The compiler does check that no query can open a line without the test of who is asking, and that only the chief's list goes through all the accounts.
 - Screens that are out of date, people acting at once, lost replies, crashes, and that the server answers for a town of 300 full streets.
