@@ -11,7 +11,10 @@ pub data Fix { change: Change, plan: Plan }
 // The searches propose, and `is_clear` decides.
 pub fn find(section: Section, line: Line) -> List<Fix> {
   claim every fix in result { is_harmless(section, Line { ..line, plan: fix.plan }) }
-  claim every fix in result { fix.changes_only_what_it_says(line.plan, section.today) }
+  claim every fix in result { fix.changes_only_what_it_says(line.plan) }
+  claim every fix in result {
+    fix.change is not :date or leaves_time(fix.plan, section.today)
+  }
 
   if clashes.against(section, line, section.lines).is_empty() { return [] }
   var proposed = List<Fix>()
@@ -34,13 +37,18 @@ spec fn is_harmless(section: Section, line: Line) -> Bool {
   }
 }
 
-// Pressing a suggestion's button mustn't quietly change anything else, or set a date in the past.
-spec fn Fix.changes_only_what_it_says(self, was: Plan, today: time.Date) -> Bool {
+// Pressing a suggestion's button mustn't quietly change anything else.
+spec fn Fix.changes_only_what_it_says(self, was: Plan) -> Bool {
   match @change {
-    :date => @plan == Plan { ..was, date: @plan.date } and @plan.date >= today
+    :date => @plan == Plan { ..was, date: @plan.date }
     :walls => @plan == Plan { ..was, walls: :shored }
     :position => @plan == Plan { ..was, position: @plan.position }
   }
+}
+
+// Work that begins today can be done by the laying date.
+spec fn leaves_time(plan: Plan, today: time.Date) -> Bool {
+  time.days_between(today, plan.date) + 1 >= plan.work_days
 }
 
 fn is_clear(section: Section, line: Line, plan: Plan) -> Bool {

@@ -1,4 +1,5 @@
 import ./section { laid, lasting, planned, section_of }
+import ./timetable { Drawn, redated, street_of }
 
 // The fixes for the first line.
 fn offered(lines: List<Line>) -> List<Text> {
@@ -37,4 +38,26 @@ test "a suggestion doesn't swap one clash for two trenches that are open togethe
   expect offered([sewer, planned(:telephone, 7, 0.6, 20)]) == ["2027-03-19", "3.35"]
   expect offered([lasting(5, planned(:power, 9.5, 1, 18)), lasting(10, sewer)])
     == ["2027-03-25", "shored", "9.85"]
+}
+
+fn days_moved(line: Line, date: time.Date) -> Int { time.days_between(line.plan.date, date).abs() }
+
+// Tries each day on which work could begin. No drawn line is due as late as the last of them.
+fn workable_dates(section: Section, line: Line) -> List<time.Date> {
+  dates = List
+    .filled_by(40, wait => wait + line.plan.work_days - 1)
+    .filter_map(days => section.today.plus_days(days))
+  dates.filter(date => clashes.against(section, redated(line, date), section.lines).is_empty())
+}
+
+test "the date that's offered is the nearest of those that work, if any does" (drawn: [Drawn; 4]) {
+  section = street_of(drawn)
+  for line in section.lines {
+    if line.is_laid() or clashes.against(section, line, section.lines).is_empty() { continue }
+    workable = workable_dates(section, line)
+    suggested = find(section, line).first_where(fix => fix.change is :date)?.plan.date
+    expect suggested.map(date => days_moved(line, date))
+      == workable.map(date => days_moved(line, date)).min()
+    if suggested is some(date) { expect workable.has(date) }
+  }
 }

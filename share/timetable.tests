@@ -59,10 +59,10 @@ test "no date clears a line that's too close, or a trench through a laid line" {
 
 // ## Against a slow model, which is written from the ticket's words
 
-type Step = Int where 0 <= it <= 20
-data Drawn { across: Step, down: Step, day: Step, days: Step, walls: Walls, is_laid: u8 }
+pub type Step = Int where 0 <= it <= 20
+pub data Drawn { across: Step, down: Step, day: Step, days: Step, walls: Walls, is_laid: u8 }
 
-fn street_of(drawn: [Drawn]) -> Section {
+pub fn street_of(drawn: [Drawn]) -> Section {
   section_of(List.filled_by(drawn.size, at => {
     Drawn { across, down, day, days, walls, is_laid } = drawn[at]
     (position, depth) = (Meters.units(100 + 50 * across), Meters.units(50 + 30 * (down / 3)))
@@ -73,7 +73,7 @@ fn street_of(drawn: [Drawn]) -> Section {
   }))
 }
 
-fn redated(line: Line, date: Date) -> Line { Line { ..line, plan: Plan { ..line.plan, date } } }
+pub fn redated(line: Line, date: Date) -> Line { Line { ..line, plan: Plan { ..line.plan, date } } }
 
 fn has_clash_of_dates(section: Section, line: Line, others: [Line]) -> Bool {
   clashes.against(section, line, others).any(clash => clash.problem is not :too_close)
