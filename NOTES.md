@@ -44,6 +44,7 @@ Clashes:
   both engineers seeing a clash.
 - No day that an engineer types can, without the chief, hide that their trench passes through a line
   that was already recorded as laid.
+- No suggested date needs work to have begun before today.
 - The digging order never has someone dig through a line that it put in the ground earlier.
 
 The timetable:
@@ -88,7 +89,9 @@ The timetable:
 - In a drawing, only a trench that uncovers a line is outlined in red. Trenches that would be open
   together have a heavy dotted outline, and a red bar on the ground between them. A trench that has
   both clashes is red, and has the bar.
-- A suggested change clears every kind of clash, and keeps the days of work.
+- A suggested change clears every kind of clash, and keeps the days of work. A suggested date is the
+  nearest whose first day is today or later, and there may be none. An engineer may still type a date
+  whose first day has passed, and a suggestion of walls or position keeps that date.
 - Of two lines that were laid on one day, the one recorded first counts as first, even after a
   correction.
 - A trench's floor is the line's size plus the working room on each side, and lies the bedding's

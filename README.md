@@ -63,7 +63,8 @@ In a street's clashes, digging order and suggestions, for any lines (share/):
 - The digging order has each planned line once, with a turn or as stuck. A line is only stuck if it's in another stuck line's trench, and two lines for which no order works are both stuck.
 - No trench passes through a line that had an earlier turn. A line still gets a turn if its trench passes through one that's already laid.
 - The turns go by first days of work, except where a line has to wait for a trench that passes through it. With no open clash, nothing is stuck and no line is held back.
-- A suggested change leaves the line inside the street, with no clash, since each suggestion is checked before it's offered. It changes just the thing that it names, and never to a past date.
+- A suggested change leaves the line inside the street, with no clash, since each suggestion is checked before it's offered. It changes just the thing that it names.
+- A suggested date never needs work to have begun before today.
 
 In the timetable, for any of a street's saved lines (share/timetable.stet and timetable_proofs.stet):
 

@@ -62,7 +62,7 @@ fn is_clear(section: Section, line: Line, plan: Plan) -> Bool {
 // begin just after.
 fn nearest_date(section: Section, line: Line) -> Plan? {
   claim if result is some(plan) {
-    plan == Plan { ..line.plan, date: plan.date } and plan.date >= section.today
+    plan == Plan { ..line.plan, date: plan.date } and leaves_time(plan, section.today)
   }
 
   var plans = List<Plan>()
@@ -70,7 +70,8 @@ fn nearest_date(section: Section, line: Line) -> Plan? {
     for step in [-Int(other.plan.work_days), Int(line.plan.work_days)] {
       date = other.day(section.today).plus_days(step) else continue
       plan = Plan { ..line.plan, date }
-      if date >= section.today and is_clear(section, line, plan) { plans.push(plan) }
+      has_time = plan.first_day() >= section.today.day_number()
+      if has_time and is_clear(section, line, plan) { plans.push(plan) }
     }
   }
 

@@ -30,7 +30,8 @@ test "a move never takes the trench out of the street" {
 }
 
 test "a date that's offered leaves room for both lines' days of work" {
-  expect offered([lasting(10, sewer), lasting(3, duct)])[0] == "2027-03-12"
+  expect offered([lasting(2, sewer), lasting(3, duct)])[0] == "2027-03-12"
+  expect offered([lasting(10, sewer), lasting(3, duct)]) == ["3.35"]
   expect offered([lasting(3, duct), lasting(10, sewer)])[0] == "2027-03-23"
 }
 

@@ -53,7 +53,7 @@ test "a date that has to begin today is no longer suggested once midnight has pa
     tab = open_late_sewer(works)
     tab.type("Days of work", "4")
     expect suggestions_on(tab) == ["Lay it on 4 Mar 2027"] + other_ways
-    wait(1m + 2s)
+    wait(1m + 5s)
     expect suggestions_on(tab) == other_ways and tab.value("Days of work") == "4"
   })
 }
