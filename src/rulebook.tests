@@ -1,5 +1,5 @@
-import test_tabs { css }
-import server/scenarios
+import test_tabs { BrowserTab, css }
+import server/scenarios { kill, start, wait }
 import ../share/services { Service }
 import ../share/standards { Gaps, placeholders }
 import ./account { signed_in }
@@ -63,5 +63,61 @@ test "a save from a screen that's behind doesn't undo a newer gap" {
     expect chief.send(Server.rulebook.update(Edit.of(placeholders, thicker))) fails e
       and e.code == "changed_elsewhere"
     expect chief.send(Server.rulebook.get()).standards == wider
+  })
+}
+
+const gap_field = "Sewer to water (m)"
+const warning = "These figures aren't saved. Lines are still checked against the saved ones."
+const way_back = "Show the saved figures"
+
+fn open_saved_standards() -> BrowserTab {
+  tab = signed_in("chief").open_tab("/standards")
+  tab.click("Save")
+  tab
+}
+
+test "after a failed save and a reload, a gap is said to be unsaved, on paper too" with test_tabs {
+  play(() => {
+    tab = open_saved_standards()
+    tab.type(gap_field, "3.00")
+    kill()
+    tab.click("Save")
+    wait(40s)
+    start([])
+    wait(20s)
+    expect tab.has_text(css(".form-error"), "wasn't saved")
+    tab.reload()
+    expect tab.value(gap_field) == "3.00" and tab.is_visible(warning)
+    expect not tab.screen().contains("Set for the whole town")
+    tab.set_printing(true)
+    expect tab.is_visible(warning) and not tab.is_visible(way_back)
+    tab.set_printing(false)
+
+    tab.press_in(way_back, "enter")
+    expect tab.value(gap_field) == "1.50" and not tab.is_visible(warning)
+    expect tab.count(css("main :focus")) == 1
+    tab.reload()
+    expect tab.value(gap_field) == "1.50" and not tab.is_visible(warning)
+  })
+}
+
+test "a bedding is said to be unsaved after a reload or Back, until it's saved" with test_tabs {
+  play(() => {
+    tab = open_saved_standards()
+    tab.type("Bedding (m)", "0.20")
+    if each(true, false) {
+      tab.reload()
+    } else {
+      tab.click("Streets")
+      tab.back()
+    }
+
+    expect tab.value("Bedding (m)") == "0.20" and tab.is_visible(warning)
+    (button, expected) = each((way_back, "0.10"), ("Save", "0.20"))
+    tab.click(button)
+    expect tab.value("Bedding (m)") == expected and not tab.is_visible(warning)
+    tab.reload()
+    expect tab.value("Bedding (m)") == expected and not tab.is_visible(warning)
+    expect tab.has_text(css("hgroup p"), "Set for the whole town by Chief engineer")
   })
 }
