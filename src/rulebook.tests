@@ -1,7 +1,8 @@
 import test_tabs { BrowserTab, css }
 import server/scenarios { kill, start, wait }
+import ../share/measures { Meters }
 import ../share/services { Service }
-import ../share/standards { Gaps, placeholders }
+import ../share/standards { Gaps, Standards, placeholders }
 import ./account { signed_in }
 import ./main { play }
 import ./people { invited }
@@ -120,4 +121,88 @@ test "a bedding is said to be unsaved after a reload or Back, until it's saved" 
     expect tab.value("Bedding (m)") == expected and not tab.is_visible(warning)
     expect tab.has_text(css("hgroup p"), "Set for the whole town by Chief engineer")
   })
+}
+
+// Each figure, with its field's label.
+fn figures_of(standards: Standards) -> List<(Text, Meters)> {
+  Standards { gaps, digging } = standards
+  var figures: List<(Text, Meters)> = [
+    ("Working room (m)", digging.working_room),
+    ("Bedding (m)", digging.bedding),
+    ("Ground to leave (m)", digging.ground_between),
+    ("Loose sand (m)", digging.sand_slope),
+    ("Firm gravel (m)", digging.gravel_slope),
+    ("Limestone (m)", digging.rock_slope),
+  ]
+  for row, one in Service.all {
+    for other in Service.all[..row + 1] {
+      figures.push(("{one.label} to {other.name} (m)", gaps.between(one, other)))
+    }
+  }
+
+  figures
+}
+
+type Entry = fitting | too_large | blank
+type Sequel = save | lost_save | reload | back | link | new_tab | rival_save | demotion
+data Round { field: u8, entry: Entry, sequels: [Sequel; 2] }
+
+test "whatever happens, there's a warning just when a figure isn't the one in force" (
+  rounds: [Round; 2],
+) with test_tabs {
+  set_time_limit(3m)
+  play(() => {
+    (rival, (chief, chief_id)) = (signed_in("chief"), invited("Nadia", :chief))
+    labels = figures_of(placeholders).map(it => it.0)
+    var tab = chief.open_tab("/standards")
+    for round in rounds {
+      label = labels[Int(round.field) % labels.size]
+      if tab.is_enabled(label) {
+        tab.type(label, match round.entry {
+          :fitting => "0.7"
+          :too_large => "11"
+          :blank => ""
+        })
+      }
+
+      for sequel in round.sequels {
+        was = rival.send(Server.rulebook.get()).standards
+        match sequel {
+          :save => if tab.is_visible("Save") { tab.click("Save") }
+          :lost_save => if tab.is_visible("Save") {
+            tab.set_network(:offline)
+            tab.click("Save")
+            wait(40s)
+            tab.set_network(:ok)
+            wait(20s)
+          }
+          :reload => tab.reload()
+          :back | :link => {
+            tab.click("Streets")
+            if sequel is :back { tab.back() } else { tab.click("Standards") }
+          }
+          :new_tab => {
+            tab.close()
+            tab = chief.open_tab("/standards")
+          }
+          :rival_save => {
+            var now = copy was
+            now.digging.bedding += 0.05
+            _ = rival.send(Server.rulebook.update(Edit.of(was, now)))
+          }
+          :demotion => rival.send(Server.people.set_role(chief_id, :observer))
+        }
+
+        wait(5s)
+        expect tab.is_visible(warning) != shows(tab, rival.send(Server.rulebook.get()).standards)
+      }
+    }
+
+    if tab.is_visible(warning) { tab.click(way_back) }
+    expect shows(tab, rival.send(Server.rulebook.get()).standards)
+  })
+}
+
+fn shows(tab: BrowserTab, standards: Standards) -> Bool {
+  figures_of(standards).all(((label, figure)) => Meters.read(tab.value(label)) == figure)
 }
