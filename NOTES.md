@@ -28,6 +28,10 @@ Lines:
 - Every line lies inside its street. A street isn't narrowed past a line, or removed while it has one.
 - A street's diary is never rewritten, and nobody writes in it under another's account.
 
+Standards:
+
+- The screen never shows a figure that isn't in force without saying so, on paper too.
+
 A street's width:
 
 - Only the chief changes it, and the diary always shows how much each side gained or lost.
@@ -77,6 +81,8 @@ The timetable:
   gaps covers the whole town.
 - The gaps and trench figures that a new server starts with are placeholders, from no code of
   practice. The Streets and Standards screens say so until the chief has saved them.
+- What the chief has typed in Standards may come back after a reload or Back. While any field differs
+  from the saved figure, a warning takes the place of who set them, and one press brings them back.
 - A trench clashes with any line that it passes through, even one that isn't shallower. If each of
   two planned trenches passes through the other's line, both engineers are told that no order works.
 - A line has 1 to 365 days of work, and 1 until that's changed. They're calendar days, and its laying

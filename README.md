@@ -85,6 +85,7 @@ As each change is saved: only the chief gives roles, or sets someone else's name
 ## What's only tested
 
 - Everything that a screen shows, including what each side of a street would gain, where the keyboard's focus goes, and that the page passes the checks the right lines.
+- That Standards warns of any figure that isn't in force.
 - That today is Cairo's, the engineer's name that's sent with each line, and how many lines each person has waiting for a handover.
 - That a change that's allowed is accepted, is saved as it was asked for and is written in the diary, that a correction needs a reason, and the wording of refusals.
 - Which trenches and keys have each kind of clash's marks. Their colors and dots were only checked by eye.

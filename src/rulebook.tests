@@ -123,6 +123,16 @@ test "a bedding is said to be unsaved after a reload or Back, until it's saved" 
   })
 }
 
+test "on a phone, the warning is in view beside the last figure too" with test_tabs {
+  play(() => {
+    tab = open_saved_standards()
+    tab.resize(390, 700)
+    tab.type("Limestone (m)", "0.3")
+    (bar, alert) = (tab.bounding_box(css(".shell > header")), tab.bounding_box(css(".unsaved")))
+    expect bar.y + bar.height <= alert.y < tab.bounding_box("Limestone (m)").y
+  })
+}
+
 // Each figure, with its field's label.
 fn figures_of(standards: Standards) -> List<(Text, Meters)> {
   Standards { gaps, digging } = standards

@@ -15,12 +15,15 @@ view StandardsScreen() at "/standards" in Shell {
   live me = await Server.account.me()
   var draft = Draft.of(@book.standards)
 
+  // The page puts typing back after a reload or Back, so the fields may differ from the start.
+  live is_in_force = @draft.value() == @book.standards
+
   <title>"Standards"</title>
   <main class="flow">
     <header>
       <hgroup>
         <h1>"Standards"</h1>
-        if @book.approval is some(approval) {
+        if @is_in_force and @book.approval is some(approval) {
           <p>
             "Set for the whole town by "
             <bdi>{approval.name}</bdi>
@@ -38,11 +41,20 @@ view StandardsScreen() at "/standards" in Shell {
       class="full-width"
       edits={edit @draft}
       key={1}
+      tabindex="-1"
       on.submit={
         await Server.rulebook.update(form)
         toasts.show("Saved. Every street is now checked by these figures.", kind: :success)
       }
     >
+      if not @is_in_force {
+        <div class="alert warning row unsaved" role="status">
+          <b>"These figures aren't saved. Lines are still checked against the saved ones."</b>
+          <button type="button" class="small end screen-only" on.click={form.reset()}>
+            "Show the saved figures"
+          </button>
+        </div>
+      }
       <fieldset class="standards" disabled={not @me.is_chief}>
         <GapFields gaps={edit @draft.gaps}/>
         <DiggingFields digging={edit @draft.digging}/>
