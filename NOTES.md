@@ -95,6 +95,8 @@ The timetable:
 - In a drawing, only a trench that uncovers a line is outlined in red. Trenches that would be open
   together have a heavy dotted outline, and a red bar on the ground between them. A trench that has
   both clashes is red, and has the bar.
+- The tables of lines and the digging order say "Shored" of each trench that is, on screen and on
+  paper, and the tables still do once its line is laid. They say nothing of sloped walls.
 - A suggested change clears every kind of clash, and keeps the days of work. A suggested date is the
   nearest whose first day is today or later, and there may be none. An engineer may still type a date
   whose first day has passed, and a suggestion of walls or position keeps that date.

@@ -35,6 +35,7 @@
 .figures dd { margin: 0; font-size: 1.05rem; font-weight: 600; font-variant-numeric: tabular-nums }
 
 .tag { display: inline-block; flex: none; min-width: 1.9rem; padding: .05rem .3rem; border-radius: .3rem; background: var(--service); color: var(--background); font-size: .78rem; font-weight: 700; text-align: center; print-color-adjust: exact }
+.shoring { display: block }
 .line-link { color: inherit; text-decoration: none }
 .line-link .tag { margin-inline-end: .2rem }
 .line-link:hover bdi { text-decoration: underline }
@@ -57,6 +58,7 @@ fieldset[name=code] { display: contents }
 @media print {
   .screen-only, header :is(button, .button), .plate :is(button, .button) { display: none !important }
 
-  /* A table of lines only fits the paper if its headings wrap. */
-  table :is(th, td, th *) { min-width: 0 !important; white-space: normal !important }
+  /* A table of lines only fits the paper if its headings and marks wrap, and its columns are close. */
+  table :is(th, td, th *, .badge) { min-width: 0 !important; white-space: normal !important }
+  table :is(th, td) { padding-inline: .375rem !important }
 }

@@ -4,7 +4,7 @@ import ../../share/leaver { Leaver }
 import ../../share/line { Line }
 import ../../share/section { Section }
 import ./dates { written }
-import ./tags { HandoverMark, LayingDay, LineLink, tags_of }
+import ./tags { HandoverMark, LayingDay, LineLink, ShoredMark, tags_of }
 
 pub view DigList(section: Section, leavers: [Leaver]) {
   live order = dig_order.of(section)
@@ -44,6 +44,7 @@ view DigRow(section: Section, line: Line, leavers: [Leaver], turn: Str) {
     <p class="when">
       <LayingDay line={line} today={section.today}/>
       if line.plan.work_days > 1 { <small>"First day {written(line.plan.first_day())}"</small> }
+      <ShoredMark walls={line.plan.walls}/>
       if not @diggers.is_empty() {
         <small class.danger={@is_too_early}>"Must wait for {tags_of(@diggers)}"</small>
       }

@@ -5,14 +5,14 @@ import time { Date }
 import extra/data_table { Query, column }
 import ../../share/clashes
 import ../../share/leaver { Leaver }
-import ../../share/line { Line }
+import ../../share/line { Line, Walls }
 import ../../share/measures { Meters }
 import ../../share/section { Section }
 import ../../share/services { Service }
 import ../../src/handover
 import ../../src/sections
 import ./layout { Shell }
-import ./tags { HandoverMark }
+import ./tags { HandoverMark, ShoredMark }
 
 view ScheduleScreen() at "/schedule" in Shell {
   live town = await Server.sections.all()
@@ -42,6 +42,7 @@ data Row {
   depth: Meters,
   size: Int,
   trench: Meters,
+  walls: Walls,
   work_days: Int,
   day: Date,
   status: Status,
@@ -65,6 +66,7 @@ fn rows_of(section: Section) -> List<Row> {
     depth: line.plan.depth,
     size: line.plan.size,
     trench: section.trench_size(line.plan).top,
+    walls: line.plan.walls,
     work_days: line.plan.work_days,
     day: line.laid?.day else line.plan.date,
     status: status_of(line, section.today),
@@ -114,6 +116,7 @@ pub view LineTable(streets: [Section], leavers: [Leaver], is_whole_town: Bool) {
           <bdi>{text}</bdi>
           <HandoverMark leavers={leavers} engineer_id={row.engineer_id} service={row.service}/>
         </span>
+        "trench" => <span>{text}<ShoredMark walls={row.walls}/></span>
         "status" => <span
           class="status"
           class.success={row.status is :laid}

@@ -2,7 +2,7 @@
 import locale
 import time { Date }
 import ../../share/leaver { Leaver, are_waiting }
-import ../../share/line { Line }
+import ../../share/line { Line, Walls }
 import ../../share/services { Service }
 
 pub view ServiceName(service: Service) {
@@ -34,6 +34,10 @@ pub view HandoverMark(leavers: [Leaver], engineer_id: Str, service: Service) {
   if are_waiting(leavers, engineer_id, service) {
     " "<span class="badge warning">"Waiting for a handover"</span>
   }
+}
+
+pub view ShoredMark(walls: Walls) {
+  if walls is :shored { " "<b class="shoring">{walls.label}</b> }
 }
 
 pub view ClashCount(count: Int) {
