@@ -130,6 +130,35 @@ test "a line that's placed as the boundary moves is in the same ground, whicheve
   })
 }
 
+test "a save that's on its way as the boundary moves keeps its place, and a later one is as typed" {
+  play(() => {
+    town = Town()
+    tab = open_editor(town, true)
+    tab.type(field, "4")
+    tab.set_network(:late_request(1s))
+    tab.click("Save")
+    town.set_width(14, :left)
+    wait(5s)
+    expect positions(town) == ["6.00"] and tab.has_text(css(".diary p"), "at 6.00 m")
+
+    tab.click("Place a line")
+    tab.type(field, "5.5")
+    tab.click("Save")
+    expect positions(town) == ["6.00", "5.50"]
+  })
+}
+
+test "a kept form has its position as earlier releases kept it, so theirs still open" {
+  play(() => {
+    town = Town()
+    tab = open_editor(town, each(true, false))
+    tab.type(field, "4")
+    [key] = tab.stored_keys(:unsent) else panic("there's one draft")
+    kept = tab.stored(:unsent, key) else panic("it's stored")
+    expect kept.contains(`[0,"6.00","6.00",null,false,[]],[0,"4.00","4.00",null,false,[]]`)
+  })
+}
+
 test "a screen that's behind can't put a line back at its old figure" {
   play(() => {
     town = Town()

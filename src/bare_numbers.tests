@@ -1,0 +1,51 @@
+// Positions that don't say which boundary they're from, as a page from an earlier release sends.
+import server/scenarios { Reply }
+import ./diary
+import ./main { play }
+import ./town { Town, Works }
+
+with scenarios
+
+const refusal = "This street's left boundary has moved. Reload the page, and check the position."
+
+// S1's plan, with these as the JSON of its position and its depth.
+fn plan_json(position: Str, depth: Str) -> Text {
+  rest = `"name":"Foul sewer","size":200,"walls":"sloped","date":"2027-03-20","work_days":10`
+  "\{\"position\":{position},\"depth\":{depth},{rest}}"
+}
+
+fn place_at(town: Town, position: Str) -> Reply {
+  plan = plan_json(position, "2.7")
+  town.omar.post("/_calls/lines/place", "\{\"street_id\":\"{town.street}\",\"plan\":{plan}}")
+}
+
+// Takes S1 down to 3 m.
+fn deepen(works: Works, was_at: Str, now_at: Str) -> Reply {
+  change = "\{\"was\":{plan_json(was_at, "2.7")},\"now\":{plan_json(now_at, "3")}}"
+  body = "\{\"street_id\":\"{works.town.street}\",\"id\":\"{works.s1}\",\"change\":{change}}"
+  works.town.omar.post("/_calls/lines/update", body)
+}
+
+test "once the left boundary has moved, a bare number is refused with a word to reload" {
+  play(() => {
+    works = Works()
+    town = works.town
+    town.set_width(14, :left)
+    at_first = (town.lines(), town.chief.send(Server.diary.page(town.street, "")))
+    reply = if each(true, false) { place_at(town, "5.5") } else { deepen(works, "8", "8") }
+    expect reply.status() == 400 and reply.contains(refusal)
+    expect (town.lines(), town.chief.send(Server.diary.page(town.street, ""))) == at_first
+  })
+}
+
+test "where it began, a bare number is taken, and answered with one that such a page can read" {
+  play(() => {
+    works = Works()
+    town = works.town
+    town.set_width(14, :right)
+    expect place_at(town, "5.5").status() == 200 and town.lines()[3].plan.position == 5.5
+    expect deepen(works, "6", "6").json_at("position") == `"6.00"`
+    expect town.line(works.s1).plan.depth == 3
+    expect deepen(works, "6", "5").contains("changed_elsewhere")
+  })
+}
