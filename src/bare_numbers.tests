@@ -1,5 +1,8 @@
 // Positions that don't say which boundary they're from, as a page from an earlier release sends.
+import json
 import server/scenarios { Reply }
+import ../share/measures { Meters }
+import ../share/sketch { Spot }
 import ./diary
 import ./main { play }
 import ./town { Town, Works }
@@ -47,5 +50,48 @@ test "where it began, a bare number is taken, and answered with one that such a 
     expect deepen(works, "6", "6").json_at("position") == `"6.00"`
     expect town.line(works.s1).plan.depth == 3
     expect deepen(works, "6", "5").contains("changed_elsewhere")
+  })
+}
+
+type Gain = Int where -2 <= it <= 2
+type Centimeters = Int where 300 <= it <= 700
+type Writing = number | quoted_number | as_the_page_does
+
+fn written(position: Meters, left_gain: Meters, writing: Writing) -> Text {
+  match writing {
+    :number => "{position}"
+    :quoted_number => "\"{position}\""
+    :as_the_page_does => json.encode(Spot { position, left_gain })
+  }
+}
+
+// The position is chosen when the street has had one gain, and arrives when it has had another.
+test "a line is saved in the ground where it was put, unless the server can't tell where that is" (
+  gains: [Gain; 2],
+  centimeters: Centimeters,
+  writing: Writing,
+  is_new: Bool,
+) {
+  set_time_limit(2m)
+  play(() => {
+    works = Works()
+    (town, position) = (works.town, Meters.units(centimeters))
+    [chosen_at, gain] = gains.map(it => Meters.units(100 * it)) else panic("there are two")
+    town.set_width(12 + gain, :left)
+    at_first = town.lines()
+    sent = written(position, chosen_at, writing)
+    reply = if is_new {
+      place_at(town, sent)
+    } else {
+      deepen(works, written(6 + gain, gain, writing), sent)
+    }
+
+    if writing is not :as_the_page_does and gain != 0 {
+      expect reply.contains(refusal) and town.lines() == at_first
+    } else {
+      moved = if writing is :as_the_page_does { gain - chosen_at } else { 0 }
+      expect reply.status() == 200
+      expect town.lines()[if is_new { 3 } else { 0 }].plan.position == position + moved
+    }
   })
 }
