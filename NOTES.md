@@ -2,7 +2,10 @@
 
 ## Open questions
 
-None.
+- A bare number is accepted whenever the left boundary is where it began, as the owner asked. If the
+  boundary moves and then moves back while an old page has a position typed, that line is saved from
+  the boundary as it then is, and the server can't tell. Should bare numbers be refused in any
+  street whose left boundary has ever moved?
 
 ## Rules that always hold
 
@@ -25,6 +28,7 @@ Lines:
 - Only the chief confirms or changes a laid line's day, and the diary always shows it.
 - Nobody records a line as laid on a day that hasn't come, or before 1 January 1900.
 - A street's laid lines keep the order in which they were recorded, whatever the server's clock does.
+- A line is saved at the place in the ground where its engineer put it, or the save is refused.
 - Every line lies inside its street. A street isn't narrowed past a line, or removed while it has one.
 - A street's diary is never rewritten, and nobody writes in it under another's account.
 
@@ -77,6 +81,8 @@ The timetable:
   ground, and its form's position changes to match. That goes for a form that's kept on the device,
   and for a new line that's on its way. A saved line's form stops once before it saves, to show that
   the position has changed.
+- A position with no boundary is a bare number whether or not it's in quotes. In an edit, that goes
+  for the position that was seen too, and the reply's is then bare as well.
 - A gap is the shortest distance between the outsides of two lines, in any direction. One set of
   gaps covers the whole town.
 - The gaps and trench figures that a new server starts with are placeholders, from no code of

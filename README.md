@@ -8,6 +8,8 @@ A web app in which a new town's water, sewer, power and telephone engineers shar
 
 [NOTES.md](NOTES.md) has the rules.
 
+**A limit on old pages and scripts.** The page sends each position with its boundary, as in `"4.00 (+2.00 on the left)"`, which gives what the street had then gained there since it was added. A page from an earlier release may send a bare number. While a street's left boundary isn't where it began, placing or editing a line by one is refused, with a word to reload the page. Elsewhere it's taken to be from the boundary as it is.
+
 ## Starting it
 
     ADMIN_EMAIL=you@example.com ADMIN_PASSWORD='a long password' stet run --watch
@@ -35,6 +37,10 @@ When the chief edits a street (src/streets.stet and share/widths.stet):
 - An edit that's refused leaves all the town's data as it was. One that's accepted moves the left boundary by the left's share.
 - The two sides' shares add up to the change of width. All of it is on the side that's chosen, or else half is on each, with an odd centimeter on the right.
 - The check for room refuses a width exactly when part of a line would be outside the new boundaries.
+
+When an engineer places or edits a line (src/placing.stet):
+
+- If it's accepted, the line is saved in the ground that the call's position and boundary name, however the left boundary has moved since. A position with no boundary is only accepted while that's where it began.
 
 In the server's replies (src/sections.stet, src/handover.stet and src/privacy.stet):
 
@@ -90,7 +96,7 @@ As each change is saved: only the chief gives roles, or sets someone else's name
 - That a change that's allowed is accepted, is saved as it was asked for and is written in the diary, that a correction needs a reason, and the wording of refusals.
 - Which trenches and keys have each kind of clash's marks. Their colors and dots were only checked by eye.
 - Which street names count as the same, and that the streets with the most open clashes come first.
-- That a line in a form is saved where the form showed it, and keeps its place in the ground as the left boundary moves. The sum for its new position is proved, but not that the form and the server use it. [REVIEWS.md](REVIEWS.md) has two cases in which this fails.
+- That a line in a form is saved where the form showed it, and keeps its place in the ground as the left boundary moves. The server's part is proved, but not what the form sends, or how a call's text is read.
 - That a suggestion is found, and is the nearest. Positions are only tried in steps of 5 cm, and where the trench would stay inside the street.
 - The street's finish, the chart, and that the timetable's button saves the date that's shown and nothing else.
 - That a visitor learns nothing of a line, that a call that's added later refuses those with no role, and that only the chief sees email addresses. The compiler does check that no query can open a line without the test of who is asking, and that only the chief's list goes through all the accounts.

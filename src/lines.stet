@@ -4,7 +4,8 @@ import time { Date }
 import server/backend { Tx, User }
 import server/private_rows { Private }
 import ../share/line { Laying, Plan, next_number }
-import ../share/sketch { Sketch }
+import ../share/measures { Meters }
+import ../share/sketch { Sketch, Spot }
 import ./access { Viewer }
 import ./calendar
 import ./diary { plan_facts }
@@ -45,7 +46,7 @@ export mutation update(
   change: Edit<Sketch>,
 ) -> Sketch {
   (engineer, saved) = access.own_line(db, tx, street_id, id)
-  left_gain = db.left_gain(street_id)
+  left_gain = gain_to_state(change, db.left_gain(street_id))
   plan = fitted(db, engineer, street_id, change.over(Sketch(saved.plan, left_gain)))
 
   // An overdue line can be moved before anyone knows its new date.
@@ -102,8 +103,25 @@ fn after_the_rest(db: State, engineer: Viewer, street_id: Str, now: Moment) -> M
 // The sketch's plan, measured from where the left boundary now is.
 fn fitted(db: State, engineer: Viewer, street_id: Str, sketch: Sketch) -> Plan {
   street = access.street(db, engineer, street_id)
-  if sketch.plan(db.left_gain(street_id)) is some(plan) and plan.fits_in(street) { return plan }
+  left_gain = db.left_gain(street_id)
+  check_not_ambiguous(sketch.position, left_gain)
+  if sketch.plan(left_gain) is some(plan) and plan.fits_in(street) { return plan }
   fail calls.invalid("Keep the whole line inside the street's {street.width} m.", field: "position")
+}
+
+// It's none for a page that sends bare numbers, which can only compare and read those.
+fn gain_to_state(change: Edit<Sketch>, left_gain: Meters) -> Meters? {
+  seen = change.stand_in().was.position
+  check_not_ambiguous(seen, left_gain)
+  if seen.left_gain is none { none } else { left_gain }
+}
+
+fn check_not_ambiguous(spot: Spot, left_gain: Meters) {
+  if spot.is_ambiguous(left_gain) {
+    fail calls.invalid(
+      "This street's left boundary has moved. Reload the page, and check the position."
+    )
+  }
 }
 
 fn check_not_past(date: Date, now: Moment) {

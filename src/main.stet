@@ -17,6 +17,7 @@ import ../share/meaning           // so that a release proves it
 import ../share/timetable_proofs  // so that a release proves it
 import ./access
 import ./people
+import ./placing  // so that a release proves it
 import ./privacy  // so that a release proves it
 import ./routes
 import ./state { database }

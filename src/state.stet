@@ -13,6 +13,7 @@ import ../share/line { Laying, Plan }
 import ../share/measures { Meters }
 import ../share/roles { Role }
 import ../share/services { Service }
+import ../share/sketch { Spot }
 import ../share/widths { Gains }
 
 // A form shows the message that follows each `where`.
@@ -296,6 +297,11 @@ pub fn is_shifted(
 fn is_remeasured(before: State, after: State, key: (Text, Text)) -> Bool {
   gain = after.left_gain(key.0) - before.left_gain(key.0)
   is_shifted(before.lines.get(key), after.lines.get(key), gain)
+}
+
+// Whether the line is saved at this place in the ground.
+pub spec fn State.has_line_at(self, key: (Text, Text), spot: Spot) -> Bool {
+  @lines.row(key) is some(stored) and spot.is_at(contents(stored).plan.position, @left_gain(key.0))
 }
 
 fn State.has_room(self, street_id: Str, stored: Private<SavedLine>) -> Bool {
