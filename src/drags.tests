@@ -1,6 +1,8 @@
 // Lines that are being dragged as the street's width changes.
 import test_tabs { BrowserTab, css }
 import server/scenarios { wait }
+import ../share/measures { Meters }
+import ../share/widths { Side }
 import ./main { play }
 import ./town { Works }
 
@@ -48,5 +50,41 @@ test "a line that's dragged straight down keeps its place as the left boundary m
 
     saved = works.town.lines()[if is_new { 3 } else { 0 }].plan
     expect "{saved.position}" == expected and "{saved.depth}" == depth
+  })
+}
+
+// The three positions are the pointer's: at first, as the width changes, and when it lets go.
+test "however the width changes, a line is saved where it was dragged to, or else refused" {
+  set_time_limit(5m)
+  play(() => {
+    works = Works()
+    (first, middle, last) = each((5, 7, 8), (1, 5, 5), (5, 1, 1), (1, 1, 1), (11, 11, 11))
+    (width, side, left_gain) =
+      each((14, Side.left, 2), (14, Side.both, 1), (10, Side.left, -2), (10, Side.right, 0))
+    tab = take_hold(works, true, first)
+    point_at(tab, F64(middle), 3.0)
+    works.town.set_width(Meters.units(100 * width), side)
+    wait(5s)
+    point_at(tab, F64(last), 3.35)
+    tab.pointer_up()
+
+    expected = last + left_gain
+    expect tab.value(field) == "{expected}.00"
+    tab.click("Save")
+    saved = works.town.lines()[3..].map(it => "{it.plan.position}")
+    expect if 0 < expected < width { saved == ["{expected}.00"] } else { saved.is_empty() }
+  })
+}
+
+test "a line can be dragged onto ground that's gained meanwhile, as far as the new boundary" {
+  play(() => {
+    works = Works()
+    tab = take_hold(works, true, 1)
+    works.town.set_width(12.5, :left)
+    wait(5s)
+    point_at(tab, -0.2, 3.0)
+    expect tab.value(field) == "0.30"
+    point_at(tab, -0.7, 3.0)
+    expect tab.value(field) == "0.15"
   })
 }
