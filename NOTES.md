@@ -79,8 +79,10 @@ The timetable:
   entries keep their figures, so their positions are from where the left boundary was then.
 - If the left boundary moves while a line is being placed or moved, the line keeps its place in the
   ground, and its form's position changes to match. That goes for a form that's kept on the device,
-  and for a new line that's on its way. A saved line's form stops once before it saves, to show that
-  the position has changed.
+  for a new line that's on its way, and for one that's being dragged. A saved line's form stops once
+  before it saves, to show that the position has changed.
+- A line that's held over ground that the street loses stays there, and can't be saved until it's
+  moved inside.
 - A position with no boundary is a bare number whether or not it's in quotes. In an edit, that goes
   for the position that was seen too, and the reply's is then bare as well.
 - A gap is the shortest distance between the outsides of two lines, in any direction. One set of

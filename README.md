@@ -72,6 +72,8 @@ In a street's clashes, digging order and suggestions, for any lines (share/):
 - A suggested change leaves the line inside the street, with no clash, since each suggestion is checked before it's offered. It changes just the thing that it names.
 - A suggested date never needs work to have begun before today.
 
+When a line is dragged to a place that was inside the street as the drag began, the position that's worked out is that place in the ground, however the width has changed since (share/sketch.stet). Following the pointer is only tested.
+
 In the timetable, for any of a street's saved lines (share/timetable.stet and timetable_proofs.stet):
 
 - Each planned line has one turn or is stuck, and the stuck ones are those of the digging order. A line is ready once no remaining line's trench passes through it. Of the ready lines, the one with the deepest trench goes next, or in a tie the one further left.

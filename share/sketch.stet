@@ -5,6 +5,7 @@ import json { Json }
 import time { Date }
 import ./line { Depth, Diameter, LineName, Plan, Position, Walls, WorkDays }
 import ./measures { Meters }
+import ./section { Section }
 
 // A position from when the street had gained `left_gain` on the left. That's none if it came as a
 // bare number, as from a page that's older than boundaries that move.
@@ -87,4 +88,20 @@ pub fn Sketch.plan(self, left_gain: Meters) -> Plan? {
   Sketch { name, position: spot, depth, size, walls, date, work_days } = self
   position = try Position.of(try spot.position_after(left_gain))
   Plan { name, position, depth, size, walls, date, work_days }
+}
+
+// Where a drag takes a plan, if the street was `then` when it began, and is `now`. Ground that's
+// been gained can be dragged onto, but ground that's been lost doesn't push the line aside.
+pub fn dragged(plan: Plan, then: Section, now: Section, right: Meters, down: Meters) -> Sketch {
+  claim if plan.remeasured(right) is some(wanted) and wanted.fits_in(then.street) {
+    result.position.is_at(wanted.position, then.left_gain)
+  }
+
+  gain = now.left_gain - then.left_gain
+  has_lost_nothing = 0 <= gain <= now.street.width - then.street.width
+  if has_lost_nothing and plan.remeasured(gain) is some(remeasured) {
+    return Sketch(remeasured.moved_in(now.street, right, down), now.left_gain)
+  }
+
+  Sketch(plan.moved_in(then.street, right, down), then.left_gain)
 }

@@ -4,6 +4,7 @@ import server/scenarios { wait }
 import ../share/measures { Meters }
 import ../share/widths { Side }
 import ./main { play }
+import ./sections { measured }
 import ./town { Works }
 
 with scenarios, test_tabs
@@ -22,7 +23,7 @@ fn take_hold(works: Works, is_new: Bool, position: Int) -> BrowserTab {
   path = if is_new { "new" } else { "lines/{works.s1}" }
   tab = works.town.omar.open_tab("/streets/{works.town.street}/{path}")
   tab.resize(1280, 1000)
-  if tab.value(field) != "{position}.00" { tab.type(field, "{position}") }
+  if is_new { tab.type(field, "{position}.00") }
   point_at(tab, F64(position), if is_new { 2.65 } else { 2.8 })
   tab.pointer_down()
   tab
@@ -38,6 +39,7 @@ test "a line that's dragged straight down keeps its place as the left boundary m
     works.town.set_width(14, :left)
     wait(5s)
     expect tab.value(field) == expected
+    expect measured(tab, ".positions text:last-of-type", ["x"]) == "1130.0"
     point_at(tab, F64(position), 3.35)
     tab.pointer_up()
     expect tab.value(field) == expected

@@ -4,6 +4,7 @@ import ../../share/clashes { Clash }
 import ../../share/line { Line, Plan }
 import ../../share/measures { Meters, ticks }
 import ../../share/section { Section }
+import ../../share/sketch { Sketch, dragged }
 import ./drawing { Drawing }
 import ./frame { Frame, width }
 
@@ -11,26 +12,32 @@ const step: Meters = 0.05
 
 // How things were when a drag began. The frame is kept, since a deeper trench would otherwise
 // change the scale under the pointer.
-data Grip { frame: Frame, plan: Plan, x: F64, y: F64 }
+data Grip { frame: Frame, section: Section, plan: Plan, x: F64, y: F64 }
 
-pub view MovableDrawing(section: Section, line: Line, found: [Clash], on.move: Plan) {
+pub view MovableDrawing(section: Section, line: Line, found: [Clash], on.move: Sketch) {
   var grip: Grip? = none
   live preview = section.with_line(line)
-  live shown = @grip?.frame else Frame(@preview)
+
+  // A frame from before the left boundary moved would draw every line out of place.
+  live shown = match @grip {
+    some(held) if held.section.left_gain == section.left_gain => held.frame
+    else => Frame(@preview)
+  }
 
   fn follow(event: PointerEvent) {
     held = @grip else return
     step_in_pixels = held.frame.span(ticks(step)) * event.width / width
     right = ((event.client_x - held.x) / step_in_pixels).round().to_int_clamped(-10_000, 10_000)
     down = ((event.client_y - held.y) / step_in_pixels).round().to_int_clamped(-10_000, 10_000)
-    on.move(held.plan.moved_in(section.street, step * right, step * down))
+    on.move(dragged(held.plan, held.section, section, step * right, step * down))
   }
 
   fn nudge(event: KeyEvent) {
     (right, down) = direction(event.key) else return
     event.prevent_default()
     event.stop_propagation()
-    on.move(line.plan.moved_in(section.street, step * right, step * down))
+    nudged = line.plan.moved_in(section.street, step * right, step * down)
+    on.move(Sketch(nudged, section.left_gain))
   }
 
   <Zoomable label="Drawing">
@@ -55,7 +62,7 @@ pub view MovableDrawing(section: Section, line: Line, found: [Clash], on.move: P
         on.pointermove={}
         on.pointerdown={
           event.stop_propagation()
-          @grip = Grip { frame: @shown, plan: line.plan, x: event.client_x, y: event.client_y }
+          @grip = Grip { frame: @shown, section, plan: line.plan, x: event.client_x, y: event.client_y }
         }
       >
         <circle r="36"/>

@@ -8,7 +8,7 @@ import ../../share/line { Depth, Diameter, Line, Plan, Position, Walls, next_num
 import ../../share/measures { Meters }
 import ../../share/section { Section }
 import ../../share/services { Service }
-import ../../share/sketch { Sketch, Spot }
+import ../../share/sketch { Sketch }
 import ../../src/account
 import ../../src/handover
 import ../../src/lines
@@ -137,7 +137,7 @@ view LineForm(section: Section, line: Line, leavers: [Leaver], is_new: Bool) {
         line={@trial}
         found={@found}
         on.move={
-          @draft.position.set(Spot { position: value.position, left_gain: section.left_gain })
+          @draft.position.set(value.position)
           @draft.depth.set(value.depth)
         }
       />
