@@ -66,7 +66,7 @@ fn written(position: Meters, left_gain: Meters, writing: Writing) -> Text {
 }
 
 // The position is chosen when the street has had one gain, and arrives when it has had another.
-test "a line is saved in the ground where it was put, unless the server can't tell where that is" (
+test "a line is saved in the ground where it was put, unless that's unknown or has been lost" (
   gains: [Gain; 2],
   centimeters: Centimeters,
   writing: Writing,
@@ -86,12 +86,15 @@ test "a line is saved in the ground where it was put, unless the server can't te
       deepen(works, written(6 + gain, gain, writing), sent)
     }
 
-    if writing is not :as_the_page_does and gain != 0 {
+    is_bare = writing is not :as_the_page_does
+    expected = if is_bare { position } else { position + gain - chosen_at }
+    if is_bare and gain != 0 {
       expect reply.contains(refusal) and town.lines() == at_first
+    } else if expected < 0.1 {
+      expect reply.contains("Keep the whole line inside") and town.lines() == at_first
     } else {
-      moved = if writing is :as_the_page_does { gain - chosen_at } else { 0 }
       expect reply.status() == 200
-      expect town.lines()[if is_new { 3 } else { 0 }].plan.position == position + moved
+      expect town.lines()[if is_new { 3 } else { 0 }].plan.position == expected
     }
   })
 }
