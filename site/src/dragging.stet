@@ -62,7 +62,13 @@ pub view MovableDrawing(section: Section, line: Line, found: [Clash], on.move: S
         on.pointermove={}
         on.pointerdown={
           event.stop_propagation()
-          @grip = Grip { frame: @shown, section, plan: line.plan, x: event.client_x, y: event.client_y }
+          @grip = Grip {
+            frame: @shown,
+            section,
+            plan: line.plan,
+            x: event.client_x,
+            y: event.client_y,
+          }
         }
       >
         <circle r="36"/>
