@@ -34,12 +34,12 @@ def eventually(attempt):
 class Client:
     cookie = ""
 
-    def call(self, export, **arguments):
+    def call(self, export, status=200, **arguments):
         headers = {"content-type": "application/json", "origin": os.environ["URL"], "cookie": self.cookie}
         connection.request("POST", f"/_calls/{export}", json.dumps(arguments), headers)
         reply = connection.getresponse()
         body = reply.read()
-        assert reply.status == 200, (export, reply.status, body)
+        assert reply.status == status, (export, reply.status, body)
         self.cookie = reply.getheader("set-cookie", self.cookie).split(";")[0]
         return json.loads(body)
 
@@ -151,6 +151,24 @@ def check_boundaries(chief):
     assert chief.call("sections/all") == town
 
 
+def check_bare_numbers(chief, mona):
+    """Edits each line of a full street whose left boundary has moved, with and without saying so."""
+    [it] = [it for it in mona.call("sections/all") if it["street"]["name"] == "Road 0"]
+    narrow = dict(it["street"], width=58)
+    chief.call("streets/update", id=it["id"], change=dict(was=it["street"], now=narrow), side="left")
+    for line in mona.call("sections/get", id=it["id"])["section"]["lines"]:
+        bare = line["plan"]
+        stated = dict(bare, position=f"{bare['position']:.2f} (-2.00 on the left)")
+        edit = dict(street_id=it["id"], id=line["id"])
+        refusal = mona.call("lines/update", status=400, **edit, change=dict(was=bare, now=dict(bare, depth=2)))
+        assert "Reload the page" in refusal["message"], refusal
+        mona.call("lines/update", **edit, change=dict(was=stated, now=dict(stated, depth=2)))
+
+    chief.call("streets/update", id=it["id"], change=dict(was=narrow, now=it["street"]), side="left")
+    plans = [line["plan"] for line in mona.call("sections/get", id=it["id"])["section"]["lines"]]
+    assert plans == [dict(line["plan"], depth=2) for line in it["lines"]]
+
+
 def check_leaver(chief):
     [mona] = [it for it in chief.call("people/list") if it["role"] == "water"]
     chief.call("people/set_disabled", id=mona["id"], is_disabled=True)
@@ -170,6 +188,7 @@ try:
     check_crowded_town(chief, mona)
     check_open_trenches(chief, mona)
     check_days_in_doubt(chief, mona)
+    check_bare_numbers(chief, mona)
     check_leaver(chief)
     check_boundaries(chief)
 finally:
