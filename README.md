@@ -4,7 +4,7 @@ A web app in which a new town's water, sewer, power and telephone engineers shar
 
 - **Engineers** type or drag their own lines into place. They see any clash before they save, with a date, a shored trench or a position that would clear it, if one is found. Each clash is put to both of its engineers, who can settle it in the street's diary. Each takes the timetable's date for their own line with one press.
 - **The chief engineer** adds the streets, changes their widths on either side, sets the gaps and the trench figures, and gives roles. They also confirm or correct the day that a line was laid, and hand over the lines of anyone who has left.
-- **Observers,** such as a contractor, can read and print it all.
+- **Observers,** such as a contractor, can read it all, and print all but the diaries. A street's sheet says which trenches are shored.
 
 [NOTES.md](NOTES.md) has the rules.
 
@@ -92,13 +92,13 @@ As each change is saved: only the chief gives roles, or sets someone else's name
 
 ## What's only tested
 
-- Everything that a screen shows, including what each side of a street would gain, where the keyboard's focus goes, and that the page passes the checks the right lines.
+- Everything that a screen or a printout shows, including which trenches are shored, that the tables fit A4, what each side of a street would gain, where the keyboard's focus goes, and that the page passes the checks the right lines.
 - That Standards warns of any figure that isn't in force.
 - That today is Cairo's, the engineer's name that's sent with each line, and how many lines each person has waiting for a handover.
 - That a change that's allowed is accepted, is saved as it was asked for and is written in the diary, that a correction needs a reason, and the wording of refusals.
 - Which trenches and keys have each kind of clash's marks. Their colors and dots were only checked by eye.
 - Which street names count as the same, and that the streets with the most open clashes come first.
-- That a line in a form is saved where the form showed it, and keeps its place in the ground as the left boundary moves. The server's part is proved, but not what the form sends, or how a call's text is read.
+- That a line in a form is saved where the form showed it, and keeps its place in the ground as the left boundary moves. The server's part is proved, and so is the sum for a drag, but not what the form sends, or how a call's text is read.
 - That a suggestion is found, and is the nearest. Positions are only tried in steps of 5 cm, and where the trench would stay inside the street.
 - The street's finish, the chart, and that the timetable's button saves the date that's shown and nothing else.
 - That a visitor learns nothing of a line, that a call that's added later refuses those with no role, and that only the chief sees email addresses. The compiler does check that no query can open a line without the test of who is asking, and that only the chief's list goes through all the accounts.
