@@ -2,19 +2,19 @@
 
 A web app in which a new town's water, sewer, power and telephone engineers share each street's cross-section. It draws the section to scale, sizes each trench, marks the lines that are too close or would be uncovered and the trenches that would be open together, says who has to dig first, and proposes a timetable.
 
-- **Engineers** type or drag their own lines into place. They see any clash before they save, with a date, a shored trench or a position that would clear it, if one is found. Each clash is put to both of its engineers, who can settle it in the street's diary. Each takes the timetable's date for their own line with one press.
+- **Engineers** type or drag their own lines into place. They see any clash before they save, with a date, a shored trench or a position that would clear it, if one is found. A clash doesn't stop a line from being saved or recorded as laid. Each is put to both of its engineers, who can settle it in the street's diary. Each takes the timetable's date for their own line with one press.
 - **The chief engineer** adds the streets, changes their widths on either side, sets the gaps and the trench figures, and gives roles. They also confirm or correct the day that a line was laid, and hand over the lines of anyone who has left.
 - **Observers,** such as a contractor, can read it all, and print all but the diaries. A street's sheet says which trenches are shored.
 
 [NOTES.md](NOTES.md) has the rules.
 
-**A limit on old pages and scripts.** The page sends each position with its boundary, as in `"4.00 (+2.00 on the left)"`, which gives what the street had then gained there since it was added. A page from an earlier release may send a bare number. While a street's left boundary isn't where it began, placing or editing a line by one is refused, with a word to reload the page. Elsewhere it's taken to be from the boundary as it is.
+**A limit on old pages and scripts.** The page sends each position with its boundary, as in `"4.00 (+2.00 on the left)"`, which gives what the street had then gained there since it was added. A page from an earlier release may send a bare number. While a street's left boundary isn't where it began, placing or editing a line by one is refused, with a word to reload the page. Whenever the boundary is where it began, even if it has moved and come back, a bare number is accepted.
 
 ## Starting it
 
     ADMIN_EMAIL=you@example.com ADMIN_PASSWORD='a long password' stet run --watch
 
-Open http://127.0.0.1:8081 and sign in with those, as the chief. Save your own gaps under Standards, add a street, and invite the engineers under People. Mail is printed in the terminal. Anyone may join, but sees nothing until they have a role. Chiefs can demote or disable each other.
+Open http://127.0.0.1:8081 and sign in with those, as the chief. The gaps that it starts with are from no code of practice, so save your own under Standards, add a street, and invite the engineers under People. Mail is printed in the terminal. Anyone may join, but sees nothing until they have a role. Chiefs can demote or disable each other.
 
 To check a change, run `stet prove --thorough` and `stet test --thorough --scripts`. The tests need Node 22.15 or later, Python 3 and Chromium.
 
