@@ -9,8 +9,8 @@ import ./account { joined, signed_in }
 import ./main { play }
 import ./people { invited }
 import ./rulebook
-import ./streets { nile_street }
-import ./town { Town, sewer, sewer_changed_to, sewer_sketch }
+import ./streets
+import ./town { Town, nile_street, sewer, sewer_changed_to, sewer_sketch }
 import ./laying_days
 import ./lines
 import ./handover

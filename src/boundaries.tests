@@ -6,20 +6,13 @@ import ../share/line { Plan }
 import ../share/measures { Meters }
 import ../share/street { Street }
 import ../share/widths { Side }
-import ./diary
 import ./main { play }
 import ./people { invited }
 import ./sections
-import ./streets { nile_street }
-import ./town { Town, Works, long_cable, long_sewer }
+import ./streets
+import ./town { Town, Works, long_cable, nile_street }
 
 with scenarios
-
-fn positions(town: Town) -> Text { town.lines().map(it => "{it.plan.position}").join(" ") }
-
-fn entries(town: Town) -> List<Text> {
-  town.chief.send(Server.diary.page(town.street, "")).entries.map(it => it.text)
-}
 
 test "positions change by what the left gains or loses" {
   play(() => {
@@ -36,7 +29,7 @@ test "positions change by what the left gains or loses" {
     )
     at_first = town.lines()
     town.set_width(Meters.units(centimeters), side)
-    expect positions(town) == expected
+    expect town.positions() == expected
     town.set_width(12, side)
     expect town.lines() == at_first
   })
@@ -47,11 +40,11 @@ test "a width that would leave a line outside is refused, and nothing changes" {
     town = Works().town
     (centimeters, side, tag) =
       each((609, Side.left, "S1"), (400, Side.left, "S1"), (715, Side.both, "P1"))
-    at_first = (town.chief.send(Server.sections.all()), entries(town))
+    at_first = (town.chief.send(Server.sections.all()), town.diary())
     narrow = Street { ..nile_street, name: "Palm Street", width: Meters.units(centimeters) }
     expect town.edit_street(narrow, side: side) fails e
       and e.message == "That would leave {tag} outside the street."
-    expect (town.chief.send(Server.sections.all()), entries(town)) == at_first
+    expect (town.chief.send(Server.sections.all()), town.diary()) == at_first
   })
 }
 
@@ -63,7 +56,7 @@ test "ground that was gained can't be given back from under a line" {
     expect town.set_width(12, :left) fails e
       and e.message == "That would leave P2 outside the street."
     town.set_width(12, :right)
-    expect positions(town) == "8.00 9.00 11.50 1.00"
+    expect town.positions() == "8.00 9.00 11.50 1.00"
   })
 }
 
@@ -71,11 +64,11 @@ test "the side does nothing if the width stays the same" {
   play(() => {
     town = Works().town
     town.set_width(60, :left)
-    earlier = entries(town)
+    earlier = town.diary()
     town.edit_street(Street { ..nile_street, name: "Palm Street", width: 60 }, side: each(Side.all))
-    expect positions(town) == "54.00 55.00 57.50"
-    expect entries(town)
-      == ["changed the street's name from “Nile Street” to “Palm Street”."] + earlier
+    expect town.positions() == "54.00 55.00 57.50"
+    expect town.diary()
+      == ["Chief engineer changed the street's name from “Nile Street” to “Palm Street”."] + earlier
   })
 }
 
@@ -90,7 +83,7 @@ test "nobody but the chief changes the width, on any side" {
       }
     }
 
-    expect positions(town) == "6.00 7.00 9.50"
+    expect town.positions() == "6.00 7.00 9.50"
   })
 }
 
@@ -105,7 +98,7 @@ test "laid and overdue lines keep their places and their clashes, and other stre
     start([])
 
     now = town.chief.send(Server.sections.all())
-    expect positions(town) == "8.00 9.00 6.80 3.20 3.70 12.40" and now[1..] == at_first[1..]
+    expect town.positions() == "8.00 9.00 6.80 3.20 3.70 12.40" and now[1..] == at_first[1..]
     expect now[0].lines.map(it => it.laid) == at_first[0].lines.map(it => it.laid)
     expect town.chief.send(Server.sections.my_open_count()) == clash_count
   })
@@ -119,8 +112,8 @@ test "a street is widened once and with all its lines, even if the server crashe
     widening = Server.streets.update(town.street, change, side: :left)
     _ = simulate(() => same_call.post_call(widening))
     _ = same_call.send(widening)
-    expect positions(town) == "8.00 9.00 11.50"
-    expect entries(town).count(it => it.contains("The left gained 2.00 m")) == 1
+    expect town.positions() == "8.00 9.00 11.50"
+    expect town.diary().count(it => it.contains("The left gained 2.00 m")) == 1
   })
 }
 
@@ -133,7 +126,7 @@ test "if two chiefs change the width at once, just one of them does" {
       chiefs[i].post_call(Server.streets.update(town.street, change, side: sides[i]))
     }))
 
-    outcome = (replies[0].status(), replies[1].status(), positions(town))
+    outcome = (replies[0].status(), replies[1].status(), town.positions())
     expect outcome == (200, 400, "8.00 9.00 11.50") or outcome == (400, 200, "7.00 8.00 10.50")
   })
 }

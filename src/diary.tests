@@ -5,8 +5,8 @@ import ../share/section { march }
 import ./lines
 import ./main { play }
 import ./people { invited }
-import ./streets { nile_street }
-import ./town { Town, duct, sewer }
+import ./streets
+import ./town { Town, duct, nile_street, sewer }
 
 with scenarios, test_tabs
 
@@ -69,17 +69,10 @@ test "a note reaches the others at once, and older entries are a page away" {
   })
 }
 
-// With the entry that the street began with, ten notes give its diary a second page.
-pub fn fill_diary(town: Town, note_count: Int = 10) {
-  for number in 1..=note_count {
-    town.chief.send(Server.diary.add_note(town.street, "Note {number}"))
-  }
-}
-
 test "a note can be finished after looking up an older entry, and then shows at the top" {
   play(() => {
     town = Town()
-    fill_diary(town)
+    town.fill_diary()
     tab = town.open_street(town.omar)
     tab.type("Note", "As we agreed")
     tab.click("Older")
@@ -94,7 +87,7 @@ test "a note can be finished after looking up an older entry, and then shows at 
 test "the keyboard's focus stays on Older, or on Newest at the last page" {
   play(() => {
     town = Town()
-    fill_diary(town, note_count: 25)
+    town.fill_diary(note_count: 25)
     tab = town.open_street(town.omar)
     tab.focus("Older")
     for (number, focused) in [(15, "Older"), (5, "Newest"), (25, "Older")] {
@@ -127,7 +120,7 @@ test "a note stays in its field, whatever its writer looks at in the street" (
   play(() => {
     town = Town()
     _ = (town.place(town.omar, sewer), town.place(town.salma, duct))
-    fill_diary(town)
+    town.fill_diary()
     tab = town.open_street(town.omar)
     tab.type("Note", "As we agreed")
     for glance in glances {

@@ -4,7 +4,7 @@ import server/scenarios { wait }
 import ../share/measures { Meters }
 import ../share/widths { Side }
 import ./main { play }
-import ./sections { measured }
+import ./screens { measured }
 import ./town { Works }
 
 with scenarios, test_tabs

@@ -8,9 +8,8 @@ import ../share/standards { placeholders }
 import ../share/street { Street }
 import ./main { play }
 import ./rulebook
-import ./sections { clashes_on }
-import ./streets { nile_street }
-import ./town { Town, duct, sewer, until_last_minute }
+import ./screens { clashes_on }
+import ./town { Town, duct, nile_street, sewer, until_last_minute }
 
 with scenarios, test_tabs
 

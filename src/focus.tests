@@ -2,7 +2,6 @@
 import test_tabs { css }
 import server/scenarios { wait }
 import ../share/section { february }
-import ./diary { fill_diary }
 import ./main { play }
 import ./town { Town, duct, sewer }
 
@@ -18,7 +17,7 @@ test "after any turns of a diary, the focus is on Older, or on Newest if there's
   set_time_limit(2m)
   play(() => {
     town = Town()
-    fill_diary(town, note_count: note_count)
+    town.fill_diary(note_count: note_count)
     tab = town.open_street(town.omar)
     if is_slow { tab.set_network(:late_reply(2s), only: "diary/page") }
     last_page = note_count / 10
@@ -36,7 +35,7 @@ test "after any turns of a diary, the focus is on Older, or on Newest if there's
 test "the diary doesn't take the focus from a note that's being written" {
   play(() => {
     town = Town()
-    fill_diary(town)
+    town.fill_diary()
     tab = town.open_street(town.omar)
     tab.set_network(:late_reply(2s), only: "diary/page")
     tab.press_in("Older", "enter")

@@ -8,12 +8,10 @@ import ../share/line { Line, Plan }
 import ../share/roles { Role }
 import ../share/section { february, march }
 import ../share/street { Street }
-import ./diary
 import ./handover
 import ./main { play }
 import ./people { invited }
-import ./streets { nile_street }
-import ./town { Town, duct, sewer }
+import ./town { Town, duct, nile_street, sewer }
 
 with scenarios, test_tabs
 
@@ -108,11 +106,6 @@ test "an engineer is warned that an earlier day won't end their clash" {
   })
 }
 
-// The street's latest entries, newest first.
-fn diary_of(town: Town) -> List<Text> {
-  town.chief.send(Server.diary.page(town.street, "")).entries.map(it => "{it.author} {it.text}")
-}
-
 fn correct_day(town: Town, person: TestClient, id: Str, day: Date) {
   seen = Seen.of(town.line(id).laid?.day else panic("that line isn't laid"))
   person.send(Server.laying_days.correct(town.street, id, seen, day, "Site log"))
@@ -131,7 +124,7 @@ test "the chief confirms the day from the clash, which then goes for everyone" {
     kill()
     start([])
     expect_clashes(town, [])
-    expect diary_of(town)[0] == "Chief engineer confirmed that S1 was laid on 19 Feb 2027."
+    expect town.diary()[0] == "Chief engineer confirmed that S1 was laid on 19 Feb 2027."
   })
 }
 
@@ -149,7 +142,7 @@ test "nobody else has a say on a day" {
   play(() => {
     town = Town()
     (id, seen) = (backdate_sewer(town), Seen.of(february(19)))
-    written = diary_of(town)
+    written = town.diary()
     for other in [town.omar, town.salma, invited("Dina").0] {
       expect other.send(Server.laying_days.confirm(town.street, id, seen)) fails e
         and e.message == "Only the chief engineer can do that."
@@ -161,7 +154,7 @@ test "nobody else has a say on a day" {
     }
 
     expect_clashes(town, waiting)
-    expect diary_of(town) == written
+    expect town.diary() == written
   })
 }
 
@@ -208,7 +201,7 @@ test "the chief puts a mistyped day right, though it's in no clash" {
     tab.type("Reason", "A slip in the year")
     tab.click("Correct it")
     expect tab.is_visible("Omar · Laid 1 Mar 2027") and tab.count(css("dialog")) == 0
-    expect diary_of(town)[0]
+    expect town.diary()[0]
       == "Chief engineer corrected the day that S1 was laid from 1 Mar 1927 to 1 Mar 2027: “A slip in the year”"
   })
 }
@@ -234,7 +227,7 @@ test "the chief corrects the day from the clash, and clashes follow it, but noth
     expect tab.is_visible("S1's day is corrected.")
     tab.close()
     expect_clashes(town, built("22 Feb 2027"))
-    expect diary_of(town)[0]
+    expect town.diary()[0]
       == "Chief engineer corrected the day that S1 was laid from 19 Feb 2027 to 22 Feb 2027: “Site log”"
 
     correct_day(town, town.chief, id, february(20))
@@ -273,7 +266,7 @@ test "a correction can be to any day from 1900 to today, even the one that it ha
     (id, day) = (backdate_sewer(town), each(first_of_1900, february(19), march(1)))
     correct_day(town, town.chief, id, day)
     expect town.line(id).laid?.day == day and town.line(id).laid?.is_vouched_for == true
-    expect diary_of(town)[0].contains("from 19 Feb 2027 to {calendar.written(day)}")
+    expect town.diary()[0].contains("from 19 Feb 2027 to {calendar.written(day)}")
   })
 }
 
@@ -281,7 +274,7 @@ test "a correction that's refused is explained, and changes neither the clash no
   play(() => {
     town = Town()
     _ = backdate_sewer(town)
-    (written, tab) = (diary_of(town), town.open_street(town.chief))
+    (written, tab) = (town.diary(), town.open_street(town.chief))
     (day, reason, message) = each(
       ("2027-03-02", "Site log", "That day hasn't come yet."),
       ("1899-12-31", "Site log", too_early),
@@ -294,7 +287,7 @@ test "a correction that's refused is explained, and changes neither the clash no
     expect tab.has_text(css(".field-error"), message)
     tab.close()
     expect_clashes(town, waiting)
-    expect diary_of(town) == written
+    expect town.diary() == written
   })
 }
 
@@ -332,7 +325,7 @@ test "of two corrections at once just one is saved, and neither undoes a handove
     expect replies[..2].count(reply => reply.status() == 200) == 1
     expect town.line(id).laid?.day == if replies[0].status() == 200 { days[0] } else { days[1] }
     expect town.line(id).engineer == "Hany"
-    expect diary_of(town).count(entry => entry.contains("corrected")) == 1
+    expect town.diary().count(entry => entry.contains("corrected")) == 1
   })
 }
 

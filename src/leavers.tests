@@ -1,5 +1,5 @@
 // Lines whose engineer has left, as the screens show them.
-import test_tabs { BrowserTab, css }
+import test_tabs { css }
 import server/scenarios { wait }
 import ../share/line { Plan }
 import ../share/roles { Role }
@@ -8,19 +8,13 @@ import ./handover
 import ./lines
 import ./main { play }
 import ./people { id_of, invited }
-import ./streets { nile_street }
-import ./town { Town, duct, sewer, sewer_sketch }
+import ./screens { tags_marked }
+import ./streets
+import ./town { Town, duct, nile_street, sewer, sewer_sketch }
 
 with scenarios, test_tabs
 
 const mark = "Waiting for a handover"
-
-// The tags of the lines that have the mark, of those that these elements show.
-fn marked(tab: BrowserTab, elements: Str) -> List<Text> {
-  shown = tab.texts(css(elements)).filter(it => it.contains(mark))
-  shown.map(it => Text(it.first_bytes(2))).sorted()
-}
-
 const in_table = "tbody tr"
 const in_clashes = ".clashes .row > *"
 
@@ -34,8 +28,10 @@ test "a line is marked while its engineer is disabled or in another role, until 
 
     town.chief.send(Server.people.set_disabled(omar_id, true))
     wait(5s)
-    expect marked(street, in_table) == ["S1"] and marked(street, in_clashes) == ["S1"]
-    expect marked(clashes, in_clashes) == ["S1"] and clashes.texts(css("nav .badge")) == ["1"]
+    expect tags_marked(street, in_table, mark) == ["S1"]
+      and tags_marked(street, in_clashes, mark) == ["S1"]
+    expect tags_marked(clashes, in_clashes, mark) == ["S1"]
+      and clashes.texts(css("nav .badge")) == ["1"]
     expect office.texts(css(".leavers li > div > *")) == ["Omar", "1 line"]
 
     town.chief.send(Server.people.set_disabled(omar_id, false))
@@ -44,7 +40,8 @@ test "a line is marked while its engineer is disabled or in another role, until 
 
     town.chief.send(Server.people.set_role(omar_id, :water))
     wait(5s)
-    expect marked(street, in_table) == ["S1"] and marked(clashes, in_clashes) == ["S1"]
+    expect tags_marked(street, in_table, mark) == ["S1"]
+      and tags_marked(clashes, in_clashes, mark) == ["S1"]
 
     office.click("Hand over Omar's lines")
     expect office.has_text(css("dialog"), "omar@example.com")
@@ -102,8 +99,8 @@ test "whatever becomes of the accounts, just the lines that nobody answers for a
       named.extend(["Salma", "1 line"])
     }
 
-    expect marked(street, in_table) == expected.sorted()
-    expect Set.of(marked(street, in_clashes)) == Set.of(expected)
+    expect tags_marked(street, in_table, mark) == expected.sorted()
+    expect Set.of(tags_marked(street, in_clashes, mark)) == Set.of(expected)
     expect office.texts(css(".leavers li > div > *")) == named
     expect street.texts(clashes) == at_first
   })
@@ -116,14 +113,14 @@ test "the mark is in the line's panel, the digging order, the schedule and an un
     own_line = town.place(town.salma, duct)
     set_account(town, "Omar", Account { role: :sewer, is_disabled: true })
     tab = town.salma.open_tab("/streets/{town.street}?line={id}")
-    expect marked(tab, ".line-panel") == ["S1"]
-    expect marked(tab, ".dig-order li > div") == ["S1"]
+    expect tags_marked(tab, ".line-panel", mark) == ["S1"]
+    expect tags_marked(tab, ".dig-order li > div", mark) == ["S1"]
     tab.click("Select T1")
-    expect marked(tab, ".line-panel").is_empty()
+    expect tags_marked(tab, ".line-panel", mark).is_empty()
     tab.visit("/streets/{town.street}/{each("new", "lines/{own_line}")}")
-    expect marked(tab, in_clashes) == ["S1"]
+    expect tags_marked(tab, in_clashes, mark) == ["S1"]
     tab.click("Schedule")
-    expect marked(tab, in_table) == ["S1"]
+    expect tags_marked(tab, in_table, mark) == ["S1"]
     tab.click("Streets")
     expect tab.count(css(".leavers")) == 0
   })
@@ -152,6 +149,6 @@ test "the chief's count covers every street, and what a handover leaves behind" 
     _ = town.chief.send(Server.handover.hand_over(id_of(town.chief, "Omar"), hany_id))
     wait(5s)
     expect office.texts(css(".leavers li > div > *")) == ["Omar", "2 lines"]
-    expect marked(town.open_street(town.salma), in_table) == ["W1"]
+    expect tags_marked(town.open_street(town.salma), in_table, mark) == ["W1"]
   })
 }

@@ -7,8 +7,8 @@ import ./account { joined }
 import ./main { play }
 import ./people { invited }
 import ./sections
-import ./streets { nile_street }
-import ./town { Town, duct, sewer, sewer_changed_to, sewer_sketch }
+import ./streets
+import ./town { Town, duct, nile_street, sewer, sewer_changed_to, sewer_sketch }
 
 with scenarios
 

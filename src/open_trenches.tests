@@ -1,24 +1,17 @@
 // Trenches that would be open together.
 import test_tabs { css }
-import server/scenarios { wait }
+import server/scenarios
 import ../share/line { Plan }
 import ../share/measures { Meters }
 import ../share/section { march }
 import ./main { play }
-import ./sections { clashes_on, measured }
-import ./town { Works, long_cable, long_sewer }
+import ./screens { clashes_on, measured }
+import ./town { Works, late_cable, long_cable, long_sewer }
 
 with scenarios, test_tabs
 
-const late_cable = Plan { ..long_cable, date: march(18) }
 const headline = "S1's and P1's trenches would be open together"
 const remedy = "They need different days, or more ground between them."
-
-fn clashing_works() -> Works {
-  works = Works()
-  works.town.update(works.karim, works.p1, late_cable)
-  works
-}
 
 test "both engineers are told the days that they share, and the ground that's left" {
   play(() => {
@@ -51,7 +44,7 @@ test "both engineers are told the days that they share, and the ground that's le
 // The street begins at x = 70, and has 88⅓ units to the meter.
 test "the ground between them is marked on the drawing, and the clash is counted" {
   play(() => {
-    town = clashing_works().town
+    town = Works(p1: late_cable).town
     tab = town.open_street(town.salma)
     expect measured(tab, ".open-together", ["x1", "x2", "y1"]) == "763.4 824.4 112.0"
     expect tab.count(css(".drawing .crowded:is(.sewer, .power)")) == 2
@@ -65,7 +58,7 @@ test "the ground between them is marked on the drawing, and the clash is counted
 
 test "the key draws them as the drawing does, and not as a trench that uncovers a line" {
   play(() => {
-    town = clashing_works().town
+    town = Works(p1: late_cable).town
     tab = town.open_street(town.salma)
     expect tab.texts(css(".legend li:has(.crowded):has(.open-together)")) == ["Open together"]
     expect tab.texts(css(".legend li:has(.uncovering)")) == ["Uncovers a line"]
@@ -94,7 +87,7 @@ test "the clash shows before saving, and each suggestion clears it and keeps the
 
 test "the clash goes if a trench is shored or closed" {
   play(() => {
-    works = clashing_works()
+    works = Works(p1: late_cable)
     if each(true, false) {
       works.town.update(works.town.omar, works.s1, Plan { ..long_sewer, walls: :shored })
     } else {
@@ -109,7 +102,7 @@ const ground_field = "Ground to leave (m)"
 
 test "only the chief sets the ground to leave, up to 10 m, and exactly that much is enough" {
   play(() => {
-    works = clashing_works()
+    works = Works(p1: late_cable)
     expect works.karim.open_tab("/standards").is_disabled(ground_field)
     office = works.town.chief.open_tab("/standards")
     expect office.value(ground_field) == "1.00"

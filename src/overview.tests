@@ -10,8 +10,8 @@ import ../share/street { Street }
 import ./account { signed_in }
 import ./main { play }
 import ./rulebook
-import ./streets { nile_street }
-import ./town { Town, duct, sewer }
+import ./streets
+import ./town { Town, duct, nile_street, sewer }
 import ./lines
 
 with scenarios, test_tabs

@@ -7,8 +7,11 @@ import ../share/measures { Meters }
 import ../share/section { march }
 import ./main { play }
 import ./people { invited }
-import ./sections { clashes_on }
-import ./town { Town, Works, duct, long_cable, long_duct, long_sewer, sewer, until_last_minute }
+import ./screens { clashes_on }
+import ./town {
+  Town, Works, duct, early_duct, late_cable, long_cable, long_duct, long_sewer, sewer,
+  until_last_minute,
+}
 
 with scenarios, test_tabs
 
@@ -21,16 +24,6 @@ fn finish_on(tab: BrowserTab) -> Text {
 }
 
 fn buttons_on(tab: BrowserTab) -> List<Text> { tab.texts(css(".timetable button")) }
-
-const late_cable = Plan { ..long_cable, date: march(18) }
-const early_duct = Plan { ..long_duct, date: march(7) }
-
-fn clashing_works() -> Works {
-  works = Works()
-  works.town.update(works.karim, works.p1, late_cable)
-  works.town.update(works.town.salma, works.t1, early_duct)
-  works
-}
 
 const as_planned = "S1 | Due 20 Mar 2027 | P1 | Due 10 Mar 2027 | T1 | Due 23 Mar 2027"
 const settled = "S1 | Due 20 Mar 2027 | P1 | Due 25 Mar 2027 | T1 | Due 28 Mar 2027"
@@ -58,7 +51,7 @@ test "a street with nothing to dig, or nothing that can be, has no finish" {
 
 test "everyone sees the proposals, but only a line's engineer can take one" {
   play(() => {
-    Works { town, p1, .. } = clashing_works()
+    Works { town, p1, .. } = Works(t1: early_duct, p1: late_cable)
     for person in [town.omar, town.chief, invited("Dina").0, invited("Hany", :power).0] {
       tab = town.open_street(person)
       expect timetable_on(tab) == "S1 | Due 20 Mar 2027 | {cable_moved} | {duct_moved}"
@@ -85,7 +78,7 @@ fn charted(tab: BrowserTab, marks: Str, day_count: F64) -> List<Text> {
 test "the chart has each line's days and proposed days, and today, on any screen and on paper" {
   set_time_limit(2m)
   play(() => {
-    Works { town, karim, .. } = clashing_works()
+    Works { town, karim, .. } = Works(t1: early_duct, p1: late_cable)
     wait(24h * 8)
     tab = town.open_street(karim)
     (width, is_printing) = each((1280, false), (390, false), (720, true))
@@ -108,7 +101,7 @@ test "the chart has each line's days and proposed days, and today, on any screen
 
 test "each engineer takes their date with one press, in either order" {
   play(() => {
-    Works { town, karim, .. } = clashing_works()
+    Works { town, karim, .. } = Works(t1: early_duct, p1: late_cable)
     salmas = (town.open_street(town.salma), "T1", duct_moved, "Salma changed T1's", 7, 28)
     karims = (town.open_street(karim), "P1", cable_moved, "Karim changed P1's", 18, 25)
     for (tab, tag, proposal, entry, from, to) in each([salmas, karims], [karims, salmas]) {
@@ -129,7 +122,7 @@ test "each engineer takes their date with one press, in either order" {
 
 test "two engineers can take their dates at once, whatever the network does" {
   play(() => {
-    Works { town, karim, .. } = clashing_works()
+    Works { town, karim, .. } = Works(t1: early_duct, p1: late_cable)
     is_late = each(true, false)
     presses = [(town.open_street(town.salma), "T1"), (town.open_street(karim), "P1")]
     for (tab, tag) in presses {
@@ -143,13 +136,13 @@ test "two engineers can take their dates at once, whatever the network does" {
     wait(45s)
     tab = town.open_street(town.chief)
     expect timetable_on(tab) == settled and clashes_on(tab).is_empty()
-    expect tab.texts(css(".diary p")).count(it => it.contains("changed")) == 4
+    expect tab.texts(css(".diary p")).count(it => it.contains("changed")) == 2
   })
 }
 
 test "a date that's taken from a screen that's behind doesn't undo a newer edit" {
   play(() => {
-    Works { town, karim, p1, .. } = clashing_works()
+    Works { town, karim, p1, .. } = Works(t1: early_duct, p1: late_cable)
     tab = town.open_street(karim)
     tab.set_network(:late_request(5s), only: "lines/update")
     tab.click("Take this date for P1")
@@ -177,8 +170,7 @@ test "at midnight a proposal for today moves on, and the line's own date stays u
 
 test "a line is still proposed a later date once its first day has passed" {
   play(() => {
-    Works { town, karim, p1, .. } = Works()
-    town.update(karim, p1, late_cable)
+    Works { town, karim, p1, .. } = Works(p1: late_cable)
     wait(24h * 15)
     tab = town.open_street(karim)
     expect tab.is_visible("Today, 16 Mar 2027") and timetable_on(tab).contains(cable_moved)
@@ -225,8 +217,7 @@ test "an overdue line is proposed for today, and holds up the next until it's la
 
 test "stuck lines get no date, hold up no other, and say why" {
   play(() => {
-    Works { town, karim, p1, .. } = Works()
-    town.update(karim, p1, late_cable)
+    town = Works(p1: late_cable).town
     _ = town.place(town.salma, Plan { ..long_duct, position: 7.3 })
     _ = town.place(town.salma, Plan { ..long_duct, position: 7.9, depth: 0.1 })
     tab = town.open_street(town.salma)
@@ -243,8 +234,7 @@ test "stuck lines get no date, hold up no other, and say why" {
 
 test "a trench through a laid line gets a date, but is marked as still clashing" {
   play(() => {
-    Works { town, karim, t1, p1, .. } = Works()
-    town.update(karim, p1, late_cable)
+    Works { town, t1, .. } = Works(p1: late_cable)
     town.lay(town.salma, t1)
     expect timetable_on(town.open_street(town.omar))
       == "S1 | Due 20 Mar 2027 | Still clashes with T1 | {cable_moved}"

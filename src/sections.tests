@@ -1,20 +1,14 @@
 // These read a street's screen back, and compare it with figures that were worked out by hand.
-import test_tabs { BrowserTab, css }
+import test_tabs { css }
 import server/scenarios { becomes_true, wait }
 import ../share/line { Plan }
 import ../share/section { march }
 import ../share/street { Street }
 import ./main { play }
-import ./streets { nile_street }
-import ./town { Town, duct, sewer }
+import ./screens { clashes_on, dig_order_on, measured }
+import ./town { Town, duct, nile_street, sewer }
 
 with scenarios, test_tabs
-
-// The shape's attributes, to a tenth of the drawing's unit.
-pub fn measured(tab: BrowserTab, shape: Str, names: [Str]) -> Text {
-  values = names.map(name => tab.attribute(css(".drawing {shape}"), name)?.to_float())
-  values.map(value => value?.to_fixed(1) else "none").join(" ")
-}
 
 // The drawing is 4 m deep, at 88⅓ units to the meter. The street begins at x = 70, and y = 112.
 test "lines and trenches are drawn to scale" {
@@ -52,12 +46,6 @@ test "lines that are too close are marked, until one of them moves" {
       () => tab.count(css(".drawing .too-close, .drawing .marked, .drawing .uncovering")) == 0,
     )
   })
-}
-
-pub fn clashes_on(tab: BrowserTab) -> List<Text> { tab.texts(css(".clashes h3, .clashes p")) }
-
-pub fn dig_order_on(tab: BrowserTab) -> Text {
-  tab.texts(css(".dig-order .turn, .dig-order .tag, .dig-order .when > *")).join(" | ")
 }
 
 test "a street lists its clashes, and who digs first" {

@@ -1,24 +1,16 @@
 // Saying which trenches are shored, with no line selected.
-import test_tabs { BrowserTab, css }
+import test_tabs { css }
 import server/scenarios
 import ../share/line { Line, Plan, Walls }
 import ../share/measures { Meters }
 import ./main { play }
 import ./people { invited }
+import ./screens { tags_marked }
 import ./town { Town, Works, long_sewer, sewer }
 
 with scenarios, test_tabs
 
-// The tags of the rows that say so.
-fn shored_in(tab: BrowserTab, rows: Str) -> List<Text> {
-  tags = tab.texts(css("{rows} .tag"))
-  var shored = List<Text>()
-  for at, row in tab.texts(css(rows)) {
-    if row.lower_ascii().contains("shored") { shored.push(tags[at]) }
-  }
-
-  shored.sorted()
-}
+const mark = "Shored"
 
 // What's left of A4 between a browser's margins, in pixels.
 const paper_width = 718
@@ -35,12 +27,12 @@ test "a contractor reads which trench is shored, on screen and on paper, even on
     }
 
     expect tab.is_visible("Nothing clashes in this street.")
-    expect shored_in(tab, ".dig-order li") == ["S1"]
+    expect tags_marked(tab, ".dig-order li", mark) == ["S1"]
     for is_laid in [false, true] {
       if is_laid { town.lay(town.omar, s1) }
       for path in ["/streets/{town.street}", Text("/schedule")] {
         tab.visit(path)
-        expect shored_in(tab, "tbody tr") == ["S1"]
+        expect tags_marked(tab, "tbody tr", mark) == ["S1"]
       }
     }
   })
@@ -65,10 +57,11 @@ test "the tables and the digging order say it of just the shored trenches" (draw
     }
 
     (lines, tab) = (town.lines(), town.open_street(town.salma))
-    expect shored_in(tab, ".dig-order li") == shored_among(lines.filter(it => not it.is_laid()))
-    expect shored_in(tab, "tbody tr") == shored_among(lines)
+    expect tags_marked(tab, ".dig-order li", mark)
+      == shored_among(lines.filter(it => not it.is_laid()))
+    expect tags_marked(tab, "tbody tr", mark) == shored_among(lines)
     tab.click("Schedule")
-    expect shored_in(tab, "tbody tr") == shored_among(lines)
+    expect tags_marked(tab, "tbody tr", mark) == shored_among(lines)
   })
 }
 

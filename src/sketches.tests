@@ -8,8 +8,8 @@ import ../share/section { march }
 import ../share/street { Street }
 import ./lines
 import ./main { play }
-import ./streets { nile_street }
-import ./town { Town, Works, long_cable, sewer, sewer_changed_to, sewer_sketch }
+import ./streets
+import ./town { Town, Works, late_cable, nile_street, sewer, sewer_changed_to, sewer_sketch }
 
 with scenarios, test_tabs
 
@@ -26,8 +26,6 @@ fn save(tab: BrowserTab) {
   if tab.is_visible("Keep mine") { tab.click("Keep mine") }
   if tab.is_visible("Save") { tab.click("Save") }
 }
-
-fn positions(town: Town) -> List<Text> { town.lines().map(it => "{it.plan.position}") }
 
 type Choice = untouched | typed(Text) | nudged
 type Wait = watching | elsewhere | closed
@@ -63,7 +61,7 @@ test "a line in a form keeps its place in the ground, even if the form is only o
     if again.is_visible("Continue here") { again.click("Continue here") }
     expect again.value(field) == expected
     save(again)
-    expect positions(town) == [expected] and town.lines()[0].plan.depth == 3
+    expect town.positions() == expected and town.lines()[0].plan.depth == 3
   })
 }
 
@@ -79,7 +77,7 @@ test "a position that's typed once the boundary has moved is from the new one" {
     if tab.is_visible("Continue here") { tab.click("Continue here") }
     expect tab.value(field) == "1.00"
     save(tab)
-    expect positions(town) == ["1.00"]
+    expect town.positions() == "1.00"
   })
 }
 
@@ -126,7 +124,7 @@ test "a line that's placed as the boundary moves is in the same ground, whicheve
       }
     }))
 
-    expect positions(town) == ["8.00"]
+    expect town.positions() == "8.00"
   })
 }
 
@@ -139,12 +137,12 @@ test "a save that's on its way as the boundary moves keeps its place, and a late
     tab.click("Save")
     town.set_width(14, :left)
     wait(5s)
-    expect positions(town) == ["6.00"] and tab.has_text(css(".diary p"), "at 6.00 m")
+    expect town.positions() == "6.00" and tab.has_text(css(".diary p"), "at 6.00 m")
 
     tab.click("Place a line")
     tab.type(field, "5.5")
     tab.click("Save")
-    expect positions(town) == ["6.00", "5.50"]
+    expect town.positions() == "6.00 5.50"
   })
 }
 
@@ -171,11 +169,10 @@ test "a screen that's behind can't put a line back at its old figure" {
 
 test "a proposed date or a suggestion that's taken afterwards leaves the line where it is" {
   play(() => {
-    Works { town, karim, p1, .. } = Works()
-    town.update(karim, p1, Plan { ..long_cable, date: march(18) })
+    Works { town, karim, p1, .. } = Works(p1: late_cable)
     town.set_width(14, :left)
     tab = town.open_street(karim)
-    remeasured = Plan { ..long_cable, position: 11.5, date: march(18) }
+    remeasured = Plan { ..late_cable, position: 11.5 }
     if each(true, false) {
       tab.click("Take this date for P1")
       expect town.line(p1).plan == Plan { ..remeasured, date: march(25) }
@@ -199,6 +196,6 @@ test "a position is read as the other numbers are, and what's half typed is left
     expect tab.value(field) == "4."
     tab.type(field, "٤٫٥")
     tab.click("Save")
-    expect positions(town) == ["4.50"]
+    expect town.positions() == "4.50"
   })
 }

@@ -5,8 +5,7 @@ import time { Date }
 import ../share/line { Position }
 import ../share/section { march }
 import ../share/street { StreetWidth }
-import ./streets { nile_street }
-import ./town { sewer }
+import ./town { nile_street, sewer }
 
 with Fs, Disk, FileInfo, FileControl = FakeDisk.new()
 

@@ -4,9 +4,7 @@ import ./account { sign_in_by_form, signed_in }
 import ./main { play }
 import ./people { invited }
 import ./sections
-import ./town { Town, sewer }
-
-pub const nile_street = Street { name: "Nile Street", width: 12, sidewalk: 2, ground: :gravel }
+import ./town { Town, nile_street, sewer }
 
 test "a new town has no streets, and a sign-out clears every tab" with scenarios, test_tabs {
   play(() => {

@@ -1,4 +1,5 @@
 // The people and the street that most scenes begin with. A scene's today is 1 March 2027.
+// This file has no tests.
 import calls { Edit, Seen }
 import test_tabs { BrowserTab }
 import time
@@ -9,13 +10,16 @@ import ../share/sketch { Sketch }
 import ../share/street { Street, StreetWidth }
 import ../share/widths { Side }
 import ./account { signed_in }
+import ./diary
 import ./lines
 import ./people { invited }
 import ./sections
-import ./streets { nile_street }
+import ./streets
 
 // From a scene's start to a minute before midnight in Cairo.
 pub const until_last_minute = 12h + 59m
+
+pub const nile_street = Street { name: "Nile Street", width: 12, sidewalk: 2, ground: :gravel }
 
 // Omar is a sewer engineer, and Salma a telephone engineer.
 pub data Town { chief: TestClient, omar: TestClient, salma: TestClient, street: Text }
@@ -83,6 +87,19 @@ pub fn Town.line(self, id: Str) -> Line {
   @lines().first_where(it => it.id == id) else panic("no such line")
 }
 
+// In the order in which the lines were placed, as in "6.00 7.00".
+pub fn Town.positions(self) -> Text { @lines().map(it => "{it.plan.position}").join(" ") }
+
+// The street's latest entries, newest first, each after its author's name.
+pub fn Town.diary(self) -> List<Text> {
+  @chief.send(Server.diary.page(@street, "")).entries.map(it => "{it.author} {it.text}")
+}
+
+// With the entry that the street began with, ten notes give its diary a second page.
+pub fn Town.fill_diary(self, note_count: Int = 10) {
+  for number in 1..=note_count { @chief.send(Server.diary.add_note(@street, "Note {number}")) }
+}
+
 pub fn Town.open_street(self, person: TestClient) -> BrowserTab {
   person.open_tab("/streets/{@street}")
 }
@@ -104,10 +121,17 @@ pub const long_cable = Plan {
   work_days: 5,
 }
 
-pub fn Works.new() -> Works {
+// As P1, this would be open together with S1.
+pub const late_cable = Plan { ..long_cable, date: march(18) }
+
+// As T1, this would be uncovered by S1's trench. Work on it begins on 5 March.
+pub const early_duct = Plan { ..long_duct, date: march(7) }
+
+// For a clash, give T1 or P1 another plan.
+pub fn Works.new(t1: Plan = long_duct, p1: Plan = long_cable) -> Works {
   (town, karim) = (Town(), invited("Karim", :power).0)
-  (s1, t1) = (town.place(town.omar, long_sewer), town.place(town.salma, long_duct))
-  Works { town, karim, s1, t1, p1: town.place(karim, long_cable) }
+  s1 = town.place(town.omar, long_sewer)
+  Works { town, karim, s1, t1: town.place(town.salma, t1), p1: town.place(karim, p1) }
 }
 
 // How many open clashes Omar, Salma and Karim each have.

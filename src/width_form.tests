@@ -1,11 +1,10 @@
 // Changing a street's width on either side, through the page.
 import test_tabs { BrowserTab, css }
 import server/scenarios { wait }
-import ../share/line { Plan }
-import ../share/section { march }
 import ./main { play }
-import ./sections { clashes_on }
-import ./town { Works, long_cable }
+import ./screens { clashes_on }
+import ./town { Works, late_cable }
+import ./sections
 
 with scenarios, test_tabs
 
@@ -116,8 +115,7 @@ test "if another chief changes the width first, the form stops and gives the new
 
 test "a clash and its figures are the same once the left boundary has moved" {
   play(() => {
-    Works { town, karim, p1, .. } = Works()
-    town.update(karim, p1, Plan { ..long_cable, date: march(18) })
+    town = Works(p1: late_cable).town
     tab = town.open_street(town.chief)
     at_first = clashes_on(tab)
     begin_change(tab, "14", "On the left")

@@ -4,7 +4,7 @@ import server/scenarios { wait }
 import ../share/line { Plan }
 import ../share/section { march }
 import ./main { play }
-import ./sections { clashes_on, dig_order_on }
+import ./screens { clashes_on, dig_order_on }
 import ./town { Town, Works, long_cable, long_duct, long_sewer }
 
 with scenarios, test_tabs
