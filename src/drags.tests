@@ -18,25 +18,23 @@ fn point_at(tab: BrowserTab, across: F64, down: F64) {
   tab.point_at(css(".drawing"), 70.0 + across * meter, 112.0 + down * meter)
 }
 
-// Opens a form for a new line or for S1, and takes hold of the line at this position.
-fn take_hold(works: Works, is_new: Bool, position: Int) -> BrowserTab {
-  path = if is_new { "new" } else { "lines/{works.s1}" }
-  tab = works.town.omar.open_tab("/streets/{works.town.street}/{path}")
+// Puts the form's line at this position if it's new, and takes hold of it there.
+fn take_hold(tab: BrowserTab, position: Int, is_new: Bool = true) {
   tab.resize(1280, 1000)
   if is_new { tab.type(field, "{position}.00") }
   point_at(tab, F64(position), if is_new { 2.65 } else { 2.8 })
   tab.pointer_down()
-  tab
 }
 
 test "a line that's dragged straight down keeps its place as the left boundary moves" {
   play(() => {
-    works = Works()
+    Works { town, s1, .. } = Works()
     (is_new, position, expected, depth) =
       each((true, 9, "11.00", "3.20"), (false, 6, "8.00", "3.25"))
-    tab = take_hold(works, is_new, position)
+    tab = town.open_form(town.omar, if is_new { none } else { s1 })
+    take_hold(tab, position, is_new: is_new)
     point_at(tab, F64(position), 3.0)
-    works.town.set_width(14, :left)
+    town.set_width(14, :left)
     wait(5s)
     expect tab.value(field) == expected
     expect measured(tab, ".positions text:last-of-type", ["x"]) == "1130.0"
@@ -46,11 +44,11 @@ test "a line that's dragged straight down keeps its place as the left boundary m
 
     tab.click("Save")
     if not is_new {
-      expect works.town.line(works.s1).plan.depth == 2.7
+      expect town.line(s1).plan.depth == 2.7
       tab.click("Save")
     }
 
-    saved = works.town.lines()[if is_new { 3 } else { 0 }].plan
+    saved = town.lines()[if is_new { 3 } else { 0 }].plan
     expect "{saved.position}" == expected and "{saved.depth}" == depth
   })
 }
@@ -59,13 +57,14 @@ test "a line that's dragged straight down keeps its place as the left boundary m
 test "however the width changes, a line is saved where it was dragged to, or else refused" {
   set_time_limit(5m)
   play(() => {
-    works = Works()
+    town = Works().town
     (first, middle, last) = each((5, 7, 8), (1, 5, 5), (5, 1, 1), (1, 1, 1), (11, 11, 11))
     (width, side, left_gain) =
       each((14, Side.left, 2), (14, Side.both, 1), (10, Side.left, -2), (10, Side.right, 0))
-    tab = take_hold(works, true, first)
+    tab = town.open_form(town.omar)
+    take_hold(tab, first)
     point_at(tab, F64(middle), 3.0)
-    works.town.set_width(Meters.units(100 * width), side)
+    town.set_width(Meters.units(100 * width), side)
     wait(5s)
     point_at(tab, F64(last), 3.35)
     tab.pointer_up()
@@ -73,16 +72,17 @@ test "however the width changes, a line is saved where it was dragged to, or els
     expected = last + left_gain
     expect tab.value(field) == "{expected}.00"
     tab.click("Save")
-    saved = works.town.lines()[3..].map(it => "{it.plan.position}")
+    saved = town.lines()[3..].map(it => "{it.plan.position}")
     expect if 0 < expected < width { saved == ["{expected}.00"] } else { saved.is_empty() }
   })
 }
 
 test "a line can be dragged onto ground that's gained meanwhile, as far as the new boundary" {
   play(() => {
-    works = Works()
-    tab = take_hold(works, true, 1)
-    works.town.set_width(12.5, :left)
+    town = Works().town
+    tab = town.open_form(town.omar)
+    take_hold(tab, 1)
+    town.set_width(12.5, :left)
     wait(5s)
     point_at(tab, -0.2, 3.0)
     expect tab.value(field) == "0.30"

@@ -41,7 +41,7 @@ test "an engineer sees a clash before saving, and takes a suggestion that clears
 test "each mistake is explained, and nothing is saved" {
   play(() => {
     town = Town()
-    tab = town.omar.open_tab("/streets/{town.street}/new")
+    tab = town.open_form(town.omar)
     (field, typed, message) = each(
       ("Position (m)", "12", "Keep the whole line inside the street's 12.00 m."),
       ("Depth (m)", "0", "Enter a depth from 0.1 to 12 m."),
@@ -58,7 +58,7 @@ test "each mistake is explained, and nothing is saved" {
 test "an engineer is warned of a trench that runs past the boundary" {
   play(() => {
     town = Town()
-    tab = town.omar.open_tab("/streets/{town.street}/lines/{town.place(town.omar, sewer)}")
+    tab = town.open_form(town.omar, town.place(town.omar, sewer))
     tab.type("Position (m)", "11")
     expect tab.is_visible("The trench runs 0.85 m past the street's boundary.")
   })
@@ -67,7 +67,7 @@ test "an engineer is warned of a trench that runs past the boundary" {
 test "a line is placed once, whatever the network does" {
   play(() => {
     town = Town()
-    tab = town.omar.open_tab("/streets/{town.street}/new")
+    tab = town.open_form(town.omar)
     tab.set_network(each(:lost_request(1), :lost_reply(1), :repeat(5s)))
     tab.click("Save")
     wait(45s)
@@ -78,7 +78,7 @@ test "a line is placed once, whatever the network does" {
 test "two engineers who take one spot at once both see the clash" {
   play(() => {
     town = Town()
-    tabs = [town.omar, town.salma].map(it => it.open_tab("/streets/{town.street}/new"))
+    tabs = [town.omar, town.salma].map(it => town.open_form(it))
     for tab in tabs {
       tab.type("Depth (m)", "1")
       expect tab.is_visible("No open clashes")
@@ -98,7 +98,7 @@ test "a move doesn't overwrite one from another device until the engineer says s
   play(() => {
     town = Town()
     id = town.place(town.omar, sewer)
-    tab = town.omar.open_tab("/streets/{town.street}/lines/{id}")
+    tab = town.open_form(town.omar, id)
     tab.type("Position (m)", "4")
     town.update(town.omar, id, Plan { ..sewer, position: 5, depth: 3 })
     wait(5s)
@@ -113,7 +113,7 @@ test "a move doesn't overwrite one from another device until the engineer says s
 test "a line that's being placed stays where it is if the street is widened" {
   play(() => {
     town = Town()
-    tab = town.omar.open_tab("/streets/{town.street}/new")
+    tab = town.open_form(town.omar)
     tab.type("Depth (m)", "3")
     town.edit_street(Street { ..nile_street, width: 20 })
     wait(5s)
@@ -126,7 +126,7 @@ test "a line that has been nudged is still there after a look at the standards" 
   play(() => {
     town = Town()
     id = town.place(town.omar, sewer)
-    tab = town.omar.open_tab("/streets/{town.street}/lines/{id}")
+    tab = town.open_form(town.omar, id)
     tab.type("What it is", "Storm drain")
     tab.press_in(css(".handle"), "right")
     tab.click("Standards")
@@ -139,11 +139,11 @@ test "a line that has been nudged is still there after a look at the standards" 
 test "there's no form for someone else's line, or for the chief" {
   play(() => {
     town = Town()
-    tab = town.salma.open_tab("/streets/{town.street}/lines/{town.place(town.omar, sewer)}")
+    tab = town.open_form(town.salma, town.place(town.omar, sewer))
     expect tab.is_visible("Only your own lines can be moved, and only until they're laid.")
     office = town.open_street(town.chief)
     expect not office.is_visible("Place a line")
-    office.visit("/streets/{town.street}/new")
+    office.visit(town.form_address())
     expect office.is_visible("Only a service's engineers place lines.")
   })
 }
@@ -152,7 +152,7 @@ test "a line follows a drag and the arrow keys, even when zoomed in" {
   play(() => {
     town = Town()
     id = town.place(town.omar, Plan { ..sewer, depth: 1 })
-    tab = town.omar.open_tab("/streets/{town.street}/lines/{id}")
+    tab = town.open_form(town.omar, id)
     tab.resize(1280, 1000)
     if each(false, true) {
       tab.click("Zoom in")
@@ -202,7 +202,7 @@ test "an engineer records a line as laid, and it can't be moved again" {
 test "an engineer removes a line, once they've confirmed it" {
   play(() => {
     town = Town()
-    tab = town.omar.open_tab("/streets/{town.street}?line={town.place(town.omar, sewer)}")
+    tab = town.open_panel(town.omar, town.place(town.omar, sewer))
     tab.click("Remove")
     tab.click("Cancel")
     expect town.lines().size == 1
@@ -217,7 +217,7 @@ test "an engineer is warned before recording a line as laid out of turn" {
     (town, warning) = (Town(), "Laid on that day, it will have 1 clash.")
     deep = town.place(town.omar, sewer)
     shallow = town.place(town.salma, Plan { ..duct, date: march(25) })
-    tab = town.salma.open_tab("/streets/{town.street}?line={shallow}")
+    tab = town.open_panel(town.salma, shallow)
     expect tab.is_visible("No open clashes")
     tab.click("Record as laid")
     expect tab.is_visible(warning)
@@ -235,7 +235,7 @@ test "a line is recorded with the day that its dialog showed, even if midnight c
     town = Town()
     id = town.place(town.omar, sewer)
     wait(until_last_minute)
-    tab = town.omar.open_tab("/streets/{town.street}?line={id}")
+    tab = town.open_panel(town.omar, id)
     tab.click("Record as laid")
     expect tab.value("Day it was laid") == "2027-03-01"
     wait(2m)
@@ -255,7 +255,7 @@ type News = midnight | wider_street | other_ground | new_gaps | new_line
 // Opens one of Omar's forms and begins it, and returns the labels of its fields.
 fn begin_form(town: Town, form: Form) -> (BrowserTab, List<Text>) {
   id = town.place(town.omar, sewer)
-  tab = town.omar.open_tab("/streets/{town.street}?line={id}")
+  tab = town.open_panel(town.omar, id)
   tab.click(match form {
     :placing => "Place a line"
     :moving => "Move or edit"
@@ -318,7 +318,7 @@ test "a plan is kept until it's saved or canceled, however it was made" {
     town = Town()
     town.lay(town.salma, town.place(town.salma, duct))
     id = town.place(town.omar, Plan { ..sewer, position: 8.2 })
-    tab = town.omar.open_tab("/streets/{town.street}/{each("new", "lines/{id}")}")
+    tab = town.open_form(town.omar, each(none, some(id)))
     (editor, at_first) = (tab.address(), plan_labels.map(label => tab.value(label)))
     tab.type("What it is", "Storm drain")
     change_plan(tab, each(Way.all))
@@ -337,11 +337,11 @@ test "a plan is kept until it's saved or canceled, however it was made" {
 test "a new line can be finished the next day, with no talk of someone else's change" {
   play(() => {
     town = Town()
-    first_tab = town.omar.open_tab("/streets/{town.street}/new")
+    first_tab = town.open_form(town.omar)
     first_tab.type("Laying date", "2027-03-20")
     first_tab.close()
     wait(24h)
-    tab = town.omar.open_tab("/streets/{town.street}/new")
+    tab = town.open_form(town.omar)
     tab.click("Continue here")
     tab.click("Save")
     expect town.lines().map(it => it.plan.date) == [march(20)]

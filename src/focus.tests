@@ -59,7 +59,7 @@ test "a button that goes when it's pressed leaves the focus in the screen" {
       (false, panel, "Close S1"),
       (false, panel, "Remove, Remove it"),
       (false, panel, "Record as laid, Record it"),
-      (false, "/streets/{town.street}/lines/{id}", "Shore the trench"),
+      (false, town.form_address(id), "Shore the trench"),
       (true, panel, "Confirm S1's day, Confirm it"),
       (true, "/clashes", "Confirm S1's day, Confirm it"),
     )

@@ -99,7 +99,7 @@ test "an engineer is warned that an earlier day won't end their clash" {
   play(() => {
     town = Town()
     town.lay(town.salma, town.place(town.salma, duct), february(20))
-    tab = town.omar.open_tab("/streets/{town.street}?line={town.place(town.omar, sewer)}")
+    tab = town.open_panel(town.omar, town.place(town.omar, sewer))
     tab.click("Record as laid")
     tab.type("Day it was laid", "2027-02-19")
     expect tab.is_visible("Laid on that day, it will have 1 clash.")
@@ -148,7 +148,7 @@ test "nobody else has a say on a day" {
         and e.message == "Only the chief engineer can do that."
       expect correct_day(town, other, id, february(22)) fails e
         and e.message == "Only the chief engineer can do that."
-      tab = other.open_tab("/streets/{town.street}?line={id}")
+      tab = town.open_panel(other, id)
       expect tab.count(css(".clashes button")) == 0 and not tab.is_visible("Correct S1's day")
       tab.close()
     }
@@ -194,7 +194,7 @@ test "the chief puts a mistyped day right, though it's in no clash" {
     town = Town()
     id = town.place(town.omar, sewer)
     town.lay(town.omar, id, Date { ..march(1), year: 1927 })
-    tab = town.chief.open_tab("/streets/{town.street}?line={id}")
+    tab = town.open_panel(town.chief, id)
     tab.click("Correct S1's day")
     expect tab.value("Day it was laid") == "1927-03-01"
     tab.type("Day it was laid", "2027-03-01")
@@ -296,7 +296,7 @@ test "a chief's form keeps its day when another corrects it, and isn't saved unn
     (town, (other_chief, _)) = (Town(), invited("Laila", :chief))
     id = town.place(town.omar, sewer)
     town.lay(town.omar, id, february(19))
-    tab = town.chief.open_tab("/streets/{town.street}?line={id}")
+    tab = town.open_panel(town.chief, id)
     tab.click("Correct S1's day")
     tab.type("Reason", "It was right")
     correct_day(town, other_chief, id, february(22))

@@ -112,12 +112,12 @@ test "the mark is in the line's panel, the digging order, the schedule and an un
     id = town.place(town.omar, sewer)
     own_line = town.place(town.salma, duct)
     set_account(town, "Omar", Account { role: :sewer, is_disabled: true })
-    tab = town.salma.open_tab("/streets/{town.street}?line={id}")
+    tab = town.open_panel(town.salma, id)
     expect tags_marked(tab, ".line-panel", mark) == ["S1"]
     expect tags_marked(tab, ".dig-order li > div", mark) == ["S1"]
     tab.click("Select T1")
     expect tags_marked(tab, ".line-panel", mark).is_empty()
-    tab.visit("/streets/{town.street}/{each("new", "lines/{own_line}")}")
+    tab.visit(town.form_address(each(none, some(own_line))))
     expect tags_marked(tab, in_clashes, mark) == ["S1"]
     tab.click("Schedule")
     expect tags_marked(tab, in_table, mark) == ["S1"]

@@ -69,7 +69,7 @@ test "the key draws them as the drawing does, and not as a trench that uncovers 
 test "the clash shows before saving, and each suggestion clears it and keeps the days" {
   play(() => {
     works = Works()
-    tab = works.karim.open_tab("/streets/{works.town.street}/lines/{works.p1}")
+    tab = works.town.open_form(works.karim, works.p1)
     tab.type("Laying date", "2027-03-18")
     expect tab.is_visible("1 clash") and clashes_on(tab)[0] == headline
     expect tab.count(css(".drawing .open-together")) == 1

@@ -134,7 +134,7 @@ test "every screen fits a phone, and a link to a line brings its drawing into vi
     tab = town.omar.open_tab("/")
     tab.resize(390, 800)
     street = "/streets/{town.street}"
-    paths: List<Text> = ["/", "/clashes", "/schedule", "/standards", "{street}/new", street]
+    paths: List<Text> = ["/", "/clashes", "/schedule", "/standards", town.form_address(), street]
     for path in paths {
       tab.visit(path)
       expect not tab.overflows_horizontally(css("html"))

@@ -15,9 +15,9 @@ with scenarios, test_tabs
 
 const field = "Position (m)"
 
-fn open_editor(town: Town, is_new: Bool) -> BrowserTab {
-  path = if is_new { "new" } else { "lines/{town.place(town.omar, sewer)}" }
-  town.omar.open_tab("/streets/{town.street}/{path}")
+// Runs the scene twice: with no line yet, and with the id of Omar's sewer.
+fn new_or_saved(town: Town) -> Text? {
+  if each(true, false) { none } else { town.place(town.omar, sewer) }
 }
 
 // A form for a saved line stops once, since that line's position has changed.
@@ -34,7 +34,7 @@ test "a line in a form keeps its place in the ground, even if the form is only o
   set_time_limit(3m)
   play(() => {
     town = Town()
-    tab = open_editor(town, each(true, false))
+    tab = town.open_form(town.omar, new_or_saved(town))
     editor = tab.address()
     tab.type("Depth (m)", "3")
 
@@ -68,7 +68,7 @@ test "a line in a form keeps its place in the ground, even if the form is only o
 test "a position that's typed once the boundary has moved is from the new one" {
   play(() => {
     town = Town()
-    tab = open_editor(town, each(true, false))
+    tab = town.open_form(town.omar, new_or_saved(town))
     tab.type(field, "4")
     town.set_width(14, :left)
     wait(5s)
@@ -84,7 +84,7 @@ test "a position that's typed once the boundary has moved is from the new one" {
 test "an engineer who is asked whose position to keep is given both from the new boundary" {
   play(() => {
     town = Town()
-    tab = open_editor(town, false)
+    tab = town.open_form(town.omar, town.place(town.omar, sewer))
     tab.type(field, "5")
     town.set_width(14, :left)
     wait(5s)
@@ -99,7 +99,7 @@ test "an engineer who is asked whose position to keep is given both from the new
 test "a line in a form can't be saved on ground that the street has lost" {
   play(() => {
     town = Town()
-    tab = open_editor(town, true)
+    tab = town.open_form(town.omar)
     tab.type(field, "1")
     town.set_width(10, :left)
     wait(5s)
@@ -131,7 +131,7 @@ test "a line that's placed as the boundary moves is in the same ground, whicheve
 test "a save that's on its way as the boundary moves keeps its place, and a later one is as typed" {
   play(() => {
     town = Town()
-    tab = open_editor(town, true)
+    tab = town.open_form(town.omar)
     tab.type(field, "4")
     tab.set_network(:late_request(1s))
     tab.click("Save")
@@ -149,7 +149,7 @@ test "a save that's on its way as the boundary moves keeps its place, and a late
 test "a kept form has its position as earlier releases kept it, so theirs still open" {
   play(() => {
     town = Town()
-    tab = open_editor(town, each(true, false))
+    tab = town.open_form(town.omar, new_or_saved(town))
     tab.type(field, "4")
     [key] = tab.stored_keys(:unsent) else panic("there's one draft")
     kept = tab.stored(:unsent, key) else panic("it's stored")
@@ -186,7 +186,7 @@ test "a proposed date or a suggestion that's taken afterwards leaves the line wh
 test "a position is read as the other numbers are, and what's half typed is left alone" {
   play(() => {
     town = Town()
-    tab = open_editor(town, true)
+    tab = town.open_form(town.omar)
     tab.type(field, "4,5")
     tab.reload()
     tab.click("Save")

@@ -104,6 +104,20 @@ pub fn Town.open_street(self, person: TestClient) -> BrowserTab {
   person.open_tab("/streets/{@street}")
 }
 
+// Opens the street with this line selected.
+pub fn Town.open_panel(self, person: TestClient, id: Str) -> BrowserTab {
+  person.open_tab("/streets/{@street}?line={id}")
+}
+
+// Opens this line's form, or with no id the form for a new line.
+pub fn Town.open_form(self, person: TestClient, id: Str? = none) -> BrowserTab {
+  person.open_tab(@form_address(id))
+}
+
+pub fn Town.form_address(self, id: Str? = none) -> Text {
+  if id is some(line) { "/streets/{@street}/lines/{line}" } else { "/streets/{@street}/new" }
+}
+
 // Nile Street with three lines whose work takes days, and no clash. Karim is a power engineer.
 pub data Works { town: Town, karim: TestClient, s1: Text, t1: Text, p1: Text }
 

@@ -12,7 +12,7 @@ with scenarios, test_tabs
 test "days of work are edited, and show in the diary, the panel and the tables" {
   play(() => {
     Works { town, t1, .. } = Works()
-    tab = town.salma.open_tab("/streets/{town.street}/lines/{t1}")
+    tab = town.open_form(town.salma, t1)
     expect tab.value("Days of work") == "3"
     tab.type("Days of work", "4")
     tab.click("Save")
@@ -28,7 +28,7 @@ test "days of work are edited, and show in the diary, the panel and the tables" 
 test "a new line has one day of work" {
   play(() => {
     town = Town()
-    tab = town.omar.open_tab("/streets/{town.street}/new")
+    tab = town.open_form(town.omar)
     expect tab.value("Days of work") == "1"
     tab.click("Save")
     expect town.lines().map(it => it.plan.work_days) == [1]
@@ -38,7 +38,7 @@ test "a new line has one day of work" {
 test "days of work are a whole number from 1 to 365, and may begin in the past" {
   play(() => {
     Works { town, s1, .. } = Works()
-    tab = town.omar.open_tab("/streets/{town.street}/lines/{s1}")
+    tab = town.open_form(town.omar, s1)
     for typed in ["0", "366", "2.5"] {
       tab.type("Days of work", typed)
       tab.click("Save")
@@ -83,7 +83,7 @@ test "a trench has to be closed before the first day of work on a line that it p
     expect works.open_counts() == [0, 0, 0]
     town.update(town.salma, t1, Plan { ..long_duct, work_days: 4 })
     expect works.open_counts() == [1, 1, 0]
-    tab = town.salma.open_tab("/streets/{town.street}/lines/{t1}")
+    tab = town.open_form(town.salma, t1)
     expect clashes_on(tab) == [
       "S1's trench would uncover T1",
       "S1 is due on 20 Mar 2027, and the first day of work on T1 is 20 Mar 2027. S1 has to be laid first.",
@@ -115,7 +115,7 @@ test "a date whose year is mistyped is still checked, however long the work" {
   play(() => {
     Works { town, karim, p1, .. } = Works()
     town.update(town.omar, town.lines()[0].id, Plan { ..long_sewer, work_days: 365 })
-    tab = karim.open_tab("/streets/{town.street}/lines/{p1}")
+    tab = town.open_form(karim, p1)
     tab.type("Days of work", "365")
     tab.type("Laying date", "1027-03-10")
     expect clashes_on(tab)[1].starts_with("Both are open from 21 Mar 2026 to 1 Mar 2027,")
