@@ -37,20 +37,6 @@ test "the diary says who changed what in this street, newest first" {
   })
 }
 
-test "a change of width has an entry of its own, which says what each side gained or lost" {
-  play(() => {
-    town = Town()
-    town.edit_street(Street { ..nile_street, width: 14 })
-    town.edit_street(Street { ..nile_street, width: 11.5, sidewalk: 3 })
-    expect town.open_street(town.omar).texts(css(".diary p")) == [
-      "Chief engineer changed the street's width from 14.00 m to 11.50 m. The left didn't change, and the right lost 2.50 m.",
-      "Chief engineer changed the street's sidewalks from 2.00 m to 3.00 m.",
-      "Chief engineer changed the street's width from 12.00 m to 14.00 m. The left didn't change, and the right gained 2.00 m.",
-      "Chief engineer added the street.",
-    ]
-  })
-}
-
 test "a note reaches the others at once, and older entries are a page away" {
   play(() => {
     town = Town()

@@ -55,6 +55,23 @@ test "each mistake is explained, and nothing is saved" {
   })
 }
 
+test "a position is read as the other numbers are, and what's half typed is left alone" {
+  play(() => {
+    town = Town()
+    tab = town.open_form(town.omar)
+    tab.type("Position (m)", "4,5")
+    tab.reload()
+    tab.click("Save")
+    expect tab.value("Position (m)") == "4,5"
+    expect tab.is_visible("Enter a plain number such as 1.50, with at most 2 decimal places.")
+    tab.type("Position (m)", "4.")
+    expect tab.value("Position (m)") == "4."
+    tab.type("Position (m)", "٤٫٥")
+    tab.click("Save")
+    expect town.positions() == "4.50"
+  })
+}
+
 test "an engineer is warned of a trench that runs past the boundary" {
   play(() => {
     town = Town()
@@ -107,18 +124,6 @@ test "a move doesn't overwrite one from another device until the engineer says s
     tab.click("Keep mine")
     tab.click("Save")
     expect town.line(id).plan == Plan { ..sewer, position: 4, depth: 3 }
-  })
-}
-
-test "a line that's being placed stays where it is if the street is widened" {
-  play(() => {
-    town = Town()
-    tab = town.open_form(town.omar)
-    tab.type("Depth (m)", "3")
-    town.edit_street(Street { ..nile_street, width: 20 })
-    wait(5s)
-    tab.click("Save")
-    expect town.lines().map(it => "{it.plan.position} m, {it.plan.depth} m") == ["6.00 m, 3.00 m"]
   })
 }
 

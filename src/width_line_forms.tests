@@ -65,6 +65,18 @@ test "a line in a form keeps its place in the ground, even if the form is only o
   })
 }
 
+test "a line that's being placed stays where it is if the street is widened" {
+  play(() => {
+    town = Town()
+    tab = town.open_form(town.omar)
+    tab.type("Depth (m)", "3")
+    town.edit_street(Street { ..nile_street, width: 20 })
+    wait(5s)
+    tab.click("Save")
+    expect town.lines().map(it => "{it.plan.position} m, {it.plan.depth} m") == ["6.00 m, 3.00 m"]
+  })
+}
+
 test "a position that's typed once the boundary has moved is from the new one" {
   play(() => {
     town = Town()
@@ -180,22 +192,5 @@ test "a proposed date or a suggestion that's taken afterwards leaves the line wh
       for button in ["Select P1", "Move or edit", "Shore the trench", "Save"] { tab.click(button) }
       expect town.line(p1).plan == Plan { ..remeasured, walls: :shored }
     }
-  })
-}
-
-test "a position is read as the other numbers are, and what's half typed is left alone" {
-  play(() => {
-    town = Town()
-    tab = town.open_form(town.omar)
-    tab.type(field, "4,5")
-    tab.reload()
-    tab.click("Save")
-    expect tab.value(field) == "4,5"
-    expect tab.is_visible("Enter a plain number such as 1.50, with at most 2 decimal places.")
-    tab.type(field, "4.")
-    expect tab.value(field) == "4."
-    tab.type(field, "٤٫٥")
-    tab.click("Save")
-    expect town.positions() == "4.50"
   })
 }

@@ -1,10 +1,11 @@
-// Changing a street's width on either side, through the page.
+// Changing a street's width on either side: the chief's form, and what the street then shows.
 import test_tabs { BrowserTab, css }
 import server/scenarios { wait }
 import ./main { play }
 import ./screens { clashes_on }
-import ./town { Works, late_cable }
+import ./town { Town, Works, late_cable, nile_street }
 import ./sections
+import ../share/street { Street }
 
 with scenarios, test_tabs
 
@@ -60,6 +61,20 @@ test "the form says what each side would gain or lose, and that's what is saved"
     expect preview_on(tab) == "The left {left}, and the right {right}."
     tab.click("Save")
     expect positions_on(tab) == positions
+  })
+}
+
+test "a change of width has an entry of its own, which says what each side gained or lost" {
+  play(() => {
+    town = Town()
+    town.edit_street(Street { ..nile_street, width: 14 })
+    town.edit_street(Street { ..nile_street, width: 11.5, sidewalk: 3 })
+    expect town.open_street(town.omar).texts(css(".diary p")) == [
+      "Chief engineer changed the street's width from 14.00 m to 11.50 m. The left didn't change, and the right lost 2.50 m.",
+      "Chief engineer changed the street's sidewalks from 2.00 m to 3.00 m.",
+      "Chief engineer changed the street's width from 12.00 m to 14.00 m. The left didn't change, and the right gained 2.00 m.",
+      "Chief engineer added the street.",
+    ]
   })
 }
 

@@ -1,4 +1,5 @@
-// Positions that don't say which boundary they're from, as a page from an earlier release sends.
+// Positions that don't say which boundary they're from, as an old page sends, when the width
+// changes.
 import json
 import server/scenarios { Reply }
 import ../share/measures { Meters }
