@@ -6,7 +6,7 @@ import ./lines
 import ./main { play }
 import ./people { invited }
 import ./streets
-import ./town { Town, duct, nile_street, sewer }
+import ./town { Town, Works, duct, nile_street, sewer }
 
 with scenarios, test_tabs
 
@@ -113,6 +113,23 @@ test "a note stays in its field, whatever its writer looks at in the street" (
       take_glance(town, tab, glance)
       expect tab.value("Note") == "As we agreed"
     }
+  })
+}
+
+test "a note has up to 1,000 characters of any size, and isn't blank" {
+  play(() => {
+    town = Works().town
+    (written, tab) = (town.diary(), town.open_street(town.omar))
+    for refused in ["ش".repeat(1_001), Text(" ")] {
+      tab.type("Note", refused)
+      tab.click("Add note")
+      expect tab.is_visible("Write a note of up to 1,000 characters.") and town.diary() == written
+    }
+
+    longest = "ش".repeat(1_000)
+    tab.type("Note", longest)
+    tab.click("Add note")
+    expect town.diary() == ["Omar {longest}"] + written
   })
 }
 

@@ -9,7 +9,7 @@ import ../share/street { Street }
 import ./main { play }
 import ./rulebook
 import ./screens { clashes_on }
-import ./town { Town, duct, nile_street, sewer, until_last_minute }
+import ./town { Town, Works, duct, nile_street, sewer, until_last_minute }
 
 with scenarios, test_tabs
 
@@ -52,6 +52,22 @@ test "each mistake is explained, and nothing is saved" {
     tab.click("Save")
     expect tab.has_text(css(".field-error"), message) and tab.value(field) == typed
     expect town.lines().is_empty()
+  })
+}
+
+test "a line's name has up to 60 characters of any size, and isn't blank" {
+  play(() => {
+    town = Works().town
+    tab = town.open_form(town.omar)
+    for refused in ["ش".repeat(61), Text(" ")] {
+      tab.type("What it is", refused)
+      tab.click("Save")
+      expect tab.is_visible("Say what it is, in up to 60 characters.") and town.lines().size == 3
+    }
+
+    tab.type("What it is", "ش".repeat(60))
+    tab.click("Save")
+    expect town.lines()[3].plan.name == "ش".repeat(60)
   })
 }
 
@@ -350,5 +366,21 @@ test "a new line can be finished the next day, with no talk of someone else's ch
     tab.click("Continue here")
     tab.click("Save")
     expect town.lines().map(it => it.plan.date) == [march(20)]
+  })
+}
+
+test "a new line that was kept on the device can be discarded" {
+  play(() => {
+    town = Works().town
+    first_tab = town.open_form(town.omar)
+    first_tab.type("Position (m)", "4")
+    first_tab.close()
+    tab = town.open_form(town.omar)
+    expect tab.value("Position (m)") == "4.00"
+    expect tab.is_visible("You typed this earlier, and it hasn't been saved.")
+    tab.click("Discard")
+    expect tab.value("Position (m)") == "6.00"
+    tab.reload()
+    expect tab.value("Position (m)") == "6.00" and town.lines().size == 3
   })
 }

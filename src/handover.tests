@@ -5,7 +5,7 @@ import server/scenarios
 import ../share/line { Plan }
 import ./main { play }
 import ./people { id_of, invited }
-import ./town { Town, duct, sewer, sewer_changed_to }
+import ./town { Town, Works, duct, sewer, sewer_changed_to }
 import ./lines
 
 with scenarios
@@ -48,6 +48,15 @@ test "only the chief hands a line over, and only to a working engineer of its se
     for call in [to_hany, Server.handover.hand_over(omar_id, invited("Dina").1)] {
       expect town.chief.send(call) fails e and e.message == "Choose an engineer who can sign in."
     }
+  })
+}
+
+test "lines aren't handed to the engineer who has them" {
+  play(() => {
+    Works { town, s1, .. } = Works()
+    omar_id = town.line(s1).engineer_id
+    expect town.chief.send(Server.handover.hand_over(omar_id, omar_id)) fails e
+      and e.message == "They already have those lines."
   })
 }
 

@@ -8,7 +8,7 @@ import ./main { play }
 import ./people { invited }
 import ./sections
 import ./streets
-import ./town { Town, duct, nile_street, sewer, sewer_changed_to, sewer_sketch }
+import ./town { Town, Works, duct, long_sewer, nile_street, sewer, sewer_changed_to, sewer_sketch }
 
 with scenarios
 
@@ -21,6 +21,22 @@ test "an engineer places, moves and removes lines of their own service" {
     _ = town.place(town.omar, sewer)
     expect town.lines().map(it => "{it.tag()} {it.engineer} {it.plan.position}")
       == ["T1 Salma 7.00", "S2 Omar 3.00", "S3 Omar 6.00"]
+  })
+}
+
+test "a line that has been removed can't be edited, laid or removed again" {
+  play(() => {
+    Works { town, s1, .. } = Works()
+    (seen, sketch) = (Seen.of(long_sewer), Sketch(long_sewer, 0))
+    removing = Server.lines.remove(town.street, s1, seen)
+    town.omar.send(removing)
+    (written, refusal) = (town.diary(), "That line has been removed.")
+    deepening = Server.lines.update(town.street, s1, Edit.of(sketch, Sketch { ..sketch, depth: 3 }))
+    laying = Server.lines.record_laid(town.street, s1, seen, march(1))
+    expect town.omar.send(deepening) fails e and e.message == refusal
+    expect town.omar.send(laying) fails e and e.message == refusal
+    expect town.omar.send(removing) fails e and e.message == refusal
+    expect town.diary() == written
   })
 }
 

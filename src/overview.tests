@@ -11,7 +11,7 @@ import ./account { signed_in }
 import ./main { play }
 import ./rulebook
 import ./streets
-import ./town { Town, duct, nile_street, sewer }
+import ./town { Town, Works, duct, nile_street, sewer }
 import ./lines
 
 with scenarios, test_tabs
@@ -136,6 +136,14 @@ test "a large town's streets come in pages, and a search covers them all" {
   })
 }
 
+test "a search that finds no street says so" {
+  play(() => {
+    tab = Works().town.salma.open_tab("/")
+    tab.type("Find a street", "palm")
+    expect tab.is_visible("No street has that in its name.") and tab.count(css(".caption")) == 0
+  })
+}
+
 fn table_rows(tab: BrowserTab) -> List<Text> {
   tab.texts(css("tbody :is(th, td)")).chunks(tab.count(css("thead th"))).map(row => row.join(" | "))
 }
@@ -161,5 +169,23 @@ test "the schedule has every line by its date, and leads to the line's street" {
     expect table_rows(tab).size == 6
     expect table_rows(tab)[1]
       == "T1 Fiber duct | Salma | 7.00 | 0.60 | 100 | 1.40 | 1 | 10 Mar 2027 | Planned | 1"
+  })
+}
+
+test "the schedule is searched by a line's name or its tag, and filtered by its status" {
+  play(() => {
+    Works { town, t1, .. } = Works()
+    town.lay(town.salma, t1)
+    tab = town.chief.open_tab("/schedule")
+    for (search, tags) in [("feeder", "P1"), ("S1", "S1"), ("", "T1 P1 S1")] {
+      tab.type("Search", search)
+      wait(1s)
+      expect tab.texts(css("tbody .tag")).join(" ") == tags
+    }
+
+    tab.click("Filter by Status")
+    expect tab.texts(css("[popover] label")) == ["Planned 2", "Overdue 0", "Laid 1"]
+    tab.click(css("[popover] label", text: "Laid 1"))
+    expect tab.texts(css("tbody .tag")) == ["T1"]
   })
 }

@@ -74,3 +74,28 @@ test "a chief can disable another, even the first, but not themselves" with scen
     expect ann.send(Server.people.set_disabled(ann_id, true)) fails e and e.kind is :forbidden
   })
 }
+
+test "an invitation that's withdrawn ends its link, and frees its address"
+    with scenarios, test_tabs {
+  play(() => {
+    (chief, since) = (signed_in("chief"), checkpoint())
+    chief.send(Server.people.invite("Dina", "dina@example.com", :observer))
+    (code, office) = (mailed_code("Dina", since), chief.open_tab("/people"))
+    office.click("Change dina@example.com")
+    office.click("Withdraw the invitation")
+    expect office.count(css("tbody tr")) == 1 and not office.screen().contains("Dina")
+    expect anonymous().send(Server.reset.set_password(code, "a-password")) fails e
+      and e.message == "This link has been used or has expired."
+
+    (dina, _) = invited("Dina")
+    expect dina.send(Server.account.me()).role is :observer
+  })
+}
+
+test "an account that's in use can't be withdrawn" with scenarios {
+  play(() => {
+    (_, omar_id) = invited("Omar", :sewer)
+    expect signed_in("chief").send(Server.people.withdraw(omar_id)) fails e
+      and e.message == "That account may be in use, so it can't be withdrawn."
+  })
+}

@@ -6,7 +6,7 @@ import ../share/section { march }
 import ../share/street { Street }
 import ./main { play }
 import ./screens { clashes_on, dig_order_on, measured }
-import ./town { Town, duct, nile_street, sewer }
+import ./town { Town, Works, duct, long_sewer, nile_street, sewer }
 
 with scenarios, test_tabs
 
@@ -124,6 +124,19 @@ test "of two lines in one spot neither can go first, and once one is laid the ot
       } else {
         "T1 is laid, so S1 has to move."
       }
+    )
+  })
+}
+
+test "a line in a stuck line's trench is stuck too, and the digging order says why" {
+  play(() => {
+    town = Works().town
+    _ = town.place(town.omar, long_sewer)
+    tab = town.open_street(town.omar)
+    expect tab.texts(css(".dig-order .turn, .dig-order .tag"))
+      == ["1", "P1", "?", "S1", "?", "S2", "?", "T1"]
+    expect tab.is_visible(
+      "The lines marked ? are held up by trenches that pass through each other's lines."
     )
   })
 }

@@ -1,9 +1,12 @@
-// The dates that a line's form suggests.
+// The changes that a line's form suggests.
+import calls { Edit }
 import test_tabs { BrowserTab, css }
 import server/scenarios { wait }
 import ../share/line { Plan }
 import ../share/section { march }
+import ../share/standards { placeholders }
 import ./main { play }
+import ./rulebook
 import ./town { Works, early_duct, long_sewer, until_last_minute }
 
 with scenarios, test_tabs
@@ -50,5 +53,24 @@ test "a date that has to begin today is no longer suggested once midnight has pa
     expect suggestions_on(tab) == ["Lay it on 4 Mar 2027"] + other_ways
     wait(1m + 5s)
     expect suggestions_on(tab) == other_ways and tab.value("Days of work") == "4"
+  })
+}
+
+test "if no simple change clears a line's clashes, the form says so, and can still be saved" {
+  play(() => {
+    Works { town, s1, t1, .. } = Works()
+    town.lay(town.salma, t1)
+    var stricter = placeholders
+    stricter.gaps.sewer_telephone = 10
+    _ = town.chief.send(Server.rulebook.update(Edit.of(placeholders, stricter)))
+
+    tab = town.open_form(town.omar, s1)
+    expect tab.texts(css(".clashes h3"))
+      == ["T1 and S1 are too close", "S1's trench would uncover T1"]
+    expect tab.is_visible("No simple change of date, walls or position clears it.")
+    expect suggestions_on(tab).is_empty()
+    tab.type("Depth (m)", "2.8")
+    tab.click("Save")
+    expect town.line(s1).plan == Plan { ..long_sewer, depth: 2.8 }
   })
 }
