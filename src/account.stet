@@ -1,12 +1,8 @@
 // Joining, signing in, and a user's own account.
-import calls
 import server/backend { Password, Session, User }
-import ../share/joining { anyone_may_join }
 import ./account_mail
 import ../share/roles { Role }
-import ./state { database, State }
-
-pub type UserName = state.UserName
+import ./state { database, State, UserName }
 
 pub fn name_of(db: State, user_id: Str) -> Text { db.names.get(user_id) else "" }
 
@@ -18,9 +14,7 @@ export query me(user: User, db: State) -> Me {
 }
 
 // The page calls this twice: the first call mails a code, and the second brings it. Without that, a
-// stranger could take someone's address, and be given their records by staff who go by it. The
-// function that's passed last runs in the transaction that adds the user. It can refuse them or
-// save rows.
+// stranger could take an engineer's address, and be given their role by a chief who goes by it.
 export mutation join(
   edit session: Session,
   name: UserName,
@@ -30,7 +24,6 @@ export mutation join(
 ) by anyone {
   safe to repeat
 
-  if not anyone_may_join { fail calls.forbidden("You need an invitation to join.") }
   account_mail.check_can_send()
   backend.sign_up_with_code(edit session, email, password, code, database, (draft, user) => {
     draft.state.names.insert(user.id, name)

@@ -8,11 +8,10 @@ import server/backend { After, Staff, Tx }
 import server/members
 import server/password_reset
 import ./account
-import ./account { UserName }
 import ./account_mail
 import ../share/roles
 import ../share/roles { Role }
-import ./state { database, State }
+import ./state { database, State, UserName }
 
 // If the role went to whoever joined first, a stranger could take over a new server. If no chief
 // can sign in, a new ADMIN_EMAIL adds another, who can then disable the old ones.
