@@ -38,6 +38,8 @@ pub fn Clash.is_open(self) -> Bool {
   @problem is :in_doubt or not (@line.is_laid() and @other.is_laid())
 }
 
+pub fn open_count(found: [Clash]) -> Int { found.count(clash => clash.is_open()) }
+
 // ## What a list of clashes has to say
 
 // Only two plans can be left with no order. Once either is laid, the other's trench uncovers it.

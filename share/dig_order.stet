@@ -19,7 +19,7 @@ pub fn of(section: Section) -> DigOrder {
   claim every line in result.stuck { has_to_wait(section, line, result.stuck) }
   claim is_permutation(result.in_turn + result.stuck, section.lines.filter(it => not it.is_laid()))
 
-  var in_turn = List<Line>(), waiting = section.lines.filter(it => not it.is_laid())
+  var in_turn = List<Line>(), waiting = section.planned_lines()
   waiting.sort_by(line => line.plan.first_day())
   while waiting.find_where(line => not has_to_wait(section, line, waiting)) is some(next) {
     invariant is_by_first_day(waiting) and follows_dates(section, in_turn)
@@ -30,6 +30,13 @@ pub fn of(section: Section) -> DigOrder {
   }
 
   DigOrder { in_turn, stuck: waiting }
+}
+
+// Those of `diggers` whose trenches pass through the line, and so have to be dug before it's laid.
+pub fn waits_for(section: Section, line: Line, diggers: [Line]) -> List<Line> {
+  claim result.is_empty() != has_to_wait(section, line, diggers)
+
+  diggers.filter(digger => section.digs_through(digger, line))
 }
 
 pub fn has_to_wait(section: Section, line: Line, diggers: [Line]) -> Bool {

@@ -19,6 +19,8 @@ pub data Section {
 
 pub fn Section.line(self, id: Str) -> Line? { @lines.first_where(it => it.id == id) }
 
+pub fn Section.planned_lines(self) -> List<Line> { @lines.filter(it => not it.is_laid()) }
+
 // The section as it would be if this line were saved.
 pub fn Section.with_line(self, line: Line) -> Section {
   Section { ..self, lines: @lines.filter(it => it.id != line.id) + [line] }
@@ -66,7 +68,12 @@ pub fn Section.digs_through(self, digger: Line, other: Line) -> Bool {
   digger.id != other.id and @trench(digger.plan).passes_through(other.plan.circle())
 }
 
-// Whether it also comes too late to be first.
+// The lines that are already in the ground where `digger`'s trench goes.
+pub fn Section.laid_in_trench(self, digger: Line) -> List<Line> {
+  @lines.filter(it => it.is_laid() and @digs_through(digger, it))
+}
+
+// Whether `digger`'s trench passes through `other`, and comes too late to be first.
 pub fn Section.uncovers(self, digger: Line, other: Line) -> Bool {
   @digs_through(digger, other) and not digger.comes_before(other, @today)
 }

@@ -109,7 +109,7 @@ pub spec fn Timetable.is_for(self, section: Section) -> Bool {
 pub fn of(section: Section) -> Timetable {
   claim if have_distinct_ids(section.lines) { result.is_for(section) }
 
-  var turns = List<Turn>(), waiting = section.lines.filter(it => not it.is_laid())
+  var turns = List<Turn>(), waiting = section.planned_lines()
   waiting.sort_by(line => (-section.trench(line.plan).floor, line.plan.position.units))
   while waiting.find_where(line => not has_to_wait(section, line, waiting)) is some(next) {
     invariant is_by_rank(section, waiting) and every line in waiting { line.laid is none }
@@ -152,8 +152,9 @@ fn earliest_turn(section: Section, line: Line, before: [Turn]) -> Turn {
   spec least = max(line.plan.date.day_number(), section.today.day_number())
   var turn = Turn { line, last_day: line.day(section.today).day_number() }
 
-  // Whatever is in the way stays so until all of this line's days come after its own.
-  while before.first_where(earlier => is_in_the_way(section, earlier, turn)) is some(earlier) {
+  // An earlier turn that holds this one up does so until all of this line's days come after its
+  // own.
+  while before.first_where(earlier => holds_up(section, earlier, turn)) is some(earlier) {
     invariant turn.line == line and turn.last_day >= least
     invariant every day in least..turn.last_day { is_taken(section, line, day, before) }
 
@@ -164,7 +165,7 @@ fn earliest_turn(section: Section, line: Line, before: [Turn]) -> Turn {
 }
 
 // A later line's trench never passes through an earlier line, so that needs no test.
-fn is_in_the_way(section: Section, earlier: Turn, turn: Turn) -> Bool {
+fn holds_up(section: Section, earlier: Turn, turn: Turn) -> Bool {
   claim result == is_blocked(section, turn.line, turn.last_day, earlier)
 
   if earlier.last_day < turn.days().first { return false }

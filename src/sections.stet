@@ -33,8 +33,6 @@ export query all(user: User, db: State, now: Now) -> List<Section> {
 
 pub data Trouble { section: Section, found: List<Clash> }
 
-fn Trouble.open_count(self) -> Int { @found.count(clash => clash.is_open()) }
-
 pub type PageNumber = Int where it >= 1
 
 // `number` is the last page's if the one that was asked for has gone, as clashes were mended.
@@ -74,7 +72,7 @@ fn tallies(viewer: Viewer, town: [Section]) -> List<Tally> {
   proved require every section in town { clashes.have_distinct_ids(section.lines) }
   claim are_troubles_for(troubles_in(viewer, result), town, viewer.id, viewer.role)
   claim every tally in result {
-    tally.open_count == trouble_in(viewer, tally.section).open_count()
+    tally.open_count == clashes.open_count(trouble_in(viewer, tally.section).found)
   }
 
   counted = town.map(section => tally_of(trouble_in(viewer, section)))
@@ -85,7 +83,7 @@ fn tally_of(trouble: Trouble) -> Tally {
   Tally {
     section: trouble.section,
     has_clashes: not trouble.found.is_empty(),
-    open_count: trouble.open_count(),
+    open_count: clashes.open_count(trouble.found),
   }
 }
 

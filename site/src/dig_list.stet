@@ -9,7 +9,7 @@ import ./tags { HandoverMark, LayingDay, LineLink, ShoredMark, tags_of }
 pub view DigList(section: Section, leavers: [Leaver]) {
   live order = dig_order.of(section)
 
-  if section.lines.all(line => line.is_laid()) {
+  if section.planned_lines().is_empty() {
     <p class="muted">"There's nothing left to dig."</p>
   }
   <ol class="list dig-order">
@@ -28,8 +28,8 @@ pub view DigList(section: Section, leavers: [Leaver]) {
 }
 
 view DigRow(section: Section, line: Line, leavers: [Leaver], turn: Str) {
-  live diggers = section.lines.filter(it => not it.is_laid() and section.digs_through(it, line))
-  live in_the_way = section.lines.filter(it => it.is_laid() and section.digs_through(line, it))
+  live diggers = dig_order.waits_for(section, line, section.planned_lines())
+  live uncovered = section.laid_in_trench(line)
   live is_too_early = @diggers.any(digger => section.uncovers(digger, line))
 
   <li>
@@ -48,8 +48,8 @@ view DigRow(section: Section, line: Line, leavers: [Leaver], turn: Str) {
       if not @diggers.is_empty() {
         <small class.danger={@is_too_early}>"Must wait for {tags_of(@diggers)}"</small>
       }
-      if not @in_the_way.is_empty() {
-        <small class="danger">"Would uncover {tags_of(@in_the_way)}"</small>
+      if not @uncovered.is_empty() {
+        <small class="danger">"Would uncover {tags_of(@uncovered)}"</small>
       }
     </p>
   </li>

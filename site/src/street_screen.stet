@@ -34,7 +34,7 @@ view StreetScreen(id: Text, edit line: Text = "") at "/streets/{id}" in Shell {
         <h1><bdi>{@street.name}</bdi></h1>
         <p>
           "{@street.width} m wide · {@street.ground.label} "
-          <ClashCount count={@found.count(it => it.is_open())}/>
+          <ClashCount count={clashes.open_count(@found)}/>
         </p>
       </hgroup>
       <button class="ghost wide-only" on.click={Window.print()}>

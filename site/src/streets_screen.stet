@@ -87,7 +87,7 @@ view Totals(town: [Section]) {
   live line_count = town.sum(it => it.lines.size)
   live laid = town.sum(it => it.lines.count(line => line.is_laid()))
   live overdue = town.sum(it => it.lines.count(line => line.is_overdue(it.today)))
-  live open = town.sum(it => clashes.find(it).count(clash => clash.is_open()))
+  live open = town.sum(it => clashes.open_count(clashes.find(it)))
 
   <dl class="stats">
     <div><dt>"Streets"</dt><dd>"{town.size}"</dd></div>
@@ -143,7 +143,7 @@ view StreetCard(section: Section) {
       <Thumbnail section={section} found={@found}/>
       <div class="caption">
         <h2><bdi>{section.street.name}</bdi></h2>
-        if not section.lines.is_empty() { <ClashCount count={@found.count(it => it.is_open())}/> }
+        if not section.lines.is_empty() { <ClashCount count={clashes.open_count(@found)}/> }
         <small class="muted">
           "{section.street.width} m wide · "
           if section.lines.is_empty() {

@@ -5,6 +5,7 @@ import locale
 import time { Date }
 import widgets/toasts
 import ../../share/days { Days }
+import ../../share/dig_order
 import ../../share/line { Line }
 import ../../share/section { Section }
 import ../../share/sketch { Sketch }
@@ -19,7 +20,7 @@ pub view TimetableChart(section: Section, movable: [Text]) {
   live table = timetable.of(section)
   live axis = Axis(days_shown(section, @table))
 
-  if section.lines.all(line => line.is_laid()) {
+  if section.planned_lines().is_empty() {
     <p class="muted">"There are no planned lines."</p>
     return
   }
@@ -47,7 +48,7 @@ fn moved_days(turn: Turn) -> Days? {
 
 // Just enough for every bar, and for today.
 fn days_shown(section: Section, table: Timetable) -> Days {
-  present = section.lines.filter(it => not it.is_laid()).map(line => line.days(section.today))
+  present = section.planned_lines().map(line => line.days(section.today))
   var shown = Days { first: section.today.day_number(), last: section.today.day_number() }
   for days in present + table.turns.filter_map(moved_days) {
     shown = Days { first: min(shown.first, days.first), last: max(shown.last, days.last) }
@@ -64,7 +65,7 @@ fn finish(table: Timetable) -> Text {
 }
 
 fn why_stuck(section: Section, line: Line, stuck: [Line]) -> Text {
-  diggers = stuck.filter(it => section.digs_through(it, line))
+  diggers = dig_order.waits_for(section, line, stuck)
   mutual = diggers.filter(it => section.digs_through(line, it))
   if mutual.is_empty() {
     return "it has to wait for {tags_of(diggers)}, which can't be dated."
@@ -139,7 +140,7 @@ view Row(section: Section, axis: Axis, line: Line, proposed: Days?, children: vi
 
 view Proposal(section: Section, turn: Turn, may_take: Bool) {
   live line = turn.line
-  live in_the_way = timetable.still_clashing(section, @line)
+  live still_clashing = timetable.still_clashing(section, @line)
 
   match turn.date() {
     none => <small class="danger">"No date: the calendar ends first."</small>
@@ -151,8 +152,8 @@ view Proposal(section: Section, turn: Turn, may_take: Bool) {
     }
     some(_) => {}
   }
-  if not @in_the_way.is_empty() {
-    <small class="danger">"Still clashes with {tags_of(@in_the_way)}"</small>
+  if not @still_clashing.is_empty() {
+    <small class="danger">"Still clashes with {tags_of(@still_clashing)}"</small>
   }
 }
 
