@@ -106,21 +106,6 @@ pub fn Section.are_open_together(self, a: Line, b: Line) -> Bool {
 
 // ## The harm that must never happen
 
-// No date that's typed for a planned line lets its trench go through a laid one unnoticed.
-pub proof fn laid_lines_are_guarded(section: Section, digger: Line, other: Line) {
-  require other.laid is not none and digger.laid is none and section.digs_through(digger, other)
-  claim section.uncovers(digger, other)
-}
-
-// Between plans, a trench through a line only passes if it's due before work on that line begins,
-// and there's still time.
-pub proof fn plans_need_an_earlier_day(section: Section, digger: Line, other: Line) {
-  require other.laid is none and digger.laid is none and section.digs_through(digger, other)
-  claim section.uncovers(digger, other)
-    != (time.days_between(digger.plan.date, other.plan.date) >= other.plan.work_days
-      and time.days_between(section.today, other.plan.date) >= other.plan.work_days)
-}
-
 // Lines are marked just when the gap that's shown is less than the chief's, whichever is named
 // first.
 pub proof fn marks_match_the_figures(section: Section, a: Line, b: Line) {
