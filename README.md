@@ -38,19 +38,19 @@ When the chief edits a street (src/streets.stet and share/widths.stet):
 - The two sides' shares add up to the change of width. All of it is on the side that's chosen, or else half is on each, with an odd centimeter on the right.
 - The check for room refuses a width exactly when part of a line would be outside the new boundaries.
 
-When an engineer places or edits a line (src/placing.stet):
+When an engineer places or edits a line (src/placing_proofs.stet):
 
 - If it's accepted, the line is saved in the ground that the call's position and boundary name, however the left boundary has moved since. A position with no boundary is only accepted while that's where it began.
 
-In the server's replies (src/sections.stet, src/handover.stet and src/privacy.stet):
+In the server's replies (src/sections.stet, src/handover.stet and src/privacy_proofs.stet):
 
 - Anyone with a role gets any street that they ask for, or all of them, with every line and the chief's figures as they're saved.
 - An engineer's list has every clash of their lines, in every street, each once, and no others. The chief's list and an observer's have all of the town's. A list is sent ten streets to a page, and the count beside "Clashes" is of the open ones on all its pages.
 - A handover takes all of the leaver's lines of the new engineer's service, and no others.
 - A line is reported as waiting for a handover exactly when its engineer can't sign in, or doesn't have its service's role.
-- Someone who has joined and has no role gets the same refusal, whatever is saved, from each call that's listed in privacy.stet. Those are all that touch streets, lines, standards or diaries today.
+- Someone who has joined and has no role gets the same refusal, whatever is saved, from each call that's listed in privacy_proofs.stet. Those are all that touch streets, lines, standards or diaries today.
 
-The checks agree with these definitions, which are written apart from the code (share/meaning.stet):
+The checks agree with these definitions, which are written apart from the code (share/meaning_proofs.stet):
 
 - Two lines are too close exactly when part of one is nearer to the other than the chief's gap for their services.
 - A trench passes through a line exactly when some point is in both, with the floor and walls that NOTES.md describes. A line is inside its street exactly when all of it is.
@@ -106,7 +106,7 @@ As each change is saved: only the chief gives roles, or sets someone else's name
 
 ## The code
 
-share/ has the geometry and the checks, which the server and the page both run: start at section.stet. Its meaning.stet, points.stet and timetable_proofs.stet are only proofs. src/ is the server, with the data and its rules in state.stet, and who may do what in access.stet. site/src/ is the page.
+share/ has the geometry and the checks, which the server and the page both run: start at section.stet. Its meaning_proofs.stet, geometry_proofs.stet and timetable_proofs.stet are only proofs. src/ is the server, with the data and its rules in state.stet, and who may do what in access.stet. site/src/ is the page.
 
 The page uses Stet's look, data tables, zoomable picture, drafts, dialogs, menus, toasts and tooltips. It leaves out tabs and panes, so that a street reads and prints as one sheet; sortable, since the digging order is worked out and not chosen; combobox, since each list to pick from is short; and shortcuts, since the only keys are the arrows on a line's handle. The chart of gaps is a form, and not a data table. Nor is the timetable one, since its order is worked out and its bars share one calendar.
 

@@ -1,5 +1,5 @@
 // The shapes in a cross-section. Lengths are in ticks, `x` runs from the street's left boundary,
-// and `y` runs down from the surface. points.stet proves that the tests here are exact.
+// and `y` runs down from the surface. geometry_proofs.stet proves that the tests here are exact.
 
 // Up to 100 m, which is more than any street or trench that can be entered.
 pub type Length = Int where 0 <= it <= 200_000

@@ -13,14 +13,16 @@ import server/http
 import server/members
 import server/private_rows
 import server/saved_state
-import ../share/meaning           // so that a release proves it
-import ../share/timetable_proofs  // so that a release proves it
 import ./access
 import ./people
-import ./placing  // so that a release proves it
-import ./privacy  // so that a release proves it
 import ./routes
 import ./state { database }
+
+// Nothing in these runs. They're imported so that a release proves them.
+import ../share/meaning_proofs
+import ../share/timetable_proofs
+import ./placing_proofs
+import ./privacy_proofs
 
 // Apart from the rules, only `access.open` can look inside a private row, and it takes a Viewer.
 claim never uses private_rows.read_as except [

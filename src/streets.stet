@@ -54,6 +54,8 @@ export mutation update(
 
 // Refuses a street that would leave a line outside, once it has gained this much on the left.
 fn check_room(db: State, chief: access.Viewer, id: Str, street: Street, gain: Meters) {
+  // This counts in half millimeters, so that a line's size in millimeters is its radius. `units`
+  // are centimeters, which have 20 of those. It doesn't call `ticks`, since the check itself does.
   claim succeeds == every key: (Text, Text) {
     if key.0 == id and db.lines.row(key) is some(stored) {
       plan = access.open(chief, stored).plan

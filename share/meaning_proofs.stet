@@ -7,7 +7,7 @@ import time { Date }
 import ./clashes
 import ./line { Line, Plan }
 import ./measures { Meters }
-import ./points { Point }
+import ./geometry_proofs { Point }
 import ./section { Section, actual_gap }
 import ./services { Service }
 import ./standards { Gaps }
@@ -100,7 +100,7 @@ spec fn chiefs_gap(gaps: Gaps, one: Service, other: Service) -> Meters {
 // A line's rim isn't counted as in it, so exactly the gap is enough.
 spec fn breach_gap(p: Point, q: Point, section: Section, a: Line, b: Line) -> Bool {
   gap = mm(chiefs_gap(section.standards.gaps, a.service, b.service))
-  is_in_line(p, a.plan) and is_in_line(q, b.plan) and points.are_within(p, q, gap)
+  is_in_line(p, a.plan) and is_in_line(q, b.plan) and geometry_proofs.are_within(p, q, gap)
 }
 
 spec fn is_struck(point: Point, section: Section, digger: Line, other: Line) -> Bool {
@@ -143,12 +143,13 @@ pub proof fn too_close(section: Section, a: Line, b: Line) {
   } by {
     same_line(p, a.plan)
     same_line(q, b.plan)
-    points.no_near_pair_is_missed(one, other, gap, in_ticks(p), in_ticks(q))
+    geometry_proofs.no_near_pair_is_missed(one, other, gap, in_ticks(p), in_ticks(q))
   }
 
   if section.are_too_close(a, b) {
-    points.no_near_pair_is_made_up(one, other, gap)
-    (p, q) = (points.facing_point(one, other, gap), points.facing_point(other, one, gap))
+    geometry_proofs.no_near_pair_is_made_up(one, other, gap)
+    (p, q) =
+      (geometry_proofs.facing_point(one, other, gap), geometry_proofs.facing_point(other, one, gap))
     same_line(p, a.plan)
     same_line(q, b.plan)
     prove breach_gap(in_mm(p), in_mm(q), section, a, b)
@@ -166,12 +167,12 @@ pub proof fn in_a_trench(section: Section, digger: Line, other: Line) {
   } by {
     same_line(point, other.plan)
     same_trench(point, section, digger.plan)
-    points.no_strike_is_missed(trench, circle, in_ticks(point))
+    geometry_proofs.no_strike_is_missed(trench, circle, in_ticks(point))
   }
 
   if trench.passes_through(circle) {
-    points.no_strike_is_made_up(trench, circle)
-    nearest = points.nearest_point(trench, circle)
+    geometry_proofs.no_strike_is_made_up(trench, circle)
+    nearest = geometry_proofs.nearest_point(trench, circle)
     same_line(nearest, other.plan)
     same_trench(nearest, section, digger.plan)
     prove is_struck(in_mm(nearest), section, digger, other)
@@ -187,13 +188,15 @@ pub proof fn inside_the_street(plan: Plan, street: Street) {
     if sticks_out(point, plan, street) { not plan.fits_in(street) }
   } by {
     across = 2 * (point.x - center * point.scale).abs()
-    if plan.fits_in(street) { points.squares_grow(plan.size * point.scale, across) }
+    if plan.fits_in(street) {
+      geometry_proofs.squares_grow(plan.size * point.scale, across)
+    }
   }
 
   // One that doesn't fit sticks out at the level of its center.
   if not plan.fits_in(street) {
     x = if 2 * center < plan.size { 0 } else { max(center, width) }
-    points.squares_grow_strictly(4 * (x - center).abs(), 2 * plan.size)
+    geometry_proofs.squares_grow_strictly(4 * (x - center).abs(), 2 * plan.size)
     prove sticks_out(Point { x: 2 * x, y: 2 * mm(plan.depth) + plan.size, scale: 2 }, plan, street)
   }
 }
@@ -303,12 +306,12 @@ spec fn in_ticks(point: Point) -> Point { Point { ..point, x: 2 * point.x, y: 2 
 spec fn in_mm(point: Point) -> Point { Point { ..point, scale: 2 * point.scale } }
 
 proof fn same_line(point: Point, plan: Plan) {
-  claim is_in_line(point, plan) == points.is_in_circle(in_ticks(point), plan.circle())
-  claim is_in_line(in_mm(point), plan) == points.is_in_circle(point, plan.circle())
+  claim is_in_line(point, plan) == geometry_proofs.is_in_circle(in_ticks(point), plan.circle())
+  claim is_in_line(in_mm(point), plan) == geometry_proofs.is_in_circle(point, plan.circle())
 }
 
 proof fn same_trench(point: Point, section: Section, plan: Plan) {
   spec trench = section.trench(plan)
-  claim is_in_trench(point, section, plan) == points.is_in_trench(in_ticks(point), trench)
-  claim is_in_trench(in_mm(point), section, plan) == points.is_in_trench(point, trench)
+  claim is_in_trench(point, section, plan) == geometry_proofs.is_in_trench(in_ticks(point), trench)
+  claim is_in_trench(in_mm(point), section, plan) == geometry_proofs.is_in_trench(point, trench)
 }

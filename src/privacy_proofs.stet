@@ -1,5 +1,5 @@
 // Proves that someone who has no role learns nothing of the town, not even from a refusal. Nothing
-// calls this code.
+// here runs.
 import calls { Edit, Seen }
 import time { Date }
 import server/backend { Now, Request, Tx, User }
