@@ -4,9 +4,9 @@ import time { Date }
 import server/backend { Tx, User }
 import server/private_rows { Private }
 import ../share/line { Laying, Plan, next_number }
-import ../share/measures { Meters }
-import ../share/sketch { Sketch, Spot }
+import ../share/sketch { Sketch }
 import ./access { Viewer }
+import ./bare_numbers
 import ./calendar
 import ./diary { plan_facts }
 import ./laying_days
@@ -46,15 +46,16 @@ export mutation update(
   change: Edit<Sketch>,
 ) -> Sketch {
   (engineer, saved) = access.own_line(db, tx, street_id, id)
-  left_gain = gain_to_state(change, db.left_gain(street_id))
-  plan = fitted(db, engineer, street_id, change.over(Sketch(saved.plan, left_gain)))
+  left_gain = db.left_gain(street_id)
+  edited = change.over(bare_numbers.as_sender_holds(saved.plan, left_gain, change))
+  plan = fitted(db, engineer, street_id, edited)
 
   // An overdue line can be moved before anyone knows its new date.
   if plan.date != saved.plan.date { check_not_past(plan.date, tx.now) }
   db.lines.put((street_id, id), Private(engineer.id, SavedLine { ..saved, plan }))
   (before, after) = (plan_facts(saved.plan), plan_facts(plan))
   diary.record_changes(edit db, edit tx, street_id, saved.tag(), before, after)
-  Sketch(plan, left_gain)
+  bare_numbers.as_sender_holds(plan, left_gain, change)
 }
 
 export mutation remove(
@@ -104,24 +105,9 @@ fn after_the_rest(db: State, engineer: Viewer, street_id: Str, now: Moment) -> M
 fn fitted(db: State, engineer: Viewer, street_id: Str, sketch: Sketch) -> Plan {
   street = access.street(db, engineer, street_id)
   left_gain = db.left_gain(street_id)
-  check_not_ambiguous(sketch.position, left_gain)
-  if sketch.plan(left_gain) is some(plan) and plan.fits_in(street) { return plan }
+  measured = bare_numbers.with_boundary(sketch, left_gain)
+  if measured.plan(left_gain) is some(plan) and plan.fits_in(street) { return plan }
   fail calls.invalid("Keep the whole line inside the street's {street.width} m.", field: "position")
-}
-
-// It's none for a page that sends bare numbers, which can only compare and read those.
-fn gain_to_state(change: Edit<Sketch>, left_gain: Meters) -> Meters? {
-  seen = change.stand_in().was.position
-  check_not_ambiguous(seen, left_gain)
-  if seen.left_gain is none { none } else { left_gain }
-}
-
-fn check_not_ambiguous(spot: Spot, left_gain: Meters) {
-  if spot.is_ambiguous(left_gain) {
-    fail calls.invalid(
-      "This street's left boundary has moved. Reload the page, and check the position."
-    )
-  }
 }
 
 fn check_not_past(date: Date, now: Moment) {

@@ -13,7 +13,7 @@ import ../share/line { Laying, Plan }
 import ../share/measures { Meters }
 import ../share/roles { Role }
 import ../share/services { Service }
-import ../share/sketch { Spot }
+import ../share/spot { Spot }
 import ../share/widths { Gains }
 
 // A form shows the message that follows each `where`.

@@ -3,7 +3,7 @@
 import json
 import server/scenarios { Reply }
 import ../share/measures { Meters }
-import ../share/sketch { Spot }
+import ../share/spot { Spot }
 import ./diary
 import ./main { play }
 import ./town { Town, Works }
@@ -54,6 +54,15 @@ test "where it began, a bare number is taken, and answered with one that such a 
   })
 }
 
+test "a bare number is taken again once the left boundary has come back" {
+  play(() => {
+    town = Works().town
+    town.set_width(14, :left)
+    town.set_width(12, :left)
+    expect place_at(town, "5.5").status() == 200 and town.positions() == "6.00 7.00 9.50 5.50"
+  })
+}
+
 type Gain = Int where -2 <= it <= 2
 type Centimeters = Int where 300 <= it <= 700
 type Writing = number | quoted_number | as_the_page_does
@@ -62,7 +71,7 @@ fn written(position: Meters, left_gain: Meters, writing: Writing) -> Text {
   match writing {
     :number => "{position}"
     :quoted_number => "\"{position}\""
-    :as_the_page_does => json.encode(Spot { position, left_gain })
+    :as_the_page_does => json.encode(Spot.measured(position, left_gain))
   }
 }
 

@@ -159,7 +159,8 @@ view LineForm(section: Section, line: Line, leavers: [Leaver], is_new: Bool) {
   </main>
 }
 
-// While a field is half typed, the drawing goes by what it held at first.
+// While a field is half typed, the drawing goes by what it held at first. The draft then has no
+// Sketch to give, so this reads each field by itself.
 fn as_typed(draft: Draft<Sketch?>, first: Plan, left_gain: Meters) -> Plan {
   position = draft.position.value()?.position_after(left_gain) else first.position
   Plan {

@@ -2,7 +2,7 @@
 import editing { Draft }
 import ../../share/line { Position }
 import ../../share/measures { Meters }
-import ../../share/sketch { Spot }
+import ../../share/spot { Spot }
 import ./layout { MeasureField }
 
 // Shows the spot from where the boundary now is, wherever that was when the spot was chosen.
@@ -27,7 +27,7 @@ pub view PositionField(edit spot: Draft<Spot>, left_gain: Meters) {
     form-problem={problem_with(@position)}
     on.input={
       if @typed.value() is some(position) {
-        @spot.set(Spot { position, left_gain })
+        @spot.set(:measured(position, left_gain))
       } else {
         editing.enter_invalid(edit @spot, @typed.text())
       }
