@@ -8,7 +8,8 @@ import ../share/street { Street }
 import ../share/widths { Side }
 import ./access
 import ./diary { street_facts, width_entry }
-import ./state { SavedLine, SavedStreet, State, is_shifted, name_key }
+import ./state { SavedLine, SavedStreet, State, is_shifted }
+import ./street_names { name_key }
 
 // Returns the new street's id.
 export mutation add(_: User, edit db: State, edit tx: Tx, street: Street) -> Text {
