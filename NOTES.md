@@ -142,6 +142,7 @@ People:
   the line's panel and each of its clashes. It doesn't say why, and changes no clash and no count.
 - The chief's Streets screen names each person who has such lines, with how many, and leads to the
   handover. That takes all of their lines that are of the new engineer's service, in every street.
+- Chiefs can demote or disable each other, but not themselves.
 - Two people may have one name, and the diary and the clashes show only names.
 
 Screens:
@@ -151,6 +152,7 @@ Screens:
   both clashes is red, and has the bar.
 - The tables of lines and the digging order say "Shored" of each trench that is, on screen and on
   paper, and the tables still do once its line is laid. They say nothing of sloped walls.
+- A street's printout leaves out its diary.
 - A line that's being placed or moved is kept on the engineer's device, even through a sign-out,
   until they save, cancel or discard it.
 - Midnight doesn't change the date in "Record as laid", or in a new line's form once it's begun.

@@ -1,112 +1,67 @@
 # Under the New Street
 
-A web app in which a new town's water, sewer, power and telephone engineers share each street's cross-section. It draws the section to scale, sizes each trench, marks the lines that are too close or would be uncovered and the trenches that would be open together, says who has to dig first, and proposes a timetable.
+Under the New Street is a web app for the engineers who lay a new town's water, sewer, power and telephone lines. Each of them places their own pipes or cables in a street's cross-section. The app draws the section to scale, sizes each trench, says who has to dig first, and proposes a timetable.
 
-- **Engineers** type or drag their own lines into place. They see any clash before they save, with a date, a shored trench or a position that would clear it, if one is found. A clash doesn't stop a line from being saved or recorded as laid. Each is put to both of its engineers, who can settle it in the street's diary. Each takes the timetable's date for their own line with one press.
-- **The chief engineer** adds the streets, changes their widths on either side, sets the gaps and the trench figures, and gives roles. They also confirm or correct the day that a line was laid, and hand over the lines of anyone who has left.
-- **Observers,** such as a contractor, can read it all, and print all but the diaries. A street's sheet says which trenches are shored.
+It also shows each clash to both of the engineers whose lines it's between. Two lines clash if they're too close, if one's trench would uncover the other, or if their trenches would be open together with too little ground between them. A clash is a warning, and doesn't stop a line from being saved or recorded as laid. The two engineers can settle it in the street's diary.
 
-[NOTES.md](NOTES.md) has the rules.
+The chief engineer adds the streets, sets the gaps and gives everyone their role. An observer, such as a contractor, can read all of the streets and print their sheets. Anyone may create an account, but sees nothing until they have a role. [NOTES.md](NOTES.md) has all the rules.
 
-**A limit on old pages and scripts.** The page sends each position with its boundary, as in `"4.00 (+2.00 on the left)"`, which gives what the street had then gained there since it was added. A page from an earlier release may send a bare number. While a street's left boundary isn't where it began, placing or editing a line by one is refused, with a word to reload the page. Whenever the boundary is where it began, even if it has moved and come back, a bare number is accepted.
+## From an empty town to a clash
 
-## Starting it
+With Stet installed, start the app from this folder:
 
-    ADMIN_EMAIL=you@example.com ADMIN_PASSWORD='a long password' stet run --watch
+    ADMIN_EMAIL=chief@example.com ADMIN_PASSWORD='a long password' stet run
 
-Open http://127.0.0.1:8081 and sign in with those, as the chief. The gaps that it starts with are from no code of practice, so save your own under Standards, add a street, and invite the engineers under People. Mail is printed in the terminal. Anyone may join, but sees nothing until they have a role. Chiefs can demote or disable each other.
+1. Open http://127.0.0.1:8080, and sign in with that address and password. You're now the chief.
+2. Press **Add a street**. Enter the name Nile Street, a width of 12 and a sidewalk of 2, choose **Firm gravel**, and press **Add**.
+3. Under **People**, invite Omar at omar@example.com as a sewer engineer, and Salma at salma@example.com as a telephone engineer. Their invitations are printed in the terminal. Sign out, open the link in each, and set a password.
+4. Sign in as Omar, open Nile Street, and press **Place a line**. The form starts with a sewer that's 6 m from the left boundary, 2.5 m deep and due today. Press **Save**, and it becomes S1.
+5. Sign in as Salma, and place a line in the same street. Hers starts as a duct that's 0.6 m deep and due today. Change its position to 7. The form warns her of a clash, but save it anyway, as T1.
+6. Under **Clashes**, Salma and Omar now both read:
 
-To check a change, run `stet prove --thorough` and `stet test --thorough --scripts`. The tests need Node 22.15 or later, Python 3 and Chromium.
+   > S1's trench would uncover T1
+
+7. As Salma, open Nile Street, select T1, and press **Move or edit**. The form suggests ways to clear the clash. Press **Lay it on**, which has tomorrow's date, and then **Save**.
+
+The street now says "Nothing clashes in this street." to both of them, and **Who digs first** has S1 and then T1.
+
+The gaps and trench figures that a new town starts with are from no code of practice. Before you plan a real street, have the chief save your own under **Standards**.
 
 ## What's proved
 
-Every change that the server saves keeps these rules, which are also checked as it's saved (src/state.stet):
+Stet's prover shows that these hold for every input, and not just for the ones that we tried.
 
-- Only a line's own engineer places it, edits it, removes it or records it as laid.
-- The chief can do just three things to a line: hand it to an engineer of its service who can sign in, confirm or correct the day that it was laid, and have it measured from a new left boundary.
-- A laid line is never moved in the ground, resized, removed or made a plan again. A street's lines keep the order in which they were recorded as laid.
-- No line is recorded as laid on a day after today or before 1900, and no plan is given a date before today.
-- Only the chief confirms or changes a laid line's day, and the street's diary gains an entry each time. What that entry says is only tested.
-- Only the chief changes the standards or the streets. No change leaves a line outside its street, puts over 40 lines in one, or gives two streets the same name.
-- A street's left boundary only moves out as the street widens, or in as it narrows, and by no more than the change of width. The position of every saved line in it, laid or planned, changes by just what the left gained or lost, and nothing else about the line does.
-- Each change of width adds an entry to the street's diary, in the chief's name. It's made from the two widths, and what each side really gained or lost. Putting those figures into words is only tested.
-- A diary is only added to, and only under the writer's own account.
+- **Your lines are yours.** Only a line's own engineer places it, edits it, removes it or records it as laid. The chief can hand it to another engineer of its service, and can confirm or correct the day that it was laid. Only the chief changes the streets and the standards.
+- **A line stays where it was put.** A line that the server accepts is inside its street, and at the position that was sent, even if the left boundary has moved since. A change of width moves no line in the ground. A laid line is never moved, resized, removed or made a plan again.
+- **The record is kept.** No line is recorded as laid on a day that hasn't come. A street's diary is only added to, under the writer's own account. It gains an entry whenever the chief changes the width or settles a day.
+- **No clash is missed, and none is made up.** The checks agree with definitions of a gap, a trench and a day of work that are written apart from the code. Gaps are rounded down to a centimeter, and trenches are rounded up.
+- **Both engineers are told.** The server sends each engineer every clash of their own lines, in every street. If a trench passes through a line that was already recorded as laid, no day that its engineer types can hide that without the chief.
+- **The digging order is safe.** No trench in it passes through a line that had an earlier turn. A planned line is only stuck, with no turn, if it's in another stuck line's trench.
+- **A suggestion clears the line's clashes,** since each is checked before it's offered. It changes just the one thing that it names, and a suggested date never needs work to have begun before today.
+- **The timetable's dates work together.** Two lines that are both at their proposed dates are neither dug out of turn nor open together, and taking one date changes no other. A line can still clash with one that's too close, laid, stuck or not yet at its proposed date.
+- **Someone who has joined and has no role learns nothing of the town** from any of today's calls on streets, lines, standards or diaries.
 
-When the chief edits a street (src/streets.stet and share/widths.stet):
-
-- An edit that's refused leaves all the town's data as it was. One that's accepted moves the left boundary by the left's share.
-- The two sides' shares add up to the change of width. All of it is on the side that's chosen, or else half is on each, with an odd centimeter on the right.
-- The check for room refuses a width exactly when part of a line would be outside the new boundaries.
-
-When an engineer places or edits a line (src/placing_proofs.stet):
-
-- If it's accepted, the line is saved in the ground that the call's position and boundary name, however the left boundary has moved since. A position with no boundary is only accepted while that's where it began.
-
-In the server's replies (src/sections.stet, src/handover.stet and src/privacy_proofs.stet):
-
-- Anyone with a role gets any street that they ask for, or all of them, with every line and the chief's figures as they're saved.
-- An engineer's list has every clash of their lines, in every street, each once, and no others. The chief's list and an observer's have all of the town's. A list is sent ten streets to a page, and the count beside "Clashes" is of the open ones on all its pages.
-- A handover takes all of the leaver's lines of the new engineer's service, and no others.
-- A line is reported as waiting for a handover exactly when its engineer can't sign in, or doesn't have its service's role.
-- Someone who has joined and has no role gets the same refusal, whatever is saved, from each call that's listed in privacy_proofs.stet. Those are all that touch streets, lines, standards or diaries today.
-
-The checks agree with these definitions, which are written apart from the code (share/meaning_proofs.stet):
-
-- Two lines are too close exactly when part of one is nearer to the other than the chief's gap for their services.
-- A trench passes through a line exactly when some point is in both, with the floor and walls that NOTES.md describes. A line is inside its street exactly when all of it is.
-- A gap, or the ground between two trenches, is the true one rounded down to a centimeter, and a trench's figures are the true ones rounded up.
-- A laid line comes before a planned one. Two laid lines go by their days, and then by which was recorded first. A plan comes before another exactly when all of its days of work are before all of the other's, and an overdue line's run on to today.
-- Two plans are open together exactly when they share a day of work, less than the chief's ground lies between their trenches' true edges at the surface, and neither trench passes through the other's line. The shared days that are worked out are just those that both have.
-- A clash waits for the chief exactly when a laid line's trench passes through another laid line, its day is the earlier but it was recorded after, and the chief has neither confirmed nor corrected that day.
-
-In a street's clashes, digging order and suggestions, for any lines (share/):
-
-- Every pair that's too close, dug in the wrong order or open together is a clash of the right kind, and no clash is made up. A clash between two laid lines is "built", unless it waits for the chief. Every other clash is open.
-- If two planned trenches share a day of work with less than the chief's ground between them, both engineers have an open clash between those lines.
-- Measuring two lines from a new left boundary changes neither the gap nor the ground between them, nor whether they're too close, dug out of turn, waiting for the chief or open together.
-- A planned trench through a laid line is an open clash for both engineers, whatever its date, and says which line would be uncovered. Only two plans, each in the other's trench, are told that no order works.
-- If a trench passes through a line that was recorded as laid before its own, both engineers have a clash, open or built, whatever day is given, until the chief confirms or corrects that day.
-- The digging order has each planned line once, with a turn or as stuck. A line is only stuck if it's in another stuck line's trench, and two lines for which no order works are both stuck.
-- No trench passes through a line that had an earlier turn. A line still gets a turn if its trench passes through one that's already laid.
-- The turns go by first days of work, except where a line has to wait for a trench that passes through it. With no open clash, nothing is stuck and no line is held back.
-- A suggested change leaves the line inside the street, with no clash, since each suggestion is checked before it's offered. It changes just the thing that it names.
-- A suggested date never needs work to have begun before today.
-
-When a line is dragged to a place that was inside the street as the drag began, the position that's worked out is that place in the ground, however the width has changed since (share/sketch.stet). Following the pointer is only tested.
-
-In the timetable, for any of a street's saved lines (share/timetable.stet and timetable_proofs.stet):
-
-- Each planned line has one turn or is stuck, and the stuck ones are those of the digging order. A line is ready once no remaining line's trench passes through it. Of the ready lines, the one with the deepest trench goes next, or in a tie the one further left.
-- Each turn has the earliest date at which it's neither dug out of turn nor open together with the turns before it. That's never before today or the line's own date. A turn only has no date if it would be after the year 9999.
-- Two lines that are both at their proposed dates have neither of those clashes. But taking a date can make a new clash with a stuck line, or with one whose date hasn't been taken yet.
-- Taking one date leaves every turn and every proposed date as it was, so they can be taken in any order.
-- A line is found to be still clashing with just the lines that are too close to it, and the laid ones in its trench.
-
-The proofs take an engineer's word for where a line is, for its days of work and for its trench's walls, and the chief's for a day. They go by today's gaps, trench figures and ground, even for laid lines, so changing those can end any clash that's promised above.
-
-The proofs stop at what the server's functions and the checks return, and say nothing of a call that panics or never ends. They trust Stet's store, and that sign-in finds the right person. Rows that another release saved are only checked for lying inside their street, at a start.
-
-## What's only checked as it runs
-
-As each change is saved: only the chief gives roles, or sets someone else's name.
+The proofs take an engineer's word for where a line is and how it's dug, and the chief's for a day. They go by today's gaps, trench figures and ground, so changing those can end a clash, even between laid lines. They trust Stet's store and its sign-in, and say nothing of a call that crashes or never ends. Data that another release saved is only checked for its lines being inside their streets.
 
 ## What's only tested
 
-- Everything that a screen or a printout shows, including which trenches are shored, that the tables fit A4, what each side of a street would gain, where the keyboard's focus goes, and that the page passes the checks the right lines.
-- That Standards warns of any figure that isn't in force.
-- That today is Cairo's, the engineer's name that's sent with each line, and how many lines each person has waiting for a handover.
-- That a change that's allowed is accepted, is saved as it was asked for and is written in the diary, that a correction needs a reason, and the wording of refusals.
-- Which trenches and keys have each kind of clash's marks. Their colors and dots were only checked by eye.
-- Which street names count as the same, and that the streets with the most open clashes come first.
-- That a line in a form is saved where the form showed it, and keeps its place in the ground as the left boundary moves. The server's part is proved, and so is the sum for a drag, but not what the form sends, or how a call's text is read.
-- That a suggestion is found, and is the nearest. Positions are only tried in steps of 5 cm, and where the trench would stay inside the street.
-- The street's finish, the chart, and that the timetable's button saves the date that's shown and nothing else.
-- That a visitor learns nothing of a line, that a call that's added later refuses those with no role, and that only the chief sees email addresses. The compiler does check that no query can open a line without the test of who is asking, and that only the chief's list goes through all the accounts.
-- Screens that are out of date, people acting at once, lost replies, crashes, and that the server answers for a town of 300 full streets.
+- The proofs stop at what the server and the checks work out. What a screen or a printout shows is only tested, and so is what a form sends, and how the server reads it. The drawing's colors were only checked by eye.
+- Tests alone show that a change that's allowed is accepted and saved in full, and that its diary entry or a refusal has the right words.
+- They also show that a suggestion is found and is the nearest, that the street's finish is right, that today is Cairo's, and which street names count as the same.
+- A visitor sees nothing of the town, only the chief sees email addresses, and only the chief gives roles or sets another's name. These are tested, and the last is also checked as each change is saved.
+- Tests try people acting at once, screens that are out of date, lost replies, crashes, and a town of 300 full streets.
+
+## A limit on old pages and scripts
+
+A street's left boundary can move, so the page sends each position with its boundary. For example, `"4.00 (+2.00 on the left)"` was measured when the street had gained 2 m there since it was added. A script, or a page from an earlier release, may send a bare number instead.
+
+While the left boundary isn't where it began, a bare number is refused, with a word to reload the page. Whenever it is where it began, a bare number is accepted, even if the boundary has moved and come back. So one that was typed while the boundary was elsewhere can be saved in the wrong place.
 
 ## The code
 
-share/ has the geometry and the checks, which the server and the page both run: start at section.stet. Its meaning_proofs.stet, geometry_proofs.stet and timetable_proofs.stet are only proofs. src/ is the server, with the data and its rules in state.stet, and who may do what in access.stet. site/src/ is the page.
+The geometry and the checks are in share/, and the server and the page both run them. Start at section.stet. The server is in src/, with its data in state.stet, the rules on that data in rules/, and who may do what in access.stet. The page is in site/src/. A file whose name ends in _proofs.stet has only proofs, and never runs.
+
+While you work on the page, `stet run --watch` serves it at port 8081, so change the 8080 in a printed link to that. To check a change, run `stet prove --thorough` and then `stet test --thorough --scripts`. The tests need Node 22.15 or later, Python 3 and Chromium.
 
 The page uses Stet's look, data tables, zoomable picture, drafts, dialogs, menus, toasts and tooltips. It leaves out tabs and panes, so that a street reads and prints as one sheet; sortable, since the digging order is worked out and not chosen; combobox, since each list to pick from is short; and shortcuts, since the only keys are the arrows on a line's handle. The chart of gaps is a form, and not a data table. Nor is the timetable one, since its order is worked out and its bars share one calendar.
 
