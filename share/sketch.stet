@@ -24,7 +24,7 @@ pub data Sketch {
 
 pub fn Sketch.new(plan: Plan, left_gain: Meters) -> Sketch {
   Plan { name, position, depth, size, walls, date, work_days } = plan
-  Sketch { name, position: :measured(position, left_gain), depth, size, walls, date, work_days }
+  Sketch { name, position: Spot(position, left_gain), depth, size, walls, date, work_days }
 }
 
 // The plan, measured from where the left boundary now is. It's none for a bare number, and for no

@@ -6,20 +6,29 @@ import json { Json }
 import ./measures { Meters }
 
 pub type Spot =
-  | measured(position: Meters, gain_then: Meters)
-  | bare(position: Meters)  // Only an old page sends this. src/bare_numbers.stet deals with it.
+  | measured(Measurement)
+  | bare(Meters)  // Only an old page sends this. src/bare_numbers.stet deals with it.
+
+// `left_gain` is the street's gain back when this was measured, and is unpacked as `gain_then`. The
+// record and its fields' names have to stay, since the server compares those with an open tab's,
+// and refuses its saves as out of date if they differ.
+pub data Measurement { position: Meters, left_gain: Meters }
+
+pub fn Spot.new(position: Meters, gain_then: Meters) -> Spot {
+  :measured(Measurement { position, left_gain: gain_then })
+}
 
 // Its position from where the boundary now is. That's none for a bare number, and for one that's
 // too far to count.
 pub fn Spot.position_after(self, gain_now: Meters) -> Meters? {
-  :measured(position, gain_then) = self else return none
+  :measured(Measurement { position, left_gain: gain_then }) = self else return none
   position.checked_add(try gain_now.checked_sub(gain_then))
 }
 
 // Whether it's known to be the same ground as a position from where the boundary now is.
 pub spec fn Spot.is_at(self, position_now: Meters, gain_now: Meters) -> Bool {
   match self {
-    :measured(position, gain_then) =>
+    :measured(Measurement { position, left_gain: gain_then }) =>
       position.units - gain_then.units == position_now.units - gain_now.units
     :bare(position) => position == position_now and gain_now == 0
   }
@@ -28,14 +37,15 @@ pub spec fn Spot.is_at(self, position_now: Meters, gain_now: Meters) -> Bool {
 // ## As text
 
 // As in "8.00 (+2.00 on the left)".
-fn with_boundary(position: Meters, gain_then: Meters) -> Text {
+fn Measurement.with_boundary(self) -> Text {
+  Measurement { position, left_gain: gain_then } = self
   "{position} ({if gain_then >= 0 { "+" } else { "" }}{gain_then} on the left)"
 }
 
 fn read_with_boundary(text: Str) -> Spot? {
   (position, some(rest)) = text.cut_text(" (") else return none
   gain_then = try rest.strip_suffix(" on the left)")
-  :measured(try Meters.read(position), try Meters.read(gain_then))
+  Spot(try Meters.read(position), try Meters.read(gain_then))
 }
 
 // In a form. A form takes a text whole, so it never joins one person's position to another's
@@ -46,14 +56,14 @@ fn read_with_boundary(text: Str) -> Spot? {
 pub Spot is Shown, FromText {
   fn text(self) -> Text {
     match self {
-      :measured(position, gain_then) if gain_then != 0 => with_boundary(position, gain_then)
-      :measured(position, _) | :bare(position) => "{position}"
+      :measured(Measurement { position, left_gain: 0 }) | :bare(position) => "{position}"
+      :measured(measurement) => measurement.with_boundary()
     }
   }
 
   fn read(text: Str) -> Spot? {
     position = Meters.read(text) else return read_with_boundary(text)
-    :measured(position, 0)
+    Spot(position, 0)
   }
 }
 
@@ -62,7 +72,7 @@ pub Spot is Shown, FromText {
 pub Spot is Json {
   fn put_to(self, edit out: json.Out, _: format.Levels) {
     match self {
-      :measured(position, gain_then) => out.put_text(with_boundary(position, gain_then))
+      :measured(measurement) => out.put_text(measurement.with_boundary())
       :bare(position) => out.put_text("{position}")
     }
   }

@@ -5,12 +5,13 @@ import calls { Edit }
 import ../share/line { Plan }
 import ../share/measures { Meters }
 import ../share/sketch { Sketch }
+import ../share/spot { Spot }
 
 // The sketch as today's page would have sent it.
 pub fn with_boundary(sketch: Sketch, gain_now: Meters) -> Sketch {
   :bare(position) = sketch.position else return sketch
   check_boundary_is_first(gain_now)
-  Sketch { ..sketch, position: :measured(position, 0) }
+  Sketch { ..sketch, position: Spot(position, 0) }
 }
 
 // A saved plan as the page that sent this edit would hold it. An old page's edit can only be

@@ -18,16 +18,16 @@ fn plan_json(position: Str, depth: Str) -> Text {
   "\{\"position\":{position},\"depth\":{depth},{rest}}"
 }
 
-fn place_at(town: Town, position: Str) -> Reply {
-  plan = plan_json(position, "2.7")
-  town.omar.post("/_calls/lines/place", "\{\"street_id\":\"{town.street}\",\"plan\":{plan}}")
+fn place_at(town: Town, position: Str, query: Str = "") -> Reply {
+  body = "\{\"street_id\":\"{town.street}\",\"plan\":{plan_json(position, "2.7")}}"
+  town.omar.post("/_calls/lines/place{query}", body)
 }
 
 // Takes S1 down to 3 m.
-fn deepen(works: Works, was_at: Str, now_at: Str) -> Reply {
+fn deepen(works: Works, was_at: Str, now_at: Str, query: Str = "") -> Reply {
   change = "\{\"was\":{plan_json(was_at, "2.7")},\"now\":{plan_json(now_at, "3")}}"
   body = "\{\"street_id\":\"{works.town.street}\",\"id\":\"{works.s1}\",\"change\":{change}}"
-  works.town.omar.post("/_calls/lines/update", body)
+  works.town.omar.post("/_calls/lines/update{query}", body)
 }
 
 test "once the left boundary has moved, a bare number is refused with a word to reload" {
@@ -63,6 +63,20 @@ test "a bare number is taken again once the left boundary has come back" {
   })
 }
 
+// A page sends hashes of the field names in a call's records, and is refused as out of date if the
+// server doesn't know them. These were read from a page whose Spot was a record.
+test "a tab from a release that names its boundaries can still place and edit lines" {
+  play(() => {
+    works = Works()
+    (town, spot) = (works.town, `"8.00 (+2.00 on the left)"`)
+    town.set_width(14, :left)
+    placing = place_at(town, spot, query: "?stet-names=329a14.82cbfb.b679d9.f325dc")
+    editing = deepen(works, spot, spot, query: "?stet-names=329a14.6fbb20.b679d9.f325dc-550a3f")
+    expect (placing.status(), editing.status()) == (200, 200)
+    expect town.positions() == "8.00 9.00 11.50 8.00" and town.line(works.s1).plan.depth == 3
+  })
+}
+
 type Gain = Int where -2 <= it <= 2
 type Centimeters = Int where 300 <= it <= 700
 type Writing = number | quoted_number | as_the_page_does
@@ -71,7 +85,7 @@ fn written(position: Meters, left_gain: Meters, writing: Writing) -> Text {
   match writing {
     :number => "{position}"
     :quoted_number => "\"{position}\""
-    :as_the_page_does => json.encode(Spot.measured(position, left_gain))
+    :as_the_page_does => json.encode(Spot(position, left_gain))
   }
 }
 

@@ -27,7 +27,7 @@ pub view PositionField(edit spot: Draft<Spot>, left_gain: Meters) {
     form-problem={problem_with(@position)}
     on.input={
       if @typed.value() is some(position) {
-        @spot.set(:measured(position, left_gain))
+        @spot.set(Spot(position, left_gain))
       } else {
         editing.enter_invalid(edit @spot, @typed.text())
       }
